@@ -1,0 +1,95 @@
+// What was read off the meter, and what two readings say about the use between them.
+import json { Json }
+import ./days { Day }
+
+// The number that a meter shows, which has at most eight digits.
+pub type Dial = Int where 0 <= it <= 99_999_999, "Enter a whole number of up to eight digits."
+
+// There's no case for an estimate, so one can never be trusted as a reading.
+pub type Reader = household | utility
+
+// What happened to the meter just before a reading.
+pub type Event = nothing | rollover | new_meter
+
+pub data Reading {
+  key id: Int,
+  day: Day,
+  dial: Dial,
+  reader: Reader = :household,
+  event: Event = :nothing,
+  is_trusted: Bool = true,
+  // The owner has said that it's right, so the page no longer doubts it.
+  is_confirmed: Bool = false,
+  // What was first written down, if a misread has been corrected since.
+  first_written: Dial? = none,
+  note: Text = "",
+}
+
+pub Reading is Json
+
+// A trusted reading, with the meter that it's from. Later meters have higher numbers.
+pub data Mark { id: Int, day: Day, meter: Size, dial: Dial, is_rollover: Bool }
+
+// On the day of a replacement, only the reading that's marked as such is from the new meter. A
+// replacement counts even if its reading isn't trusted.
+pub fn meter_of(reading: Reading, replacements: [Reading]) -> Size {
+  replacements.count(first => {
+    first.day < reading.day or (first.day == reading.day and reading.event == :new_meter)
+  })
+}
+
+fn mark_of(reading: Reading, replacements: [Reading]) -> Mark {
+  Mark {
+    id: reading.id,
+    day: reading.day,
+    meter: meter_of(reading, replacements),
+    dial: reading.dial,
+    is_rollover: reading.event == :rollover,
+  }
+}
+
+// Every trusted reading and no other, in the order that they were taken.
+pub fn trusted_marks(readings: [Reading]) -> List<Mark> {
+  spec firsts = readings.filter(it => it.event == :new_meter)
+  claim is_permutation(result, readings.filter(it => it.is_trusted).map(it => mark_of(it, firsts)))
+  claim every i in 1..result.size { result[i - 1].day <= result[i].day }
+
+  replacements = readings.filter(it => it.event == :new_meter)
+  var marks = readings.filter(it => it.is_trusted).map(it => mark_of(it, replacements))
+  marks.sort_by(mark => (mark.day, mark.meter))
+  marks
+}
+
+// Where a dial goes back to zero. One that's about to do so is using all of its digits.
+pub table rolls_over_at(dial: Dial) -> Int {
+  0..=9                 => 10
+  10..=99               => 100
+  100..=999             => 1000
+  1000..=9999           => 10_000
+  10_000..=99_999       => 100_000
+  100_000..=999_999     => 1_000_000
+  1_000_000..=9_999_999 => 10_000_000
+  else                  => 100_000_000
+}
+
+pub type Step =
+  | used(Dial)
+  | replaced  // They're from different meters, so their difference means nothing.
+  | conflict  // They can't both be right.
+
+// What happened between one trusted reading and the next.
+pub fn step(from: Mark, to: Mark) -> Step {
+  spec is_same_meter = from.meter == to.meter
+  claim if is_same_meter and from.day < to.day and from.dial <= to.dial {
+    result == :used(to.dial - from.dial)
+  }
+
+  claim if result is :used(units) { is_same_meter and units >= 0 }
+  claim if from.meter < to.meter and from.day <= to.day { result == :replaced }
+
+  if to.day < from.day or to.meter < from.meter { return :conflict }
+  if to.meter > from.meter { return :replaced }
+  if to.day == from.day and to.dial != from.dial { return :conflict }
+  if to.dial >= from.dial { return :used(to.dial - from.dial) }
+  if to.is_rollover { :used(rolls_over_at(from.dial) - from.dial + to.dial) } else { :conflict }
+}
