@@ -1,0 +1,135 @@
+// Spreads the use between trusted readings over the days between them.
+import ./readings { Dial, Mark, rolls_over_at, step }
+
+// How much of `total` falls in the first `elapsed` of `days` days.
+fn share_by(total: Dial, days: Int, elapsed: Int) -> Dial {
+  require 0 <= elapsed <= days and 0 < days < 100_000
+
+  total * elapsed / days
+}
+
+// One day's whole units of `total`. Rounding the running total, and not each day, loses nothing.
+pub fn share_on(total: Dial, days: Int, index: Int) -> Dial {
+  require 0 <= index < days < 100_000
+  claim total / days <= result <= total / days + 1
+
+  share_by(total, days, index + 1) - share_by(total, days, index)
+}
+
+// Trusted readings that don't contradict each other.
+pub type Timeline { pub readonly marks: List<Mark> }
+  claim every i in 1..@marks.size { step(@marks[i - 1], @marks[i]) != :conflict }
+
+// The position of the first mark that contradicts the one before it.
+pub fn first_conflict(marks: [Mark]) -> Size? {
+  claim (result is none) == every i in 1..marks.size { step(marks[i - 1], marks[i]) != :conflict }
+  claim if result is some(at) { 1 <= at < marks.size }
+
+  for i in 1..marks.size {
+    if step(marks[i - 1], marks[i]) == :conflict { return i }
+  }
+
+  none
+}
+
+pub fn Timeline.of(marks: [Mark]) -> Timeline? {
+  claim (result is none) == (first_conflict(marks) is not none)
+  claim if result is some(timeline) { timeline.marks == marks }
+
+  if first_conflict(marks) is not none { return none }
+  Timeline { marks }
+}
+
+// The measured use on a day. It's none unless one meter has a trusted reading on each side.
+pub fn Timeline.use_on(self, day: Int) -> Dial? {
+  next = try @marks.find_where(mark => mark.day > day)
+  if next == 0 { return none }
+  (from, to) = (@marks[next - 1], @marks[next])
+  :used(total) = step(from, to) else return none
+  share_on(total, to.day - from.day, day - from.day)
+}
+
+pub spec fn Timeline.use_between(self, from: Int, to: Int) -> Int {
+  range_list(from, to).sum(day => @use_on(day) else 0)
+}
+
+// What the dial lost by going back to zero, between two of the marks.
+pub spec fn Timeline.rolled_over(self, first: Int, last: Int) -> Int {
+  require 0 <= first <= last < @marks.size
+  decreases last - first
+
+  if first == last { return 0 }
+  (from, to) = (@marks[last - 1], @marks[last])
+  @rolled_over(first, last - 1) + (if to.dial < from.dial { rolls_over_at(from.dial) } else { 0 })
+}
+
+// Between any two trusted readings of one meter, every day is measured, and the days add up to
+// exactly the difference between the readings.
+pub proof fn use_adds_up(timeline: Timeline, first: Int, last: Int) {
+  require 0 <= first <= last < timeline.marks.size
+  require timeline.marks[first].meter == timeline.marks[last].meter
+
+  spec from = timeline.marks[first]
+  spec to = timeline.marks[last]
+  claim every day in from.day..to.day { timeline.use_on(day) is not none }
+  claim timeline.use_between(from.day, to.day)
+    == to.dial - from.dial + timeline.rolled_over(first, last)
+
+  if first < last {
+    marks_are_in_order(timeline, first, last - 1)
+    use_adds_up(timeline, first, last - 1)
+    step_adds_up(timeline, last)
+    use_joins(timeline, from.day, timeline.marks[last - 1].day, to.day)
+  }
+}
+
+proof fn step_adds_up(timeline: Timeline, next: Int) {
+  require 1 <= next < timeline.marks.size
+
+  spec from = timeline.marks[next - 1]
+  spec to = timeline.marks[next]
+  claim if step(from, to) is :used(total) {
+    timeline.use_between(from.day, to.day) == total
+      and every day in from.day..to.day { timeline.use_on(day) is not none }
+  }
+
+  if step(from, to) is :used(total) and from.day < to.day {
+    prove every i in 0..next { timeline.marks[i].day <= from.day } by {
+      marks_are_in_order(timeline, i, next - 1)
+    }
+
+    prove every day in from.day..to.day {
+      timeline.use_on(day) == share_on(total, to.day - from.day, day - from.day)
+    }
+
+    prove every day in from.day..=to.day {
+      timeline.use_between(from.day, day) == share_by(total, to.day - from.day, day - from.day)
+    }
+  }
+}
+
+pub proof fn use_joins(timeline: Timeline, from: Int, middle: Int, to: Int) {
+  require from <= middle <= to
+  claim timeline.use_between(from, to)
+    == timeline.use_between(from, middle) + timeline.use_between(middle, to)
+}
+
+pub proof fn marks_are_in_order(timeline: Timeline, first: Int, last: Int) {
+  require 0 <= first <= last < timeline.marks.size
+  claim timeline.marks[first].day <= timeline.marks[last].day
+  claim timeline.marks[first].meter <= timeline.marks[last].meter
+
+  if first < last { marks_are_in_order(timeline, first, last - 1) }
+}
+
+// No use is worked out from the readings of two different meters.
+pub proof fn nothing_is_measured_across_meters(timeline: Timeline, next: Int, day: Int) {
+  require 1 <= next < timeline.marks.size
+  require timeline.marks[next - 1].meter != timeline.marks[next].meter
+  require timeline.marks[next - 1].day <= day < timeline.marks[next].day
+  claim timeline.use_on(day) is none
+
+  prove every i in 0..next { timeline.marks[i].day <= day } by {
+    marks_are_in_order(timeline, i, next - 1)
+  }
+}
