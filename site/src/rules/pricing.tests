@@ -1,0 +1,24 @@
+import ./helpers { tiered }
+
+fn priced(rate: Rate, units: Int, days: Int, bill_days: Int) -> Charge {
+  charge_for(Stretch { from: rate.from, to: rate.from + days, rate }, units, bill_days)
+}
+
+test "use fills the tiers in order" {
+  rate = tiered("2026-01-01")
+  expect [0, 100, 101, 300, 301].map(units => priced(rate, units, 31, 31).total())
+    == [0, 10, 10.20, 50, 50.50]
+}
+
+test "part of a bill gets its share of the blocks and the fixed charge, and tax is on both" {
+  charge = priced(Rate { ..tiered("2026-01-01"), fixed: 12, tax: 10 }, 120, 10, 30)
+  expect charge.tiers.map(tier => tier.units) == [33, 67, 20]
+  expect charge.fixed == 4 and charge.tax == 3.07
+  expect charge.total() == 33.77
+}
+
+test "blocks that are for 30 days grow with a longer bill" {
+  charge = priced(Rate { ..tiered("2026-01-01"), fixed: 12, basis: :thirty_days }, 700, 60, 60)
+  expect charge.tiers.map(tier => tier.units) == [200, 400, 100]
+  expect charge.fixed == 24
+}

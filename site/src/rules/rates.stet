@@ -1,0 +1,103 @@
+// The utility's prices, and which of them is in force on each day.
+import json { Json }
+import ./days { Day }
+import ./money { Fee, Percent, Price }
+
+pub const max_blocks = 4
+
+pub type Allowance = Int where 1 <= it <= 99_999_999, "Enter a whole number above 0."
+
+// A tier that has a limit, as in "the next 300 kWh at 15 cents".
+pub data Block { size: Allowance, price: Price }
+pub type Blocks = List<Block> where it.size <= max_blocks
+
+// What the blocks and the fixed charge are for. Under `thirty_days`, a longer bill gets more.
+pub type Basis = bill | thirty_days
+
+pub data Rate {
+  key from: Day,
+  blocks: Blocks = [],
+  // The price of whatever is left when the blocks are full.
+  top_price: Price,
+  fixed: Fee = 0,
+  tax: Percent = 0,
+  basis: Basis = :bill,
+}
+
+// Each rate lasts until the next one starts, and no two start on the same day.
+pub type Rates { pub readonly all: List<Rate> = [] }
+  // allow(slow-guard): Rates change a few times a year, so the list stays short.
+  claim every later in 0..@all.size {
+    every earlier in 0..later { @all[earlier].from < @all[later].from }
+  }
+
+pub Rates is Json
+
+pub fn Rates.new() -> Rates { Rates {} }
+
+// Returns false if another rate starts on the same day.
+pub fn Rates.add(edit self, rate: Rate) -> Bool {
+  claim result == every other in old @all { other.from != rate.from }
+  claim if result { is_permutation(@all, old @all + [rate]) } else { identical(self, old self) }
+
+  if @all.any(other => other.from == rate.from) { return false }
+  @all.insert(@all.find_where(other => other.from > rate.from) else @all.size, rate)
+  true
+}
+
+pub fn Rates.remove(edit self, from: Day) {
+  if @all.find_where(rate => rate.from == from) is some(at) { _ = @all.remove(at) }
+}
+
+// A rate is in force from its first day until a later one has started.
+pub spec fn Rates.is_in_force(self, rate: Rate, day: Int) -> Bool {
+  @all.has(rate)
+    and rate.from <= day
+    and every other in @all { not (rate.from < other.from <= day) }
+}
+
+pub fn Rates.in_force_on(self, day: Day) -> Rate? {
+  claim (result is none) == every rate in @all { day < rate.from }
+  claim if result is some(rate) { @is_in_force(rate, day) }
+
+  @all.last_where(rate => rate.from <= day)
+}
+
+// Some days in a row that have the same rate.
+pub data Stretch { from: Day, to: Day, rate: Rate } where from < to
+
+// Whether the stretches cover the days from `from` to `to`, each of them exactly once.
+pub spec fn covers(stretches: [Stretch], from: Int, to: Int) -> Bool {
+  if stretches.is_empty() { return from == to }
+  stretches[0].from == from
+    and stretches[stretches.size - 1].to == to
+    and every i in 1..stretches.size { stretches[i - 1].to == stretches[i].from }
+}
+
+// Cuts a period at each change of rate. It's none if the period starts before the first rate does.
+pub fn Rates.stretches(self, from: Day, to: Day) -> List<Stretch>? {
+  require from < to
+  claim (result is none) == every rate in @all { from < rate.from }
+  claim if result is some(parts) { covers(parts, from, to) }
+  claim if result is some(parts) {
+    every part in parts {
+      every day in part.from..part.to { @is_in_force(part.rate, day) }
+    }
+  }
+
+  var parts = List<Stretch>(), start = from
+  while start < to {
+    invariant from <= start <= to and covers(parts, from, start)
+    invariant start == from or any rate in @all { rate.from <= from }
+    invariant every part in parts {
+      every day in part.from..part.to { @is_in_force(part.rate, day) }
+    }
+
+    rate = try @in_force_on(start)
+    end = min(@all.first_where(next => next.from > start)?.from else to, to)
+    parts.push(Stretch { from: start, to: end, rate })
+    start = end
+  }
+
+  parts
+}
