@@ -1,6 +1,7 @@
 // Short ways to write the data for a test.
+import ./bills { Bill, BilledUnits, Bills }
 import ./days { on }
-import ./money { Price }
+import ./money { Amount, Price }
 import ./rates { Block, Rate, Rates }
 import ./readings { Dial, Event, Reading }
 
@@ -24,4 +25,17 @@ pub fn rates_of(all: [Rate]) -> Rates {
   var rates = Rates()
   for rate in all { _ = rates.add(rate) }
   rates
+}
+
+pub fn bill(from: Str, to: Str, units: BilledUnits, charged: Amount) -> Bill {
+  Bill { from: on(from), to: on(to), units, charged, is_estimated: true }
+}
+
+pub fn bills_of(all: [Bill]) -> Bills {
+  var bills = Bills()
+  for each in all {
+    bills.add(each) catch _ { panic("the bills overlap") }
+  }
+
+  bills
 }

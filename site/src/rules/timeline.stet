@@ -32,6 +32,8 @@ pub fn first_conflict(marks: [Mark]) -> Size? {
   none
 }
 
+pub fn Timeline.empty() -> Timeline { Timeline { marks: [] } }
+
 pub fn Timeline.of(marks: [Mark]) -> Timeline? {
   claim (result is none) == (first_conflict(marks) is not none)
   claim if result is some(timeline) { timeline.marks == marks }

@@ -1,0 +1,41 @@
+// What the utility charged.
+import json { Json }
+import ./days { Day }
+import ./money { Amount }
+
+// A bill that follows estimates which were too high can give use back.
+pub type BilledUnits = Int where -99_999_999 <= it <= 99_999_999, "Enter at most eight digits."
+
+// A bill runs from one read date to the next, so `to` is also where the next bill starts.
+pub data Bill { key from: Day, to: Day, units: BilledUnits, charged: Amount, is_estimated: Bool }
+  where from < to
+
+pub fn Bill.days(self) -> Int { @to - @from }
+
+// In date order, and no day is on two bills.
+pub type Bills { pub readonly all: List<Bill> = [] }
+  // allow(slow-guard): There are about twelve bills a year, so the list stays short.
+  claim every later in 0..@all.size {
+    every earlier in 0..later { @all[earlier].to <= @all[later].from }
+  }
+
+pub Bills is Json
+
+pub fn Bills.new() -> Bills { Bills {} }
+
+pub data Overlap { other: Bill }
+
+pub fn Bills.add(edit self, bill: Bill) {
+  claim succeeds == every other in old @all { other.to <= bill.from or bill.to <= other.from }
+  claim if fails { identical(self, old self) } else { is_permutation(@all, old @all + [bill]) }
+
+  if @all.first_where(it => it.from < bill.to and bill.from < it.to) is some(other) {
+    fail Overlap { other }
+  }
+
+  @all.insert(@all.find_where(other => other.from >= bill.to) else @all.size, bill)
+}
+
+pub fn Bills.remove(edit self, from: Day) {
+  if @all.find_where(bill => bill.from == from) is some(at) { _ = @all.remove(at) }
+}

@@ -1,0 +1,93 @@
+import ./helpers { bill, bills_of, flat, rates_of, reading, tiered }
+import ./money { FivePlaces }
+import ./rates { Rate }
+import ./readings { Reading, trusted_marks }
+
+fn statement(bills: [Bill], readings: [Reading], rates: [Rate]) -> Statement {
+  timeline = Timeline.of(trusted_marks(readings)) else panic("the readings conflict")
+  Statement.of(bills_of(bills), timeline, rates_of(rates))
+}
+
+const low_then_catch_up = [
+  bill("2026-01-01", "2026-01-31", 50, 5),
+  bill("2026-01-31", "2026-03-02", 50, 5),
+  bill("2026-03-02", "2026-04-01", 800, 300),
+]
+
+const steady = [reading("2026-01-01", 1000), reading("2026-04-01", 1900)]
+
+test "a catch-up bill's use goes back to the months that it came from, and to their tiers" {
+  found = statement(low_then_catch_up, steady, [tiered("2026-01-01")])
+  expect found.lines.map(line => line.units) == [300, 300, 300]
+  expect found.lines.map(line => line.correction()) == [45, 45, -250]
+  expect (found.charged(), found.fair(), found.correction()) == (310, 150, -160)
+}
+
+test "use from before a rise in price isn't charged at the higher one" {
+  found = statement(low_then_catch_up, steady, [flat("2026-01-01", 0.1), flat("2026-03-12", 0.3)])
+  expect found.lines.map(line => line.fair()) == [30, 30, 70]
+}
+
+test "each side of a change of rate gets the use that was measured on its own days" {
+  readings = [reading("2026-01-01", 0), reading("2026-01-11", 500), reading("2026-01-31", 600)]
+  rates = [flat("2026-01-01", 0.1), flat("2026-01-11", 1)]
+  expect statement(low_then_catch_up[..1], readings, rates).fair() == 150
+}
+
+test "an estimate fills in only the days that aren't measured" {
+  readings = [reading("2026-01-01", 0), reading("2026-01-11", 500)]
+  found = statement([bill("2026-01-01", "2026-01-31", 90, 9)], readings, [flat("2026-01-01", 0.1)])
+  expect (found.lines[0].units, found.lines[0].measured_days, found.fair()) == (560, 10, 56)
+}
+
+test "a bill stands as it was sent if it has no readings, or no rate" {
+  expect statement(low_then_catch_up, [], [flat("2026-01-01", 9)]).correction() == 0
+  found = statement(low_then_catch_up, steady, [flat("2026-01-31", 0.1)])
+  expect found.lines.map(line => line.fair()) == [5, 30, 30]
+}
+
+test "estimates that were too high are taken back, along with the credit for them" {
+  bills = [bill("2026-01-01", "2026-01-31", 700, 250), bill("2026-01-31", "2026-03-02", -100, -10)]
+  found = statement(bills, steady, [tiered("2026-01-01")])
+  expect found.lines.map(line => line.correction()) == [-200, 60]
+}
+
+test "the largest use at the highest price doesn't overflow" {
+  readings = [reading("1970-01-01", 0), reading("2099-12-31", 99_999_999)]
+  rate = Rate { ..flat("1970-01-01", 1000), fixed: 100_000, tax: 100 }
+  found = statement([bill("1970-01-01", "2099-12-31", 99_999_999, 0)], readings, [rate])
+  expect found.fair() == 200_000_198_000
+}
+
+type Gap = Int where 1 <= it <= 40
+type Rise = Int where 0 <= it <= 900
+
+// The model deals out each day's use and prices it by itself, with prices in whole cents.
+test "flat rates match a model that goes day by day" (
+  rises: List<(Gap, Rise)>,
+  periods: List<(Gap, Rise)>,
+  changes: List<(Gap, Rise)>,
+) {
+  var readings: List<Reading> = [Reading { id: 0, day: 0, dial: 0 }], daily = List<Int>()
+  for (gap, rise) in rises {
+    for i in 0..gap { daily.push(rise * (i + 1) / gap - rise * i / gap) }
+    readings.push(Reading { id: daily.size, day: daily.size, dial: daily.sum() })
+  }
+
+  var rates = List<Rate>(), cents = List<Int>()
+  for (gap, price) in changes {
+    rates.push(Rate { from: cents.size, top_price: FivePlaces.units(price * 1000) })
+    cents.grow_by(gap, price)
+  }
+
+  var bills = List<Bill>(), end = 0
+  for (gap, units) in periods {
+    if end + gap > min(daily.size, cents.size) { break }
+    bills.push(Bill { from: end, to: end + gap, units, charged: 1, is_estimated: true })
+    end += gap
+  }
+
+  found = statement(bills, readings, rates)
+  expect found.units() == daily[..end].sum()
+  expect found.fair().units == List.filled_by(end, day => daily[day] * cents[day]).sum()
+}
