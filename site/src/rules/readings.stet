@@ -56,7 +56,9 @@ pub fn trusted_marks(readings: [Reading]) -> List<Mark> {
 
   replacements = readings.filter(it => it.event == :new_meter)
   var marks = readings.filter(it => it.is_trusted).map(it => mark_of(it, replacements))
-  marks.sort_by(mark => (mark.day, mark.meter))
+
+  // Within a day the higher number goes first, as it would if the meter had been replaced.
+  marks.sort_by(mark => (mark.day, mark.meter, -mark.dial))
   marks
 }
 

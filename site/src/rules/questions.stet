@@ -1,0 +1,176 @@
+// Finds readings that look wrong, and the likeliest reason for each. Every possible fix is tried on
+// the readings nearby, and the one that leaves the steadiest use for the least unlikely story wins.
+import ./bills { Bill }
+import ./misreads { Guess, guesses }
+import ./pace { span_between, strangeness, usual_pace }
+import ./readings { Mark, Reading, step, trusted_marks }
+import ./timeline { Timeline, first_conflict }
+
+pub type Fix = correct(Guess) | rollover | new_meter | set_aside
+
+// A suggestion for one of two trusted readings, `from` and `to`, that don't fit together.
+pub data Question { reading: Reading, fix: Fix, from: Mark, to: Mark }
+
+pub fn Question.is_conflict(self) -> Bool { step(@from, @to) == :conflict }
+
+pub fn fixed(reading: Reading, fix: Fix) -> Reading {
+  match fix {
+    :correct(guess) => Reading {
+      ..reading,
+      dial: guess.dial,
+      first_written: reading.first_written else reading.dial,
+      is_confirmed: true,
+    }
+    :rollover => Reading { ..reading, event: :rollover }
+    :new_meter => Reading { ..reading, event: :new_meter }
+    :set_aside => Reading { ..reading, is_trusted: false }
+  }
+}
+
+fn with_fix(readings: [Reading], id: Int, fix: Fix) -> List<Reading> {
+  readings.map(reading => if reading.id == id { fixed(reading, fix) } else { reading })
+}
+
+// While `is_preview`, the trusted readings conflict, and the timeline is what it would be if the
+// owner took the suggestion for each conflict.
+pub data Review { questions: List<Question>, timeline: Timeline, is_preview: Bool }
+
+pub fn review(readings: [Reading], bills: [Bill]) -> Review {
+  claim result.is_preview == (first_conflict(trusted_marks(readings)) is not none)
+  claim result.is_preview or result.timeline.marks == trusted_marks(readings)
+
+  marks = trusted_marks(readings)
+  pace = usual_pace(marks, bills)
+  if Timeline.of(marks) is some(timeline) {
+    return Review { questions: doubts(readings, marks, pace), timeline, is_preview: false }
+  }
+
+  (questions, mended) = conflicts(readings, pace)
+  timeline = Timeline.of(trusted_marks(mended)) else panic("a conflict was left")
+  Review { questions: questions + doubts(mended, timeline.marks, pace), timeline, is_preview: true }
+}
+
+// Settles the conflicts one at a time, so that one mistake raises only one question. This ends
+// because a reading that's asked about for a second time is set aside.
+fn conflicts(readings: [Reading], pace: F64) -> (List<Question>, List<Reading>) {
+  var questions = List<Question>(), mended: List<Reading> = readings
+  loop {
+    marks = trusted_marks(mended)
+    at = first_conflict(marks) else return (questions, mended)
+    scene = Scene.around(mended, marks, at, pace)
+    var question = scene.best_question(_ => true) else scene.question(scene.to, :set_aside)
+    if questions.any(it => it.reading.id == question.reading.id) { question.fix = :set_aside }
+    mended = with_fix(mended, question.reading.id, question.fix)
+    questions.push(question)
+  }
+}
+
+// Use has to be this many times the usual before it's doubted. Low use alone never is, since people
+// go away.
+const doubtful_ratio = 1.5
+
+// A fix has to explain this much more than it assumes.
+const benefit_of_the_doubt = 0.5
+
+// Questions about readings that could be right, but would make far more sense if they weren't.
+fn doubts(readings: [Reading], marks: [Mark], pace: F64) -> List<Question> {
+  var questions = List<Question>()
+  for at in 1..marks.size {
+    span = span_between(marks[at - 1], marks[at]) else continue
+    if span.ratio_to(pace) < doubtful_ratio or questions.last()?.to == marks[at - 1] { continue }
+    scene = Scene.around(readings, marks, at, pace)
+    question = scene.best_question(reading => not reading.is_confirmed) else continue
+    if scene.cost(question) + benefit_of_the_doubt < scene.misfit(scene.readings) {
+      questions.push(question)
+    }
+  }
+
+  questions
+}
+
+// Two readings that don't fit together, with their neighbors.
+data Scene { from: Mark, to: Mark, readings: List<Reading>, pace: F64 }
+
+fn Scene.around(readings: [Reading], marks: [Mark], at: Int, pace: F64) -> Scene {
+  (first, last) = (marks[max(at - 2, 0)], marks[min(at + 1, marks.size - 1)])
+  nearby = readings.filter(reading => first.day <= reading.day <= last.day)
+  Scene { from: marks[at - 1], to: marks[at], readings: nearby, pace }
+}
+
+fn Scene.question(self, mark: Mark, fix: Fix) -> Question {
+  reading = @readings.first_where(it => it.id == mark.id) else panic("a mark has a reading")
+  Question { reading, fix, from: @from, to: @to }
+}
+
+fn Scene.best_question(self, may_ask: fn(Reading) -> Bool) -> Question? {
+  var best: Question? = none, lowest = 0.0
+  for question in @possible_questions() {
+    if not may_ask(question.reading) or not @settles(question) { continue }
+    cost = @cost(question)
+    if best is none or cost < lowest { (best, lowest) = (question, cost) }
+  }
+
+  best
+}
+
+fn Scene.possible_questions(self) -> List<Question> {
+  var all: List<Question> = [@question(@to, :set_aside), @question(@from, :set_aside)]
+  all.push(@question(@to, :new_meter))
+
+  // No meter has fewer than four digits.
+  if @to.dial < @from.dial and @from.dial >= 1000 { all.push(@question(@to, :rollover)) }
+
+  // Of two readings from one day, the owner should choose one rather than rewrite the other.
+  if @from.day == @to.day { return all }
+  for mark in [@to, @from] {
+    for guess in guesses(mark.dial) { all.push(@question(mark, :correct(guess))) }
+  }
+
+  all
+}
+
+fn Scene.after(self, question: Question) -> List<Reading> {
+  with_fix(@readings, question.reading.id, question.fix)
+}
+
+// A fix has to end a conflict if there is one, and mustn't start another.
+fn Scene.settles(self, question: Question) -> Bool {
+  count_conflicts(@after(question)) < max(count_conflicts(@readings), 1)
+}
+
+fn count_conflicts(readings: [Reading]) -> Int {
+  marks = trusted_marks(readings)
+  var count = 0
+  for i in 1..marks.size {
+    if step(marks[i - 1], marks[i]) == :conflict { count += 1 }
+  }
+
+  count
+}
+
+// A conflict is as strange as twenty times the usual use.
+fn Scene.misfit(self, readings: [Reading]) -> F64 {
+  strangeness(trusted_marks(readings), @pace) + 8.0 * F64(count_conflicts(readings))
+}
+
+fn Scene.cost(self, question: Question) -> F64 {
+  @misfit(@after(question)) + @unlikeliness(question)
+}
+
+// How much a fix asks us to believe, on the same scale as `strangeness`.
+fn Scene.unlikeliness(self, question: Question) -> F64 {
+  match question.fix {
+    :rollover => 0.0
+    :correct(guess) => match guess.slip {
+      :swapped => 0.8
+      :off_by_one | :look_alike | :extra_digit => 0.9
+      :wrong_digit => 1.4
+    }
+    :new_meter => if @could_have_started_at_zero() { 1.0 } else { 5.0 }
+    :set_aside => if question.reading.reader == :household { 4.0 } else { 4.1 }
+  }
+}
+
+fn Scene.could_have_started_at_zero(self) -> Bool {
+  @to.dial < @from.dial and F64(@to.dial) <= 2.0 * @pace * F64(@to.day - @from.day + 1)
+}

@@ -1,0 +1,102 @@
+import ./helpers { bill, reading }
+import ./readings { Dial, Event }
+
+// Readings that are 30 days apart, with ids that count from 0.
+fn monthly(dials: [Dial]) -> List<Reading> {
+  List.filled_by(dials.size, i => Reading { id: i, day: 30 * i, dial: dials[i] })
+}
+
+fn suggested(readings: [Reading], bills: [Bill] = []) -> List<Text> {
+  review(readings, bills).questions.map(question => {
+    fix = match question.fix {
+      :correct(guess) => "{guess.slip.name} {guess.dial}"
+      :rollover => "rollover"
+      :new_meter => "new meter"
+      :set_aside => "set aside"
+    }
+
+    "{question.reading.dial}: {fix}"
+  })
+}
+
+test "misread digits are spotted, whether they made the reading too low or too high" {
+  expect suggested(monthly([47_100, 47_700, 43_810, 48_900, 49_500])) == ["43810: swapped 48310"]
+  expect suggested(monthly([41_100, 41_700, 72_300, 42_900, 43_500]))
+    == ["72300: wrong_digit 42300"]
+  expect suggested(monthly([40_100, 40_700, 47_300, 41_900, 42_500])) == ["47300: look_alike 41300"]
+  expect suggested(monthly([41_100, 41_700, 43_300, 42_900, 43_500])) == ["43300: off_by_one 42300"]
+  expect suggested(monthly([41_100, 41_700, 423_004, 42_900, 43_500]))
+    == ["423004: extra_digit 42300"]
+}
+
+test "a misread is spotted at either end, where it makes no conflict" {
+  latest = monthly([40_100, 40_700, 41_300, 47_900])
+  expect suggested(latest) == ["47900: look_alike 41900"]
+  expect not review(latest, []).is_preview
+  expect suggested(monthly([14_100, 41_700, 42_300, 42_900])) == ["14100: swapped 41100"]
+}
+
+test "a reading that the owner has confirmed isn't doubted again" {
+  var readings = monthly([40_100, 40_700, 41_300, 47_900])
+  for edit each in readings[2..] { each.is_confirmed = true }
+  expect suggested(readings) == []
+}
+
+test "a rollover is told from a new meter by the use that it would mean" {
+  expect suggested(monthly([98_500, 99_100, 99_700, 300, 900])) == ["300: rollover"]
+  expect suggested(monthly([88_500, 89_100, 89_700, 300, 900])) == ["300: new meter"]
+  expect suggested(monthly([88_500, 89_100, 89_700, 300])) == ["300: new meter"]
+  expect suggested(monthly([99_700, 300])) == ["300: rollover"]
+}
+
+test "a second-hand meter is spotted, whether it shows more or less than the old one" {
+  expect suggested(monthly([1200, 1800, 2400, 56_300, 56_900, 57_500])) == ["56300: new meter"]
+  expect suggested(monthly([71_200, 71_800, 72_400, 36_300, 36_900])) == ["36300: new meter"]
+}
+
+test "a changeover's two readings are understood in either order" {
+  readings = monthly([5000, 5600, 6200]) + [Reading { id: 9, day: 60, dial: 0 }]
+  expect suggested(readings) == ["0: new meter"]
+  expect suggested(readings.reversed()) == ["0: new meter"]
+}
+
+test "a reading that no slip explains is set aside" {
+  expect suggested(monthly([41_100, 41_700, 7777, 42_900, 43_500])) == ["7777: set aside"]
+}
+
+test "of two readings from one day, the one that fits worse is set aside" {
+  theirs = Reading { id: 9, day: 30, dial: 5990, reader: :utility }
+  expect suggested(monthly([5000, 5600, 6200, 6800]) + [theirs]) == ["5990: set aside"]
+}
+
+test "winter and a month away raise no questions" {
+  expect suggested(monthly([1000, 1300, 1650, 2300, 3400, 4600, 5400, 5800, 6100])) == []
+  expect suggested(monthly([1000, 1600, 1610, 2200, 2800, 2800])) == []
+  expect suggested([]) == [] and suggested(monthly([5])) == []
+}
+
+test "with only two readings, the bills say what's usual" {
+  readings = [reading("2026-01-01", 40_700), reading("2026-01-31", 47_300)]
+  expect suggested(readings) == []
+  expect suggested(readings, bills: [bill("2026-01-01", "2026-03-02", 1200, 0)]).size == 1
+}
+
+type FewDays = Int where 0 <= it <= 90
+
+test "taking the first suggestion, again and again, ends every conflict" (
+  entries: List<(FewDays, Dial, Event, Bool)>,
+) {
+  var readings = List<Reading>()
+  for (day, dial, event, is_trusted) in entries[..min(entries.size, 7)] {
+    readings.push(Reading { id: readings.size, day, dial, event, is_trusted })
+  }
+
+  for _ in 0..=3 * readings.size {
+    found = review(readings, [])
+    if not found.is_preview { return }
+    expect found.questions[0].is_conflict()
+    readings = with_fix(readings, found.questions[0].reading.id, found.questions[0].fix)
+  }
+
+  panic("the questions went round in a circle")
+}
