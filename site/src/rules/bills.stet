@@ -12,6 +12,8 @@ pub data Bill { key from: Day, to: Day, units: BilledUnits, charged: Amount, is_
 
 pub fn Bill.days(self) -> Int { @to - @from }
 
+pub fn Bill.middle(self) -> Day { @from + @days() / 2 }
+
 // In date order, and no day is on two bills.
 pub type Bills { pub readonly all: List<Bill> = [] }
   // allow(slow-guard): There are about twelve bills a year, so the list stays short.

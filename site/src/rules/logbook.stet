@@ -1,0 +1,27 @@
+// Every reading that's been entered, trusted or not.
+import json { Json }
+import ./readings { Reading }
+
+// In the order that they were entered. No two share an id.
+pub type Logbook { pub readonly all: List<Reading> = [] }
+  claim every i in 1..@all.size { @all[i - 1].id < @all[i].id }
+
+pub Logbook is Json
+
+pub fn Logbook.new() -> Logbook { Logbook {} }
+
+// The reading is given a new id.
+pub fn Logbook.add(edit self, reading: Reading) {
+  @all.push(Reading { ..reading, id: (@all.last()?.id else 0) + 1 })
+}
+
+pub fn Logbook.get(self, id: Int) -> Reading? { @all.first_where(reading => reading.id == id) }
+
+// Replaces the reading that has the same id, if it's still there.
+pub fn Logbook.update(edit self, reading: Reading) {
+  if @all.find_where(other => other.id == reading.id) is some(at) { @all[at] = reading }
+}
+
+pub fn Logbook.remove(edit self, id: Int) {
+  if @all.find_where(reading => reading.id == id) is some(at) { _ = @all.remove(at) }
+}

@@ -1,0 +1,39 @@
+// How dates, use and money are written, on the page and in the letter.
+import locale
+import ./bills { Bill }
+import ./days { Day, date_of }
+import ./household { Account }
+import ./money { Money }
+import ./statement { Line }
+
+pub fn date(day: Day) -> Text { locale.date(date_of(day)) }
+
+pub fn period(from: Day, to: Day) -> Text {
+  is_one_year = date_of(from).year == date_of(to).year
+  start = if is_one_year { locale.date(date_of(from), :month_and_day) } else { date(from) }
+  "{start} – {date(to)}"
+}
+
+// A bill is named for the month that its middle day is in.
+pub fn month_of(bill: Bill) -> Text { locale.date(date_of(bill.middle()), :month_and_year) }
+
+pub fn quantity(units: Int, account: Account) -> Text {
+  "{locale.number(units)} {account.unit.symbol}"
+}
+
+pub fn money(amount: Money, account: Account) -> Text {
+  sign = if amount < 0 { "−" } else { "" }
+  sign + locale.money(amount.abs(), account.currency.code)
+}
+
+pub fn change(amount: Money, account: Account) -> Text {
+  (if amount > 0 { "+" } else { "" }) + money(amount, account)
+}
+
+// What a line's fair charge rests on.
+pub fn basis_of(line: Line) -> Text {
+  if line.measured_days == 0 { return "Left as billed: no readings" }
+  if line.charges is none { return "Left as billed: no rate" }
+  if line.measured_days == line.bill.days() { return "Readings" }
+  "Readings for {line.measured_days} of {line.bill.days()} days"
+}

@@ -1,0 +1,59 @@
+// The answer, at the top of every screen.
+import ../rules/wording { money, period, quantity }
+import ../state
+import ./harbor { Harbor }
+
+pub view Verdict() {
+  <section class="verdict" aria-label="Result">
+    <div class="words" aria-live="polite">
+      if state.statement.lines.any(line => line.is_repriced()) { <Result/> } else { <Welcome/> }
+    </div>
+    <Harbor/>
+  </section>
+}
+
+view Result() {
+  (statement, account) = (state.statement, state.account)
+  correction = statement.correction()
+  first = statement.lines.first() else return
+  last = statement.lines.last() else return
+  verb = if state.review.is_preview { "were probably" } else { "were" }
+
+  <p class="eyebrow">
+    "{statement.lines.size.with_noun("bill", "bills")}, {period(first.bill.from, last.bill.to)}"
+  </p>
+  <h2>
+    if correction == 0 {
+      if state.review.is_preview { "Your bills probably add up" } else { "Your bills add up" }
+    } else {
+      if correction < 0 { "You {verb} overcharged " } else { "You {verb} undercharged " }
+      <strong>{money(correction.abs(), account)}</strong>
+    }
+  </h2>
+  <dl>
+    <div>
+      <dt>"Billed"</dt>
+      <dd>{money(statement.charged(), account)}</dd>
+      <dd>"for {quantity(statement.billed_units(), account)}"</dd>
+    </div>
+    <div>
+      <dt>"Fair total"</dt>
+      <dd>{money(statement.fair(), account)}</dd>
+      <dd>"for {quantity(statement.units(), account)}"</dd>
+    </div>
+  </dl>
+  if state.review.is_preview {
+    <p class="preview">
+      "A preview: some of your readings contradict each other, so this assumes the suggested fixes."
+    </p>
+  }
+}
+
+view Welcome() {
+  <p class="eyebrow">"When the utility guesses, check its sums"</p>
+  <h2>"What should your bills have been?"</h2>
+  <p class="pitch">
+    "A catch-up bill crams months of use into the dearest tier, at the newest prices. "
+    "Your own readings can put it back where it belongs."
+  </p>
+}
