@@ -1,5 +1,5 @@
 // What the page tests share.
-import test_tabs { BrowserTab, css }
+import test_tabs { BrowserTab, css, open_tab }
 
 pub fn headline(tab: BrowserTab) -> Text { tab.texts(css(".verdict h2")).join("") }
 
@@ -8,4 +8,16 @@ pub fn totals(tab: BrowserTab) -> List<Text> { tab.texts(css(".verdict dd")) }
 // One column of a table, counting from 1.
 pub fn cells(tab: BrowserTab, table: Str, column: Int) -> List<Text> {
   tab.texts(css("#{table} tbody tr > :nth-child({column})"))
+}
+
+pub fn question(tab: BrowserTab) -> Text { tab.texts(css("#questions h2")).join("") }
+
+// The example, with its three suggestions taken.
+pub fn open_checked_example() -> BrowserTab {
+  tab = open_tab("/")
+  for answer in ["Change it to 98,742", "Yes, it rolled over", "Yes, it's a new meter"] {
+    tab.click(answer)
+  }
+
+  tab
 }

@@ -1,12 +1,52 @@
 // The household's records, which are saved in the browser, and all that follows from them.
 import storage
+import extra/undo
 import ./rules/example { example }
-import ./rules/questions
+import ./rules/household { Household }
+import ./rules/questions { Fix, Question, fixed }
 import ./rules/statement { Statement }
 
-live saved = storage.slot("household", example())
+var history = undo.History<Household>.new(max_steps: 200)
+
+// Undo would erase another tab's work, so a change from there ends the history.
+live saved = storage.slot("household", example(), on.outside_change: @history.clear())
 
 pub live household = @saved.value
 pub live account = @household.account
 pub live review = questions.review(@household.readings.all, @household.bills.all)
 pub live statement = Statement.of(@household.bills, @review.timeline, @household.rates)
+pub live can_undo = @history.can_undo()
+pub live can_redo = @history.can_redo()
+
+// Makes one step that can be undone. If it fails, nothing is changed.
+pub fn change<E>(make_change: pure fn(edit Household) fails E) fails E {
+  before = @saved.change(current => {
+    var changed = copy current
+    make_change(edit changed)
+    replace(edit current, changed)
+  })
+
+  if before != @household { @history.record(before) }
+}
+
+pub fn undo_change() {
+  var restored = copy @household
+  if @history.undo(edit restored) { @saved.set(restored) }
+}
+
+pub fn redo_change() {
+  var restored = copy @household
+  if @history.redo(edit restored) { @saved.set(restored) }
+}
+
+pub fn apply(id: Int, fix: Fix) {
+  change(it => if it.readings.get(id) is some(reading) { it.readings.update(fixed(reading, fix)) })
+}
+
+// Both readings are confirmed, or the page would go on to doubt the other one.
+pub fn dismiss(question: Question) {
+  change(it => {
+    it.readings.confirm(question.from.id)
+    it.readings.confirm(question.to.id)
+  })
+}

@@ -25,3 +25,7 @@ pub fn Logbook.update(edit self, reading: Reading) {
 pub fn Logbook.remove(edit self, id: Int) {
   if @all.find_where(reading => reading.id == id) is some(at) { _ = @all.remove(at) }
 }
+
+pub fn Logbook.confirm(edit self, id: Int) {
+  if @get(id) is some(reading) { @update(Reading { ..reading, is_confirmed: true }) }
+}
