@@ -10,6 +10,7 @@
   --water: #0c3b45;
   --mist: #b5d3d3;
   --lamp: #f6c667;
+  --hatch: color-mix(in srgb, var(--panel) 72%, transparent);
   --credit: light-dark(#12714a, #6fd6a3);
 }
 
@@ -63,3 +64,28 @@ h2, h3 { font-family: var(--font-heading); letter-spacing: 0; }
 .titled { display: inline-grid; justify-items: start; line-height: 1.3; }
 .titled small { color: var(--muted-foreground); font-weight: 400; }
 .credit { color: var(--credit); }
+
+.panel hgroup p { color: var(--muted-foreground); font-size: 0.85rem; }
+
+/* A chart, with the questions about readings beside it. */
+.beside { display: grid; grid-template-columns: minmax(0, 1fr) 23rem; gap: 1.1rem; }
+@media (max-width: 940px) { .beside { grid-template-columns: minmax(0, 1fr); } }
+
+.legend { display: flex; flex-wrap: wrap; gap: 0.2rem 0.9rem; margin: 0; padding: 0; font-size: 0.8rem; }
+.legend li { display: flex; align-items: center; gap: 0.35rem; margin: 0; }
+
+[data-tier="0"] { --tier: #a9b2b3; }
+[data-tier="1"] { --tier: #23899a; }
+[data-tier="2"] { --tier: #e9a930; }
+[data-tier="3"] { --tier: #d9553f; }
+[data-tier="4"] { --tier: #a13a72; }
+[data-tier="5"] { --tier: #6a55b5; }
+
+p[data-tier]::before {
+  content: "";
+  flex: none;
+  width: 0.6rem;
+  height: 0.6rem;
+  border-radius: 2px;
+  background: var(--tier);
+}

@@ -1,8 +1,7 @@
 import icons { Icon }
 import widgets/tooltips
 import ./state
-import ./views/months { MonthTable }
-import ./views/questions { Questions }
+import ./views/overview { Overview }
 import ./views/verdict { Verdict }
 
 view Page() {
@@ -12,8 +11,7 @@ view Page() {
       <Verdict/>
     </div>
     <main class="content">
-      <Questions/>
-      <MonthTable/>
+      <Overview/>
     </main>
     <tooltips.Tooltips/>
   </div>

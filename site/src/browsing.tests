@@ -21,3 +21,10 @@ pub fn open_checked_example() -> BrowserTab {
 
   tab
 }
+
+// A percentage in an element's own style, such as its height.
+pub fn percent(tab: BrowserTab, target: Str, property: Str) -> F64 {
+  style = tab.attribute(target, "style") else panic("it has no style")
+  rest = style.cut_text("{property}:").1 else panic("its style doesn't set that")
+  rest.cut('%').0.trim().to_float() else panic("that isn't a percentage")
+}

@@ -75,7 +75,13 @@ pub fn Line.fair(self) -> Money {
 // It's negative if the household was charged too much.
 pub fn Line.correction(self) -> Money { @fair() - @bill.charged }
 
-pub fn total_of(charges: [Charge]) -> Money { charges.sum(charge => charge.total()) }
+// What was charged beyond what the rates make of the bill's own use. It's none if they can't say.
+pub fn Line.unexplained(self) -> Money? {
+  if @bill.units < 0 { return none }
+  @bill.charged - total_of(try @billed_charges)
+}
+
+fn total_of(charges: [Charge]) -> Money { charges.sum(charge => charge.total()) }
 
 spec fn is_line_for(line: Line, bill: Bill, timeline: Timeline, rates: Rates) -> Bool {
   line.bill == bill

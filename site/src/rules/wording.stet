@@ -3,7 +3,7 @@ import locale
 import ./bills { Bill }
 import ./days { Day, date_of }
 import ./household { Account }
-import ./money { Money }
+import ./money { Money, Price }
 import ./statement { Line }
 
 pub fn date(day: Day) -> Text { locale.date(date_of(day)) }
@@ -36,4 +36,16 @@ pub fn basis_of(line: Line) -> Text {
   if line.charges is none { return "Left as billed: no rate" }
   if line.measured_days == line.bill.days() { return "Readings" }
   "Readings for {line.measured_days} of {line.bill.days()} days"
+}
+
+// With as many places as it needs, and at least two.
+pub fn price(amount: Price, account: Account) -> Text {
+  places = match amount.units {
+    n if n % 1000 == 0 => 2
+    n if n % 100 == 0 => 3
+    n if n % 10 == 0 => 4
+    else => 5
+  }
+
+  locale.money(amount, account.currency.code, decimals: places)
 }

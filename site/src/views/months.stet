@@ -3,13 +3,14 @@ import fields
 import locale
 import time
 import extra/data_table { column }
-import ../rules/days { date_of }
+import ../rules/days { Day, date_of }
 import ../rules/money { Money }
 import ../rules/statement { Line }
 import ../rules/wording
 import ../state
 
 data Row {
+  from: Day,
   start: time.Date,
   month: Text,
   period: Text,
@@ -25,6 +26,7 @@ Row is fields.Fields
 
 fn row_of(line: Line) -> Row {
   Row {
+    from: line.bill.from,
     start: date_of(line.bill.from),
     month: wording.month_of(line.bill),
     period: wording.period(line.bill.from, line.bill.to),
@@ -37,7 +39,7 @@ fn row_of(line: Line) -> Row {
   }
 }
 
-pub view MonthTable() {
+pub view MonthTable(on.open: Day) {
   live columns = [
     column("start", "Bill"),
     column("basis", "Worked out from", sortable: false),
@@ -53,15 +55,20 @@ pub view MonthTable() {
   <section class="panel" id="months">
     <header><h2>"Month by month"</h2></header>
     <data_table.Table table={@table} label="Corrections">
-      view cell(row, field) { <Cell row={row} field={field}/> }
+      view cell(row, field) {
+        <Cell row={row} field={field} on.open={on.open(row.from)}/>
+      }
     </data_table.Table>
     if @table.page_count > 1 { <data_table.Footer table={@table}/> }
   </section>
 }
 
-view Cell(row: Row, field: Str) {
+view Cell(row: Row, field: Str, on.open) {
   match field {
-    "start" => <span class="titled"><b>{row.month}</b><small>{row.period}</small></span>
+    "start" => <span class="titled">
+      <button class="link" on.click={on.open()}>{row.month}</button>
+      <small>{row.period}</small>
+    </span>
     "basis" => <span class="muted">{row.basis}</span>
     "billed_units" => "{locale.number(row.billed_units)}"
     "units" => "{locale.number(row.units)}"
