@@ -89,3 +89,16 @@ p[data-tier]::before {
   border-radius: 2px;
   background: var(--tier);
 }
+
+.titled.figures { justify-items: end; }
+.titled .note { max-width: 11rem; overflow: hidden; text-overflow: ellipsis; white-space: nowrap; }
+.aside { color: var(--muted-foreground); font-weight: 400; text-decoration: line-through; }
+
+.screen { display: grid; grid-template-columns: minmax(0, 1fr); gap: 1.1rem; padding: 0; }
+
+.form-dialog { width: min(31rem, 100% - 2rem); }
+dialog h2 { margin: 0; font-size: 1.35rem; }
+.form-dialog footer { display: flex; flex-wrap: wrap; justify-content: end; }
+.form-dialog footer > .ghost { margin-right: auto; }
+.fields { display: grid; grid-template-columns: repeat(auto-fit, minmax(8.5rem, 1fr)); gap: 0.8rem; align-items: start; }
+.hint { margin: -0.4rem 0 0; color: var(--muted-foreground); font-size: 0.85rem; }

@@ -1,7 +1,12 @@
 import icons { Icon }
+import widgets/tabs
+import widgets/toasts
 import widgets/tooltips
+import ./screens { Screen }
 import ./state
 import ./views/overview { Overview }
+import ./views/reading_form { ReadingForm }
+import ./views/records { Records }
 import ./views/verdict { Verdict }
 
 view Page() {
@@ -11,10 +16,40 @@ view Page() {
       <Verdict/>
     </div>
     <main class="content">
-      <Overview/>
+      <tabs.Tabs
+        id="screens"
+        aria-label="Screens"
+        items={Screen.all}
+        selected={screens.screen}
+        on.select={screens.show(value)}
+      >
+        view label(screen) { {screen.label} }
+      </tabs.Tabs>
+      <tabs.Panel id="screens" class="screen">
+        match screens.screen {
+          :overview => <Overview/>
+          :records => <Records/>
+        }
+      </tabs.Panel>
     </main>
+    <OpenForm/>
+    <toasts.ToastList/>
     <tooltips.Tooltips/>
   </div>
+}
+
+view OpenForm() {
+  open = screens.form else return
+
+  match open {
+    :new_reading(day, reader) => <ReadingForm key={day} saved={none} day={day} reader={reader}/>
+    :reading(reading) => <ReadingForm
+      key={reading.id}
+      saved={reading}
+      day={reading.day}
+      reader={reading.reader}
+    />
+  }
 }
 
 view Bar() {

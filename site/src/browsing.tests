@@ -28,3 +28,12 @@ pub fn percent(tab: BrowserTab, target: Str, property: Str) -> F64 {
   rest = style.cut_text("{property}:").1 else panic("its style doesn't set that")
   rest.cut('%').0.trim().to_float() else panic("that isn't a percentage")
 }
+
+pub fn add_reading(tab: BrowserTab, date: Str, dial: Str) {
+  tab.click("Add a reading")
+  tab.type("Date", date)
+  tab.type("The meter showed", dial)
+  tab.click("Save")
+}
+
+pub fn problem(tab: BrowserTab) -> Text { tab.texts(css("dialog [role=alert]")).join("") }

@@ -1,6 +1,7 @@
 // The household's records, which are saved in the browser, and all that follows from them.
 import storage
 import extra/undo
+import widgets/toasts
 import ./rules/example { example }
 import ./rules/household { Household }
 import ./rules/questions { Fix, Question, fixed }
@@ -43,10 +44,25 @@ pub fn apply(id: Int, fix: Fix) {
   change(it => if it.readings.get(id) is some(reading) { it.readings.update(fixed(reading, fix)) })
 }
 
+pub fn set_trust(id: Int, is_trusted: Bool) { change(it => it.readings.set_trust(id, is_trusted)) }
+
 // Both readings are confirmed, or the page would go on to doubt the other one.
 pub fn dismiss(question: Question) {
   change(it => {
     it.readings.confirm(question.from.id)
     it.readings.confirm(question.to.id)
   })
+}
+
+// Offers to take back the latest change, as long as nothing else has changed since.
+pub action offer_undo(message: Text) {
+  overlap if running
+
+  after = copy @household
+  if not await toasts.show_with_button(message, "Take it back") { return }
+  if @household == after {
+    undo_change()
+  } else {
+    toasts.show("There are later changes. Use Undo to step back.")
+  }
 }

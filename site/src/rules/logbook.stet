@@ -29,3 +29,25 @@ pub fn Logbook.remove(edit self, id: Int) {
 pub fn Logbook.confirm(edit self, id: Int) {
   if @get(id) is some(reading) { @update(Reading { ..reading, is_confirmed: true }) }
 }
+
+// Saves a form's changes to a reading. A new number or date is checked afresh, and the trust stays
+// as it is. If the reading was deleted while the form was open, it comes back.
+pub fn Logbook.amend(edit self, entered: Reading) {
+  saved = @get(entered.id) else return @add(entered)
+  is_same_dial = entered.dial == saved.dial
+  @update(Reading {
+    ..entered,
+    is_trusted: saved.is_trusted,
+    is_confirmed: saved.is_confirmed and is_same_dial and entered.day == saved.day,
+    first_written: if is_same_dial { saved.first_written } else { none },
+  })
+}
+
+pub fn Logbook.set_trust(edit self, id: Int, is_trusted: Bool) {
+  if @get(id) is some(reading) { @update(Reading { ..reading, is_trusted }) }
+}
+
+// Every reading, in the order that they were taken.
+pub fn Logbook.by_date(self) -> List<Reading> {
+  @all.sorted_by(reading => (reading.day, reading.event == :new_meter, -reading.dial))
+}

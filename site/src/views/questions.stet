@@ -4,6 +4,7 @@ import ../rules/advice
 import ../rules/questions { Question }
 import ../rules/readings { Dial }
 import ../rules/wording { date }
+import ../screens
 import ../state
 
 pub view Questions() {
@@ -41,6 +42,7 @@ view Asking(question: Question) {
     if question.fix != :set_aside {
       <button on.click={state.apply(question.reading.id, :set_aside)}>"Set it aside"</button>
     }
+    <button on.click={screens.edit_reading(question.reading.id)}>"Edit"</button>
   </div>
 }
 

@@ -1,0 +1,78 @@
+// Entering readings, and choosing which to trust.
+import test_tabs { BrowserTab, css }
+import ./browsing { add_reading, cells, headline, open_checked_example, problem, question }
+
+with test_tabs
+
+fn open_records() -> BrowserTab {
+  tab = open_checked_example()
+  tab.click("Readings & bills")
+  tab
+}
+
+test "readings are listed newest first, each with the use since the last" {
+  tab = open_records()
+  (dials, uses) = (cells(tab, "readings", 2), cells(tab, "readings", 3))
+  expect dials[2..5] == ["371", "0 new meter", "3,296"]
+  expect uses[2..5] == ["371 kWh 14.3 a day", "–", "418 kWh 13.9 a day"]
+  expect dials[9..12] == ["418 rolled over", "99,561", "98,742 was 97,842"]
+  expect uses[9..12] == ["857 kWh 30.6 a day", "819 kWh 29.3 a day", "555 kWh 26.4 a day"]
+}
+
+test "a reading that isn't trusted is left out of the total, until it's trusted again" {
+  tab = open_records()
+  tab.click("Trust 98,742 on Dec 14, 2025")
+  expect headline(tab) == "You were overcharged $332.93"
+  expect cells(tab, "readings", 3)[10..12] == ["1,374 kWh 28.0 a day", "–"]
+  tab.click("Trust 98,742 on Dec 14, 2025")
+  expect headline(tab) == "You were overcharged $331.91"
+}
+
+test "a reading can be typed with its leading zeros, or with a comma" {
+  tab = open_records()
+  add_reading(tab, "2026-11-01", "01820")
+  add_reading(tab, "2026-12-01", "2,400")
+  expect cells(tab, "readings", 3)[..2] == ["580 kWh 19.3 a day", "374 kWh 17.8 a day"]
+}
+
+test "a reading that's far too high is doubted, but counts once the owner says it's right" {
+  tab = open_records()
+  add_reading(tab, "2026-11-01", "7820")
+  expect tab.is_visible("Change it to 1,820") and cells(tab, "readings", 2)[0] == "7,820 Check"
+  tab.click("It's right as it is")
+  expect question(tab) == "Your readings agree" and cells(tab, "readings", 2)[0] == "7,820"
+  tab.click("Edit 7,820 on Nov 1, 2026")
+  tab.type("The meter showed", "7821")
+  tab.click("Save")
+  expect question(tab) == "A misread digit?"
+}
+
+test "a half-filled form says what's missing, and Escape saves nothing" {
+  tab = open_records()
+  add_reading(tab, "2026-11-01", "")
+  expect problem(tab) == "Enter the number that the meter showed."
+  tab.type("The meter showed", "1820")
+  tab.type("Date", "2062-11-01")
+  tab.click("Save")
+  expect problem(tab) == "Check the date of the reading, which is in the future."
+  tab.type("Date", "1926-11-01")
+  expect problem(tab) == ""
+  tab.click("Save")
+  expect problem(tab) == "Check the year in the date of the reading."
+  tab.press("escape")
+  expect tab.count(css("dialog")) == 0 and cells(tab, "readings", 1).size == 15
+}
+
+test "a deleted reading can be taken back, but not at the cost of a later change" {
+  tab = open_records()
+  tab.click("Edit 874 on Sep 6, 2026")
+  tab.click("Delete")
+  expect cells(tab, "readings", 1).size == 14
+  tab.click("Take it back")
+  expect cells(tab, "readings", 1).size == 15
+  tab.click("Edit 874 on Sep 6, 2026")
+  tab.click("Delete")
+  tab.click("Trust 371 on Aug 2, 2026")
+  tab.click("Take it back")
+  expect cells(tab, "readings", 1).size == 14 and not tab.is_checked("Trust 371 on Aug 2, 2026")
+}

@@ -1,0 +1,31 @@
+// Which screen is showing, and which form is open over it.
+import locale
+import ./rules/days { Day, day_of }
+import ./rules/readings { Reader, Reading }
+import ./state
+
+pub table Screen | label: Str {
+  overview       | "Fair total"
+  records        | "Readings & bills"
+}
+
+pub type Form = new_reading(day: Day, reader: Reader) | reading(Reading)
+
+pub var screen = Screen.overview
+pub var form: Form? = none
+
+pub fn show(next: Screen) { @screen = next }
+
+pub fn open(take next: Form) { @form = next }
+
+// A question's own copy of a reading may have earlier suggestions in it, so this goes by the id.
+pub fn edit_reading(id: Int) {
+  if state.household.readings.get(id) is some(reading) { open(:reading(reading)) }
+}
+
+pub fn close_form() { @form = none }
+
+pub fn today() -> Day {
+  date = locale.local_date(Clock.now()) else panic("the clock has no date")
+  day_of(date) else panic("the clock is far off")
+}

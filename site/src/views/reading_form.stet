@@ -1,0 +1,78 @@
+import time
+import ../rules/days { Day, date_of }
+import ../rules/entries { mistake, past_day }
+import ../rules/readings { Dial, Event, Reader, Reading }
+import ../screens
+import ../state
+import ./form_dialog { FormDialog }
+
+// With no `saved` reading it adds one, starting from the given day and reader.
+pub view ReadingForm(saved: Reading?, day: Day, reader: Reader) {
+  var date: time.Date? = date_of(day)
+  var dial: Dial? = saved?.dial
+  var read_by = reader
+  var what_happened: Event = saved?.event else :nothing
+  var note: Text = saved?.note else ""
+  var problem = ""
+
+  fn entered() -> Reading {
+    Reading {
+      id: saved?.id else 0,
+      day: past_day(@date, "the date of the reading", screens.today()),
+      dial: @dial else fail mistake("Enter the number that the meter showed."),
+      reader: @read_by,
+      event: @what_happened,
+      note: @note.trim(),
+    }
+  }
+
+  fn save() {
+    reading = entered() catch e {
+      @problem = e.message
+      return
+    }
+
+    is_new = saved is none
+    state.change(it => if is_new { it.readings.add(reading) } else { it.readings.amend(reading) })
+    screens.close_form()
+  }
+
+  fn delete(id: Int) {
+    state.change(it => it.readings.remove(id))
+    state.offer_undo("The reading is deleted.")
+    screens.close_form()
+  }
+
+  <FormDialog
+    title={if saved is none { "Add a reading" } else { "Edit a reading" }}
+    problem={edit @problem}
+    on.submit={save()}
+  >
+    view buttons() {
+      if saved is some(reading) {
+        <button type="button" class="ghost danger" on.click={delete(reading.id)}>"Delete"</button>
+      }
+    }
+    <div class="fields">
+      <label>"Date" <input type="date" value={edit @date}/></label>
+      <label>"The meter showed" <input inputmode="numeric" autofocus value={edit @dial}/></label>
+    </div>
+    <p class="hint">"Leave out any tenths, and never enter an estimate from a bill."</p>
+    <label>
+      "Read by"
+      <select value={edit @read_by}>
+        <option value="household">"Me"</option>
+        <option value="utility">"The utility, as an actual read"</option>
+      </select>
+    </label>
+    <label>
+      "Since the reading before"
+      <select value={edit @what_happened}>
+        <option value="nothing">"Nothing unusual happened"</option>
+        <option value="rollover">"The dial rolled over to zero"</option>
+        <option value="new_meter">"The meter was replaced"</option>
+      </select>
+    </label>
+    <label>"Note" <input maxlength="80" placeholder="Optional" value={edit @note}/></label>
+  </FormDialog>
+}
