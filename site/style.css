@@ -102,3 +102,6 @@ dialog h2 { margin: 0; font-size: 1.35rem; }
 .form-dialog footer > .ghost { margin-right: auto; }
 .fields { display: grid; grid-template-columns: repeat(auto-fit, minmax(8.5rem, 1fr)); gap: 0.8rem; align-items: start; }
 .hint { margin: -0.4rem 0 0; color: var(--muted-foreground); font-size: 0.85rem; }
+
+.halves { display: grid; grid-template-columns: minmax(0, 6fr) minmax(0, 5fr); gap: 1.1rem; align-items: start; }
+@media (max-width: 1100px) { .halves { grid-template-columns: minmax(0, 1fr); } }

@@ -4,6 +4,7 @@ import widgets/toasts
 import widgets/tooltips
 import ./screens { Screen }
 import ./state
+import ./views/bill_form { BillForm }
 import ./views/overview { Overview }
 import ./views/reading_form { ReadingForm }
 import ./views/records { Records }
@@ -43,6 +44,8 @@ view OpenForm() {
 
   match open {
     :new_reading(day, reader) => <ReadingForm key={day} saved={none} day={day} reader={reader}/>
+    :new_bill(from) => <BillForm key={from else -1} saved={none} from={from}/>
+    :bill(bill) => <BillForm key={bill.from} saved={bill} from={bill.from}/>
     :reading(reading) => <ReadingForm
       key={reading.id}
       saved={reading}

@@ -37,3 +37,16 @@ pub fn add_reading(tab: BrowserTab, date: Str, dial: Str) {
 }
 
 pub fn problem(tab: BrowserTab) -> Text { tab.texts(css("dialog [role=alert]")).join("") }
+
+pub fn open_records() -> BrowserTab {
+  tab = open_checked_example()
+  tab.click("Readings & bills")
+  tab
+}
+
+// Fills in the open form, apart from the start date.
+pub fn fill_bill(tab: BrowserTab, end: Str, units: Str, charged: Str) {
+  tab.type("End date", end)
+  tab.type("Use billed (kWh)", units)
+  tab.type("Amount charged", charged)
+}

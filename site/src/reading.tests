@@ -1,14 +1,8 @@
 // Entering readings, and choosing which to trust.
-import test_tabs { BrowserTab, css }
-import ./browsing { add_reading, cells, headline, open_checked_example, problem, question }
+import test_tabs { css }
+import ./browsing { add_reading, cells, headline, open_records, problem, question }
 
 with test_tabs
-
-fn open_records() -> BrowserTab {
-  tab = open_checked_example()
-  tab.click("Readings & bills")
-  tab
-}
 
 test "readings are listed newest first, each with the use since the last" {
   tab = open_records()

@@ -1,5 +1,6 @@
 // Which screen is showing, and which form is open over it.
 import locale
+import ./rules/bills { Bill }
 import ./rules/days { Day, day_of }
 import ./rules/readings { Reader, Reading }
 import ./state
@@ -9,7 +10,11 @@ pub table Screen | label: Str {
   records        | "Readings & bills"
 }
 
-pub type Form = new_reading(day: Day, reader: Reader) | reading(Reading)
+pub type Form =
+  | new_reading(day: Day, reader: Reader)
+  | reading(Reading)
+  | new_bill(from: Day?)
+  | bill(Bill)
 
 pub var screen = Screen.overview
 pub var form: Form? = none
@@ -22,6 +27,8 @@ pub fn open(take next: Form) { @form = next }
 pub fn edit_reading(id: Int) {
   if state.household.readings.get(id) is some(reading) { open(:reading(reading)) }
 }
+
+pub fn add_bill() { open(:new_bill(state.household.bills.all.last()?.to)) }
 
 pub fn close_form() { @form = none }
 

@@ -2,6 +2,8 @@
 import storage
 import extra/undo
 import widgets/toasts
+import ./rules/bills { Bill }
+import ./rules/days { Day }
 import ./rules/example { example }
 import ./rules/household { Household }
 import ./rules/questions { Fix, Question, fixed }
@@ -51,6 +53,13 @@ pub fn dismiss(question: Question) {
   change(it => {
     it.readings.confirm(question.from.id)
     it.readings.confirm(question.to.id)
+  })
+}
+
+pub fn save_bill(bill: Bill, replacing: Day?) {
+  change(it => {
+    if replacing is some(from) { it.bills.remove(from) }
+    it.bills.add(bill)
   })
 }
 

@@ -1,10 +1,12 @@
 // The owner's readings, beside the utility's bills.
+import ./bill_table { BillTable }
 import ./questions { Questions }
 import ./reading_table { ReadingTable }
 
 pub view Records() {
-  <div class="beside">
+  <Questions/>
+  <div class="halves">
     <ReadingTable/>
-    <Questions/>
+    <BillTable/>
   </div>
 }

@@ -1,0 +1,61 @@
+// The bills, as the utility sent them.
+import fields
+import icons { Icon }
+import time
+import extra/data_table { column }
+import ../rules/bills { Bill }
+import ../rules/days { date_of }
+import ../rules/wording { money, month_of, period, quantity }
+import ../screens
+import ../state
+
+data Row { start: time.Date, bill: Bill }
+Row is fields.Fields
+
+pub view BillTable() {
+  live columns = [
+    column("start", "Period"),
+    column("bill.units", "Use billed"),
+    column("bill.charged", "Charged"),
+    data_table.actions_column("Edit"),
+  ]
+  live rows = state.household.bills.all.map(bill => Row { start: date_of(bill.from), bill })
+  live table = data_table.table(@rows, row => "{row.start}", @columns, default_sort: "-start")
+
+  <section class="panel" id="bills">
+    <header>
+      <h2>"Bills"</h2>
+      <button on.click={screens.add_bill()}><Icon name={icons.plus}/>"Add a bill"</button>
+    </header>
+    <data_table.Table
+      table={@table}
+      label="Bills"
+      empty="No bills yet. Start with the first one that was estimated."
+    >
+      view cell(row, field) { <Cell bill={row.bill} field={field}/> }
+    </data_table.Table>
+    if @table.page_count > 1 { <data_table.Footer table={@table} label="Pages of bills"/> }
+  </section>
+}
+
+view Cell(bill: Bill, field: Str) {
+  match field {
+    "start" => <span class="titled">
+      {month_of(bill)}<small>{period(bill.from, bill.to)}</small>
+    </span>
+    "bill.units" => <span class="titled figures">
+      {quantity(bill.units, state.account)}
+      <small>
+        if bill.is_estimated { "estimated" } else { <b>"actual read"</b> }
+      </small>
+    </span>
+    "bill.charged" => <b>{money(bill.charged, state.account)}</b>
+    else => <button
+      class="ghost icon"
+      aria-label="Edit the bill for {period(bill.from, bill.to)}"
+      on.click={screens.open(:bill(bill))}
+    >
+      <Icon name={icons.pencil}/>
+    </button>
+  }
+}
