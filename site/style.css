@@ -91,7 +91,7 @@ p[data-tier]::before {
 }
 
 .titled.figures { justify-items: end; }
-.titled .note { max-width: 11rem; overflow: hidden; text-overflow: ellipsis; white-space: nowrap; }
+.titled .note { width: max-content; max-width: 11.5rem; white-space: normal; overflow-wrap: anywhere; }
 .aside { color: var(--muted-foreground); font-weight: 400; text-decoration: line-through; }
 
 .screen { display: grid; grid-template-columns: minmax(0, 1fr); gap: 1.1rem; padding: 0; }
@@ -99,7 +99,7 @@ p[data-tier]::before {
 .form-dialog { width: min(31rem, 100% - 2rem); }
 dialog h2 { margin: 0; font-size: 1.35rem; }
 .form-dialog footer { display: flex; flex-wrap: wrap; justify-content: end; }
-.form-dialog footer > .ghost { margin-right: auto; }
+.form-dialog footer > .apart { margin-right: auto; }
 .fields { display: grid; grid-template-columns: repeat(auto-fit, minmax(8.5rem, 1fr)); gap: 0.8rem; align-items: start; }
 .hint { margin: -0.4rem 0 0; color: var(--muted-foreground); font-size: 0.85rem; }
 

@@ -1,6 +1,6 @@
 // Entering readings, and choosing which to trust.
 import test_tabs { css }
-import ./browsing { add_reading, cells, headline, open_records, problem, question }
+import ./browsing { add_reading, cells, headline, open_records, percent, problem, question }
 
 with test_tabs
 
@@ -69,4 +69,16 @@ test "a deleted reading can be taken back, but not at the cost of a later change
   tab.click("Trust 371 on Aug 2, 2026")
   tab.click("Take it back")
   expect cells(tab, "readings", 1).size == 14 and not tab.is_checked("Trust 371 on Aug 2, 2026")
+}
+
+// The chart is 370 days wide and 8,000 kWh high. July 7 is day 274, when 6,082 kWh had been used.
+test "on the chart, the bills fall behind the meter until the catch-up" {
+  tab = open_records()
+  dot = css(".dot[aria-label='3,296 on Jul 7, 2026']")
+  expect (percent(tab, dot, "left"), percent(tab, dot, "bottom")) == (74.05, 76.03)
+  expect tab.attribute(css("polyline.billed:nth-of-type(9)"), "points") == "65.14,57.41 74.05,23.97"
+  expect tab.texts(css(".dot span")) == ["Rollover", "New meter"]
+  expect tab.count(css("polyline.unmeasured")) == 0
+  tab.click("Trust 3,296 on Jul 7, 2026")
+  expect tab.count(css("polyline.unmeasured")) == 1 and tab.count(css(".dot")) == 14
 }

@@ -35,7 +35,7 @@ fn reading(date: Str, dial: Dial, reader: Reader = :household, note: Str = "") -
 fn readings() -> List<Reading> {
   [
     reading("2025-10-06", 97_214, reader: :utility),
-    reading("2025-11-05", 97_776, reader: :utility, note: "Before the gate was locked"),
+    reading("2025-11-05", 97_776, reader: :utility, note: "Gate still open"),
     reading("2025-11-23", 98_187),
     reading("2025-12-14", 97_842, note: "By flashlight"),
     reading("2026-01-11", 99_561),
@@ -45,7 +45,7 @@ fn readings() -> List<Reading> {
     reading("2026-05-10", 2441),
     reading("2026-06-07", 2878),
     reading("2026-07-07", 3296, reader: :utility, note: "From the catch-up bill"),
-    reading("2026-07-07", 0, reader: :utility, note: "From a tag on the meter"),
+    reading("2026-07-07", 0, reader: :utility, note: "From the meter's tag"),
     reading("2026-08-02", 371),
     reading("2026-09-06", 874),
     reading("2026-10-11", 1446),

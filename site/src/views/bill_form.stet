@@ -60,9 +60,11 @@ pub view BillForm(saved: Bill?, from: Day?) {
   >
     view buttons() {
       if saved is some(bill) {
-        <button type="button" class="ghost danger" on.click={delete(bill.from)}>"Delete"</button>
+        <button type="button" class="ghost danger apart" on.click={delete(bill.from)}>
+          "Delete"
+        </button>
       } else {
-        <button type="button" class="ghost" on.click={save(true)}>"Save and add the next"</button>
+        <button type="button" class="apart" on.click={save(true)}>"Save and add the next"</button>
       }
     }
     <div class="fields">

@@ -50,7 +50,9 @@ pub view ReadingForm(saved: Reading?, day: Day, reader: Reader) {
   >
     view buttons() {
       if saved is some(reading) {
-        <button type="button" class="ghost danger" on.click={delete(reading.id)}>"Delete"</button>
+        <button type="button" class="ghost danger apart" on.click={delete(reading.id)}>
+          "Delete"
+        </button>
       }
     }
     <div class="fields">

@@ -2,9 +2,13 @@
 import ./bill_table { BillTable }
 import ./questions { Questions }
 import ./reading_table { ReadingTable }
+import ./running_chart { RunningChart }
 
 pub view Records() {
-  <Questions/>
+  <div class="beside">
+    <RunningChart/>
+    <Questions/>
+  </div>
   <div class="halves">
     <ReadingTable/>
     <BillTable/>
