@@ -6,6 +6,8 @@ import ./screens { Screen }
 import ./state
 import ./views/bill_form { BillForm }
 import ./views/overview { Overview }
+import ./views/rate_form { RateForm }
+import ./views/rate_list { RateList }
 import ./views/reading_form { ReadingForm }
 import ./views/records { Records }
 import ./views/verdict { Verdict }
@@ -30,6 +32,7 @@ view Page() {
         match screens.screen {
           :overview => <Overview/>
           :records => <Records/>
+          :rates => <RateList/>
         }
       </tabs.Panel>
     </main>
@@ -46,6 +49,12 @@ view OpenForm() {
     :new_reading(day, reader) => <ReadingForm key={day} saved={none} day={day} reader={reader}/>
     :new_bill(from) => <BillForm key={from else -1} saved={none} from={from}/>
     :bill(bill) => <BillForm key={bill.from} saved={bill} from={bill.from}/>
+    :new_rate => {
+      latest = state.household.rates.all.last()
+      from = if latest is none { state.household.bills.all.first()?.from } else { none }
+      <RateForm key="new" saved={none} like={latest} from={from}/>
+    }
+    :rate(rate) => <RateForm key={rate.from} saved={rate} like={rate} from={rate.from}/>
     :reading(reading) => <ReadingForm
       key={reading.id}
       saved={reading}

@@ -2,12 +2,14 @@
 import locale
 import ./rules/bills { Bill }
 import ./rules/days { Day, day_of }
+import ./rules/rates { Rate }
 import ./rules/readings { Reader, Reading }
 import ./state
 
 pub table Screen | label: Str {
   overview       | "Fair total"
   records        | "Readings & bills"
+  rates          | "Rates"
 }
 
 pub type Form =
@@ -15,6 +17,8 @@ pub type Form =
   | reading(Reading)
   | new_bill(from: Day?)
   | bill(Bill)
+  | new_rate
+  | rate(Rate)
 
 pub var screen = Screen.overview
 pub var form: Form? = none

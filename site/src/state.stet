@@ -4,10 +4,13 @@ import extra/undo
 import widgets/toasts
 import ./rules/bills { Bill }
 import ./rules/days { Day }
+import ./rules/entries { mistake }
 import ./rules/example { example }
 import ./rules/household { Household }
 import ./rules/questions { Fix, Question, fixed }
+import ./rules/rates { Rate }
 import ./rules/statement { Statement }
+import ./rules/wording { date, period }
 
 var history = undo.History<Household>.new(max_steps: 200)
 
@@ -59,7 +62,18 @@ pub fn dismiss(question: Question) {
 pub fn save_bill(bill: Bill, replacing: Day?) {
   change(it => {
     if replacing is some(from) { it.bills.remove(from) }
-    it.bills.add(bill)
+    it.bills.add(bill) catch e {
+      fail mistake("That overlaps the bill for {period(e.other.from, e.other.to)}.")
+    }
+  })
+}
+
+pub fn save_rate(rate: Rate, replacing: Day?) {
+  change(it => {
+    if replacing is some(from) { it.rates.remove(from) }
+    if not it.rates.add(rate) {
+      fail mistake("Another rate already starts on {date(rate.from)}.")
+    }
   })
 }
 

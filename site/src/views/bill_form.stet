@@ -4,7 +4,7 @@ import ../rules/bills { Bill, BilledUnits }
 import ../rules/days { Day, date_of }
 import ../rules/entries { mistake, past_day }
 import ../rules/money { Amount }
-import ../rules/wording { month_of, period }
+import ../rules/wording { month_of }
 import ../screens
 import ../state
 import ./form_dialog { FormDialog }
@@ -32,16 +32,8 @@ pub view BillForm(saved: Bill?, from: Day?) {
   }
 
   fn save(adds_another: Bool) {
-    bill = entered() catch e {
-      @problem = e.message
-      return
-    }
-
-    state.save_bill(bill, replacing: saved?.from) catch e {
-      @problem = "That overlaps the bill for {period(e.other.from, e.other.to)}."
-      return
-    }
-
+    bill = entered()
+    state.save_bill(bill, replacing: saved?.from)
     if not adds_another { return screens.close_form() }
     toasts.show("The bill for {month_of(bill)} is saved.", kind: :success, duration: 2s)
     screens.open(:new_bill(bill.to))
@@ -56,7 +48,7 @@ pub view BillForm(saved: Bill?, from: Day?) {
   <FormDialog
     title={if saved is none { "Add a bill" } else { "Edit a bill" }}
     problem={edit @problem}
-    on.submit={save(false)}
+    on.submit={save(false) catch e { @problem = e.message }}
   >
     view buttons() {
       if saved is some(bill) {
@@ -64,7 +56,9 @@ pub view BillForm(saved: Bill?, from: Day?) {
           "Delete"
         </button>
       } else {
-        <button type="button" class="apart" on.click={save(true)}>"Save and add the next"</button>
+        <button type="button" class="apart" on.click={save(true) catch e { @problem = e.message }}>
+          "Save and add the next"
+        </button>
       }
     }
     <div class="fields">

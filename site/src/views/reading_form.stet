@@ -27,11 +27,7 @@ pub view ReadingForm(saved: Reading?, day: Day, reader: Reader) {
   }
 
   fn save() {
-    reading = entered() catch e {
-      @problem = e.message
-      return
-    }
-
+    reading = entered()
     is_new = saved is none
     state.change(it => if is_new { it.readings.add(reading) } else { it.readings.amend(reading) })
     screens.close_form()
@@ -46,7 +42,7 @@ pub view ReadingForm(saved: Reading?, day: Day, reader: Reader) {
   <FormDialog
     title={if saved is none { "Add a reading" } else { "Edit a reading" }}
     problem={edit @problem}
-    on.submit={save()}
+    on.submit={save() catch e { @problem = e.message }}
   >
     view buttons() {
       if saved is some(reading) {
