@@ -105,3 +105,9 @@ dialog h2 { margin: 0; font-size: 1.35rem; }
 
 .halves { display: grid; grid-template-columns: minmax(0, 6fr) minmax(0, 5fr); gap: 1.1rem; align-items: start; }
 @media (max-width: 1100px) { .halves { grid-template-columns: minmax(0, 1fr); } }
+
+.tab-row { display: flex; flex-wrap: wrap-reverse; align-items: center; gap: 0.5rem 1rem; }
+.tab-row [role="tablist"] { flex: 1 1 auto; border: 0; box-shadow: none; }
+.tab-row [role="tab"] { font-size: 1rem; }
+.example-note { display: flex; flex-wrap: wrap; align-items: center; gap: 0.3rem 0.7rem; margin: 0; }
+.example-note button { background: var(--lamp); color: var(--water); font-weight: 600; }

@@ -1,67 +1,78 @@
+// The page's frame: the result on top, and one screen at a time under it.
 import icons { Icon }
+import site
+import widgets/dialog
+import widgets/shortcuts { Command }
 import widgets/tabs
 import widgets/toasts
 import widgets/tooltips
 import ./screens { Screen }
 import ./state
-import ./views/bill_form { BillForm }
+import ./views/file_menu { ExampleNote, FileMenu }
+import ./views/open_form { OpenForm }
 import ./views/overview { Overview }
-import ./views/rate_form { RateForm }
 import ./views/rate_list { RateList }
-import ./views/reading_form { ReadingForm }
 import ./views/records { Records }
 import ./views/verdict { Verdict }
 
+const config = site.Config { base: "./" }
+
+type Shortcut = undo | redo
+
 view Page() {
-  <div class="page">
+  live commands = [
+    Command { id: Shortcut.undo, label: "Undo", keys: "mod+z" },
+    Command { id: Shortcut.redo, label: "Redo", keys: "mod+shift+z" },
+  ]
+  var listener = shortcuts.Listener()
+
+  <div class="page" on.keydown={if @listener.press(event, @commands) is some(id) { run(id) }}>
     <div class="masthead">
       <Bar/>
       <Verdict/>
     </div>
     <main class="content">
-      <tabs.Tabs
-        id="screens"
-        aria-label="Screens"
-        items={Screen.all}
-        selected={screens.screen}
-        on.select={screens.show(value)}
-      >
-        view label(screen) { {screen.label} }
-      </tabs.Tabs>
-      <tabs.Panel id="screens" class="screen">
-        match screens.screen {
-          :overview => <Overview/>
-          :records => <Records/>
-          :rates => <RateList/>
-        }
-      </tabs.Panel>
+      if state.is_unreadable {
+        <p class="alert danger" role="alert">
+          "What was saved in this browser can't be read, so this is the example. Open a backup if you have one."
+        </p>
+      }
+      <Screens/>
     </main>
     <OpenForm/>
+    <dialog.ConfirmDialog/>
     <toasts.ToastList/>
     <tooltips.Tooltips/>
   </div>
 }
 
-view OpenForm() {
-  open = screens.form else return
-
-  match open {
-    :new_reading(day, reader) => <ReadingForm key={day} saved={none} day={day} reader={reader}/>
-    :new_bill(from) => <BillForm key={from else -1} saved={none} from={from}/>
-    :bill(bill) => <BillForm key={bill.from} saved={bill} from={bill.from}/>
-    :new_rate => {
-      latest = state.household.rates.all.last()
-      from = if latest is none { state.household.bills.all.first()?.from } else { none }
-      <RateForm key="new" saved={none} like={latest} from={from}/>
-    }
-    :rate(rate) => <RateForm key={rate.from} saved={rate} like={rate} from={rate.from}/>
-    :reading(reading) => <ReadingForm
-      key={reading.id}
-      saved={reading}
-      day={reading.day}
-      reader={reading.reader}
-    />
+fn run(shortcut: Shortcut) {
+  match shortcut {
+    :undo => state.undo_change()
+    :redo => state.redo_change()
   }
+}
+
+view Screens() {
+  <div class="tab-row">
+    <tabs.Tabs
+      id="screens"
+      aria-label="Screens"
+      items={Screen.all}
+      selected={screens.screen}
+      on.select={screens.show(value)}
+    >
+      view label(screen) { {screen.label} }
+    </tabs.Tabs>
+    <ExampleNote/>
+  </div>
+  <tabs.Panel id="screens" class="screen">
+    match screens.screen {
+      :overview => <Overview/>
+      :records => <Records/>
+      :rates => <RateList/>
+    }
+  </tabs.Panel>
 }
 
 view Bar() {
@@ -85,5 +96,6 @@ view Bar() {
     >
       <Icon name={icons.redo_2}/>
     </button>
+    <FileMenu/>
   </header>
 }

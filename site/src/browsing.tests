@@ -50,3 +50,36 @@ pub fn fill_bill(tab: BrowserTab, end: Str, units: Str, charged: Str) {
   tab.type("Use billed (kWh)", units)
   tab.type("Amount charged", charged)
 }
+
+pub fn open_empty() -> BrowserTab {
+  tab = open_tab("/")
+  tab.click("Start with my own bills")
+  tab
+}
+
+// Two bills of 30 days. The first guessed 50 of 300 kWh, and the second caught up. The first 300
+// kWh of a bill cost 10 cents each, and the rest cost 50.
+pub fn open_own_bills() -> BrowserTab {
+  tab = open_empty()
+  add_reading(tab, "2026-01-01", "1000")
+  add_reading(tab, "2026-03-02", "1600")
+  tab.click("Add a bill")
+  tab.type("Start date", "2026-01-01")
+  fill_bill(tab, "2026-01-31", "50", "5")
+  tab.click("Save and add the next")
+  fill_bill(tab, "2026-03-02", "550", "155")
+  tab.click("The utility estimated this bill")
+  tab.click("Save")
+  tab.click("Add a rate")
+  tab.type("Price of tier 1", "0.10")
+  tab.click("Add a tier")
+  tab.type("Use in tier 1", "300")
+  tab.type("Price of tier 2", "0.50")
+  tab.click("Save")
+  tab
+}
+
+pub fn choose(tab: BrowserTab, item: Str) {
+  tab.click("More")
+  tab.click(item)
+}

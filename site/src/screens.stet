@@ -19,6 +19,7 @@ pub type Form =
   | bill(Bill)
   | new_rate
   | rate(Rate)
+  | backup
 
 pub var screen = Screen.overview
 pub var form: Form? = none
@@ -31,6 +32,8 @@ pub fn open(take next: Form) { @form = next }
 pub fn edit_reading(id: Int) {
   if state.household.readings.get(id) is some(reading) { open(:reading(reading)) }
 }
+
+pub fn add_reading() { open(:new_reading(today(), :household)) }
 
 pub fn add_bill() { open(:new_bill(state.household.bills.all.last()?.to)) }
 

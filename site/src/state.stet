@@ -21,6 +21,7 @@ pub live household = @saved.value
 pub live account = @household.account
 pub live review = questions.review(@household.readings.all, @household.bills.all)
 pub live statement = Statement.of(@household.bills, @review.timeline, @household.rates)
+pub live is_unreadable = @saved.is_unreadable
 pub live can_undo = @history.can_undo()
 pub live can_redo = @history.can_redo()
 

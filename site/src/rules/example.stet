@@ -1,7 +1,7 @@
 // A made-up year for a first visit. The utility guessed low all winter, then got past the gate to
 // replace the meter, and billed the rest in one month, just after its prices rose.
 import ./bills { Bill, BilledUnits }
-import ./days { on }
+import ./days { Day, on }
 import ./household { Account, Household }
 import ./money { Amount }
 import ./rates { Block, Rate }
@@ -94,4 +94,16 @@ fn rates() -> List<Rate> {
       tax: 6,
     },
   ]
+}
+
+// Whether replacing this would lose anything but answers to the example's questions.
+pub fn has_own_entries(household: Household) -> Bool {
+  plain = if household.is_example { example() } else { Household.empty() }
+  as_entered(household) != as_entered(plain)
+    or (household.account, household.bills, household.rates)
+      != (plain.account, plain.bills, plain.rates)
+}
+
+fn as_entered(household: Household) -> List<(Day, Dial)> {
+  household.readings.all.map(it => (it.day, it.first_written else it.dial))
 }

@@ -121,6 +121,7 @@ pub fn Statement.of(bills: Bills, timeline: Timeline, rates: Rates) -> Statement
   Statement { lines: bills.all.map(bill => line_for(bill, timeline, rates)) }
 }
 
+pub fn Statement.has_result(self) -> Bool { @lines.any(line => line.is_repriced()) }
 pub fn Statement.charged(self) -> Money { @lines.sum(line => line.bill.charged) }
 pub fn Statement.fair(self) -> Money { @lines.sum(line => line.fair()) }
 pub fn Statement.correction(self) -> Money { @fair() - @charged() }

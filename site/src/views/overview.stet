@@ -1,6 +1,7 @@
 // The first screen: what's fair, and why.
 import ../rules/days { Day }
 import ../state
+import ./first_steps { FirstSteps }
 import ./months { MonthTable }
 import ./questions { Questions }
 import ./tier_chart { TierChart }
@@ -10,11 +11,16 @@ pub view Overview() {
   // The first day of the bill whose sums are showing.
   var opened: Day? = none
 
-  <div class="beside">
-    <TierChart on.open={@opened = value}/>
+  if not state.statement.has_result() { <FirstSteps/> }
+  if not state.statement.lines.is_empty() {
+    <div class="beside">
+      <TierChart on.open={@opened = value}/>
+      <Questions/>
+    </div>
+    <MonthTable on.open={@opened = value}/>
+  } else if not state.review.questions.is_empty() {
     <Questions/>
-  </div>
-  <MonthTable on.open={@opened = value}/>
+  }
   if state.statement.lines.first_where(line => line.bill.from == @opened) is some(line) {
     <Workings line={line} on.close={@opened = none}/>
   }

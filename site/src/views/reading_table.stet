@@ -41,7 +41,7 @@ pub view ReadingTable() {
   <section class="panel" id="readings">
     <header>
       <h2>"Readings"</h2>
-      <button on.click={screens.open(:new_reading(screens.today(), :household))}>
+      <button on.click={screens.add_reading()}>
         <Icon name={icons.plus}/>"Add a reading"
       </button>
     </header>

@@ -6,7 +6,7 @@ import ./harbor { Harbor }
 pub view Verdict() {
   <section class="verdict" aria-label="Result">
     <div class="words" aria-live="polite">
-      if state.statement.lines.any(line => line.is_repriced()) { <Result/> } else { <Welcome/> }
+      if state.statement.has_result() { <Result/> } else { <Welcome/> }
     </div>
     <Harbor/>
   </section>

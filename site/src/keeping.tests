@@ -1,0 +1,68 @@
+// Starting afresh, and not losing what's been entered.
+import test_tabs { css, open_tab }
+import ./browsing {
+  choose, headline, open_checked_example, open_empty, open_own_bills, problem, totals,
+}
+
+with test_tabs
+
+test "every screen says what to do when there's nothing in it" {
+  tab = open_empty()
+  expect headline(tab) == "What should your bills have been?"
+  expect tab.texts(css(".first-steps h2")) == ["Your readings", "The bills", "The rates"]
+  tab.click("Readings & bills")
+  expect tab.is_visible("No readings yet. Any two will make a start.")
+  expect tab.is_visible("Add two readings or a bill, and they'll be drawn here.")
+  tab.click("Rates")
+  expect tab.is_visible("No rates yet. Start with the one on your earliest bill.")
+}
+
+test "a household's own readings, bills and rate give its fair total, and outlast a reload" {
+  tab = open_own_bills()
+  tab.reload()
+  expect headline(tab) == "You were overcharged $100.00"
+  expect totals(tab) == ["$160.00", "for 600 kWh", "$60.00", "for 600 kWh"]
+  expect tab.count(css(".first-steps, .example-note")) == 0
+}
+
+test "the page asks before it replaces someone's own entries, and the keys undo that" {
+  tab = open_own_bills()
+  choose(tab, "Show the example")
+  tab.click("Cancel")
+  expect headline(tab) == "You were overcharged $100.00"
+  choose(tab, "Show the example")
+  tab.click("Replace")
+  expect headline(tab) == "You were probably overcharged $331.91"
+  tab.press("ctrl+z")
+  expect headline(tab) == "You were overcharged $100.00"
+  tab.press("ctrl+shift+z")
+  expect tab.count(css(".example-note")) == 1
+}
+
+test "a backup brings everything to another browser" {
+  tab = open_checked_example()
+  choose(tab, "Save a backup")
+  other = open_tab("/", browser: "laptop")
+  other.add_file("mine.json", "application/json", tab.downloads()[0].body)
+  choose(other, "Open a backup…")
+  other.drop_files(css(".drop-zone"), ["mine.json"])
+  expect headline(other) == "You were overcharged $331.91"
+  expect other.stored(:local, "household") == tab.stored(:local, "household")
+}
+
+test "a backup whose bills overlap is refused" {
+  tab = open_checked_example()
+  choose(tab, "Save a backup")
+  damaged = tab.downloads()[0].text().replace(`"to":20397`, `"to":20398`)
+  tab.add_file("damaged.json", "application/json", damaged.bytes)
+  choose(tab, "Open a backup…")
+  tab.drop_files(css(".drop-zone"), ["damaged.json"])
+  expect problem(tab) == "That isn't a backup from this page, or it's been damaged."
+}
+
+test "saved data that can't be read isn't passed over in silence" {
+  tab = open_tab("/")
+  tab.store(:local, "household", "nonsense")
+  tab.reload()
+  expect tab.has_text(css("main > .alert"), "can't be read")
+}
