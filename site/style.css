@@ -5,13 +5,18 @@
 :root {
   --font-heading: "Iowan Old Style", "Palatino Linotype", Palatino, Georgia, "Liberation Serif", serif;
   --radius: 10px;
-  --paper: light-dark(#f0ece2, #070d0f);
+  --paper: #f0ece2;
   --panel: var(--background);
   --water: #0c3b45;
   --mist: #b5d3d3;
   --lamp: #f6c667;
   --hatch: color-mix(in srgb, var(--panel) 72%, transparent);
-  --credit: light-dark(#12714a, #6fd6a3);
+  --credit: #12714a;
+  --caution: #9a4a06;
+}
+
+@media screen and (prefers-color-scheme: dark) {
+  :root { --paper: #071417; --credit: #6fd6a3; --caution: var(--lamp); }
 }
 
 body { background: var(--paper); }

@@ -3,7 +3,7 @@ import locale
 import ./rules/bills { Bill }
 import ./rules/days { Day, day_of }
 import ./rules/rates { Rate }
-import ./rules/readings { Reader, Reading }
+import ./rules/readings { Mark, Reader, Reading }
 import ./state
 
 pub table Screen | label: Str {
@@ -17,8 +17,9 @@ pub type Form =
   | reading(Reading)
   | new_bill(from: Day?)
   | bill(Bill)
-  | new_rate
+  | new_rate(from: Day?)
   | rate(Rate)
+  | changeover(last_seen: Mark, first_seen: Mark)
   | backup
 
 pub var screen = Screen.overview
@@ -36,6 +37,12 @@ pub fn edit_reading(id: Int) {
 pub fn add_reading() { open(:new_reading(today(), :household)) }
 
 pub fn add_bill() { open(:new_bill(state.household.bills.all.last()?.to)) }
+
+// The first rate has to reach back to the first bill.
+pub fn add_rate() {
+  is_first = state.household.rates.all.is_empty()
+  open(:new_rate(if is_first { state.household.bills.all.first()?.from } else { none }))
+}
 
 pub fn close_form() { @form = none }
 

@@ -7,6 +7,7 @@ import ./rules/days { Day }
 import ./rules/entries { mistake }
 import ./rules/example { example }
 import ./rules/household { Household }
+import ./rules/loose_ends { find_loose_ends }
 import ./rules/questions { Fix, Question, fixed }
 import ./rules/rates { Rate }
 import ./rules/statement { Statement }
@@ -21,6 +22,7 @@ pub live household = @saved.value
 pub live account = @household.account
 pub live review = questions.review(@household.readings.all, @household.bills.all)
 pub live statement = Statement.of(@household.bills, @review.timeline, @household.rates)
+pub live loose_ends = find_loose_ends(@statement.lines, @review.timeline.marks)
 pub live is_unreadable = @saved.is_unreadable
 pub live can_undo = @history.can_undo()
 pub live can_redo = @history.can_redo()

@@ -1,6 +1,7 @@
 // Every reading that's been entered, trusted or not.
 import json { Json }
-import ./readings { Reading }
+import ./days { Day }
+import ./readings { Dial, Mark, Reading }
 
 // In the order that they were entered. No two share an id.
 pub type Logbook { pub readonly all: List<Reading> = [] }
@@ -50,4 +51,30 @@ pub fn Logbook.set_trust(edit self, id: Int, is_trusted: Bool) {
 // Every reading, in the order that they were taken.
 pub fn Logbook.by_date(self) -> List<Reading> {
   @all.sorted_by(reading => (reading.day, reading.event == :new_meter, -reading.dial))
+}
+
+pub data Changeover { day: Day, old_last: Dial, new_first: Dial }
+
+// Pins down a replacement that was only known to be between two readings.
+pub fn Logbook.add_changeover(
+  edit self,
+  last_seen: Mark,
+  first_seen: Mark,
+  changeover: Changeover,
+) {
+  day = changeover.day
+  for reading in @by_date() {
+    is_between = last_seen.day <= reading.day <= first_seen.day and reading.id != last_seen.id
+    if is_between and reading.event == :new_meter and reading.day != day {
+      @update(Reading { ..reading, event: :nothing })
+    }
+  }
+
+  last = Reading { id: 0, day, dial: changeover.old_last, reader: :utility }
+  @add(last)
+  if day < first_seen.day {
+    @add(Reading { ..last, dial: changeover.new_first, event: :new_meter })
+  } else if @get(first_seen.id) is some(first) {
+    @update(Reading { ..first, event: :new_meter })
+  }
 }

@@ -31,7 +31,7 @@ pub view FirstSteps() {
       count={rates.size}
       needed={1}
       button="Add a rate"
-      on.add={screens.open(:new_rate)}
+      on.add={screens.add_rate()}
     >
       "The price of each tier, as your bills give it, and when that changed."
     </Step>

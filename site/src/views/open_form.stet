@@ -1,6 +1,7 @@
 import ../screens
 import ../state
 import ./bill_form { BillForm }
+import ./changeover_form { ChangeoverForm }
 import ./file_menu { BackupDialog }
 import ./rate_form { RateForm }
 import ./reading_form { ReadingForm }
@@ -12,11 +13,20 @@ pub view OpenForm() {
     :new_reading(day, reader) => <ReadingForm key={day} saved={none} day={day} reader={reader}/>
     :new_bill(from) => <BillForm key={from else -1} saved={none} from={from}/>
     :bill(bill) => <BillForm key={bill.from} saved={bill} from={bill.from}/>
-    :new_rate => {
-      latest = state.household.rates.all.last()
-      from = if latest is none { state.household.bills.all.first()?.from } else { none }
-      <RateForm key="new" saved={none} like={latest} from={from}/>
+    :new_rate(from) => {
+      rates = state.household.rates.all
+      <RateForm
+        key="new"
+        saved={none}
+        like={if from is none { rates.last() } else { rates.first() }}
+        from={from}
+      />
     }
+    :changeover(before, after) => <ChangeoverForm
+      key={after.id}
+      last_seen={before}
+      first_seen={after}
+    />
     :rate(rate) => <RateForm key={rate.from} saved={rate} like={rate} from={rate.from}/>
     :backup => <BackupDialog/>
     :reading(reading) => <ReadingForm

@@ -2,6 +2,7 @@
 import ../rules/days { Day }
 import ../state
 import ./first_steps { FirstSteps }
+import ./loose_end_list { LooseEndList }
 import ./months { MonthTable }
 import ./questions { Questions }
 import ./tier_chart { TierChart }
@@ -17,6 +18,7 @@ pub view Overview() {
       <TierChart on.open={@opened = value}/>
       <Questions/>
     </div>
+    <LooseEndList/>
     <MonthTable on.open={@opened = value}/>
   } else if not state.review.questions.is_empty() {
     <Questions/>

@@ -4,7 +4,7 @@
   display: flex;
   align-items: center;
   gap: 0.4rem;
-  color: light-dark(#9a4a06, var(--lamp));
+  color: var(--caution);
   font-size: 0.85rem;
   font-weight: 600;
 }
@@ -23,7 +23,7 @@ figcaption { margin-top: 0.25rem; color: var(--muted-foreground); font-size: 0.7
   gap: 2px;
   padding: 4px;
   border-radius: 6px;
-  background: light-dark(#14262b, #3a4a4e);
+  background: #24393e;
   font: 700 1.15rem/2rem ui-monospace, "Liberation Mono", monospace;
 }
 

@@ -25,7 +25,7 @@ view Cards() {
         <h2>"Rates"</h2>
         <p>"Copy them from your bills, and add another each time the prices changed."</p>
       </hgroup>
-      <button on.click={screens.open(:new_rate)}><Icon name={icons.plus}/>"Add a rate"</button>
+      <button on.click={screens.add_rate()}><Icon name={icons.plus}/>"Add a rate"</button>
     </header>
     if rates.is_empty() {
       <p class="empty">"No rates yet. Start with the one on your earliest bill."</p>

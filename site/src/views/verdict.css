@@ -12,6 +12,7 @@ h2 { font-size: clamp(1.7rem, 3.3vw, 2.6rem); font-weight: 400; line-height: 1.1
 h2 strong { color: var(--lamp); font-weight: 700; }
 .pitch { max-width: 36rem; color: var(--mist); font-size: 1.05rem; }
 .preview { color: var(--lamp); font-size: 0.85rem; }
+.preview button { color: inherit; font: inherit; }
 
 dl { display: flex; flex-wrap: wrap; gap: 0.5rem 2.5rem; }
 dd { display: inline; margin: 0; font-size: 1.3rem; font-weight: 600; }

@@ -1,5 +1,6 @@
 // The answer, at the top of every screen.
 import ../rules/wording { money, period, quantity }
+import ../screens
 import ../state
 import ./harbor { Harbor }
 
@@ -46,7 +47,19 @@ view Result() {
     <p class="preview">
       "A preview: some of your readings contradict each other, so this assumes the suggested fixes."
     </p>
+  } else if not state.loose_ends.is_empty() {
+    <p class="preview">
+      <button class="link" on.click={await show_loose_ends()}>
+        "{state.loose_ends.size.with_noun("loose end", "loose ends")} could change this"
+      </button>
+    </p>
   }
+}
+
+fn show_loose_ends() {
+  screens.show(:overview)
+  await next_draw()
+  Window.scroll_into_view("loose-ends")
 }
 
 view Welcome() {

@@ -1,0 +1,85 @@
+// What the page says when the records have holes in them, and mending those.
+import test_tabs { BrowserTab, css }
+import ./browsing { cells, headline, open_records, problem }
+
+with test_tabs
+
+fn loose_ends(tab: BrowserTab) -> List<Text> {
+  tab.click("Fair total")
+  tab.texts(css("#loose-ends p"))
+}
+
+fn delete(tab: BrowserTab, edit_button: Str) {
+  tab.click(edit_button)
+  tab.click("Delete")
+}
+
+test "days after the last trusted reading keep their estimate, and the page says so" {
+  tab = open_records()
+  expect loose_ends(tab) == []
+  tab.click("Readings & bills")
+  tab.click("Trust 1,446 on Oct 11, 2026")
+  expect headline(tab) == "You were overcharged $322.49"
+  tab.click("1 loose end could change this")
+  expect tab.texts(css("#loose-ends p")) == [
+    "Sep 6 – Oct 5, 2026 is after your last trusted reading, so the bills' own figures stand in.",
+  ]
+  expect cells(tab, "months", 2)[11] == "Readings for 2 of 31 days"
+}
+
+test "a bill from before the first reading stands, until its opening read is added" {
+  tab = open_records()
+  delete(tab, "Edit 97,214 on Oct 6, 2025")
+  expect loose_ends(tab)[0].starts_with("Oct 6 – Nov 5, 2025 is before your first trusted reading")
+  expect cells(tab, "months", 2)[0] == "Left as billed: no readings"
+  tab.click("Add an earlier reading")
+  tab.type("The meter showed", "97214")
+  tab.click("Save")
+  expect loose_ends(tab) == []
+}
+
+test "a new meter that's only noticed later can be pinned down with the changeover's readings" {
+  tab = open_records()
+  delete(tab, "Edit 0 on Jul 7, 2026")
+  delete(tab, "Edit 3,296 on Jul 7, 2026")
+  tab.click("Yes, it's a new meter")
+  expect loose_ends(tab)[0].starts_with("The meter was replaced in Jun 7 – Aug 2, 2026.")
+  tab.click("Enter the changeover")
+  tab.type("Replaced on", "2026-08-03")
+  tab.type("Old meter's last reading", "3296")
+  tab.click("Save")
+  expect problem(tab) == "By your readings, the meter was replaced in Jun 7 – Aug 2, 2026."
+  tab.type("Replaced on", "2026-07-07")
+  tab.click("Save")
+  expect loose_ends(tab) == [] and headline(tab) == "You were overcharged $331.91"
+}
+
+test "a missing estimate is noticed, since the catch-up bill then seems too large" {
+  tab = open_records()
+  delete(tab, "Edit the bill for Dec 5, 2025 – Jan 6, 2026")
+  ends = loose_ends(tab)
+  expect ends.size == 2 and ends[0].starts_with("No bill covers Dec 5, 2025 – Jan 6, 2026")
+  expect ends[1].contains(
+    "Jul 7, 2026, the bills come to 5,652 kWh, but the use comes to 5,172 kWh"
+  )
+}
+
+test "a missing change of rate is noticed, since the bills' charges then don't match" {
+  tab = open_records()
+  tab.click("Rates")
+  delete(tab, "Edit the rate from Jun 1, 2026")
+  expect loose_ends(tab)[0].starts_with(
+    "At your rates, the 405 kWh billed for May 2026 would cost $63.45, not $64.23. The same goes for 4 more bills."
+  )
+  tab.click("May 2026")
+  expect tab.texts(css(".as-billed .item")).has("Not explained by your rates +$0.78")
+}
+
+test "a missing first rate is asked for from the first bill's day" {
+  tab = open_records()
+  tab.click("Rates")
+  delete(tab, "Edit the rate from Jul 1, 2025")
+  expect loose_ends(tab)[0].starts_with("No rate is in force on Oct 6, 2025.")
+  tab.click("Add an earlier rate")
+  expect tab.value("In force from") == "2025-10-06"
+}

@@ -1,0 +1,31 @@
+import ./days { on }
+import ./helpers { reading }
+import ./readings { step, trusted_marks }
+
+test "a changeover on the day that the new meter was first read adds only the old one's last" {
+  var logbook = Logbook()
+  logbook.add(reading("2026-01-01", 5000))
+  logbook.add(reading("2026-01-20", 3, event: :new_meter))
+  seen = trusted_marks(logbook.all)
+  logbook.add_changeover(seen[0], seen[1], Changeover {
+    day: on("2026-01-20"),
+    old_last: 5300,
+    new_first: 3,
+  })
+
+  marks = trusted_marks(logbook.all)
+  expect marks.size == 3 and step(marks[0], marks[1]) == :used(300)
+  expect step(marks[1], marks[2]) == :replaced
+}
+
+test "saving a form keeps a reading's trust, and brings it back if it was deleted meanwhile" {
+  var logbook = Logbook()
+  logbook.add(reading("2026-01-01", 5000))
+  entered = Reading { ..logbook.all[0], dial: 5001 }
+  logbook.set_trust(entered.id, false)
+  logbook.amend(entered)
+  expect logbook.all == [Reading { ..entered, is_trusted: false }]
+  logbook.remove(entered.id)
+  logbook.amend(entered)
+  expect logbook.all == [entered]
+}

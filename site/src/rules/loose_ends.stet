@@ -1,0 +1,74 @@
+// What's missing from the records, or doesn't add up, and so could change the fair total.
+import ./days { Day }
+import ./money { Money }
+import ./readings { Mark }
+import ./statement { Line }
+
+pub type LooseEnd =
+  | before_readings(from: Day, to: Day)
+  | after_readings(from: Day, to: Day)
+  | changeover(last_seen: Mark, first_seen: Mark)
+  | no_rate(from: Day)
+  | no_bill(from: Day, to: Day)
+  // The rates don't give these bills' charges, even for the use that's on them.
+  | other_prices(List<Line>)
+  // An actual read should bring the billed use level with the meter, and didn't.
+  | not_level(day: Day, billed: Int, used: Int)
+
+pub fn find_loose_ends(lines: [Line], marks: [Mark]) -> List<LooseEnd> {
+  if not lines.any(line => line.is_repriced()) { return reasons_for_no_result(lines, marks) }
+
+  var ends = unmeasured(lines, marks) + unpriced(lines)
+  for i in 1..lines.size {
+    (from, to) = (lines[i - 1].bill.to, lines[i].bill.from)
+    if from < to { ends.push(:no_bill(from, to)) }
+  }
+
+  mispriced = lines.filter(line => line.is_repriced() and is_mispriced(line))
+  if not mispriced.is_empty() { ends.push(:other_prices(mispriced)) }
+  if imbalance(lines) is some(end) { ends.push(end) }
+  ends
+}
+
+// The first steps already ask for whatever hasn't been entered at all.
+fn reasons_for_no_result(lines: [Line], marks: [Mark]) -> List<LooseEnd> {
+  if marks.size < 2 { [] } else { unmeasured(lines, marks) + unpriced(lines) }
+}
+
+fn unmeasured(lines: [Line], marks: [Mark]) -> List<LooseEnd> {
+  (some(first), some(last)) = (lines.first(), lines.last()) else return []
+  (some(earliest), some(latest)) = (marks.first(), marks.last()) else return []
+  (from, to) = (first.bill.from, last.bill.to)
+
+  var ends = List<LooseEnd>()
+  if from < earliest.day { ends.push(:before_readings(from, min(earliest.day, to))) }
+  for i in 1..marks.size {
+    (before, after) = (marks[i - 1], marks[i])
+    if before.meter != after.meter and max(before.day, from) < min(after.day, to) {
+      ends.push(:changeover(before, after))
+    }
+  }
+
+  if latest.day < to { ends.push(:after_readings(max(latest.day, from), to)) }
+  ends
+}
+
+fn unpriced(lines: [Line]) -> List<LooseEnd> {
+  line = lines.first_where(it => it.charges is none) else return []
+  [:no_rate(line.bill.from)]
+}
+
+// Utilities round in their own ways, so 10 cents or 1% is let pass.
+fn is_mispriced(line: Line) -> Bool {
+  difference = (line.unexplained() else Money(0)).abs()
+  difference > 0.10 and difference * 100 > line.bill.charged.abs()
+}
+
+// Use between readings isn't really even, so 5% is let pass.
+fn imbalance(lines: [Line]) -> LooseEnd? {
+  last_read = try lines.find_last_where(line => not line.bill.is_estimated)
+  settled = lines[..last_read + 1]
+  (billed, used) = (settled.sum(line => line.bill.units), settled.sum(line => line.units))
+  if (billed - used).abs() <= used / 20 + 2 { return none }
+  :not_level(lines[last_read].bill.to, billed, used)
+}
