@@ -116,3 +116,15 @@ dialog h2 { margin: 0; font-size: 1.35rem; }
 .tab-row [role="tab"] { font-size: 1rem; }
 .example-note { display: flex; flex-wrap: wrap; align-items: center; gap: 0.3rem 0.7rem; margin: 0; }
 .example-note button { background: var(--lamp); color: var(--water); font-weight: 600; }
+
+@media print {
+  body { background: none; }
+  .tab-row { display: none; }
+  .masthead { print-color-adjust: exact; }
+
+  /* With the letter open, it's all that's printed. */
+  .page:has(.letter) :is(.masthead, .tools, #loose-ends) { display: none; }
+  .page:has(.letter) :is(.content, .screen, .desk) { display: block; padding: 0; }
+}
+
+@page { margin: 20mm; }

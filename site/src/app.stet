@@ -9,6 +9,7 @@ import widgets/tooltips
 import ./screens { Screen }
 import ./state
 import ./views/file_menu { ExampleNote, FileMenu }
+import ./views/letter_desk { LetterDesk }
 import ./views/open_form { OpenForm }
 import ./views/overview { Overview }
 import ./views/rate_list { RateList }
@@ -71,6 +72,7 @@ view Screens() {
       :overview => <Overview/>
       :records => <Records/>
       :rates => <RateList/>
+      :letter => <LetterDesk/>
     }
   </tabs.Panel>
 }

@@ -10,6 +10,7 @@ pub table Screen | label: Str {
   overview       | "Fair total"
   records        | "Readings & bills"
   rates          | "Rates"
+  letter         | "Letter"
 }
 
 pub type Form =

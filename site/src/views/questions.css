@@ -11,6 +11,7 @@
 
 .count.clear { color: var(--credit); }
 .explanation { font-size: 0.92rem; }
+.onward { margin-top: auto; }
 .answers { display: flex; flex-wrap: wrap; gap: 0.4rem; }
 
 .evidence { display: flex; flex-wrap: wrap; align-items: start; gap: 0.5rem; }

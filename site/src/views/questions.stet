@@ -113,5 +113,10 @@ view AllClear() {
         if count > 0 { <li>"{label} " <b>"{count}"</b></li> }
       }
     </ul>
+    if state.statement.has_result() {
+      <button class="primary onward" on.click={screens.show(:letter)}>
+        "See the letter to send"
+      </button>
+    }
   }
 }

@@ -1,0 +1,164 @@
+// The correction to send in. The page, the printout and the copied text all come from one Letter.
+import locale
+import ./days { Day }
+import ./household { Account, Household }
+import ./readings { Reading }
+import ./statement { Line, Statement }
+import ./wording { change, date, money, month_of, period, quantity }
+
+pub data Grid { headings: List<Text>, rows: List<List<Text>>, totals: List<Text>? = none }
+
+pub data Letter {
+  sender: List<Text>,
+  date: Text,
+  recipient: Text,
+  subject: Text,
+  opening: List<Text>,
+  months: Grid,
+  notes: List<Text>,
+  readings: Grid,
+  signature: Text,
+}
+
+pub fn write_letter(household: Household, statement: Statement, today: Day) -> Letter {
+  require not statement.lines.is_empty()
+
+  (account, lines) = (household.account, statement.lines)
+  dates = period(lines[0].bill.from, lines[lines.size - 1].bill.to)
+  name = or_blank(account.name, "your name")
+  Letter {
+    sender: [name, or_blank(account.address, "your address")],
+    date: date(today),
+    recipient: "Billing Department, {or_blank(account.utility, "your utility")}",
+    subject: "Account {or_blank(account.number, "number")}: correction of bills for {dates}",
+    opening: [background(lines), request(statement, account)],
+    months: months(statement, account),
+    notes: [method] + caveats(lines) + left_out(household.readings.all),
+    readings: readings(household.readings.by_date().filter(reading => reading.is_trusted)),
+    signature: name,
+  }
+}
+
+fn or_blank(text: Str, blank: Str) -> Text {
+  if text.is_blank() { "[{blank}]" } else { text.trim() }
+}
+
+fn background(lines: [Line]) -> Text {
+  estimated = lines.count(line => line.bill.is_estimated)
+  checked =
+    "I have checked {lines.size.with_noun("bill", "bills")} against the meter readings below."
+  if estimated == 0 { return checked }
+  if lines.size == 1 { return "{checked} It was estimated." }
+  "{checked} Of those bills, {estimated.with_noun("was", "were")} estimated."
+}
+
+fn request(statement: Statement, account: Account) -> Text {
+  correction = statement.correction()
+  difference = money(correction.abs(), account)
+  ask = if correction < 0 {
+    "Please credit my account with the difference of {difference}, and send me corrected bills."
+  } else if correction > 0 {
+    "That is {difference} more than I was charged. Please send me corrected bills."
+  } else {
+    "The total is unchanged, but please add these readings to my account."
+  }
+
+  [
+    "You charged {money(statement.charged(), account)}",
+    "for {quantity(statement.billed_units(), account)}.",
+    "With the use put in the months when it happened, the total is",
+    "{money(statement.fair(), account)} for {quantity(statement.units(), account)}.",
+    ask,
+  ].join(" ")
+}
+
+const method = "I spread the use between each two readings evenly over the days between them, "
+  + "and priced each day at the rate in force on that day, with each bill's own tiers."
+
+fn months(statement: Statement, account: Account) -> Grid {
+  unit = account.unit.symbol
+  Grid {
+    headings: ["Period", "Billed {unit}", "Used {unit}", "Charged", "Fair charge", "Correction"],
+    rows: statement.lines.map(line => {
+      figures(period(line.bill.from, line.bill.to), Statement { lines: [line] }, account)
+    }),
+    totals: figures("Total", statement, account),
+  }
+}
+
+fn figures(label: Str, statement: Statement, account: Account) -> List<Text> {
+  [
+    label,
+    locale.number(statement.billed_units()),
+    locale.number(statement.units()),
+    money(statement.charged(), account),
+    money(statement.fair(), account),
+    change(statement.correction(), account),
+  ]
+}
+
+fn caveats(lines: [Line]) -> List<Text> {
+  var notes = List<Text>()
+  standing = lines.filter(line => not line.is_repriced()).map(line => month_of(line.bill))
+  if not standing.is_empty() {
+    notes.push("I could not check {locale.list(standing)}, and have left your charges as they are.")
+  }
+
+  for line in lines {
+    if not line.is_repriced() or line.measured_days == line.bill.days() { continue }
+    covered = "{line.measured_days} of the {line.bill.days()} days in {month_of(line.bill)}"
+    notes.push("The readings cover {covered}. For the rest I kept that bill's daily average.")
+  }
+
+  notes
+}
+
+fn left_out(all: [Reading]) -> List<Text> {
+  dates =
+    all.filter(reading => not reading.is_trusted).map(it => it.day).sorted().map(day => date(day))
+  if dates.is_empty() { return [] }
+  ["I left out {dates.size.with_noun("reading", "readings")} that I doubt ({dates.join("; ")})."]
+}
+
+fn readings(trusted: [Reading]) -> Grid {
+  Grid {
+    headings: ["Date", "Reading", "Read by", "Remarks"],
+    rows: trusted.map(reading => {
+      reader = if reading.reader == :utility { "Utility" } else { "Customer" }
+      [date(reading.day), locale.number(reading.dial), reader, remarks(reading)]
+    }),
+  }
+}
+
+// The owner's own notes are private, so they stay out of the letter.
+fn remarks(reading: Reading) -> Text {
+  var said = List<Text>()
+  if reading.event == :rollover { said.push("The dial rolled over") }
+  if reading.event == :new_meter { said.push("New meter") }
+  if reading.first_written is some(written) { said.push("First noted as {locale.number(written)}") }
+  said.join(". ")
+}
+
+// For an e-mail or a web form, where columns wouldn't line up.
+pub fn Letter.plain_text(self) -> Text {
+  heading = [@sender.join("\n"), @date, @recipient, @subject, "Dear Billing Department,"]
+  body = @opening + [@months.plain_text()] + @notes
+  (heading + body + ["Sincerely,\n{@signature}", "Meter readings\n{@readings.plain_text()}"]).join(
+    "\n\n"
+  )
+}
+
+fn Grid.plain_text(self) -> Text {
+  var lines = @rows.map(row => @plain_row(row))
+  if @totals is some(totals) { lines.push(@plain_row(totals)) }
+  lines.join("\n")
+}
+
+fn Grid.plain_row(self, cells: [Text]) -> Text {
+  var parts = List<Text>()
+  for i, cell in cells {
+    if i > 0 and not cell.is_empty() { parts.push("{@headings[i]} {cell}") }
+  }
+
+  "{cells[0]}: {parts.join(" | ")}"
+}

@@ -1,0 +1,98 @@
+// The letter, beside the details that go in it and the ways to send it.
+import browser
+import icons { Icon }
+import widgets/toasts
+import ../rules/letter { Letter, write_letter }
+import ../rules/worksheet { worksheet }
+import ../screens
+import ../state
+import ./first_steps { FirstSteps }
+import ./letter_sheet { LetterSheet }
+import ./loose_end_list { LooseEndList }
+import ./questions { Questions }
+
+pub view LetterDesk() {
+  var today = screens.today()
+
+  if not state.statement.has_result() {
+    <p class="alert">"The letter needs at least one bill that has readings and a rate."</p>
+    <FirstSteps/>
+  } else if state.review.is_preview {
+    // A preview rests on guesses that the owner hasn't agreed to, so it never reaches the utility.
+    <div class="beside">
+      <section class="panel held">
+        <Icon name={icons.mail}/>
+        <h2>"Your letter is nearly ready"</h2>
+        <p class="muted">
+          "Some readings contradict each other. Say what happened, and it will appear here."
+        </p>
+      </section>
+      <Questions/>
+    </div>
+  } else {
+    letter = write_letter(state.household, state.statement, @today)
+    <LooseEndList/>
+    <div class="beside desk">
+      <LetterSheet letter={letter}/>
+      <div class="tools">
+        if not state.review.questions.is_empty() { <Questions/> }
+        <Sending letter={letter}/>
+      </div>
+    </div>
+  }
+}
+
+view Sending(letter: Letter) {
+  account = state.account
+
+  <section class="panel">
+    <h2>"Send it in"</h2>
+    <label>
+      "Your name"
+      <input
+        autocomplete="name"
+        value={account.name}
+        on.change={state.change(it => it.account.name = copy value)}
+      />
+    </label>
+    <label>
+      "Service address"
+      <input
+        value={account.address}
+        on.change={state.change(it => it.account.address = copy value)}
+      />
+    </label>
+    <label>
+      "Utility"
+      <input
+        value={account.utility}
+        on.change={state.change(it => it.account.utility = copy value)}
+      />
+    </label>
+    <label>
+      "Account number"
+      <input value={account.number} on.change={state.change(it => it.account.number = copy value)}/>
+    </label>
+    <button class="primary" on.click={Window.print()}>
+      <Icon name={icons.printer}/>"Print or save as PDF"
+    </button>
+    <button on.click={await copy_text(letter.plain_text())}>
+      <Icon name={icons.clipboard}/>"Copy as text"
+    </button>
+    <button on.click={download_worksheet()}>
+      <Icon name={icons.download}/>"Download a spreadsheet"
+    </button>
+  </section>
+}
+
+fn copy_text(text: Str) {
+  if await Clipboard.write(text) {
+    toasts.show("The letter is copied.", kind: :success)
+  } else {
+    toasts.show("This browser wouldn't copy it. Try printing instead.", kind: :error)
+  }
+}
+
+fn download_worksheet() {
+  Files.download(File([worksheet(state.statement, state.account)], "correction.csv"))
+}
