@@ -82,3 +82,17 @@ test "on the chart, the bills fall behind the meter until the catch-up" {
   tab.click("Trust 3,296 on Jul 7, 2026")
   expect tab.count(css("polyline.unmeasured")) == 1 and tab.count(css(".dot")) == 14
 }
+
+test "a pasted list is added as one step, without the readings that are there already" {
+  tab = open_records()
+  tab.click("Paste a list")
+  tab.type(css("textarea"), "12/14/2025\t97842\n11/1/2026\t1820\nsoon\t2400")
+  tab.click("Save")
+  expect problem(tab) == "Line 3: Start with a date, such as 2026-03-09."
+  tab.type(css("textarea"), "12/14/2025\t97842\n11/1/2026\t1820\n12/1/2026\t2400")
+  tab.click("Save")
+  expect tab.is_visible("Added 2 readings, and skipped 1 that you had.")
+  expect cells(tab, "readings", 1)[..2] == ["Dec 1, 2026 You", "Nov 1, 2026 You"]
+  tab.click("Undo")
+  expect cells(tab, "readings", 1).size == 15
+}

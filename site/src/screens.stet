@@ -14,13 +14,14 @@ pub table Screen | label: Str {
 }
 
 pub type Form =
-  | new_reading(day: Day, reader: Reader)
+  | new_reading(day: Day?, reader: Reader)
   | reading(Reading)
   | new_bill(from: Day?)
   | bill(Bill)
   | new_rate(from: Day?)
   | rate(Rate)
   | changeover(last_seen: Mark, first_seen: Mark)
+  | pasted_readings
   | backup
 
 pub var screen = Screen.overview
@@ -35,7 +36,7 @@ pub fn edit_reading(id: Int) {
   if state.household.readings.get(id) is some(reading) { open(:reading(reading)) }
 }
 
-pub fn add_reading() { open(:new_reading(today(), :household)) }
+pub fn add_reading() { open(:new_reading(none, :household)) }
 
 pub fn add_bill() { open(:new_bill(state.household.bills.all.last()?.to)) }
 

@@ -78,3 +78,13 @@ pub fn Logbook.add_changeover(
     @update(Reading { ..first, event: :new_meter })
   }
 }
+
+// Skips any that are here already, even if a misread in them has been corrected since.
+pub fn Logbook.add_new(edit self, readings: [Reading]) {
+  for reading in readings {
+    is_here = @all.any(
+      it => it.day == reading.day and (it.dial == reading.dial or it.first_written == reading.dial)
+    )
+    if not is_here { @add(reading) }
+  }
+}

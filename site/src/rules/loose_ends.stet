@@ -36,9 +36,9 @@ fn reasons_for_no_result(lines: [Line], marks: [Mark]) -> List<LooseEnd> {
 }
 
 fn unmeasured(lines: [Line], marks: [Mark]) -> List<LooseEnd> {
-  (some(first), some(last)) = (lines.first(), lines.last()) else return []
-  (some(earliest), some(latest)) = (marks.first(), marks.last()) else return []
-  (from, to) = (first.bill.from, last.bill.to)
+  if lines.is_empty() or marks.is_empty() { return [] }
+  (earliest, latest) = (marks[0], marks[marks.size - 1])
+  (from, to) = (lines[0].bill.from, lines[lines.size - 1].bill.to)
 
   var ends = List<LooseEnd>()
   if from < earliest.day { ends.push(:before_readings(from, min(earliest.day, to))) }

@@ -54,7 +54,7 @@ fn describe(end: LooseEnd) -> Text {
 fn remedy(end: LooseEnd) -> (Text, Form)? {
   match end {
     :before_readings(from, _) => ("Add an earlier reading", :new_reading(from, :utility))
-    :after_readings(_, to) => ("Add a later reading", :new_reading(to, :household))
+    :after_readings(_, _) => ("Add a later reading", :new_reading(none, :household))
     :changeover(before, after) => ("Enter the changeover", :changeover(before, after))
     :no_rate(from) => ("Add an earlier rate", :new_rate(from))
     :no_bill(from, _) => ("Add the missing bill", :new_bill(from))

@@ -3,6 +3,7 @@ import ../state
 import ./bill_form { BillForm }
 import ./changeover_form { ChangeoverForm }
 import ./file_menu { BackupDialog }
+import ./paste_form { PasteForm }
 import ./rate_form { RateForm }
 import ./reading_form { ReadingForm }
 
@@ -10,7 +11,7 @@ pub view OpenForm() {
   open = screens.form else return
 
   match open {
-    :new_reading(day, reader) => <ReadingForm key={day} saved={none} day={day} reader={reader}/>
+    :new_reading(day, reader) => <ReadingForm key="new" saved={none} day={day} reader={reader}/>
     :new_bill(from) => <BillForm key={from else -1} saved={none} from={from}/>
     :bill(bill) => <BillForm key={bill.from} saved={bill} from={bill.from}/>
     :new_rate(from) => {
@@ -28,6 +29,7 @@ pub view OpenForm() {
       first_seen={after}
     />
     :rate(rate) => <RateForm key={rate.from} saved={rate} like={rate} from={rate.from}/>
+    :pasted_readings => <PasteForm/>
     :backup => <BackupDialog/>
     :reading(reading) => <ReadingForm
       key={reading.id}

@@ -6,9 +6,9 @@ import ../screens
 import ../state
 import ./form_dialog { FormDialog }
 
-// With no `saved` reading it adds one, starting from the given day and reader.
-pub view ReadingForm(saved: Reading?, day: Day, reader: Reader) {
-  var date: time.Date? = date_of(day)
+// With no `saved` reading it adds one, starting from the given reader, and the given day or today.
+pub view ReadingForm(saved: Reading?, day: Day?, reader: Reader) {
+  var date: time.Date? = date_of(day else screens.today())
   var dial: Dial? = saved?.dial
   var read_by = reader
   var what_happened: Event = saved?.event else :nothing

@@ -1,0 +1,63 @@
+// Reads a list of readings that's pasted from a spreadsheet or a note, one to a line.
+import time
+import ./days { Day }
+import ./entries { mistake, past_day }
+import ./readings { Dial, Reading }
+
+const separators = ascii_set(" \t,;:\"")
+const digits = ascii_set("0123456789")
+
+// A line is a date, a number and perhaps a note. One bad line refuses them all, so that none is
+// lost unnoticed. A first line with no digits is taken for headings.
+pub fn parse_readings(text: Str, is_month_first: Bool, today: Day) -> List<Reading> {
+  var readings = List<Reading>()
+  for index, line in text.lines() {
+    if line.is_blank() or (index == 0 and line.bytes.find_in(digits) is none) { continue }
+    reading = parse_line(line, is_month_first, today) catch e {
+      fail mistake("Line {index + 1}: {e.message}")
+    }
+
+    readings.push(reading)
+  }
+
+  readings
+}
+
+fn parse_line(line: Str, is_month_first: Bool, today: Day) -> Reading {
+  row = without_separators(line)
+  date_size = row.bytes.find_in(separators) else row.size
+  date = parse_date(row[..date_size], is_month_first)
+    else fail mistake("Start with a date, such as 2026-03-09.")
+  (dial, rest) = parse_dial(without_separators(row[date_size..]))
+    else fail mistake("Put the meter's number after the date, with no tenths.")
+  note = without_separators(rest).trim().replace("\"", "")
+  Reading { id: 0, day: past_day(date, "the date", today), dial, note }
+}
+
+fn without_separators(text: Str) -> Str { text[text.bytes.skip(0, separators)..] }
+
+fn parse_date(text: Str, is_month_first: Bool) -> time.Date? {
+  parts =
+    text.replace("/", "-").replace(".", "-").split('-').list().map(part => part.parse_digits(10))
+  [some(first), some(second), some(third)] = parts else return none
+  if first > 31 { return time.Date.of(first, second, third) }
+  year = if third < 100 { 2000 + third } else { third }
+  if is_month_first { time.Date.of(year, first, second) } else { time.Date.of(year, second, first) }
+}
+
+// Returns the number, which may have commas between its thousands, and what follows it.
+fn parse_dial(text: Str) -> (Dial, Str)? {
+  var end = text.bytes.skip(0, digits)
+  while end > 0 and text.bytes.get(end) == ',' and text.bytes.skip(end + 1, digits) == end + 4 {
+    end += 4
+  }
+
+  // More digits, as in "98 742" or "98.742", would mean that this is only part of the number.
+  rest = text[end..]
+  if rest.bytes.get(0) is some(next) and not separators.has(next) { return none }
+  if rest.bytes.get(0) != '\t' and rest.bytes.get(1) is some(after) and after.is_digit() {
+    return none
+  }
+
+  (try Dial.of(try text[..end].replace(",", "").to_int()), rest)
+}

@@ -1,0 +1,33 @@
+import ./days { date_of, on }
+import ./entries { Mistake }
+
+fn parsed(text: Str, is_month_first: Bool = true) -> List<Text> {
+  readings = parse_readings(text, is_month_first, on("2027-01-01"))
+  readings.map(it => "{date_of(it.day)} {it.dial} {it.note}".trim())
+}
+
+test "rows can come from a spreadsheet, a CSV file or a note" {
+  expect parsed(
+    "Date\tReading\n2026-03-09\t00418\t2 degrees\n\n3/10/26,\"1,418\"\r\n2026/3/11: 1419 é"
+  ) == ["2026-03-09 418 2 degrees", "2026-03-10 1418", "2026-03-11 1419 é"]
+  expect parsed("3.10.2026;77", is_month_first: false) == ["2026-10-03 77"]
+}
+
+test "a line that could be misunderstood is refused" {
+  number = each("98.742", "98 742", "418,5", "-4", "", "123456789")
+  expect parsed("2026-01-01 1\n2026-03-09 {number}") fails Mistake { .. }
+}
+
+test "a date that doesn't exist, or hasn't come yet, is refused" {
+  expect parsed("{each("2026-02-30", "2027-01-02", "13/1/2026")} 5") fails Mistake { .. }
+}
+
+test "whatever is written reads back" (day: Day, dial: Dial) {
+  expect parse_readings("{date_of(day)}, {dial.with_commas()}", true, day)
+    == [Reading { id: 0, day, dial }]
+}
+
+test "no text makes it panic" (text: Text) {
+  _ = parsed(text) catch _ { return }
+  _ = parsed("2026-01-01 1{text}") catch _ { return }
+}

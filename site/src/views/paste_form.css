@@ -1,0 +1,1 @@
+.pasted { min-height: 9rem; max-height: 45vh; }
