@@ -38,6 +38,22 @@ pub fn meter_of(reading: Reading, replacements: [Reading]) -> Size {
   })
 }
 
+// Readings from either side of a replacement are never taken for the same meter's, and readings
+// with no replacement between them always are.
+pub proof fn replacements_part_meters(earlier: Reading, later: Reading, replacements: [Reading]) {
+  require earlier.day <= later.day
+
+  spec meters_apart = meter_of(later, replacements) - meter_of(earlier, replacements)
+  claim if any first in replacements { earlier.day < first.day < later.day } { meters_apart > 0 }
+  claim if earlier.day < later.day and later.event == :new_meter and replacements.has(later) {
+    meters_apart > 0
+  }
+
+  claim if every first in replacements { first.day < earlier.day or later.day < first.day } {
+    meters_apart == 0
+  }
+}
+
 fn mark_of(reading: Reading, replacements: [Reading]) -> Mark {
   Mark {
     id: reading.id,
@@ -74,6 +90,8 @@ pub table rolls_over_at(dial: Dial) -> Int {
   else                  => 100_000_000
 }
 
+claim every dial: Dial { dial < rolls_over_at(dial) <= max(10 * dial, 10) }
+
 pub type Step =
   | used(Dial)
   | replaced  // They're from different meters, so their difference means nothing.
@@ -87,6 +105,7 @@ pub fn step(from: Mark, to: Mark) -> Step {
   }
 
   claim if result is :used(units) { is_same_meter and units >= 0 }
+  claim if result is :used(_) and to.dial < from.dial { to.is_rollover }
   claim if from.meter < to.meter and from.day <= to.day { result == :replaced }
 
   if to.day < from.day or to.meter < from.meter { return :conflict }

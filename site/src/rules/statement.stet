@@ -68,6 +68,9 @@ pub fn Line.is_repriced(self) -> Bool { @measured_days > 0 and @charges is not n
 
 pub fn Line.fair(self) -> Money {
   claim if not @is_repriced() { result == @bill.charged }
+  claim if @is_repriced() and @charges is some(charges) {
+    result == charges.sum(it => it.tiers.sum(tier => tier.cost) + it.fixed + it.tax)
+  }
 
   if @measured_days > 0 and @charges is some(charges) { total_of(charges) } else { @bill.charged }
 }
@@ -124,7 +127,13 @@ pub fn Statement.of(bills: Bills, timeline: Timeline, rates: Rates) -> Statement
 pub fn Statement.has_result(self) -> Bool { @lines.any(line => line.is_repriced()) }
 pub fn Statement.charged(self) -> Money { @lines.sum(line => line.bill.charged) }
 pub fn Statement.fair(self) -> Money { @lines.sum(line => line.fair()) }
-pub fn Statement.correction(self) -> Money { @fair() - @charged() }
+
+pub fn Statement.correction(self) -> Money {
+  claim result == @lines.sum(line => line.fair() - line.bill.charged)
+
+  @fair() - @charged()
+}
+
 pub fn Statement.billed_units(self) -> Int { @lines.sum(line => line.bill.units) }
 pub fn Statement.units(self) -> Int { @lines.sum(line => line.units) }
 
