@@ -16,10 +16,16 @@
 }
 
 @media screen and (prefers-color-scheme: dark) {
-  :root { --paper: #071417; --credit: #6fd6a3; --caution: var(--lamp); }
+  :root {
+    --paper: #061114;
+    --background: #0f1e22;
+    --border: #23373c;
+    --credit: #6fd6a3;
+    --caution: var(--lamp);
+  }
 }
 
-body { background: var(--paper); }
+html, body { background: var(--paper); }
 h2, h3 { font-family: var(--font-heading); letter-spacing: 0; }
 
 .masthead {
@@ -95,7 +101,8 @@ p[data-tier]::before {
   background: var(--tier);
 }
 
-.titled.figures { justify-items: end; }
+@media (min-width: 640px) { .titled.figures { justify-items: end; } }
+
 .titled .note { width: max-content; max-width: 11.5rem; white-space: normal; overflow-wrap: anywhere; }
 .aside { color: var(--muted-foreground); font-weight: 400; text-decoration: line-through; }
 
@@ -117,9 +124,21 @@ dialog h2 { margin: 0; font-size: 1.35rem; }
 .example-note { display: flex; flex-wrap: wrap; align-items: center; gap: 0.3rem 0.7rem; margin: 0; }
 .example-note button { background: var(--lamp); color: var(--water); font-weight: 600; }
 
+.method {
+  display: grid;
+  grid-template-columns: repeat(auto-fit, minmax(15rem, 1fr));
+  gap: 0.8rem 2rem;
+  padding: 1rem 0.3rem 0;
+  color: var(--muted-foreground);
+  font-size: 0.85rem;
+}
+
+.method p { margin: 0; }
+.method b { display: block; color: var(--foreground); }
+
 @media print {
-  body { background: none; }
-  .tab-row { display: none; }
+  html, body { background: none; }
+  .tab-row, .method { display: none; }
   .masthead { print-color-adjust: exact; }
 
   /* With the letter open, it's all that's printed. */

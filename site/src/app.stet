@@ -39,6 +39,7 @@ view Page() {
         </p>
       }
       <Screens/>
+      <Method/>
     </main>
     <OpenForm/>
     <dialog.ConfirmDialog/>
@@ -75,6 +76,25 @@ view Screens() {
       :letter => <LetterDesk/>
     }
   </tabs.Panel>
+}
+
+view Method() {
+  <footer class="method">
+    <p>
+      <b>"Your readings come first"</b>
+      "The use between two trusted readings is spread evenly over the days between them. "
+      "A bill's own figure only fills in where there are none."
+    </p>
+    <p>
+      <b>"Each day has its own price"</b>
+      "Every bill's use fills the tiers again from the first. "
+      "When a rate changes partway through, each part gets its share of the tiers."
+    </p>
+    <p>
+      <b>"Nothing leaves this browser"</b>
+      "What you enter is saved here as you go. To keep a copy, save a backup from the menu at the top."
+    </p>
+  </footer>
 }
 
 view Bar() {

@@ -24,7 +24,7 @@ pub view ExampleNote() {
   if not state.household.is_example { return }
 
   <p class="example-note">
-    "This is a made-up example."
+    "A made-up example: seven low estimates, then a huge catch-up bill."
     <button class="small" on.click={replace_with(Household.empty())}>
       "Start with my own bills"
     </button>

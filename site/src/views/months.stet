@@ -42,12 +42,12 @@ fn row_of(line: Line) -> Row {
 pub view MonthTable(on.open: Day) {
   live columns = [
     column("start", "Bill"),
-    column("basis", "Worked out from", sortable: false),
+    column("basis", "Worked out from", sortable: false, cell_class: "wide-only"),
     column("billed_units", "Billed {state.account.unit.symbol}"),
     column("units", "Used {state.account.unit.symbol}"),
     column("charged", "Charged"),
     column("fair", "Fair charge"),
-    column("correction", "Correction"),
+    column("correction", "Correction", cell_class: "card-top"),
   ]
   live rows = state.statement.lines.map(line => row_of(line))
   live table = data_table.table(@rows, row => "{row.start}", @columns, default_sort: "start")

@@ -11,3 +11,5 @@
 p { display: flex; align-items: center; gap: 0.4rem; width: 3.2rem; margin: 0; white-space: nowrap; }
 .price { grid-column: 3; }
 input { width: 100%; min-width: 0; }
+
+@media (max-width: 480px) { .price > :last-child { display: none; } }

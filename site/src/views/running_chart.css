@@ -26,23 +26,24 @@ i.unmeasured { border-top: 3px dotted var(--muted-foreground); }
 
 .dot {
   position: absolute;
-  width: 13px;
-  height: 13px;
+  width: 9px;
+  height: 9px;
   min-height: 0;
   padding: 0;
-  border: 2px solid var(--panel);
+  border: 0;
   border-radius: 50%;
   background: var(--used);
   translate: -50% 50%;
 }
 
-.dot:hover { box-shadow: 0 0 0 2px var(--used); }
-.dot.doubted { background: #e9a930; }
+.dot::after { content: ""; position: absolute; inset: -6px; }
+.dot:hover { box-shadow: 0 0 0 3px var(--used); }
+.dot.doubted { z-index: 1; background: #e9a930; box-shadow: 0 0 0 2px #e9a930; }
 
 .dot span {
   position: absolute;
   right: 0;
-  bottom: 110%;
+  bottom: 150%;
   font-size: 0.72rem;
   font-weight: 600;
   white-space: nowrap;

@@ -8,7 +8,7 @@
   justify-content: center;
   align-items: stretch;
   gap: 2px;
-  min-width: 1.45rem;
+  min-width: 1.9rem;
   height: auto;
   padding: 0 2px;
   border-radius: 6px 6px 0 0;
@@ -37,5 +37,9 @@ i { flex: none; background-color: var(--tier, var(--muted-foreground)); transiti
 .month small { color: var(--muted-foreground); font-size: 0.9em; }
 .legend i { width: 0.8rem; height: 0.8rem; border-radius: 3px; }
 
-@media (max-width: 560px) { .month { font-size: 0.64rem; } }
+@media (max-width: 560px) {
+  .pair { min-width: 1.35rem; }
+  .month { font-size: 0.64rem; }
+}
+
 @media (prefers-reduced-motion: reduce) { i { transition: none; } }

@@ -16,7 +16,7 @@ pub view TierChart(on.open: Day) {
     <header>
       <hgroup>
         <h2>"Where the use belongs"</h2>
-        <p>"In {state.account.unit.symbol}. Choose a month to see its sums."</p>
+        <p>"In {state.account.unit.symbol}. Choose a month to see the math."</p>
       </hgroup>
       <Legend/>
     </header>

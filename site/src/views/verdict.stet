@@ -63,10 +63,10 @@ fn show_loose_ends() {
 }
 
 view Welcome() {
-  <p class="eyebrow">"When the utility guesses, check its sums"</p>
+  <p class="eyebrow">"When the utility guesses, check its math"</p>
   <h2>"What should your bills have been?"</h2>
   <p class="pitch">
-    "A catch-up bill crams months of use into the dearest tier, at the newest prices. "
+    "A catch-up bill crams months of use into the priciest tier, at the newest prices. "
     "Your own readings can put it back where it belongs."
   </p>
 }
