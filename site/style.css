@@ -53,7 +53,12 @@ h2, h3 { font-family: var(--font-heading); letter-spacing: 0; }
 
 .bar h1 svg { color: var(--lamp); flex: none; }
 
-.content { display: grid; grid-template-columns: minmax(0, 1fr); gap: 1.1rem; padding-block: 1rem 3rem; }
+.content {
+  display: grid;
+  grid-template-columns: minmax(0, 1fr);
+  gap: 1.1rem;
+  padding-block: 1rem 3rem;
+}
 
 .panel {
   display: flex;
@@ -82,7 +87,15 @@ h2, h3 { font-family: var(--font-heading); letter-spacing: 0; }
 .beside { display: grid; grid-template-columns: minmax(0, 1fr) 23rem; gap: 1.1rem; }
 @media (max-width: 940px) { .beside { grid-template-columns: minmax(0, 1fr); } }
 
-.legend { display: flex; flex-wrap: wrap; gap: 0.2rem 0.9rem; margin: 0; padding: 0; font-size: 0.8rem; }
+.legend {
+  display: flex;
+  flex-wrap: wrap;
+  gap: 0.2rem 0.9rem;
+  margin: 0;
+  padding: 0;
+  font-size: 0.8rem;
+}
+
 .legend li { display: flex; align-items: center; gap: 0.35rem; margin: 0; }
 
 [data-tier="0"] { --tier: #a9b2b3; }
@@ -103,7 +116,13 @@ p[data-tier]::before {
 
 @media (min-width: 640px) { .titled.figures { justify-items: end; } }
 
-.titled .note { width: max-content; max-width: 11.5rem; white-space: normal; overflow-wrap: anywhere; }
+.titled .note {
+  width: max-content;
+  max-width: 11.5rem;
+  white-space: normal;
+  overflow-wrap: anywhere;
+}
+
 .aside { color: var(--muted-foreground); font-weight: 400; text-decoration: line-through; }
 
 .screen { display: grid; grid-template-columns: minmax(0, 1fr); gap: 1.1rem; padding: 0; }
@@ -112,16 +131,35 @@ p[data-tier]::before {
 dialog h2 { margin: 0; font-size: 1.35rem; }
 .form-dialog footer { display: flex; flex-wrap: wrap; justify-content: end; }
 .form-dialog footer > .apart { margin-right: auto; }
-.fields { display: grid; grid-template-columns: repeat(auto-fit, minmax(8.5rem, 1fr)); gap: 0.8rem; align-items: start; }
+.fields {
+  display: grid;
+  grid-template-columns: repeat(auto-fit, minmax(8.5rem, 1fr));
+  gap: 0.8rem;
+  align-items: start;
+}
+
 .hint { margin: -0.4rem 0 0; color: var(--muted-foreground); font-size: 0.85rem; }
 
-.halves { display: grid; grid-template-columns: minmax(0, 6fr) minmax(0, 5fr); gap: 1.1rem; align-items: start; }
+.halves {
+  display: grid;
+  grid-template-columns: minmax(0, 6fr) minmax(0, 5fr);
+  gap: 1.1rem;
+  align-items: start;
+}
+
 @media (max-width: 1100px) { .halves { grid-template-columns: minmax(0, 1fr); } }
 
 .tab-row { display: flex; flex-wrap: wrap-reverse; align-items: center; gap: 0.5rem 1rem; }
 .tab-row [role="tablist"] { flex: 1 1 auto; border: 0; box-shadow: none; }
 .tab-row [role="tab"] { font-size: 1rem; }
-.example-note { display: flex; flex-wrap: wrap; align-items: center; gap: 0.3rem 0.7rem; margin: 0; }
+.example-note {
+  display: flex;
+  flex-wrap: wrap;
+  align-items: center;
+  gap: 0.3rem 0.7rem;
+  margin: 0;
+}
+
 .example-note button { background: var(--lamp); color: var(--water); font-weight: 600; }
 
 .method {

@@ -1,10 +1,12 @@
-// Puts a question about a reading into words.
+// Puts the questions about readings, and the loose ends, into words.
 import locale
 import ./household { Account }
+import ./loose_ends { LooseEnd }
 import ./misreads { Slip }
 import ./questions { Question }
 import ./readings { rolls_over_at }
-import ./wording { date, quantity }
+import ./statement { Line }
+import ./wording { date, money, month_of, period, quantity }
 
 pub fn title(question: Question) -> Str {
   match question.fix {
@@ -58,4 +60,36 @@ table cause(slip: Slip) -> Str {
   :look_alike  => "one digit was taken for its look-alike"
   :extra_digit => "an extra digit, such as the tenths, crept in"
   :wrong_digit => "one digit is wrong"
+}
+
+const stand_in = "so the bills' own figures stand in."
+
+pub fn describe(end: LooseEnd, account: Account) -> Text {
+  match end {
+    :before_readings(from, to) => "{period(from, to)} is before your first trusted reading, "
+      + "{stand_in} Is there an actual read on an earlier bill?"
+    :after_readings(from, to) => "{period(from, to)} is after your last trusted reading, {stand_in}"
+    :changeover(before, after) => "The meter was replaced in {period(before.day, after.day)}. "
+      + "Those days aren't measured, {stand_in}"
+    :no_rate(from) => "No rate is in force on {date(from)}. "
+      + "Bills that start before your first rate are left as they are."
+    :no_bill(from, to) => "No bill covers {period(from, to)}, so that use isn't counted. "
+      + "Each bill should start on the date that the last one ends."
+    :other_prices(lines) => describe_prices(lines[0], lines.size - 1, account)
+    :not_level(day, billed, used) => "By the actual read on {date(day)}, the bills come to "
+      + "{quantity(billed, account)}, but the use comes to {quantity(used, account)}. "
+      + "An earlier bill or a reading may be missing, or the utility misread the meter."
+  }
+}
+
+fn describe_prices(line: Line, others: Int, account: Account) -> Text {
+  bill = line.bill
+  by_rates = bill.charged - (line.unexplained() else panic("a mispriced bill has a rate"))
+  var text = "At your rates, the {quantity(bill.units, account)} billed for {month_of(bill)} "
+  text += "would cost {money(by_rates, account)}, not {money(bill.charged, account)}. "
+  if others > 0 {
+    text += "The same goes for {others.with_noun("more bill", "more bills")}. "
+  }
+
+  text + "Check for a missing fee or change of rate, or the correction will count it as a mistake."
 }

@@ -8,7 +8,15 @@
   gap: 0.4rem;
 }
 
-p { display: flex; align-items: center; gap: 0.4rem; width: 3.2rem; margin: 0; white-space: nowrap; }
+p {
+  display: flex;
+  align-items: center;
+  gap: 0.4rem;
+  width: 3.2rem;
+  margin: 0;
+  white-space: nowrap;
+}
+
 .price { grid-column: 3; }
 input { width: 100%; min-width: 0; }
 

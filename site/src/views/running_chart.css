@@ -3,7 +3,13 @@
 svg { position: absolute; inset: 0; width: 100%; height: 100%; overflow: visible; }
 
 polygon { fill: var(--billed); opacity: 0.13; }
-polyline { fill: none; stroke-width: 2.5; stroke-linecap: round; vector-effect: non-scaling-stroke; }
+polyline {
+  fill: none;
+  stroke-width: 2.5;
+  stroke-linecap: round;
+  vector-effect: non-scaling-stroke;
+}
+
 polyline.used { stroke: var(--used); }
 polyline.billed { stroke: var(--billed); stroke-width: 2; stroke-dasharray: 6 5; }
 polyline.unmeasured { stroke: var(--muted-foreground); stroke-dasharray: 0.1 6; }

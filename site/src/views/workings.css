@@ -23,7 +23,12 @@ h4 { margin-top: 0.4rem; color: var(--muted-foreground); font-size: 0.8rem; }
 .item { display: flex; align-items: center; gap: 0.5rem; font-variant-numeric: tabular-nums; }
 .item > :last-child { margin-left: auto; }
 .item:has(+ .total) { margin-bottom: 0.4rem; }
-.total { margin-top: auto; padding-top: 0.5rem; border-top: 1px solid var(--input); font-weight: 700; }
+.total {
+  margin-top: auto;
+  padding-top: 0.5rem;
+  border-top: 1px solid var(--input);
+  font-weight: 700;
+}
 
 footer { display: flex; justify-content: space-between; align-items: center; }
 footer p { font-size: 1.1rem; }
