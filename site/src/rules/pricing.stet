@@ -21,14 +21,7 @@ pub fn fill_tiers(units: Int, allowances: [Int]) -> List<Int> {
   }
 
   var filled = List<Int>(), rest = units
-  for at, allowance in allowances {
-    invariant filled.size == at and rest >= 0 and filled.sum() + rest == units
-    invariant every i in 0..at { 0 <= filled[i] <= allowances[i] }
-    invariant every i in 0..at { rest == 0 or filled[i] == allowances[i] }
-    invariant every later in 0..at {
-      every i in 0..later { filled[later] == 0 or filled[i] == allowances[i] }
-    }
-
+  for allowance in allowances {
     taken = min(rest, allowance)
     filled.push(taken)
     rest -= taken

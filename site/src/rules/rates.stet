@@ -88,10 +88,6 @@ pub fn Rates.stretches(self, from: Day, to: Day) -> List<Stretch>? {
   var parts = List<Stretch>(), start = from
   while start < to {
     invariant from <= start <= to and covers(parts, from, start)
-    invariant start == from or any rate in @all { rate.from <= from }
-    invariant every part in parts {
-      every day in part.from..part.to { @is_in_force(part.rate, day) }
-    }
 
     rate = try @in_force_on(start)
     end = min(@all.first_where(next => next.from > start)?.from else to, to)

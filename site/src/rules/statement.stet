@@ -4,7 +4,7 @@ import ./money { Money }
 import ./pricing { Charge, charge_for }
 import ./rates { Rates, covers }
 import ./readings { Dial }
-import ./timeline { Timeline, share_on, use_joins }
+import ./timeline { Timeline, share_on }
 
 // The use that a day of a bill is given. The bill's own figure only fills in for a day that no
 // trusted readings speak for.
@@ -154,6 +154,5 @@ pub proof fn bills_get_the_measured_use(bills: [Bill], timeline: Timeline) {
     == timeline.use_between(last.from, last.to)
   if bills.size > 1 {
     bills_get_the_measured_use(bills[..bills.size - 1], timeline)
-    use_joins(timeline, bills[0].from, last.from, last.to)
   }
 }

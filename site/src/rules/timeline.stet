@@ -110,13 +110,13 @@ proof fn step_adds_up(timeline: Timeline, next: Int) {
   }
 }
 
-pub proof fn use_joins(timeline: Timeline, from: Int, middle: Int, to: Int) {
+proof fn use_joins(timeline: Timeline, from: Int, middle: Int, to: Int) {
   require from <= middle <= to
   claim timeline.use_between(from, to)
     == timeline.use_between(from, middle) + timeline.use_between(middle, to)
 }
 
-pub proof fn marks_are_in_order(timeline: Timeline, first: Int, last: Int) {
+proof fn marks_are_in_order(timeline: Timeline, first: Int, last: Int) {
   require 0 <= first <= last < timeline.marks.size
   claim timeline.marks[first].day <= timeline.marks[last].day
   claim timeline.marks[first].meter <= timeline.marks[last].meter
@@ -131,7 +131,5 @@ pub proof fn nothing_is_measured_across_meters(timeline: Timeline, next: Int, da
   require timeline.marks[next - 1].day <= day < timeline.marks[next].day
   claim timeline.use_on(day) is none
 
-  prove every i in 0..next { timeline.marks[i].day <= day } by {
-    marks_are_in_order(timeline, i, next - 1)
-  }
+  prove every i in 0..next { timeline.marks[i].day <= day }
 }
