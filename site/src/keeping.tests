@@ -1,7 +1,7 @@
 // Starting afresh, and not losing what's been entered.
 import test_tabs { css, open_tab }
 import ./browsing {
-  choose, headline, open_checked_example, open_empty, open_own_bills, problem, totals,
+  add_reading, choose, headline, open_checked_example, open_empty, open_own_bills, problem, totals,
 }
 
 with test_tabs
@@ -65,4 +65,12 @@ test "saved data that can't be read isn't passed over in silence" {
   tab.store(:local, "household", "nonsense")
   tab.reload()
   expect tab.has_text(css("main > .alert"), "can't be read")
+}
+
+test "one reading of someone's own, added to the example, is enough to be asked about" {
+  tab = open_tab("/")
+  tab.click("Readings & bills")
+  add_reading(tab, "2026-11-01", "1820")
+  tab.click("Start with my own bills")
+  expect tab.is_visible("Replace what you've entered?")
 }

@@ -83,3 +83,15 @@ test "a missing first rate is asked for from the first bill's day" {
   tab.click("Add an earlier rate")
   expect tab.value("In force from") == "2025-10-06"
 }
+
+// 6,082 kWh were used by the catch-up bill, and 3,407 had been billed before it.
+test "an actual read may leave the bills 5% from the meter, and no more" {
+  tab = open_records()
+  for (units, is_flagged) in [("2981", false), ("2982", true)] {
+    tab.click("Readings & bills")
+    tab.click("Edit the bill for Jun 4 – Jul 7, 2026")
+    tab.type("Use billed (kWh)", units)
+    tab.click("Save")
+    expect loose_ends(tab).any(end => end.starts_with("By the actual read")) == is_flagged
+  }
+}

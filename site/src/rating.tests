@@ -73,3 +73,20 @@ test "the units change the labels, and not the numbers" {
   tab.type("The bills are in", "Euros")
   expect totals(tab) == ["€1,530.72", "for 7,697 therms", "€1,198.81", "for 7,429 therms"]
 }
+
+// September's 31 days get 517 kWh in the first tier, and a fixed charge of $16.53.
+test "tiers and a fixed charge that are for 30 days grow with a longer bill" {
+  tab = open_rates()
+  tab.click("Edit the rate from Jun 1, 2026")
+  tab.type("The tiers and the fixed charge are for", "30 days, so a longer bill gets more")
+  tab.click("Save")
+  expect tab.texts(css(".terms"))[1].contains("for each 30 days")
+  tab.click("Fair total")
+  expect cells(tab, "months", 6)[11] == "$84.57"
+}
+
+test "every rate's prices are drawn to one scale" {
+  heights = open_rates().bounding_boxes(css(".stairs i")).map(box => box.height)
+  expect heights.map(height => (298.0 * height / heights[5]).round())
+    == [112.0, 168.0, 265.0, 126.0, 189.0, 298.0]
+}

@@ -96,3 +96,25 @@ test "a pasted list is added as one step, without the readings that are there al
   tab.click("Undo")
   expect cells(tab, "readings", 1).size == 15
 }
+
+test "a reading can be entered as the utility's, and as a new meter's" {
+  tab = open_records()
+  tab.click("Add a reading")
+  tab.type("The meter showed", "12")
+  tab.type("Read by", "The utility, as an actual read")
+  tab.type("Since the reading before", "The meter was replaced")
+  tab.type("Note", "Smart meter")
+  tab.click("Save")
+  expect cells(tab, "readings", 1)[0].ends_with("Utility · Smart meter")
+  expect cells(tab, "readings", 2)[0] == "12 new meter" and question(tab) == "Your readings agree"
+}
+
+test "a corrected reading remembers what was first written, until its number is typed again" {
+  tab = open_records()
+  for (typed, shown) in [("98742", "98,742 was 97,842"), ("98740", "98,740")] {
+    tab.click("Edit 98,742 on Dec 14, 2025")
+    tab.type("The meter showed", typed)
+    tab.click("Save")
+    expect cells(tab, "readings", 2)[11] == shown
+  }
+}

@@ -32,6 +32,7 @@ test "the letter asks for the difference, and lists every month and trusted read
   expect tab.texts(css("#letter-months tfoot td"))
     == ["Total", "7,697", "7,429", "$1,530.72", "$1,198.81", "−$331.91"]
   expect cells(tab, "letter-readings", 2)[9..13] == ["2,878", "3,296", "0", "371"]
+  expect cells(tab, "letter-readings", 3)[..3] == ["Utility", "Utility", "Customer"]
   expect cells(tab, "letter-readings", 4).filter(it => not it.is_empty())
     == ["First noted as 97,842", "The dial rolled over", "New meter"]
 }
