@@ -55,6 +55,9 @@ pub proof fn replacements_part_meters(earlier: Reading, later: Reading, replacem
 }
 
 fn mark_of(reading: Reading, replacements: [Reading]) -> Mark {
+  claim (result.day, result.dial) == (reading.day, reading.dial)
+  claim result.meter == meter_of(reading, replacements)
+
   Mark {
     id: reading.id,
     day: reading.day,
