@@ -19,6 +19,9 @@
   :root {
     --paper: #061114;
     --background: #0f1e22;
+    --popover: #14262b;
+    --secondary: #1f3439;
+    --muted: #182b30;
     --border: #23373c;
     --credit: #6fd6a3;
     --caution: var(--lamp);

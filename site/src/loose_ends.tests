@@ -95,3 +95,14 @@ test "an actual read may leave the bills 5% from the meter, and no more" {
     expect loose_ends(tab).any(end => end.starts_with("By the actual read")) == is_flagged
   }
 }
+
+test "without the catch-up bill's reading, its days get what's left of the billed use" {
+  tab = open_records()
+  tab.click("Trust 3,296 on Jul 7, 2026")
+  expect headline(tab) == "You were overcharged $331.91" and loose_ends(tab).size == 1
+  expect cells(tab, "months", 2)[8] == "Readings for 3 of 33 days"
+  tab.click("Letter")
+  expect tab.texts(css(".letter .note"))[1]
+    == "The readings cover 3 of the 33 days in June 2026. "
+      + "The rest share the use that your actual read leaves unaccounted for."
+}

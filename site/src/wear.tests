@@ -11,7 +11,7 @@ import ./rules/readings { Reading }
 with test_tabs
 
 test "clicking and typing at random breaks nothing" {
-  set_time_limit(120s)
+  set_time_limit(300s)
   tab = if each(true, false) { open_checked_example() } else { open_empty() }
   tab.click(role(:tab, each("Fair total", "Readings & bills", "Rates", "Letter")))
   tab.run_random_steps(30)

@@ -1,6 +1,7 @@
 // Running totals of use, by the meter and by the bills, for the chart that compares them.
 import ../rules/bills { Bill }
 import ../rules/days { Day, date_of, day_of }
+import ../rules/periods { Period, periods_of }
 import ../rules/statement { assigned_on }
 import ../rules/timeline { Timeline }
 import ./axis { percent_of }
@@ -19,11 +20,12 @@ pub data Running { points: List<Point>, pieces: List<Piece>, bills: List<Billed>
 // It's none until there are two days to draw between.
 pub fn Running.of(timeline: Timeline, bills: [Bill]) -> Running? {
   corners = timeline.marks.map(mark => mark.day) + bills.flat_map(bill => [bill.from, bill.to])
+  periods = periods_of(bills, timeline)
   var points = List<Point>(), pieces = List<Piece>()
   for day in corners.sorted() {
     from = points.last() else Point { day, units: 0 }
     if from.day == day and not points.is_empty() { continue }
-    to = Point { day, units: from.units + use_between(timeline, bills, from.day, day) }
+    to = Point { day, units: from.units + use_between(timeline, periods, from.day, day) }
     if from.day < day {
       pieces.push(Piece { from, to, is_measured: timeline.use_on(from.day) is not none })
     }
@@ -36,12 +38,12 @@ pub fn Running.of(timeline: Timeline, bills: [Bill]) -> Running? {
 }
 
 // No reading is taken, and no bill starts or ends, between `from` and `to`.
-fn use_between(timeline: Timeline, bills: [Bill], from: Day, to: Day) -> Int {
-  bill = bills.first_where(it => it.from <= from < it.to)
+fn use_between(timeline: Timeline, periods: [Period], from: Day, to: Day) -> Int {
+  at = periods.find_where(it => it.from <= from < it.to)
   var units = 0
   for day in from..to {
-    units += if bill is some(it) {
-      assigned_on(it, timeline, day)
+    units += if at is some(i) {
+      assigned_on(periods[i], timeline, day)
     } else {
       timeline.use_on(day) else 0
     }

@@ -107,7 +107,13 @@ fn caveats(lines: [Line]) -> List<Text> {
   for line in lines {
     if not line.is_repriced() or line.measured_days == line.bill.days() { continue }
     covered = "{line.measured_days} of the {line.bill.days()} days in {month_of(line.bill)}"
-    notes.push("The readings cover {covered}. For the rest I kept that bill's daily average.")
+    rest = if line.period.is_from_actual_read {
+      "The rest share the use that your actual read leaves unaccounted for."
+    } else {
+      "For the rest I kept that bill's daily average."
+    }
+
+    notes.push("The readings cover {covered}. {rest}")
   }
 
   notes

@@ -1,42 +1,43 @@
 // Sets each bill beside what it should have been.
 import ./bills { Bill, Bills }
 import ./money { Money }
+import ./periods { Period, as_billed, measured_days, periods_of }
 import ./pricing { Charge, charge_for }
 import ./rates { Rates, covers }
 import ./readings { Dial }
-import ./timeline { Timeline, share_on }
+import ./timeline { Timeline }
 
-// The use that a day of a bill is given. The bill's own figure only fills in for a day that no
+// The use that a day of a bill is given. The guess only fills in for a day that no
 // trusted readings speak for.
-pub fn assigned_on(bill: Bill, timeline: Timeline, day: Int) -> Dial {
-  require bill.from <= day < bill.to
+pub fn assigned_on(period: Period, timeline: Timeline, day: Int) -> Dial {
+  require period.from <= day < period.to
   claim if timeline.use_on(day) is some(measured) { result == measured }
 
-  timeline.use_on(day) else share_on(max(bill.units, 0), bill.days(), day - bill.from)
+  timeline.use_on(day) else period.guesses[day - period.from]
 }
 
-spec fn assigned_between(bill: Bill, timeline: Timeline, from: Int, to: Int) -> Int {
+spec fn assigned_between(period: Period, timeline: Timeline, from: Int, to: Int) -> Int {
   range_list(from, to)
-    .sum(day => if bill.from <= day < bill.to { assigned_on(bill, timeline, day) } else { 0 })
+    .sum(day => if period.from <= day < period.to { assigned_on(period, timeline, day) } else { 0 })
 }
 
-fn units_between(bill: Bill, timeline: Timeline, from: Int, to: Int) -> Int {
-  require bill.from <= from <= to <= bill.to
-  claim result == assigned_between(bill, timeline, from, to) and result >= 0
+fn units_between(period: Period, timeline: Timeline, from: Int, to: Int) -> Int {
+  require period.from <= from <= to <= period.to
+  claim result == assigned_between(period, timeline, from, to) and result >= 0
 
   var units = 0
-  for day in from..to { units += assigned_on(bill, timeline, day) }
+  for day in from..to { units += assigned_on(period, timeline, day) }
   units
 }
 
 // Prices each day of a bill at its own rate. It's none if a day has no rate.
-fn charges_for(bill: Bill, timeline: Timeline, rates: Rates) -> List<Charge>? {
-  claim (result is none) == every rate in rates.all { bill.from < rate.from }
-  claim if result is some(charges) { is_fairly_priced(charges, bill, timeline, rates) }
+fn charges_for(period: Period, timeline: Timeline, rates: Rates) -> List<Charge>? {
+  claim (result is none) == every rate in rates.all { period.from < rate.from }
+  claim if result is some(charges) { is_fairly_priced(charges, period, timeline, rates) }
 
-  stretches = try rates.stretches(bill.from, bill.to)
+  stretches = try rates.stretches(period.from, period.to)
   charges = stretches.map(part => {
-    charge_for(part, units_between(bill, timeline, part.from, part.to), bill.days())
+    charge_for(part, units_between(period, timeline, part.from, part.to), period.days())
   })
 
   charges
@@ -44,17 +45,24 @@ fn charges_for(bill: Bill, timeline: Timeline, rates: Rates) -> List<Charge>? {
 
 // Every day of the bill is in just one charge, which is at the rate in force on that day and is for
 // just the use of its own days.
-spec fn is_fairly_priced(charges: [Charge], bill: Bill, timeline: Timeline, rates: Rates) -> Bool {
-  covers(charges.map(charge => charge.stretch), bill.from, bill.to) and every charge in charges {
-    part = charge.stretch
-    charge.is_at_its_rate()
-      and charge.units == assigned_between(bill, timeline, part.from, part.to)
-      and every day in part.from..part.to { rates.is_in_force(part.rate, day) }
-  }
+spec fn is_fairly_priced(
+  charges: [Charge],
+  period: Period,
+  timeline: Timeline,
+  rates: Rates,
+) -> Bool {
+  covers(charges.map(charge => charge.stretch), period.from, period.to)
+    and every charge in charges {
+      part = charge.stretch
+      charge.is_at_its_rate()
+        and charge.units == assigned_between(period, timeline, part.from, part.to)
+        and every day in part.from..part.to { rates.is_in_force(part.rate, day) }
+    }
 }
 
 pub data Line {
   bill: Bill,
+  period: Period,
   // The use that's assigned to the bill's days.
   units: Int,
   measured_days: Int,
@@ -63,8 +71,10 @@ pub data Line {
   billed_charges: List<Charge>?,
 }
 
-// A bill stands as it was sent unless there's both a reading and a rate to correct it with.
-pub fn Line.is_repriced(self) -> Bool { @measured_days > 0 and @charges is not none }
+pub fn Line.has_evidence(self) -> Bool { @measured_days > 0 or @period.is_from_actual_read }
+
+// A bill stands as it was sent unless there's both evidence and a rate to correct it with.
+pub fn Line.is_repriced(self) -> Bool { @has_evidence() and @charges is not none }
 
 pub fn Line.fair(self) -> Money {
   claim if not @is_repriced() { result == @bill.charged }
@@ -72,7 +82,7 @@ pub fn Line.fair(self) -> Money {
     result == charges.sum(it => it.tiers.sum(tier => tier.cost) + it.fixed + it.tax)
   }
 
-  if @measured_days > 0 and @charges is some(charges) { total_of(charges) } else { @bill.charged }
+  if @has_evidence() and @charges is some(charges) { total_of(charges) } else { @bill.charged }
 }
 
 // It's negative if the household was charged too much.
@@ -87,31 +97,31 @@ pub fn Line.unexplained(self) -> Money? {
 fn total_of(charges: [Charge]) -> Money { charges.sum(charge => charge.total()) }
 
 spec fn is_line_for(line: Line, bill: Bill, timeline: Timeline, rates: Rates) -> Bool {
+  period = line.period
   line.bill == bill
+    and period.from == bill.from
+    and period.to == bill.to
     and line.units >= 0
-    and line.units == assigned_between(bill, timeline, bill.from, bill.to)
+    and line.units == assigned_between(period, timeline, bill.from, bill.to)
     and line.measured_days
       == range_list(bill.from, bill.to).count(day => timeline.use_on(day) is not none)
     and match line.charges {
-      some(charges) => is_fairly_priced(charges, bill, timeline, rates)
+      some(charges) => is_fairly_priced(charges, period, timeline, rates)
       none => every rate in rates.all { bill.from < rate.from }
     }
 }
 
-fn line_for(bill: Bill, timeline: Timeline, rates: Rates) -> Line {
+fn line_for(bill: Bill, period: Period, timeline: Timeline, rates: Rates) -> Line {
+  require period.from == bill.from and period.to == bill.to
   claim is_line_for(result, bill, timeline, rates)
-
-  var measured_days = 0
-  for day in bill.from..bill.to {
-    if timeline.use_on(day) is not none { measured_days += 1 }
-  }
 
   Line {
     bill,
-    units: units_between(bill, timeline, bill.from, bill.to),
-    measured_days,
-    charges: charges_for(bill, timeline, rates),
-    billed_charges: charges_for(bill, Timeline.empty(), rates),
+    period,
+    units: units_between(period, timeline, bill.from, bill.to),
+    measured_days: measured_days(bill, timeline),
+    charges: charges_for(period, timeline, rates),
+    billed_charges: charges_for(as_billed(bill), Timeline.empty(), rates),
   }
 }
 
@@ -121,7 +131,10 @@ pub fn Statement.of(bills: Bills, timeline: Timeline, rates: Rates) -> Statement
   claim result.lines.size == bills.all.size
   claim every i, bill in bills.all { is_line_for(result.lines[i], bill, timeline, rates) }
 
-  Statement { lines: bills.all.map(bill => line_for(bill, timeline, rates)) }
+  periods = periods_of(bills.all, timeline)
+  Statement {
+    lines: List.filled_by(periods.size, i => line_for(bills.all[i], periods[i], timeline, rates)),
+  }
 }
 
 pub fn Statement.has_result(self) -> Bool { @lines.any(line => line.is_repriced()) }
@@ -139,20 +152,20 @@ pub fn Statement.units(self) -> Int { @lines.sum(line => line.units) }
 
 // Bills that follow one another through measured days get exactly the measured use between them,
 // whatever the utility estimated. With `use_adds_up`, that's the difference between two readings.
-pub proof fn bills_get_the_measured_use(bills: [Bill], timeline: Timeline) {
-  require bills.size > 0 and every i in 1..bills.size { bills[i - 1].to == bills[i].from }
-  require every bill in bills {
-    every day in bill.from..bill.to { timeline.use_on(day) is not none }
+pub proof fn bills_get_the_measured_use(periods: [Period], timeline: Timeline) {
+  require periods.size > 0 and every i in 1..periods.size { periods[i - 1].to == periods[i].from }
+  require every period in periods {
+    every day in period.from..period.to { timeline.use_on(day) is not none }
   }
 
-  claim bills[0].from <= bills[bills.size - 1].to
-  claim bills.sum(bill => assigned_between(bill, timeline, bill.from, bill.to))
-    == timeline.use_between(bills[0].from, bills[bills.size - 1].to)
+  claim periods[0].from <= periods[periods.size - 1].to
+  claim periods.sum(period => assigned_between(period, timeline, period.from, period.to))
+    == timeline.use_between(periods[0].from, periods[periods.size - 1].to)
 
-  last = bills[bills.size - 1]
+  last = periods[periods.size - 1]
   prove assigned_between(last, timeline, last.from, last.to)
     == timeline.use_between(last.from, last.to)
-  if bills.size > 1 {
-    bills_get_the_measured_use(bills[..bills.size - 1], timeline)
+  if periods.size > 1 {
+    bills_get_the_measured_use(periods[..periods.size - 1], timeline)
   }
 }

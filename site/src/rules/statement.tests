@@ -91,3 +91,34 @@ test "flat rates match a model that goes day by day" (
   expect found.units() == daily[..end].sum()
   expect found.fair().units == List.filled_by(end, day => daily[day] * cents[day]).sum()
 }
+
+fn units_with_actual_read(readings: [Reading]) -> List<Int> {
+  bills = low_then_catch_up[..2] + [Bill { ..low_then_catch_up[2], is_estimated: false }]
+  found = statement(bills, readings, [flat("2026-01-01", 0.1)])
+  expect found.lines.all(line => line.is_repriced()) == (readings.size > 1)
+  found.lines.map(line => line.units)
+}
+
+test "a catch-up's use isn't counted twice when the readings stop short of it" {
+  expect units_with_actual_read([steady[0], reading("2026-03-02", 1700)]) == [350, 350, 200]
+  expect units_with_actual_read([steady[0], reading("2026-03-12", 1700)]) == [300, 300, 300]
+}
+
+test "a catch-up's use isn't lost when the readings start late" {
+  expect units_with_actual_read([reading("2026-03-02", 1701), steady[1]]) == [350, 351, 199]
+}
+
+test "readings that pass the actual read's total still count, and leave nothing to share" {
+  expect units_with_actual_read([steady[0], reading("2026-03-02", 2000)]) == [500, 500, 0]
+  expect units_with_actual_read([]) == [50, 50, 800]
+}
+
+test "wherever the readings fall, a run's use comes to the total at its actual read" (
+  start: Gap,
+  days: Gap,
+  rise: Rise,
+) {
+  first = Reading { id: 0, day: steady[0].day + start, dial: 0 }
+  second = Reading { id: 1, day: first.day + days, dial: rise }
+  expect units_with_actual_read([first, second]).sum() == 900
+}

@@ -32,8 +32,9 @@ pub fn change(amount: Money, account: Account) -> Text {
 
 // What a line's fair charge rests on.
 pub fn basis_of(line: Line) -> Text {
-  if line.measured_days == 0 { return "Left as billed: no readings" }
+  if not line.has_evidence() { return "Left as billed: no readings" }
   if line.charges is none { return "Left as billed: no rate" }
+  if line.measured_days == 0 { return "The total at the actual read" }
   if line.measured_days == line.bill.days() { return "Readings" }
   "Readings for {line.measured_days} of {line.bill.days()} days"
 }
