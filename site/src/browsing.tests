@@ -36,6 +36,11 @@ pub fn add_reading(tab: BrowserTab, date: Str, dial: Str) {
   tab.click("Save")
 }
 
+pub fn delete(tab: BrowserTab, edit_button: Str) {
+  tab.click(edit_button)
+  tab.click("Delete")
+}
+
 pub fn problem(tab: BrowserTab) -> Text { tab.texts(css("dialog [role=alert]")).join("") }
 
 pub fn open_records() -> BrowserTab {

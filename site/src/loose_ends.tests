@@ -1,17 +1,12 @@
 // What the page says when the records have holes in them, and mending those.
 import test_tabs { BrowserTab, css }
-import ./browsing { cells, headline, open_records, problem }
+import ./browsing { cells, delete, headline, open_records, problem }
 
 with test_tabs
 
 fn loose_ends(tab: BrowserTab) -> List<Text> {
   tab.click("Fair total")
   tab.texts(css("#loose-ends p"))
-}
-
-fn delete(tab: BrowserTab, edit_button: Str) {
-  tab.click(edit_button)
-  tab.click("Delete")
 }
 
 test "days after the last trusted reading keep their estimate, and the page says so" {
