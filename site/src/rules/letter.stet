@@ -80,7 +80,7 @@ fn months(statement: Statement, account: Account) -> Grid {
   Grid {
     headings: ["Period", "Billed {unit}", "Used {unit}", "Charged", "Fair charge", "Correction"],
     rows: statement.lines.map(line => {
-      figures(period(line.bill.from, line.bill.to), Statement { lines: [line] }, account)
+      figures(period(line.bill.from, line.bill.to), Statement.of_one(line), account)
     }),
     totals: figures("Total", statement, account),
   }

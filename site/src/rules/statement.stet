@@ -5,6 +5,7 @@ import ./periods { Period, as_billed, measured_days, periods_of }
 import ./pricing { Charge, charge_for }
 import ./rates { Rates, covers }
 import ./readings { Dial }
+import ./runs { all_are_billed, all_have_a_rate, first_day, is_run }
 import ./timeline { Timeline }
 
 // The use that a day of a bill is given. The guess only fills in for a day that no
@@ -125,17 +126,40 @@ fn line_for(bill: Bill, period: Period, timeline: Timeline, rates: Rates) -> Lin
   }
 }
 
-pub data Statement { lines: List<Line> }
+pub type Statement { pub readonly lines: List<Line> }
+  // A catch-up bill and its estimates are corrected together or not at all.
+  claim every last, catch_up in @lines {
+    every first in 0..last {
+      if not catch_up.bill.is_estimated and every i in first..last { @lines[i].bill.is_estimated } {
+        @lines[first].is_repriced() == catch_up.is_repriced()
+      }
+    }
+  }
 
 pub fn Statement.of(bills: Bills, timeline: Timeline, rates: Rates) -> Statement {
   claim result.lines.size == bills.all.size
   claim every i, bill in bills.all { is_line_for(result.lines[i], bill, timeline, rates) }
+
+  // A run is corrected just when it has readings, and each of its days has a rate and is on a bill.
+  claim every last in 0..bills.all.size {
+    every first in 0..=last {
+      if is_run(bills.all, first, last) {
+        (from, to) = (first_day(bills.all, first), bills.all[last].to)
+        result.lines[last].is_repriced()
+          == (all_have_a_rate(rates, from, to)
+            and all_are_billed(bills.all, from, to)
+            and any i in first..=last { result.lines[i].measured_days > 0 })
+      }
+    }
+  }
 
   periods = periods_of(bills.all, timeline)
   Statement {
     lines: List.filled_by(periods.size, i => line_for(bills.all[i], periods[i], timeline, rates)),
   }
 }
+
+pub fn Statement.of_one(line: Line) -> Statement { Statement { lines: [line] } }
 
 pub fn Statement.has_result(self) -> Bool { @lines.any(line => line.is_repriced()) }
 pub fn Statement.charged(self) -> Money { @lines.sum(line => line.bill.charged) }

@@ -122,3 +122,55 @@ test "wherever the readings fall, a run's use comes to the total at its actual r
   second = Reading { id: 1, day: first.day + days, dial: rise }
   expect units_with_actual_read([first, second]).sum() == 900
 }
+
+type Short = Int where 1 <= it <= 9
+type Fate = estimated | actual | lost
+
+data Drawn { days: Short, units: Rise, fate: Fate }
+
+// Each bill charged $1,000, which no drawn use costs at 10 cents a unit.
+fn drawn_bills(drawn: [Drawn]) -> List<Bill> {
+  var bills = List<Bill>(), from = 0
+  for each in drawn {
+    (to, is_estimated) = (from + each.days, each.fate == :estimated)
+    if each.fate != :lost {
+      bills.push(Bill { from, to, units: each.units, charged: 1000, is_estimated })
+    }
+
+    from = to
+  }
+
+  bills
+}
+
+// The model walks each run a day at a time. The meter shows 10 units a day from `read_from` on.
+test "a run is corrected whole if it has readings and no day lacks a rate or a bill" (
+  drawn: List<Drawn>,
+  rate_from: Short,
+  read_from: Gap,
+) {
+  bills = drawn_bills(drawn)
+  rate = Rate { from: each(0, rate_from), top_price: 0.10 }
+  readings = [
+    Reading { id: 0, day: read_from - 1, dial: 0 },
+    Reading { id: 1, day: read_from + 9999, dial: 100_000 },
+  ]
+
+  var expected = List<Bool>(), start = bills.first()?.from else 0
+  for i, bill in bills {
+    if bill.is_estimated { continue }
+    var is_complete = true
+    for day in start..bill.to {
+      if day < rate.from or not bills.any(it => it.from <= day < it.to) { is_complete = false }
+    }
+
+    expected.grow_by(i + 1 - expected.size, is_complete and bill.to >= read_from)
+    start = bill.to
+  }
+
+  for bill in bills[expected.size..] {
+    expected.push(bill.from >= rate.from and bill.to >= read_from)
+  }
+
+  expect statement(bills, readings, [rate]).lines.map(line => line.correction() != 0) == expected
+}
