@@ -2,6 +2,7 @@
 import ./bills { Bill }
 import ./days { Day }
 import ./readings { Dial }
+import ./runs { is_run }
 import ./timeline { Timeline, share_on }
 
 // A bill's days, with a guess for each that's only used if the day isn't measured.
@@ -32,12 +33,53 @@ pub spec fn have_same_days(periods: [Period], bills: [Bill]) -> Bool {
   }
 }
 
+pub spec fn has_readings(bills: [Bill], first: Int, last: Int, timeline: Timeline) -> Bool {
+  require 0 <= first <= last < bills.size
+
+  any i in first..=last { measured_days(bills[i], timeline) > 0 }
+}
+
+// If any bill of a run has readings, each has its own or a share of the actual read. If not, none
+// has.
+spec fn shares_evidence(
+  periods: [Period],
+  bills: [Bill],
+  first: Int,
+  last: Int,
+  timeline: Timeline,
+) -> Bool {
+  require 0 <= first <= last < periods.size <= bills.size
+
+  every at in first..=last {
+    (measured_days(bills[at], timeline) > 0 or periods[at].is_from_actual_read)
+      == has_readings(bills, first, last, timeline)
+  }
+}
+
+spec fn all_share_evidence(periods: [Period], bills: [Bill], timeline: Timeline) -> Bool {
+  require periods.size <= bills.size
+
+  every last in 0..periods.size {
+    every first in 0..=last {
+      if is_run(bills, first, last) { shares_evidence(periods, bills, first, last, timeline) }
+    }
+  }
+}
+
 pub fn periods_of(bills: [Bill], timeline: Timeline) -> List<Period> {
-  claim have_same_days(result, bills)
+  claim have_same_days(result, bills) and all_share_evidence(result, bills, timeline)
+  claim every at, period in result {
+    if period.is_from_actual_read {
+      any i in at..bills.size { not bills[i].is_estimated }
+    }
+  }
 
   var periods = List<Period>()
   for i, bill in bills {
     invariant periods.size <= i and have_same_days(periods, bills[..periods.size])
+    invariant periods.size == 0 or not bills[periods.size - 1].is_estimated
+    invariant every j in periods.size..i { bills[j].is_estimated }
+    invariant all_share_evidence(periods, bills, timeline)
 
     if not bill.is_estimated {
       periods.append(settled(bills[periods.size..i + 1], timeline))
@@ -51,7 +93,8 @@ pub fn periods_of(bills: [Bill], timeline: Timeline) -> List<Period> {
 // days that aren't measured share what's left of that. If they kept their own bills' figures, the
 // catch-up's use would be counted twice, or not at all.
 fn settled(run: [Bill], timeline: Timeline) -> List<Period> {
-  claim have_same_days(result, run)
+  require run.size > 0
+  claim have_same_days(result, run) and shares_evidence(result, run, 0, run.size - 1, timeline)
 
   var periods = run.map(bill => as_billed(bill))
   missing = run.sum(bill => bill.days() - measured_days(bill, timeline))

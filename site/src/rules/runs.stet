@@ -1,6 +1,7 @@
-// A run is an actual bill together with the estimated bills since the previous actual one. Correcting
-// it moves use between its days, which is only fair if every one of them can be charged for.
-import ./bills { Bill }
+// A run is an actual bill together with the estimated bills since the previous actual one.
+// Correcting it moves use between its days, which is only fair if every one of them can be charged
+// for.
+import ./bills { Bill, Bills }
 import ./rates { Rates }
 
 // Whether the bills at these two positions, and those between them, are a run.
@@ -11,6 +12,19 @@ pub spec fn is_run(bills: [Bill], first: Int, last: Int) -> Bool {
     and not bills[last].is_estimated
 }
 
+// An actual bill and any estimates just before it are in one run.
+pub proof fn run_reaches_back(bills: [Bill], at: Int, last: Int) {
+  require 0 <= at <= last < bills.size and not bills[last].is_estimated
+  require every i in at..last { bills[i].is_estimated }
+  claim any first in 0..=at { is_run(bills, first, last) }
+
+  if at > 0 and bills[at - 1].is_estimated {
+    run_reaches_back(bills, at - 1, last)
+  } else {
+    prove is_run(bills, at, last)
+  }
+}
+
 // A run's days start where the previous actual bill ended, or with the first bill if there's none.
 pub spec fn first_day(bills: [Bill], first: Int) -> Int {
   require 0 <= first < bills.size
@@ -19,9 +33,51 @@ pub spec fn first_day(bills: [Bill], first: Int) -> Int {
 }
 
 pub spec fn all_have_a_rate(rates: Rates, from: Int, to: Int) -> Bool {
-  every day in from..to { any rate in rates.all { rate.from <= day } }
+  every day in from..to {
+    any rate in rates.all { rate.from <= day }
+  }
 }
 
 pub spec fn all_are_billed(bills: [Bill], from: Int, to: Int) -> Bool {
-  every day in from..to { any bill in bills { bill.from <= day < bill.to } }
+  every day in from..to {
+    any bill in bills { bill.from <= day < bill.to }
+  }
+}
+
+pub data Run { lacks_rate: Bool, lacks_bill: Bool }
+
+pub fn Run.is_incomplete(self) -> Bool { @lacks_rate or @lacks_bill }
+
+// The run that the bill at a position is in. An estimate after the last actual bill is in none.
+pub fn run_around(at: Int, bills: Bills, rates: Rates) -> Run? {
+  require 0 <= at < bills.all.size
+  claim (result is none) == every i in at..bills.all.size { bills.all[i].is_estimated }
+  claim every last in at..bills.all.size {
+    every first in 0..=at {
+      if is_run(bills.all, first, last) {
+        (from, to) = (first_day(bills.all, first), bills.all[last].to)
+        result is some(run)
+          and run.lacks_rate == not all_have_a_rate(rates, from, to)
+          and run.lacks_bill == not all_are_billed(bills.all, from, to)
+      }
+    }
+  }
+
+  all = bills.all
+  last = at + try all[at..].find_where(bill => not bill.is_estimated)
+  previous = all[..at].find_last_where(bill => not bill.is_estimated)
+  first = if previous is some(i) { i + 1 } else { 0 }
+  from = if previous is some(i) { all[i].to } else { all[0].from }
+  Run { lacks_rate: rates.in_force_on(from) is none, lacks_bill: has_gap(bills, first, last) }
+}
+
+fn has_gap(bills: Bills, first: Int, last: Int) -> Bool {
+  require 0 <= first <= last < bills.all.size
+  claim result == not all_are_billed(bills.all, first_day(bills.all, first), bills.all[last].to)
+
+  for i in first..=last {
+    if i > 0 and bills.all[i - 1].to < bills.all[i].from { return true }
+  }
+
+  false
 }

@@ -1,11 +1,13 @@
 // Sets each bill beside what it should have been.
 import ./bills { Bill, Bills }
 import ./money { Money }
-import ./periods { Period, as_billed, measured_days, periods_of }
+import ./periods { Period, as_billed, has_readings, measured_days, periods_of }
 import ./pricing { Charge, charge_for }
 import ./rates { Rates, covers }
 import ./readings { Dial }
-import ./runs { all_are_billed, all_have_a_rate, first_day, is_run }
+import ./runs {
+  Run, all_are_billed, all_have_a_rate, first_day, is_run, run_around, run_reaches_back,
+}
 import ./timeline { Timeline }
 
 // The use that a day of a bill is given. The guess only fills in for a day that no
@@ -64,6 +66,8 @@ spec fn is_fairly_priced(
 pub data Line {
   bill: Bill,
   period: Period,
+  // It's none for an estimate after the last actual bill.
+  run: Run?,
   // The use that's assigned to the bill's days.
   units: Int,
   measured_days: Int,
@@ -74,8 +78,13 @@ pub data Line {
 
 pub fn Line.has_evidence(self) -> Bool { @measured_days > 0 or @period.is_from_actual_read }
 
-// A bill stands as it was sent unless there's both evidence and a rate to correct it with.
-pub fn Line.is_repriced(self) -> Bool { @has_evidence() and @charges is not none }
+pub fn Line.is_in_incomplete_run(self) -> Bool { @run is some(run) and run.is_incomplete() }
+
+// A bill stands as it was sent unless there's both evidence and a rate to correct it with, and
+// nothing is missing from its run.
+pub fn Line.is_repriced(self) -> Bool {
+  @has_evidence() and @charges is not none and not @is_in_incomplete_run()
+}
 
 pub fn Line.fair(self) -> Money {
   claim if not @is_repriced() { result == @bill.charged }
@@ -83,7 +92,7 @@ pub fn Line.fair(self) -> Money {
     result == charges.sum(it => it.tiers.sum(tier => tier.cost) + it.fixed + it.tax)
   }
 
-  if @has_evidence() and @charges is some(charges) { total_of(charges) } else { @bill.charged }
+  if @is_repriced() and @charges is some(charges) { total_of(charges) } else { @bill.charged }
 }
 
 // It's negative if the household was charged too much.
@@ -112,18 +121,36 @@ spec fn is_line_for(line: Line, bill: Bill, timeline: Timeline, rates: Rates) ->
     }
 }
 
-fn line_for(bill: Bill, period: Period, timeline: Timeline, rates: Rates) -> Line {
+fn line_for(bill: Bill, period: Period, run: Run?, timeline: Timeline, rates: Rates) -> Line {
   require period.from == bill.from and period.to == bill.to
   claim is_line_for(result, bill, timeline, rates)
+  claim result.period == period and result.run == run
 
   Line {
     bill,
     period,
+    run,
     units: units_between(period, timeline, bill.from, bill.to),
     measured_days: measured_days(bill, timeline),
     charges: charges_for(period, timeline, rates),
     billed_charges: charges_for(as_billed(bill), Timeline.empty(), rates),
   }
+}
+
+// The run has readings, and each of its days has a rate and is on a bill.
+spec fn can_be_corrected(
+  bills: [Bill],
+  first: Int,
+  last: Int,
+  timeline: Timeline,
+  rates: Rates,
+) -> Bool {
+  require is_run(bills, first, last)
+
+  (from, to) = (first_day(bills, first), bills[last].to)
+  has_readings(bills, first, last, timeline)
+    and all_have_a_rate(rates, from, to)
+    and all_are_billed(bills, from, to)
 }
 
 pub type Statement { pub readonly lines: List<Line> }
@@ -140,23 +167,52 @@ pub fn Statement.of(bills: Bills, timeline: Timeline, rates: Rates) -> Statement
   claim result.lines.size == bills.all.size
   claim every i, bill in bills.all { is_line_for(result.lines[i], bill, timeline, rates) }
 
-  // A run is corrected just when it has readings, and each of its days has a rate and is on a bill.
+  // Every bill of a run is corrected if the run can be, and otherwise none is.
   claim every last in 0..bills.all.size {
     every first in 0..=last {
       if is_run(bills.all, first, last) {
-        (from, to) = (first_day(bills.all, first), bills.all[last].to)
-        result.lines[last].is_repriced()
-          == (all_have_a_rate(rates, from, to)
-            and all_are_billed(bills.all, from, to)
-            and any i in first..=last { result.lines[i].measured_days > 0 })
+        every at in first..=last {
+          result.lines[at].is_repriced()
+            == can_be_corrected(bills.all, first, last, timeline, rates)
+        }
       }
     }
   }
 
-  periods = periods_of(bills.all, timeline)
-  Statement {
-    lines: List.filled_by(periods.size, i => line_for(bills.all[i], periods[i], timeline, rates)),
+  // An estimate after the last actual bill needs only its own readings and rate.
+  claim every at, line in result.lines {
+    if every i in at..bills.all.size { bills.all[i].is_estimated } {
+      line.is_repriced() == (line.measured_days > 0 and line.charges is not none)
+    }
   }
+
+  periods = periods_of(bills.all, timeline)
+  lines = List.filled_by(periods.size, i => {
+    line_for(bills.all[i], periods[i], run_around(i, bills, rates), timeline, rates)
+  })
+
+  prove every i, line in lines { line.measured_days == measured_days(bills.all[i], timeline) }
+  prove every last in 0..lines.size {
+    every first in 0..=last {
+      if is_run(bills.all, first, last) {
+        every at in first..=last {
+          lines[at].is_repriced() == can_be_corrected(bills.all, first, last, timeline, rates)
+        }
+      }
+    }
+  }
+
+  prove every last in 0..lines.size {
+    every at in 0..last {
+      if not bills.all[last].is_estimated and every i in at..last { bills.all[i].is_estimated } {
+        lines[at].is_repriced() == lines[last].is_repriced()
+      }
+    }
+  } by {
+    run_reaches_back(bills.all, at, last)
+  }
+
+  Statement { lines }
 }
 
 pub fn Statement.of_one(line: Line) -> Statement { Statement { lines: [line] } }
