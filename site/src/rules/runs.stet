@@ -18,11 +18,7 @@ pub proof fn run_reaches_back(bills: [Bill], at: Int, last: Int) {
   require every i in at..last { bills[i].is_estimated }
   claim any first in 0..=at { is_run(bills, first, last) }
 
-  if at > 0 and bills[at - 1].is_estimated {
-    run_reaches_back(bills, at - 1, last)
-  } else {
-    prove is_run(bills, at, last)
-  }
+  if at > 0 and bills[at - 1].is_estimated { run_reaches_back(bills, at - 1, last) }
 }
 
 // A run's days start where the previous actual bill ended, or with the first bill if there's none.

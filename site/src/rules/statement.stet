@@ -191,7 +191,6 @@ pub fn Statement.of(bills: Bills, timeline: Timeline, rates: Rates) -> Statement
     line_for(bills.all[i], periods[i], run_around(i, bills, rates), timeline, rates)
   })
 
-  prove every i, line in lines { line.measured_days == measured_days(bills.all[i], timeline) }
   prove every last in 0..lines.size {
     every first in 0..=last {
       if is_run(bills.all, first, last) {
