@@ -76,7 +76,7 @@ test "without the example's first rate, only the bills after its catch-up are co
 test "a bill that's missing from the middle of a run leaves all of the run as sent" {
   tab = example_without_bill("Dec 5, 2025 – Jan 6, 2026")
   expect headline(tab) == "You were overcharged $43.34"
-  expect totals(tab)[..3] == ["$1,464.30", "for 7,267 kWh", "$1,420.96"]
+  expect totals(tab) == ["$1,464.30", "for 7,267 kWh", "$1,420.96", "for 6,999 kWh"]
   expect cells(tab, "months", 7) == List<Text>.filled(8, "$0.00") + after_the_catch_up
   expect cells(tab, "months", 4)[7] == "465"
 }
@@ -84,11 +84,27 @@ test "a bill that's missing from the middle of a run leaves all of the run as se
 test "a run starts where the last actual bill ended, so its first estimate is missed too" {
   tab = example_without_bill("Nov 5 – Dec 5, 2025")
   expect headline(tab) == "You were overcharged $43.34"
-  expect totals(tab)[2] == "$1,423.93"
+  expect totals(tab)[2..] == ["$1,423.93", "for 7,024 kWh"]
 }
 
 test "a bill that's missing after the last actual one holds nothing back" {
   tab = example_without_bill("Aug 5 – Sep 4, 2026")
   expect headline(tab) == "You were overcharged $314.69"
   expect totals(tab)[2..] == ["$1,124.28", "for 6,998 kWh"]
+}
+
+test "the letter states the use that its total pays for, and its table the use that was measured" {
+  tab = example_without_bill("Dec 5, 2025 – Jan 6, 2026")
+  tab.click("Letter")
+  expect tab.texts(css(".letter .opening"))[1].contains(
+    "the total is $1,420.96 for 6,999 kWh. Please credit my account with the difference of $43.34,"
+  )
+  expect tab.texts(css("#letter-months tfoot td"))
+    == ["Total", "7,267", "6,519", "$1,464.30", "$1,420.96", "−$43.34"]
+}
+
+test "an estimate that's in no run, and is left for want of a rate, counts its billed use too" {
+  tab = open_quarter([january, february], "2026-01-31")
+  expect totals(tab) == ["$20.00", "for 200 kWh", "$40.00", "for 400 kWh"]
+  expect cells(tab, "months", 4) == ["300", "300"]
 }
