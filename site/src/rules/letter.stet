@@ -67,7 +67,7 @@ fn request(statement: Statement, account: Account) -> Text {
     "You charged {money(statement.charged(), account)}",
     "for {quantity(statement.billed_units(), account)}.",
     "With the use put in the months when it happened, the total is",
-    "{money(statement.fair(), account)} for {quantity(statement.units(), account)}.",
+    "{money(statement.fair(), account)} for {quantity(statement.paid_units(), account)}.",
     ask,
   ].join(" ")
 }

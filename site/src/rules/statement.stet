@@ -229,6 +229,22 @@ pub fn Statement.correction(self) -> Money {
 pub fn Statement.billed_units(self) -> Int { @lines.sum(line => line.bill.units) }
 pub fn Statement.units(self) -> Int { @lines.sum(line => line.units) }
 
+// The use to state with the fair total. Every unit of it is paid for there.
+pub fn Statement.paid_units(self) -> Int {
+  claim result == @lines.sum(line => units_charged_for(line))
+
+  @units()
+}
+
+// The units in the tiers that a line's fair charge adds up, or on the bill if its charge stands.
+spec fn units_charged_for(line: Line) -> Int {
+  if line.is_repriced() and line.charges is some(charges) {
+    charges.sum(charge => charge.tiers.sum(tier => tier.units))
+  } else {
+    line.bill.units
+  }
+}
+
 // Bills that follow one another through measured days get exactly the measured use between them,
 // whatever the utility estimated. With `use_adds_up`, that's the difference between two readings.
 pub proof fn bills_get_the_measured_use(periods: [Period], timeline: Timeline) {

@@ -174,3 +174,23 @@ test "a run is corrected whole if it has readings and no day lacks a rate or a b
 
   expect statement(bills, readings, [rate]).lines.map(line => line.correction() != 0) == expected
 }
+
+// The bills also charge 10 cents a unit, so the total does whichever of them are left as sent.
+test "at one price for everything, the fair total is that price times the use that it states" (
+  drawn: List<Drawn>,
+  rate_from: Short,
+  read_from: Gap,
+  rise: Rise,
+) {
+  bills = drawn_bills(drawn).map(it => {
+    units = it.units - 100  // Some bills give use back.
+    Bill { ..it, units, charged: Money.units(10 * units) }
+  })
+
+  readings = [
+    Reading { id: 0, day: read_from - 1, dial: 0 },
+    Reading { id: 1, day: read_from + 30, dial: rise },
+  ]
+  found = statement(bills, readings, [Rate { from: each(0, rate_from), top_price: 0.10 }])
+  expect found.fair().units == 10 * found.paid_units()
+}

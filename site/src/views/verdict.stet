@@ -40,7 +40,7 @@ view Result() {
     <div>
       <dt>"Fair total"</dt>
       <dd>{money(statement.fair(), account)}</dd>
-      <dd>"for {quantity(statement.units(), account)}"</dd>
+      <dd>"for {quantity(statement.paid_units(), account)}"</dd>
     </div>
   </dl>
   if state.review.is_preview {
