@@ -37,12 +37,16 @@ fn units_between(period: Period, timeline: Timeline, from: Int, to: Int) -> Int 
 fn charges_for(period: Period, timeline: Timeline, rates: Rates) -> List<Charge>? {
   claim (result is none) == every rate in rates.all { period.from < rate.from }
   claim if result is some(charges) { is_fairly_priced(charges, period, timeline, rates) }
+  claim if result is some(charges) {
+    units_in_tiers(charges) == assigned_between(period, timeline, period.from, period.to)
+  }
 
   stretches = try rates.stretches(period.from, period.to)
   charges = stretches.map(part => {
     charge_for(part, units_between(period, timeline, part.from, part.to), period.days())
   })
 
+  proof tiers_hold_all_use(charges, period, timeline)
   charges
 }
 
@@ -63,18 +67,41 @@ spec fn is_fairly_priced(
     }
 }
 
-pub data Line {
-  bill: Bill,
-  period: Period,
-  // It's none for an estimate after the last actual bill.
-  run: Run?,
-  // The use that's assigned to the bill's days.
-  units: Int,
-  measured_days: Int,
-  // What that use costs, and what the use on the bill costs. Both are none without a rate.
-  charges: List<Charge>?,
-  billed_charges: List<Charge>?,
+spec fn units_in_tiers(charges: [Charge]) -> Int {
+  charges.sum(charge => charge.tiers.sum(tier => tier.units))
 }
+
+// Charges that follow one another have all the use of their days in their tiers.
+proof fn tiers_hold_all_use(charges: [Charge], period: Period, timeline: Timeline) {
+  require charges.size > 0
+  require every i in 1..charges.size { charges[i - 1].stretch.to == charges[i].stretch.from }
+  require every charge in charges {
+    charge.tiers.sum(tier => tier.units)
+      == assigned_between(period, timeline, charge.stretch.from, charge.stretch.to)
+  }
+
+  spec from = charges[0].stretch.from
+  spec to = charges[charges.size - 1].stretch.to
+  claim from <= to and units_in_tiers(charges) == assigned_between(period, timeline, from, to)
+
+  if charges.size > 1 {
+    tiers_hold_all_use(charges[..charges.size - 1], period, timeline)
+  }
+}
+
+pub type Line {
+  pub readonly bill: Bill,
+  pub readonly period: Period,
+  // It's none for an estimate after the last actual bill.
+  pub readonly run: Run?,
+  // The use that's assigned to the bill's days.
+  pub readonly units: Int,
+  pub readonly measured_days: Int,
+  // What that use costs, and what the use on the bill costs. Both are none without a rate.
+  pub readonly charges: List<Charge>?,
+  pub readonly billed_charges: List<Charge>?,
+}
+  claim if @charges is some(charges) { units_in_tiers(charges) == @units }
 
 pub fn Line.has_evidence(self) -> Bool { @measured_days > 0 or @period.is_from_actual_read }
 
@@ -233,13 +260,13 @@ pub fn Statement.units(self) -> Int { @lines.sum(line => line.units) }
 pub fn Statement.paid_units(self) -> Int {
   claim result == @lines.sum(line => units_charged_for(line))
 
-  @units()
+  @lines.sum(line => if line.is_repriced() { line.units } else { line.bill.units })
 }
 
 // The units in the tiers that a line's fair charge adds up, or on the bill if its charge stands.
 spec fn units_charged_for(line: Line) -> Int {
   if line.is_repriced() and line.charges is some(charges) {
-    charges.sum(charge => charge.tiers.sum(tier => tier.units))
+    units_in_tiers(charges)
   } else {
     line.bill.units
   }
