@@ -1,4 +1,5 @@
 // A catch-up bill and its estimates, when a rate or a bill for some of their days is missing.
+import csv
 import json
 import test_tabs { BrowserTab, css, open_tab }
 import ./browsing { cells, delete, headline, open_records, totals }
@@ -107,4 +108,55 @@ test "an estimate that's in no run, and is left for want of a rate, counts its b
   tab = open_quarter([january, february], "2026-01-31")
   expect totals(tab) == ["$20.00", "for 200 kWh", "$40.00", "for 400 kWh"]
   expect cells(tab, "months", 4) == ["300", "300"]
+}
+
+// Why each bill has its charge, which the page and the spreadsheet have to agree on.
+fn bases(tab: BrowserTab) -> List<Text> {
+  shown = cells(tab, "months", 2)
+  tab.click("Letter")
+  tab.click("Download a spreadsheet")
+  expect csv.rows(tab.downloads()[0].text(), ',')[1..].map(row => row[8]) == shown
+  shown
+}
+
+const all_measured = List<Text>.filled(3, "Readings")
+
+const were_left = ", and have left your charges as they are. "
+  + "An actual bill and the estimates before it can only be corrected together, but "
+
+test "the page, the spreadsheet and the letter say which bills were left for a missing rate" {
+  tab = example_without_first_rate()
+  expect bases(tab)
+    == List<Text>.filled(8, "Left as billed: no rate")
+      + ["Left as billed: no rate for earlier days"]
+      + all_measured
+  expect tab.texts(css(".letter .note"))[1..] == [
+    "I could not check October 2025, November 2025, December 2025, January 2026, February 2026, "
+      + "March 2026, April 2026, May 2026, and June 2026{were_left}I have no rate for some of the days.",
+  ]
+}
+
+test "the page, the spreadsheet and the letter say which bills were left for a missing bill" {
+  tab = example_without_bill("Dec 5, 2025 – Jan 6, 2026")
+  expect bases(tab)
+    == all_measured[..1] + List<Text>.filled(7, "Left as billed: a bill is missing") + all_measured
+  expect tab.texts(css(".letter .note"))[1..] == [
+    "I could not check November 2025, January 2026, February 2026, March 2026, April 2026, "
+      + "May 2026, and June 2026{were_left}a bill is missing.",
+    "For the charges that I left, the total counts the use that you billed, and not the Used column.",
+  ]
+}
+
+test "a run that lacks both a rate and a bill gives both reasons, and other runs give their own" {
+  tab = example_without_first_rate()
+  tab.click("Readings & bills")
+  delete(tab, "Edit the bill for Dec 5, 2025 – Jan 6, 2026")
+  tab.click("Fair total")
+  expect bases(tab)[..2]
+    == ["Left as billed: no rate", "Left as billed: no rate, and a bill is missing"]
+  notes = tab.texts(css(".letter .note"))
+  expect notes[1] == "I could not check October 2025{were_left}I have no rate for some of the days."
+  expect notes[2].ends_with(
+    "June 2026{were_left}I have no rate for some of the days, and a bill is missing."
+  )
 }

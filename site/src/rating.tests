@@ -64,7 +64,8 @@ test "bills from before the first rate are left as they were billed" {
   tab.click("Edit the rate from Jul 1, 2025")
   tab.click("Delete")
   tab.click("Fair total")
-  expect cells(tab, "months", 2)[7..9] == ["Left as billed: no rate", "Readings"]
+  expect cells(tab, "months", 2)[7..9]
+    == ["Left as billed: no rate", "Left as billed: no rate for earlier days"]
 }
 
 test "the units change the labels, and not the numbers" {

@@ -4,7 +4,7 @@ import ./days { Day }
 import ./household { Account, Household }
 import ./readings { Reading }
 import ./statement { Line, Statement }
-import ./wording { change, date, money, month_of, period, quantity }
+import ./wording { change, date, money, month_of, period, quantity, what_is_missing }
 
 pub data Grid { headings: List<Text>, rows: List<List<Text>>, totals: List<Text>? = none }
 
@@ -33,7 +33,7 @@ pub fn write_letter(household: Household, statement: Statement, today: Day) -> L
     subject: "Account {or_blank(account.number, "number")}: correction of bills for {dates}",
     opening: [background(lines), request(statement, account)],
     months: months(statement, account),
-    notes: [method] + caveats(lines) + left_out(household.readings.all),
+    notes: [method] + left_as_sent(statement) + caveats(lines) + left_out(household.readings.all),
     readings: readings(household.readings.by_date().filter(reading => reading.is_trusted)),
     signature: name,
   }
@@ -97,13 +97,39 @@ fn figures(label: Str, statement: Statement, account: Account) -> List<Text> {
   ]
 }
 
-fn caveats(lines: [Line]) -> List<Text> {
-  var notes = List<Text>()
-  standing = lines.filter(line => not line.is_repriced()).map(line => month_of(line.bill))
-  if not standing.is_empty() {
-    notes.push("I could not check {locale.list(standing)}, and have left your charges as they are.")
+fn left_as_sent(statement: Statement) -> List<Text> {
+  var months_by_reason = Map<Text, List<Text>>()
+  for line in statement.lines {
+    if line.is_repriced() { continue }
+    months_by_reason.get_or_insert(reason_for_leaving(line), []).push(month_of(line.bill))
   }
 
+  var notes = List<Text>()
+  for reason, names in months_by_reason {
+    notes.push(
+      "I could not check {locale.list(names)}, and have left your charges as they are.{reason}"
+    )
+  }
+
+  if statement.paid_units() != statement.units() {
+    notes.push(
+      "For the charges that I left, the total counts the use that you billed, and not the Used column."
+    )
+  }
+
+  notes
+}
+
+// A sentence to add, with its leading space. It's empty unless the bill's run is incomplete.
+fn reason_for_leaving(line: Line) -> Text {
+  run = line.run else return ""
+  if not run.is_incomplete() { return "" }
+  " An actual bill and the estimates before it can only be corrected together, but "
+    + "{what_is_missing(run, "I have no rate for some of the days")}."
+}
+
+fn caveats(lines: [Line]) -> List<Text> {
+  var notes = List<Text>()
   for line in lines {
     if not line.is_repriced() or line.measured_days == line.bill.days() { continue }
     covered = "{line.measured_days} of the {line.bill.days()} days in {month_of(line.bill)}"

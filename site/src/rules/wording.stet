@@ -4,6 +4,7 @@ import ./bills { Bill }
 import ./days { Day, date_of }
 import ./household { Account }
 import ./money { Money, Price }
+import ./runs { Run }
 import ./statement { Line }
 
 pub fn date(day: Day) -> Text { locale.date(date_of(day)) }
@@ -32,11 +33,24 @@ pub fn change(amount: Money, account: Account) -> Text {
 
 // What a line's fair charge rests on.
 pub fn basis_of(line: Line) -> Text {
+  if line.run is some(run) and run.is_incomplete() {
+    no_rate = if line.charges is none { "no rate" } else { "no rate for earlier days" }
+    return "Left as billed: {what_is_missing(run, no_rate)}"
+  }
+
   if not line.has_evidence() { return "Left as billed: no readings" }
   if line.charges is none { return "Left as billed: no rate" }
   if line.measured_days == 0 { return "The total at the actual read" }
   if line.measured_days == line.bill.days() { return "Readings" }
   "Readings for {line.measured_days} of {line.bill.days()} days"
+}
+
+// Why a run is left as sent, given the words for a missing rate.
+pub fn what_is_missing(run: Run, no_rate: Str) -> Text {
+  require run.is_incomplete()
+
+  if not run.lacks_bill { return no_rate }
+  if run.lacks_rate { "{no_rate}, and a bill is missing" } else { "a bill is missing" }
 }
 
 // With as many places as it needs, and at least two.
