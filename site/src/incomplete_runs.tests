@@ -42,10 +42,19 @@ fn example_without_bill(period: Str) -> BrowserTab {
   tab
 }
 
-fn expect_no_total_or_letter(tab: BrowserTab) {
+fn loose_ends(tab: BrowserTab) -> List<Text> { tab.texts(css("#loose-ends p")) }
+
+const left_together =
+  "left as sent, since an actual bill and any estimates before it are only corrected together."
+
+const no_gaps = "Each bill should start on the date that the last one ends."
+
+// The first screen and the letter's both give the reason.
+fn expect_no_total_or_letter(tab: BrowserTab, reason: Str) {
+  expect loose_ends(tab) == [reason]
   expect headline(tab) == "What should your bills have been?" and totals(tab) == []
   tab.click("Letter")
-  expect tab.count(css(".letter")) == 0
+  expect tab.count(css(".letter")) == 0 and loose_ends(tab) == [reason]
 }
 
 fn expect_whole_quarter_corrected(tab: BrowserTab) {
@@ -60,17 +69,52 @@ test "a complete run is corrected" {
 }
 
 test "a catch-up isn't corrected while its estimates have no rate" {
-  expect_no_total_or_letter(open_quarter([january, february, catch_up], "2026-03-02"))
+  tab = open_quarter([january, february, catch_up], "2026-03-02")
+  expect_no_total_or_letter(
+    tab,
+    "No rate is in force on Jan 1, 2026. January 2026 to March 2026 are {left_together}",
+  )
+  tab.click("Add an earlier rate")
+  expect tab.value("In force from") == "2026-01-01"
+  tab.click("Save")
+  expect_whole_quarter_corrected(tab)
 }
 
 test "a catch-up isn't corrected while one of its estimates is missing" {
-  expect_no_total_or_letter(open_quarter([january, catch_up], "2026-01-01"))
+  tab = open_quarter([january, catch_up], "2026-01-01")
+  expect_no_total_or_letter(
+    tab,
+    "No bill covers Jan 31 – Mar 2, 2026. January 2026 to March 2026 are {left_together} {no_gaps}",
+  )
+  tab.click("Add the missing bill")
+  expect (tab.value("Start date"), tab.value("End date")) == ("2026-01-31", "2026-03-02")
+  tab.type("Use billed (kWh)", "100")
+  tab.type("Amount charged", "10")
+  tab.click("Save")
+  expect_whole_quarter_corrected(tab)
+}
+
+test "what a run lacks is offered even before there are readings to go on" {
+  tab = open_quarter([january, catch_up], "2026-03-02")
+  tab.click("Readings & bills")
+  tab.click("Trust 1,900 on Apr 1, 2026")
+  tab.click("Fair total")
+  expect tab.texts(css("#loose-ends button")) == ["Add an earlier rate", "Add the missing bill"]
+}
+
+test "an actual bill that follows a gap is a run by itself, and the bill before it is corrected" {
+  tab = open_quarter([Bill { ..january, is_estimated: false }, catch_up], "2026-01-01")
+  expect cells(tab, "months", 7) == ["+$20.00", "$0.00"]
+  expect loose_ends(tab)[0]
+    == "No bill covers Jan 31 – Mar 2, 2026. March 2026 is {left_together} {no_gaps}"
 }
 
 test "without the example's first rate, only the bills after its catch-up are corrected" {
   tab = example_without_first_rate()
   expect headline(tab) == "You were overcharged $43.34"
   expect totals(tab) == ["$1,530.72", "for 7,697 kWh", "$1,487.38", "for 7,429 kWh"]
+  expect loose_ends(tab)
+    == ["No rate is in force on Oct 6, 2025. October 2025 to June 2026 are {left_together}"]
   expect cells(tab, "months", 7) == List<Text>.filled(9, "$0.00") + after_the_catch_up
 }
 
@@ -80,6 +124,7 @@ test "a bill that's missing from the middle of a run leaves all of the run as se
   expect totals(tab) == ["$1,464.30", "for 7,267 kWh", "$1,420.96", "for 6,999 kWh"]
   expect cells(tab, "months", 7) == List<Text>.filled(8, "$0.00") + after_the_catch_up
   expect cells(tab, "months", 4)[7] == "465"
+  expect loose_ends(tab)[0].contains("November 2025 to June 2026 are left as sent")
 }
 
 test "a run starts where the last actual bill ended, so its first estimate is missed too" {
@@ -92,6 +137,8 @@ test "a bill that's missing after the last actual one holds nothing back" {
   tab = example_without_bill("Aug 5 – Sep 4, 2026")
   expect headline(tab) == "You were overcharged $314.69"
   expect totals(tab)[2..] == ["$1,124.28", "for 6,998 kWh"]
+  expect loose_ends(tab)
+    == ["No bill covers Aug 5 – Sep 4, 2026, so that use isn't counted. {no_gaps}"]
 }
 
 test "the letter states the use that its total pays for, and its table the use that was measured" {
@@ -108,6 +155,7 @@ test "an estimate that's in no run, and is left for want of a rate, counts its b
   tab = open_quarter([january, february], "2026-01-31")
   expect totals(tab) == ["$20.00", "for 200 kWh", "$40.00", "for 400 kWh"]
   expect cells(tab, "months", 4) == ["300", "300"]
+  expect loose_ends(tab) == ["No rate is in force on Jan 1, 2026. January 2026 is left as sent."]
 }
 
 // Why each bill has its charge, which the page and the spreadsheet have to agree on.

@@ -16,7 +16,7 @@ pub table Screen | label: Str {
 pub type Form =
   | new_reading(day: Day?, reader: Reader)
   | reading(Reading)
-  | new_bill(from: Day?)
+  | new_bill(from: Day?, to: Day?)
   | bill(Bill)
   | new_rate(from: Day?)
   | rate(Rate)
@@ -38,7 +38,7 @@ pub fn edit_reading(id: Int) {
 
 pub fn add_reading() { open(:new_reading(none, :household)) }
 
-pub fn add_bill() { open(:new_bill(state.household.bills.all.last()?.to)) }
+pub fn add_bill() { open(:new_bill(state.household.bills.all.last()?.to, none)) }
 
 // The first rate has to reach back to the first bill.
 pub fn add_rate() {

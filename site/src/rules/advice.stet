@@ -1,5 +1,6 @@
 // Puts the questions about readings, and the loose ends, into words.
 import locale
+import ./bills { Bill }
 import ./household { Account }
 import ./loose_ends { LooseEnd }
 import ./misreads { Slip }
@@ -63,6 +64,7 @@ table cause(slip: Slip) -> Str {
 }
 
 const stand_in = "so the bills' own figures stand in."
+const no_gaps = "Each bill should start on the date that the last one ends."
 
 pub fn describe(end: LooseEnd, account: Account) -> Text {
   match end {
@@ -71,15 +73,28 @@ pub fn describe(end: LooseEnd, account: Account) -> Text {
     :after_readings(from, to) => "{period(from, to)} is after your last trusted reading, {stand_in}"
     :changeover(before, after) => "The meter was replaced in {period(before.day, after.day)}. "
       + "Those days aren't measured, {stand_in}"
-    :no_rate(from) => "No rate is in force on {date(from)}. "
-      + "Bills that start before your first rate are left as they are."
-    :no_bill(from, to) => "No bill covers {period(from, to)}, so that use isn't counted. "
-      + "Each bill should start on the date that the last one ends."
+    :no_rate(first, last) =>
+      "No rate is in force on {date(first.from)}. {left_as_sent(first, last)}"
+    :no_bill(from, to, none) =>
+      "No bill covers {period(from, to)}, so that use isn't counted. {no_gaps}"
+    :no_bill(from, to, some(run)) =>
+      "No bill covers {period(from, to)}. " + "{left_as_sent(run.first, run.last)} {no_gaps}"
     :other_prices(lines) => describe_prices(lines[0], lines.size - 1, account)
     :not_level(day, billed, used) => "By the actual read on {date(day)}, the bills come to "
       + "{quantity(billed, account)}, but the use comes to {quantity(used, account)}. "
       + "An earlier bill or a reading may be missing, or the utility misread the meter."
   }
+}
+
+fn left_as_sent(first: Bill, last: Bill) -> Text {
+  bills = if first == last {
+    "{month_of(first)} is"
+  } else {
+    "{month_of(first)} to {month_of(last)} are"
+  }
+
+  if last.is_estimated { return "{bills} left as sent." }
+  "{bills} left as sent, since an actual bill and any estimates before it are only corrected together."
 }
 
 fn describe_prices(line: Line, others: Int, account: Account) -> Text {

@@ -1,15 +1,19 @@
 // What's missing from the records, or doesn't add up, and so could change the fair total.
+import ./bills { Bill }
 import ./days { Day }
 import ./money { Money }
 import ./readings { Mark }
+import ./runs { Run }
 import ./statement { Line }
 
 pub type LooseEnd =
   | before_readings(from: Day, to: Day)
   | after_readings(from: Day, to: Day)
   | changeover(last_seen: Mark, first_seen: Mark)
-  | no_rate(from: Day)
-  | no_bill(from: Day, to: Day)
+  // These two bills and those between them are left as sent.
+  | no_rate(first: Bill, last: Bill)
+  // The run that these days are in is left as sent. After the last actual bill, there's none.
+  | no_bill(from: Day, to: Day, run: Run?)
   // The rates don't give these bills' charges, even for the use that's on them.
   | other_prices(List<Line>)
   // An actual read should bring the billed use level with the meter, and didn't.
@@ -18,21 +22,19 @@ pub type LooseEnd =
 pub fn find_loose_ends(lines: [Line], marks: [Mark]) -> List<LooseEnd> {
   if not lines.any(line => line.is_repriced()) { return reasons_for_no_result(lines, marks) }
 
-  var ends = unmeasured(lines, marks) + unpriced(lines)
-  for i in 1..lines.size {
-    (from, to) = (lines[i - 1].bill.to, lines[i].bill.from)
-    if from < to { ends.push(:no_bill(from, to)) }
-  }
-
+  var ends = unmeasured(lines, marks) + unpriced(lines) + unbilled(lines)
   mispriced = lines.filter(line => line.is_repriced() and is_mispriced(line))
   if not mispriced.is_empty() { ends.push(:other_prices(mispriced)) }
   if imbalance(lines) is some(end) { ends.push(end) }
   ends
 }
 
-// The first steps already ask for whatever hasn't been entered at all.
+// The first steps already ask for whatever hasn't been entered at all, but not for what a run
+// lacks.
 fn reasons_for_no_result(lines: [Line], marks: [Mark]) -> List<LooseEnd> {
-  if marks.size < 2 { [] } else { unmeasured(lines, marks) + unpriced(lines) }
+  missing = unpriced(lines) + unbilled(lines)
+  if marks.size >= 2 { return unmeasured(lines, marks) + missing }
+  if lines.any(line => line.is_in_incomplete_run()) { missing } else { [] }
 }
 
 fn unmeasured(lines: [Line], marks: [Mark]) -> List<LooseEnd> {
@@ -53,9 +55,20 @@ fn unmeasured(lines: [Line], marks: [Mark]) -> List<LooseEnd> {
   ends
 }
 
+// A rate lasts until the next one, so the days that have none are always the earliest.
 fn unpriced(lines: [Line]) -> List<LooseEnd> {
-  line = lines.first_where(it => it.charges is none) else return []
-  [:no_rate(line.bill.from)]
+  last = lines.last_where(it => it.charges is none or it.run?.lacks_rate == true) else return []
+  [:no_rate(lines[0].bill, last.bill)]
+}
+
+fn unbilled(lines: [Line]) -> List<LooseEnd> {
+  var ends = List<LooseEnd>()
+  for i in 1..lines.size {
+    (from, to) = (lines[i - 1].bill.to, lines[i].bill.from)
+    if from < to { ends.push(:no_bill(from, to, lines[i].run)) }
+  }
+
+  ends
 }
 
 // Utilities round in their own ways, so 10 cents or 1% is let pass.

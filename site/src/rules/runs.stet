@@ -40,7 +40,7 @@ pub spec fn all_are_billed(bills: [Bill], from: Int, to: Int) -> Bool {
   }
 }
 
-pub data Run { lacks_rate: Bool, lacks_bill: Bool }
+pub data Run { first: Bill, last: Bill, lacks_rate: Bool, lacks_bill: Bool }
 
 pub fn Run.is_incomplete(self) -> Bool { @lacks_rate or @lacks_bill }
 
@@ -64,7 +64,12 @@ pub fn run_around(at: Int, bills: Bills, rates: Rates) -> Run? {
   previous = all[..at].find_last_where(bill => not bill.is_estimated)
   first = if previous is some(i) { i + 1 } else { 0 }
   from = if previous is some(i) { all[i].to } else { all[0].from }
-  Run { lacks_rate: rates.in_force_on(from) is none, lacks_bill: has_gap(bills, first, last) }
+  Run {
+    first: all[first],
+    last: all[last],
+    lacks_rate: rates.in_force_on(from) is none,
+    lacks_bill: has_gap(bills, first, last),
+  }
 }
 
 fn has_gap(bills: Bills, first: Int, last: Int) -> Bool {

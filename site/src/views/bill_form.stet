@@ -9,10 +9,10 @@ import ../screens
 import ../state
 import ./form_dialog { FormDialog }
 
-// With no `saved` bill it adds one, which starts on `from` if that's known.
-pub view BillForm(saved: Bill?, from: Day?) {
+// With no `saved` bill it adds one, which runs from `from` to `to` if those are known.
+pub view BillForm(saved: Bill?, from: Day?, to: Day?) {
   var start: time.Date? = from.map(day => date_of(day))
-  var end: time.Date? = saved.map(bill => date_of(bill.to))
+  var end: time.Date? = to.map(day => date_of(day))
   var units: BilledUnits? = saved?.units
   var charged: Amount? = saved?.charged
   var is_estimated = saved?.is_estimated else true
@@ -36,7 +36,7 @@ pub view BillForm(saved: Bill?, from: Day?) {
     state.save_bill(bill, replacing: saved?.from)
     if not adds_another { return screens.close_form() }
     toasts.show("The bill for {month_of(bill)} is saved.", kind: :success, duration: 2s)
-    screens.open(:new_bill(bill.to))
+    screens.open(:new_bill(bill.to, none))
   }
 
   fn delete(first_day: Day) {

@@ -15,7 +15,11 @@ pub view LetterDesk() {
   var today = screens.today()
 
   if not state.statement.has_result() {
-    <p class="alert">"The letter needs at least one bill that has readings and a rate."</p>
+    <p class="alert">
+      "The letter needs at least one bill that can be corrected. That takes readings and a rate, "
+      "and an actual bill also needs a rate and a bill for every day since the previous one."
+    </p>
+    <LooseEndList/>
     <FirstSteps/>
   } else if state.review.is_preview {
     // A preview rests on guesses that the owner hasn't agreed to, so it never reaches the utility.

@@ -12,8 +12,8 @@ pub view OpenForm() {
 
   match open {
     :new_reading(day, reader) => <ReadingForm key="new" saved={none} day={day} reader={reader}/>
-    :new_bill(from) => <BillForm key={from else -1} saved={none} from={from}/>
-    :bill(bill) => <BillForm key={bill.from} saved={bill} from={bill.from}/>
+    :new_bill(from, to) => <BillForm key={from else -1} saved={none} from={from} to={to}/>
+    :bill(bill) => <BillForm key={bill.from} saved={bill} from={bill.from} to={bill.to}/>
     :new_rate(from) => {
       rates = state.household.rates.all
       <RateForm

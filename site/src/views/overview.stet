@@ -12,13 +12,17 @@ pub view Overview() {
   // The first day of the bill whose sums are showing.
   var opened: Day? = none
 
-  if not state.statement.has_result() { <FirstSteps/> }
+  // With no total, the loose ends are what stands in the way, so they come first.
+  if not state.statement.has_result() {
+    <LooseEndList/>
+    <FirstSteps/>
+  }
   if not state.statement.lines.is_empty() {
     <div class="beside">
       <TierChart on.open={@opened = value}/>
       <Questions/>
     </div>
-    <LooseEndList/>
+    if state.statement.has_result() { <LooseEndList/> }
     <MonthTable on.open={@opened = value}/>
   } else if not state.review.questions.is_empty() {
     <Questions/>
