@@ -40,6 +40,7 @@ pub spec fn all_are_billed(bills: [Bill], from: Int, to: Int) -> Bool {
   }
 }
 
+// A run's first and last bills, and whether any of its days has no rate or is on no bill.
 pub data Run { first: Bill, last: Bill, lacks_rate: Bool, lacks_bill: Bool }
 
 pub fn Run.is_incomplete(self) -> Bool { @lacks_rate or @lacks_bill }
