@@ -1,5 +1,12 @@
 // What the page tests share.
+import json
 import test_tabs { BrowserTab, css, open_tab }
+import ./rules/bills { Bill }
+import ./rules/days { on }
+import ./rules/helpers { bills_of, rates_of }
+import ./rules/household { Household }
+import ./rules/rates { Block, Rate }
+import ./rules/readings { Reading }
 
 pub fn headline(tab: BrowserTab) -> Text { tab.texts(css(".verdict h2")).join("") }
 
@@ -81,6 +88,17 @@ pub fn open_own_bills() -> BrowserTab {
   tab.type("Use in tier 1", "300")
   tab.type("Price of tier 2", "0.50")
   tab.click("Save")
+  tab
+}
+
+// A bill's first 300 kWh cost 10 cents each, and the rest cost 50.
+pub fn open_with(bills: [Bill], readings: [Reading], rate_from: Str = "2026-01-01") -> BrowserTab {
+  rate = Rate { from: on(rate_from), blocks: [Block { size: 300, price: 0.10 }], top_price: 0.50 }
+  var household = Household { ..Household.empty(), bills: bills_of(bills), rates: rates_of([rate]) }
+  for each in readings { household.readings.add(each) }
+  tab = open_tab("/")
+  tab.store(:local, "household", json.encode(household))
+  tab.reload()
   tab
 }
 

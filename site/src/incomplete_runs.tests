@@ -1,13 +1,9 @@
 // A catch-up bill and its estimates, when a rate or a bill for some of their days is missing.
 import csv
-import json
-import test_tabs { BrowserTab, css, open_tab }
-import ./browsing { cells, delete, headline, open_records, totals }
+import test_tabs { BrowserTab, css }
+import ./browsing { cells, delete, headline, open_records, open_with, totals }
 import ./rules/bills { Bill }
-import ./rules/days { on }
-import ./rules/helpers { bill, bills_of, rates_of, reading }
-import ./rules/household { Household }
-import ./rules/rates { Block, Rate }
+import ./rules/helpers { bill, reading }
 
 with test_tabs
 
@@ -15,16 +11,9 @@ const january = bill("2026-01-01", "2026-01-31", 100, 10)
 const february = bill("2026-01-31", "2026-03-02", 100, 10)
 const catch_up = Bill { ..bill("2026-03-02", "2026-04-01", 700, 230), is_estimated: false }
 
-// The meter shows 300 kWh a month. A bill's first 300 cost 10 cents each, and the rest cost 50.
+// The meter shows 300 kWh a month.
 fn open_quarter(bills: [Bill], rate_from: Str) -> BrowserTab {
-  rate = Rate { from: on(rate_from), blocks: [Block { size: 300, price: 0.10 }], top_price: 0.50 }
-  var household = Household { ..Household.empty(), bills: bills_of(bills), rates: rates_of([rate]) }
-  household.readings.add(reading("2026-01-01", 1000))
-  household.readings.add(reading("2026-04-01", 1900))
-  tab = open_tab("/")
-  tab.store(:local, "household", json.encode(household))
-  tab.reload()
-  tab
+  open_with(bills, [reading("2026-01-01", 1000), reading("2026-04-01", 1900)], rate_from: rate_from)
 }
 
 fn example_without_first_rate() -> BrowserTab {

@@ -31,6 +31,14 @@ pub fn bill(from: Str, to: Str, units: BilledUnits, charged: Amount) -> Bill {
   Bill { from: on(from), to: on(to), units, charged, is_estimated: true }
 }
 
+// An actual bill, two low estimates and a catch-up, for a meter that shows 300 kWh a month.
+pub const four_bills: List<Bill> = [
+  Bill { ..bill("2026-01-01", "2026-01-31", 300, 30), is_estimated: false },
+  bill("2026-01-31", "2026-03-02", 100, 10),
+  bill("2026-03-02", "2026-04-01", 100, 10),
+  Bill { ..bill("2026-04-01", "2026-05-01", 700, 230), is_estimated: false },
+]
+
 pub fn bills_of(all: [Bill]) -> Bills {
   var bills = Bills()
   for each in all {
