@@ -3,7 +3,9 @@ import ./bills { Bill, BilledUnits, Bills }
 import ./days { on }
 import ./money { Amount, Price }
 import ./rates { Block, Rate, Rates }
-import ./readings { Dial, Event, Reading }
+import ./readings { Dial, Event, Reading, trusted_marks }
+import ./statement { Statement }
+import ./timeline { Timeline }
 
 // The day is also the id, unless a test needs two readings on one day.
 pub fn reading(date: Str, dial: Dial, event: Event = :nothing) -> Reading {
@@ -43,6 +45,33 @@ pub fn bills_of(all: [Bill]) -> Bills {
   var bills = Bills()
   for each in all {
     bills.add(each) catch _ { panic("the bills overlap") }
+  }
+
+  bills
+}
+
+pub fn statement_of(bills: [Bill], readings: [Reading], rates: [Rate]) -> Statement {
+  timeline = Timeline.of(trusted_marks(readings)) else panic("the readings conflict")
+  Statement.of(bills_of(bills), timeline, rates_of(rates))
+}
+
+pub type Gap = Int where 1 <= it <= 40
+pub type Rise = Int where 0 <= it <= 900
+pub type Short = Int where 1 <= it <= 9
+pub type Fate = estimated | actual | lost
+
+pub data Drawn { days: Short, units: Rise, fate: Fate }
+
+// Each bill charged $1,000, which no drawn use costs at 10 cents a unit.
+pub fn drawn_bills(drawn: [Drawn]) -> List<Bill> {
+  var bills = List<Bill>(), from = 0
+  for each in drawn {
+    (to, is_estimated) = (from + each.days, each.fate == :estimated)
+    if each.fate != :lost {
+      bills.push(Bill { from, to, units: each.units, charged: 1000, is_estimated })
+    }
+
+    from = to
   }
 
   bills

@@ -1,5 +1,6 @@
 // The correction to send in. The page, the printout and the copied text all come from one Letter.
 import locale
+import ./bills { Bill }
 import ./days { Day }
 import ./household { Account, Household }
 import ./readings { Reading }
@@ -25,15 +26,19 @@ pub fn write_letter(household: Household, statement: Statement, today: Day) -> L
 
   (account, lines) = (household.account, statement.lines)
   dates = period(lines[0].bill.from, lines[lines.size - 1].bill.to)
+  coverage = coverage_of(lines)
   name = or_blank(account.name, "your name")
   Letter {
     sender: [name, or_blank(account.address, "your address")],
     date: date(today),
     recipient: "Billing Department, {or_blank(account.utility, "your utility")}",
     subject: "Account {or_blank(account.number, "number")}: correction of bills for {dates}",
-    opening: [background(lines), request(statement, account)],
+    opening: [background(lines, coverage), request(statement, account)],
     months: months(statement, account),
-    notes: [method] + left_as_sent(statement) + caveats(lines) + left_out(household.readings.all),
+    notes: [method]
+      + left_as_sent(statement, coverage)
+      + caveats(lines)
+      + left_out(household.readings.all),
     readings: readings(household.readings.by_date().filter(reading => reading.is_trusted)),
     signature: name,
   }
@@ -43,10 +48,33 @@ fn or_blank(text: Str, blank: Str) -> Text {
   if text.is_blank() { "[{blank}]" } else { text.trim() }
 }
 
-fn background(lines: [Line]) -> Text {
+// The bills that the letter says were checked, and those that it says couldn't be, by the reason.
+data Coverage { checked: List<Bill>, unchecked: Map<Text, List<Bill>> }
+
+fn coverage_of(lines: [Line]) -> Coverage {
+  claim result.checked == lines.filter(line => line.is_repriced()).map(line => line.bill)
+
+  // Between them they're all of the bills, each counted once.
+  claim every bill: Bill {
+    result.checked.count(it => it == bill)
+        + result.unchecked.values().sum(bills => bills.count(it => it == bill))
+      == lines.count(line => line.bill == bill)
+  }
+
+  var checked = List<Bill>(), unchecked = Map<Text, List<Bill>>()
+  for line in lines {
+    checked.push(line.bill)
+    if not line.is_repriced() {
+      unchecked.get_or_insert(reason_for_leaving(line), []).push(line.bill)
+    }
+  }
+
+  Coverage { checked, unchecked }
+}
+
+fn background(lines: [Line], coverage: Coverage) -> Text {
   estimated = lines.count(line => line.bill.is_estimated)
-  checked =
-    "I have checked {lines.size.with_noun("bill", "bills")} against the meter readings below."
+  checked = "I have checked {coverage.checked.size.with_noun("bill", "bills")} against the meter readings below."
   if estimated == 0 { return checked }
   if lines.size == 1 { return "{checked} It was estimated." }
   "{checked} Of those bills, {estimated.with_noun("was", "were")} estimated."
@@ -97,15 +125,10 @@ fn figures(label: Str, statement: Statement, account: Account) -> List<Text> {
   ]
 }
 
-fn left_as_sent(statement: Statement) -> List<Text> {
-  var months_by_reason = Map<Text, List<Text>>()
-  for line in statement.lines {
-    if line.is_repriced() { continue }
-    months_by_reason.get_or_insert(reason_for_leaving(line), []).push(month_of(line.bill))
-  }
-
+fn left_as_sent(statement: Statement, coverage: Coverage) -> List<Text> {
   var notes = List<Text>()
-  for reason, names in months_by_reason {
+  for reason, bills in coverage.unchecked {
+    names = bills.map(bill => month_of(bill))
     notes.push(
       "I could not check {locale.list(names)}, and have left your charges as they are.{reason}"
     )

@@ -253,6 +253,20 @@ pub fn Statement.correction(self) -> Money {
   @fair() - @charged()
 }
 
+// Whether the page may say that the bills add up. A bill that's left as sent has no correction
+// either, but that says nothing about whether it's right.
+pub fn Statement.adds_up(self) -> Bool {
+  claim result == (@correction() == 0 and every line in @lines { line.is_repriced() })
+
+  // No bill's own charge is taken on trust: the total is what the rates make of all the use.
+  claim if result {
+    every line in @lines { line.has_evidence() and line.charges is not none }
+      and @charged() == @lines.sum(line => total_of(line.charges else []))
+  }
+
+  @correction() == 0
+}
+
 pub fn Statement.billed_units(self) -> Int { @lines.sum(line => line.bill.units) }
 pub fn Statement.units(self) -> Int { @lines.sum(line => line.units) }
 

@@ -1,12 +1,7 @@
-import ./helpers { bill, bills_of, flat, rates_of, reading, tiered }
+import ./helpers { Drawn, Gap, Rise, Short, bill, drawn_bills, flat, reading, statement_of, tiered }
 import ./money { FivePlaces }
 import ./rates { Rate }
-import ./readings { Reading, trusted_marks }
-
-fn statement(bills: [Bill], readings: [Reading], rates: [Rate]) -> Statement {
-  timeline = Timeline.of(trusted_marks(readings)) else panic("the readings conflict")
-  Statement.of(bills_of(bills), timeline, rates_of(rates))
-}
+import ./readings { Reading }
 
 const low_then_catch_up = [
   bill("2026-01-01", "2026-01-31", 50, 5),
@@ -17,50 +12,49 @@ const low_then_catch_up = [
 const steady = [reading("2026-01-01", 1000), reading("2026-04-01", 1900)]
 
 test "a catch-up bill's use goes back to the months that it came from, and to their tiers" {
-  found = statement(low_then_catch_up, steady, [tiered("2026-01-01")])
+  found = statement_of(low_then_catch_up, steady, [tiered("2026-01-01")])
   expect found.lines.map(line => line.units) == [300, 300, 300]
   expect found.lines.map(line => line.correction()) == [45, 45, -250]
   expect (found.charged(), found.fair(), found.correction()) == (310, 150, -160)
 }
 
 test "use from before a rise in price isn't charged at the higher one" {
-  found = statement(low_then_catch_up, steady, [flat("2026-01-01", 0.1), flat("2026-03-12", 0.3)])
+  found =
+    statement_of(low_then_catch_up, steady, [flat("2026-01-01", 0.1), flat("2026-03-12", 0.3)])
   expect found.lines.map(line => line.fair()) == [30, 30, 70]
 }
 
 test "each side of a change of rate gets the use that was measured on its own days" {
   readings = [reading("2026-01-01", 0), reading("2026-01-11", 500), reading("2026-01-31", 600)]
   rates = [flat("2026-01-01", 0.1), flat("2026-01-11", 1)]
-  expect statement(low_then_catch_up[..1], readings, rates).fair() == 150
+  expect statement_of(low_then_catch_up[..1], readings, rates).fair() == 150
 }
 
 test "an estimate fills in only the days that aren't measured" {
   readings = [reading("2026-01-01", 0), reading("2026-01-11", 500)]
-  found = statement([bill("2026-01-01", "2026-01-31", 90, 9)], readings, [flat("2026-01-01", 0.1)])
+  found =
+    statement_of([bill("2026-01-01", "2026-01-31", 90, 9)], readings, [flat("2026-01-01", 0.1)])
   expect (found.lines[0].units, found.lines[0].measured_days, found.fair()) == (560, 10, 56)
 }
 
 test "a bill stands as it was sent if it has no readings, or no rate" {
-  expect statement(low_then_catch_up, [], [flat("2026-01-01", 9)]).correction() == 0
-  found = statement(low_then_catch_up, steady, [flat("2026-01-31", 0.1)])
+  expect statement_of(low_then_catch_up, [], [flat("2026-01-01", 9)]).correction() == 0
+  found = statement_of(low_then_catch_up, steady, [flat("2026-01-31", 0.1)])
   expect found.lines.map(line => line.fair()) == [5, 30, 30]
 }
 
 test "estimates that were too high are taken back, along with the credit for them" {
   bills = [bill("2026-01-01", "2026-01-31", 700, 250), bill("2026-01-31", "2026-03-02", -100, -10)]
-  found = statement(bills, steady, [tiered("2026-01-01")])
+  found = statement_of(bills, steady, [tiered("2026-01-01")])
   expect found.lines.map(line => line.correction()) == [-200, 60]
 }
 
 test "the largest use at the highest price doesn't overflow" {
   readings = [reading("1970-01-01", 0), reading("2099-12-31", 99_999_999)]
   rate = Rate { ..flat("1970-01-01", 1000), fixed: 100_000, tax: 100 }
-  found = statement([bill("1970-01-01", "2099-12-31", 99_999_999, 0)], readings, [rate])
+  found = statement_of([bill("1970-01-01", "2099-12-31", 99_999_999, 0)], readings, [rate])
   expect found.fair() == 200_000_198_000
 }
-
-type Gap = Int where 1 <= it <= 40
-type Rise = Int where 0 <= it <= 900
 
 // The model deals out each day's use and prices it by itself, with prices in whole cents.
 test "flat rates match a model that goes day by day" (
@@ -87,14 +81,14 @@ test "flat rates match a model that goes day by day" (
     end += gap
   }
 
-  found = statement(bills, readings, rates)
+  found = statement_of(bills, readings, rates)
   expect found.units() == daily[..end].sum()
   expect found.fair().units == List.filled_by(end, day => daily[day] * cents[day]).sum()
 }
 
 fn units_with_actual_read(readings: [Reading]) -> List<Int> {
   bills = low_then_catch_up[..2] + [Bill { ..low_then_catch_up[2], is_estimated: false }]
-  found = statement(bills, readings, [flat("2026-01-01", 0.1)])
+  found = statement_of(bills, readings, [flat("2026-01-01", 0.1)])
   expect found.lines.all(line => line.is_repriced()) == (readings.size > 1)
   found.lines.map(line => line.units)
 }
@@ -121,26 +115,6 @@ test "wherever the readings fall, a run's use comes to the total at its actual r
   first = Reading { id: 0, day: steady[0].day + start, dial: 0 }
   second = Reading { id: 1, day: first.day + days, dial: rise }
   expect units_with_actual_read([first, second]).sum() == 900
-}
-
-type Short = Int where 1 <= it <= 9
-type Fate = estimated | actual | lost
-
-data Drawn { days: Short, units: Rise, fate: Fate }
-
-// Each bill charged $1,000, which no drawn use costs at 10 cents a unit.
-fn drawn_bills(drawn: [Drawn]) -> List<Bill> {
-  var bills = List<Bill>(), from = 0
-  for each in drawn {
-    (to, is_estimated) = (from + each.days, each.fate == :estimated)
-    if each.fate != :lost {
-      bills.push(Bill { from, to, units: each.units, charged: 1000, is_estimated })
-    }
-
-    from = to
-  }
-
-  bills
 }
 
 // The model walks each run a day at a time. The meter shows 10 units a day from `read_from` on.
@@ -172,7 +146,7 @@ test "a run is corrected whole if it has readings and no day lacks a rate or a b
     expected.push(bill.from >= rate.from and bill.to >= read_from)
   }
 
-  expect statement(bills, readings, [rate]).lines.map(line => line.correction() != 0) == expected
+  expect statement_of(bills, readings, [rate]).lines.map(line => line.correction() != 0) == expected
 }
 
 // The bills also charge 10 cents a unit, so the total does whichever of them are left as sent.
@@ -191,6 +165,6 @@ test "at one price for everything, the fair total is that price times the use th
     Reading { id: 0, day: read_from - 1, dial: 0 },
     Reading { id: 1, day: read_from + 30, dial: rise },
   ]
-  found = statement(bills, readings, [Rate { from: each(0, rate_from), top_price: 0.10 }])
+  found = statement_of(bills, readings, [Rate { from: each(0, rate_from), top_price: 0.10 }])
   expect found.fair().units == 10 * found.paid_units()
 }

@@ -24,7 +24,7 @@ view Result() {
     "{statement.lines.size.with_noun("bill", "bills")}, {period(first.bill.from, last.bill.to)}"
   </p>
   <h2>
-    if correction == 0 {
+    if statement.adds_up() {
       if state.review.is_preview { "Your bills probably add up" } else { "Your bills add up" }
     } else {
       if correction < 0 { "You {verb} overcharged " } else { "You {verb} undercharged " }
