@@ -63,8 +63,9 @@ fn coverage_of(lines: [Line]) -> Coverage {
 
   var checked = List<Bill>(), unchecked = Map<Text, List<Bill>>()
   for line in lines {
-    checked.push(line.bill)
-    if not line.is_repriced() {
+    if line.is_repriced() {
+      checked.push(line.bill)
+    } else {
       unchecked.get_or_insert(reason_for_leaving(line), []).push(line.bill)
     }
   }
@@ -73,11 +74,18 @@ fn coverage_of(lines: [Line]) -> Coverage {
 }
 
 fn background(lines: [Line], coverage: Coverage) -> Text {
+  all = lines.size.with_noun("bill", "bills")
+  (count, whole) = if coverage.unchecked.is_empty() {
+    (all, "those bills")
+  } else {
+    ("{coverage.checked.size.with_commas()} of {all}", "the {lines.size.with_commas()}")
+  }
+
+  checked = "I have checked {count} against the meter readings below."
   estimated = lines.count(line => line.bill.is_estimated)
-  checked = "I have checked {coverage.checked.size.with_noun("bill", "bills")} against the meter readings below."
   if estimated == 0 { return checked }
   if lines.size == 1 { return "{checked} It was estimated." }
-  "{checked} Of those bills, {estimated.with_noun("was", "were")} estimated."
+  "{checked} Of {whole}, {estimated.with_noun("was", "were")} estimated."
 }
 
 fn request(statement: Statement, account: Account) -> Text {
@@ -88,7 +96,13 @@ fn request(statement: Statement, account: Account) -> Text {
   } else if correction > 0 {
     "That is {difference} more than I was charged. Please send me corrected bills."
   } else {
-    "The total is unchanged, but please add these readings to my account."
+    total = if statement.adds_up() {
+      "The total"
+    } else {
+      "The total for the bills that I could check"
+    }
+
+    "{total} is unchanged, but please add these readings to my account."
   }
 
   [

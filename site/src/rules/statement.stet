@@ -253,6 +253,9 @@ pub fn Statement.correction(self) -> Money {
   @fair() - @charged()
 }
 
+// A bill is unchecked if it's left as sent, for any reason.
+pub fn Statement.unchecked_bills(self) -> Int { @lines.count(line => not line.is_repriced()) }
+
 // Whether the page may say that the bills add up. A bill that's left as sent has no correction
 // either, but that says nothing about whether it's right.
 pub fn Statement.adds_up(self) -> Bool {
@@ -264,7 +267,7 @@ pub fn Statement.adds_up(self) -> Bool {
       and @charged() == @lines.sum(line => total_of(line.charges else []))
   }
 
-  @correction() == 0
+  @correction() == 0 and @unchecked_bills() == 0
 }
 
 pub fn Statement.billed_units(self) -> Int { @lines.sum(line => line.bill.units) }

@@ -19,18 +19,22 @@ view Result() {
   first = statement.lines.first() else return
   last = statement.lines.last() else return
   verb = if state.review.is_preview { "were probably" } else { "were" }
+  bills = statement.lines.size.with_noun("bill", "bills")
+  unchecked = statement.unchecked_bills()
+  shortfall = "{unchecked.with_commas()} of your {bills} couldn't be checked"
 
-  <p class="eyebrow">
-    "{statement.lines.size.with_noun("bill", "bills")}, {period(first.bill.from, last.bill.to)}"
-  </p>
+  <p class="eyebrow">"{bills}, {period(first.bill.from, last.bill.to)}"</p>
   <h2>
     if statement.adds_up() {
       if state.review.is_preview { "Your bills probably add up" } else { "Your bills add up" }
+    } else if correction == 0 {
+      {shortfall}
     } else {
       if correction < 0 { "You {verb} overcharged " } else { "You {verb} undercharged " }
       <strong>{money(correction.abs(), account)}</strong>
     }
   </h2>
+  if correction != 0 and unchecked > 0 { <p class="shortfall">{shortfall}</p> }
   <dl>
     <div>
       <dt>"Billed"</dt>
