@@ -1,0 +1,106 @@
+import messages
+import ./helpers { Drawn, Rise, Short, drawn_bills, statement_of }
+import ./loose_ends { find_loose_ends }
+import ./rates { Rate }
+import ./readings { Event, Reading, trusted_marks }
+import ./timeline { Timeline }
+
+with Intl = messages.English {}
+
+// These sizes keep every date in 1970.
+type FewBills = List<Drawn> where it.size <= 12
+type FewReadings = List<(Short, Rise, Bool)> where 2 <= it.size <= 8
+
+type Said = own_figure | a_share
+
+fn drawn_readings(drawn: FewReadings) -> List<Reading> {
+  var readings = List<Reading>(), day = -1, dial = 0
+  for (gap, rise, is_new_meter) in drawn {
+    day += gap
+    dial += rise
+    event = if is_new_meter { Event.new_meter } else { :nothing }
+    readings.push(Reading { id: day, day, dial, event })
+  }
+
+  readings
+}
+
+// Every day of the periods, such as "Jan 1 – Jan 31, 1970", that a sentence names.
+fn days_in(sentence: Str) -> List<Int> {
+  words = sentence.words().list()
+  var days = List<Int>()
+  for i, word in words {
+    if word != "–" { continue }
+    for day in day_named(words[i - 2], words[i - 1])..day_named(words[i + 1], words[i + 2]) {
+      days.push(day)
+    }
+  }
+
+  days
+}
+
+fn day_named(month: Str, day: Str) -> Int {
+  first = [("Jan", 0), ("Feb", 31), ("Mar", 59), ("Apr", 90)].first_where(it => it.0 == month)
+  (first else panic("that's no month")).1
+    + (day.cut(',').0.to_int() else panic("that's no day"))
+    - 1
+}
+
+// What a reader takes from the loose ends about each day. A sentence that names no days is about
+// those in the first.
+fn read_back(texts: [Text]) -> Map<Int, Said> {
+  var said = Map<Int, Said>()
+  for text in texts {
+    sentences = text.split_text(". ")
+    for sentence in sentences {
+      is_own = sentence.contains("own figure")
+      if not is_own and not sentence.contains("what's left") { continue }
+      for day in days_in(if sentence.contains("–") { sentence } else { sentences[0] }) {
+        expect not said.has(day)
+        said[day] = if is_own { :own_figure } else { :a_share }
+      }
+    }
+  }
+
+  said
+}
+
+fn even_part(total: Int, parts: Int, index: Int) -> Int {
+  total * (index + 1) / parts - total * index / parts
+}
+
+test "someone who does as the loose ends say gets the figures in the Used column" (
+  drawn: FewBills,
+  steps: FewReadings,
+  rate_from: Short,
+) {
+  (bills, readings) = (drawn_bills(drawn), drawn_readings(steps))
+  timeline = Timeline.of(trusted_marks(readings)) else panic("the readings only rise")
+  lines = statement_of(bills, readings, [Rate { from: each(0, rate_from), top_price: 0.10 }]).lines
+  said = read_back(find_loose_ends(lines, timeline.marks).map(end => describe(end, Account {})))
+
+  // `sharing` has the position of a bill for each of its days that's waiting for an actual read.
+  var used = List.filled(bills.size, 0), left = 0, sharing = List<Int>(), shared_days = 0
+  for i, bill in bills {
+    for day in bill.from..bill.to {
+      expect said.has(day) == (timeline.use_on(day) is none)
+      match said.get(day) {
+        none => used[i] += timeline.use_on(day) else panic("it's measured")
+        some(:own_figure) => used[i] += even_part(bill.units, bill.days(), day - bill.from)
+        some(:a_share) => sharing.push(i)
+      }
+    }
+
+    left += bill.units - used[i]
+    if bill.is_estimated { continue }
+    for nth, at in sharing { used[at] += even_part(max(left, 0), sharing.size, nth) }
+    shared_days += sharing.size
+    sharing.clear()
+    left = 0
+  }
+
+  expect used == lines.map(line => line.units)
+
+  // No day is said to get a share unless it's on a bill that an actual read settles.
+  expect said.count((_, it) => it == :a_share) == shared_days
+}
