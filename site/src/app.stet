@@ -83,7 +83,7 @@ view Method() {
     <p>
       <b>"Your readings come first"</b>
       "The use between two trusted readings is spread evenly over the days between them. "
-      "A bill's own figure only fills in where there are none."
+      "The use that was billed only fills in where there are none."
     </p>
     <p>
       <b>"Each day has its own price"</b>

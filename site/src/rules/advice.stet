@@ -1,8 +1,9 @@
 // Puts the questions about readings, and the loose ends, into words.
 import locale
 import ./bills { Bill }
+import ./days { Day }
 import ./household { Account }
-import ./loose_ends { LooseEnd }
+import ./loose_ends { LooseEnd, Part, StandIn }
 import ./misreads { Slip }
 import ./questions { Question }
 import ./readings { rolls_over_at }
@@ -63,16 +64,18 @@ table cause(slip: Slip) -> Str {
   :wrong_digit => "one digit is wrong"
 }
 
-const stand_in = "so the bills' own figures stand in."
+const what_is_left = "what's left of the use billed up to the actual read"
 const no_gaps = "Each bill should start on the date that the last one ends."
 
 pub fn describe(end: LooseEnd, account: Account) -> Text {
   match end {
-    :before_readings(from, to) => "{period(from, to)} is before your first trusted reading, "
-      + "{stand_in} Is there an actual read on an earlier bill?"
-    :after_readings(from, to) => "{period(from, to)} is after your last trusted reading, {stand_in}"
-    :changeover(before, after) => "The meter was replaced in {period(before.day, after.day)}. "
-      + "Those days aren't measured, {stand_in}"
+    :before_readings(from, to, parts) => "{period(from, to)} is before your first trusted reading"
+      + "{stand_ins(from, to, parts)} Is there an actual read on an earlier bill?"
+    :after_readings(from, to, parts) =>
+      "{period(from, to)} is after your last trusted reading{stand_ins(from, to, parts)}"
+    :changeover(before, after, parts) =>
+      "The meter was replaced in {period(before.day, after.day)}. "
+        + "Those days aren't measured{stand_ins(before.day, after.day, parts)}"
     :no_rate(first, last) =>
       "No rate is in force on {date(first.from)}. {left_as_sent(first, last)}"
     :no_bill(from, to, none) =>
@@ -84,6 +87,53 @@ pub fn describe(end: LooseEnd, account: Account) -> Text {
       + "{quantity(billed, account)}, but the use comes to {quantity(used, account)}. "
       + "An earlier bill or a reading may be missing, or the utility misread the meter."
   }
+}
+
+// Finishes a sentence about days that aren't measured, by saying what the Used column does with
+// them.
+fn stand_ins(from: Day, to: Day, parts: [Part]) -> Text {
+  if parts.is_empty() { return ", and are on no bill." }
+  if parts.all(part => part.stand_in == :own_figure) {
+    return ", so the bills' own figures stand in."
+  }
+
+  var groups = Map<StandIn, List<Part>>()
+  for part in parts { groups.get_or_insert(part.stand_in, []).push(part) }
+  if groups.size == 1 and joined(parts) == [(from, to)] {
+    return ", so that period shares {what_is_left}."
+  }
+
+  has_several_reads = groups.count((stand_in, _) => stand_in != :own_figure) > 1
+  var text = "."
+  for stand_in, group in groups {
+    periods = joined(group).map(((start, end)) => period(start, end))
+    days = locale.list(periods)
+    text += match stand_in {
+      :own_figure if group.size == 1 => " The bill's own figure stands in for {days}."
+      :own_figure => " The bills' own figures stand in for {days}."
+      :share(actual_read) => {
+        verb = if periods.size == 1 { "shares" } else { "share" }
+        which = if has_several_reads { " on {date(actual_read)}" } else { "" }
+        " {days} {verb} {what_is_left}{which}."
+      }
+    }
+  }
+
+  text
+}
+
+// Parts that follow one another make one period.
+fn joined(parts: [Part]) -> List<(Day, Day)> {
+  var periods = List<(Day, Day)>()
+  for part in parts {
+    if periods.last()?.1 == part.from {
+      periods[periods.size - 1].1 = part.to
+    } else {
+      periods.push((part.from, part.to))
+    }
+  }
+
+  periods
 }
 
 fn left_as_sent(first: Bill, last: Bill) -> Text {

@@ -6,10 +6,17 @@ import ./readings { Mark }
 import ./runs { Run }
 import ./statement { Line }
 
+// What the Used column has for a day that isn't measured: its bill's own figure, or a share of
+// what's left of the use billed up to an actual read.
+pub type StandIn = own_figure | share(actual_read: Day)
+
+// The days that one bill has in a stretch that isn't measured.
+pub data Part { from: Day, to: Day, stand_in: StandIn }
+
 pub type LooseEnd =
-  | before_readings(from: Day, to: Day)
-  | after_readings(from: Day, to: Day)
-  | changeover(last_seen: Mark, first_seen: Mark)
+  | before_readings(from: Day, to: Day, parts: List<Part>)
+  | after_readings(from: Day, to: Day, parts: List<Part>)
+  | changeover(last_seen: Mark, first_seen: Mark, parts: List<Part>)
   // These two bills and those between them are left as sent.
   | no_rate(first: Bill, last: Bill)
   // The run that these days are in is left as sent. After the last actual bill, there's none.
@@ -43,16 +50,38 @@ fn unmeasured(lines: [Line], marks: [Mark]) -> List<LooseEnd> {
   (from, to) = (lines[0].bill.from, lines[lines.size - 1].bill.to)
 
   var ends = List<LooseEnd>()
-  if from < earliest.day { ends.push(:before_readings(from, min(earliest.day, to))) }
+  if from < earliest.day {
+    end = min(earliest.day, to)
+    ends.push(:before_readings(from, end, parts_of(lines, from, end)))
+  }
+
   for i in 1..marks.size {
     (before, after) = (marks[i - 1], marks[i])
     if before.meter != after.meter and max(before.day, from) < min(after.day, to) {
-      ends.push(:changeover(before, after))
+      ends.push(:changeover(before, after, parts_of(lines, before.day, after.day)))
     }
   }
 
-  if latest.day < to { ends.push(:after_readings(max(latest.day, from), to)) }
+  if latest.day < to {
+    start = max(latest.day, from)
+    ends.push(:after_readings(start, to, parts_of(lines, start, to)))
+  }
+
   ends
+}
+
+fn parts_of(lines: [Line], from: Day, to: Day) -> List<Part> {
+  lines.filter_map(line => {
+    (start, end) = (max(line.bill.from, from), min(line.bill.to, to))
+    if start < end { Part { from: start, to: end, stand_in: stand_in_for(line) } } else { none }
+  })
+}
+
+// It's the same whether or not the bill is left as sent.
+fn stand_in_for(line: Line) -> StandIn {
+  if not line.period.is_from_actual_read { return :own_figure }
+  run = line.run else panic("only a run's bills share an actual read")
+  :share(run.last.to)
 }
 
 // A rate lasts until the next one, so the days that have none are always the earliest.

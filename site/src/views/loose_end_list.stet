@@ -26,9 +26,9 @@ pub view LooseEndList() {
 
 fn remedy(end: LooseEnd) -> (Text, Form)? {
   match end {
-    :before_readings(from, _) => ("Add an earlier reading", :new_reading(from, :utility))
-    :after_readings(_, _) => ("Add a later reading", :new_reading(none, :household))
-    :changeover(before, after) => ("Enter the changeover", :changeover(before, after))
+    :before_readings(from, _, _) => ("Add an earlier reading", :new_reading(from, :utility))
+    :after_readings(_, _, _) => ("Add a later reading", :new_reading(none, :household))
+    :changeover(before, after, _) => ("Enter the changeover", :changeover(before, after))
     :no_rate(first, _) => ("Add an earlier rate", :new_rate(first.from))
     :no_bill(from, to, _) => ("Add the missing bill", :new_bill(from, to))
     :other_prices(_) | :not_level(_, _, _) => none
