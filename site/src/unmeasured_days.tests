@@ -105,3 +105,12 @@ test "nothing stands in for a change of meter that's on no bill" {
   expect first_end(tab)
     == "The meter was replaced in Jan 31 – Mar 2, 2026. Those days aren't measured, and are on no bill."
 }
+
+test "a bill that gives use back can't stand in at its own figure, and the loose end says so" {
+  bills = four_bills[..1] + [bill("2026-01-31", "2026-03-02", -100, -10)]
+  tab = open_with(bills, [new_year, reading("2026-01-31", 1300)])
+  expect used(tab) == "300 0"
+  expect first_end(tab)
+    == "Jan 31 – Mar 2, 2026 is after your last trusted reading, so the bills' own figures stand in. "
+      + "A figure below zero counts as no use."
+}

@@ -11,7 +11,7 @@ with Intl = messages.English {}
 type FewBills = List<Drawn> where it.size <= 12
 type FewReadings = List<(Short, Rise, Bool)> where 2 <= it.size <= 8
 
-type Said = own_figure | a_share
+type Said = own_figure(stops_at_zero: Bool) | a_share
 
 fn drawn_readings(drawn: FewReadings) -> List<Reading> {
   var readings = List<Reading>(), day = -1, dial = 0
@@ -57,7 +57,7 @@ fn read_back(texts: [Text]) -> Map<Int, Said> {
       if not is_own and not sentence.contains("what's left") { continue }
       for day in days_in(if sentence.contains("–") { sentence } else { sentences[0] }) {
         expect not said.has(day)
-        said[day] = if is_own { :own_figure } else { :a_share }
+        said[day] = if is_own { :own_figure(text.contains("below zero")) } else { :a_share }
       }
     }
   }
@@ -74,7 +74,9 @@ test "someone who does as the loose ends say gets the figures in the Used column
   steps: FewReadings,
   rate_from: Short,
 ) {
-  (bills, readings) = (drawn_bills(drawn), drawn_readings(steps))
+  // Some bills give use back.
+  bills = drawn_bills(drawn).map(it => Bill { ..it, units: it.units - 100 })
+  readings = drawn_readings(steps)
   timeline = Timeline.of(trusted_marks(readings)) else panic("the readings only rise")
   lines = statement_of(bills, readings, [Rate { from: each(0, rate_from), top_price: 0.10 }]).lines
   said = read_back(find_loose_ends(lines, timeline.marks).map(end => describe(end, Account {})))
@@ -86,7 +88,10 @@ test "someone who does as the loose ends say gets the figures in the Used column
       expect said.has(day) == (timeline.use_on(day) is none)
       match said.get(day) {
         none => used[i] += timeline.use_on(day) else panic("it's measured")
-        some(:own_figure) => used[i] += even_part(bill.units, bill.days(), day - bill.from)
+        some(:own_figure(stops_at_zero)) => {
+          figure = if stops_at_zero { max(bill.units, 0) } else { bill.units }
+          used[i] += even_part(figure, bill.days(), day - bill.from)
+        }
         some(:a_share) => sharing.push(i)
       }
     }
