@@ -93,8 +93,10 @@ pub fn describe(end: LooseEnd, account: Account) -> Text {
 // them.
 fn stand_ins(from: Day, to: Day, parts: [Part]) -> Text {
   if parts.is_empty() { return ", and are on no bill." }
+  has_credit = parts.any(part => part.stand_in == :own_figure and part.bill.units < 0)
+  caveat = if has_credit { " A figure below zero counts as no use." } else { "" }
   if parts.all(part => part.stand_in == :own_figure) {
-    return ", so the bills' own figures stand in."
+    return ", so the bills' own figures stand in.{caveat}"
   }
 
   var groups = Map<StandIn, List<Part>>()
@@ -119,7 +121,7 @@ fn stand_ins(from: Day, to: Day, parts: [Part]) -> Text {
     }
   }
 
-  text
+  text + caveat
 }
 
 // Parts that follow one another make one period.

@@ -11,7 +11,7 @@ import ./statement { Line }
 pub type StandIn = own_figure | share(actual_read: Day)
 
 // The days that one bill has in a stretch that isn't measured.
-pub data Part { from: Day, to: Day, stand_in: StandIn }
+pub data Part { bill: Bill, from: Day, to: Day, stand_in: StandIn }
 
 pub type LooseEnd =
   | before_readings(from: Day, to: Day, parts: List<Part>)
@@ -73,7 +73,8 @@ fn unmeasured(lines: [Line], marks: [Mark]) -> List<LooseEnd> {
 fn parts_of(lines: [Line], from: Day, to: Day) -> List<Part> {
   lines.filter_map(line => {
     (start, end) = (max(line.bill.from, from), min(line.bill.to, to))
-    if start < end { Part { from: start, to: end, stand_in: stand_in_for(line) } } else { none }
+    if start >= end { return none }
+    Part { bill: line.bill, from: start, to: end, stand_in: stand_in_for(line) }
   })
 }
 
