@@ -39,8 +39,45 @@ fn basis_days(rate: Rate, bill_days: Int) -> Int {
   }
 }
 
-// Whether a charge puts all of its units in its own rate's tiers, at that rate's prices.
-pub spec fn Charge.is_at_its_rate(self) -> Bool {
+// A stretch's share of a block or a fixed charge that's for a whole bill, or for 30 days. It's kept
+// apart from `basis_days` and `scaled`, so that a slip in those is caught.
+spec fn days_share(whole: Int, stretch: Stretch, bill_days: Int) -> Int {
+  require whole >= 0 and bill_days > 0
+
+  out_of = if stretch.rate.basis == :thirty_days { 30 } else { bill_days }
+  (2 * whole * (stretch.to - stretch.from) + out_of) / (2 * out_of)
+}
+
+// Whether a charge is just what its rate makes of its units, on a bill of so many days. This leaves
+// only one figure for each of its lines.
+pub spec fn Charge.is_at_its_rate(self, bill_days: Int) -> Bool {
+  require bill_days > 0
+
+  rate = @stretch.rate
+  @has_its_rates_prices()
+    and @fills_tiers_in_order(bill_days)
+    and @fixed.units == days_share(rate.fixed.units, @stretch, bill_days)
+    and is_nearest(
+      @tax.units,
+      (@tiers.sum(tier => tier.cost.units) + @fixed.units) * rate.tax.units,
+      100_000,
+    )
+}
+
+// No tier holds more than its share of its block, and none has a unit while an earlier one has
+// room.
+spec fn Charge.fills_tiers_in_order(self, bill_days: Int) -> Bool {
+  require bill_days > 0 and @tiers.size == @stretch.rate.blocks.size + 1
+
+  (every tier in @tiers { tier.units >= 0 }) and every i, block in @stretch.rate.blocks {
+    room = days_share(block.size, @stretch, bill_days)
+    @tiers[i].units <= room
+      and every later in i + 1..@tiers.size { @tiers[later].units == 0 or @tiers[i].units == room }
+  }
+}
+
+// All of the units are in the rate's tiers, and each tier costs its own price, to the nearest cent.
+spec fn Charge.has_its_rates_prices(self) -> Bool {
   rate = @stretch.rate
   @tiers.size == rate.blocks.size + 1
     and @tiers.sum(tier => tier.units) == @units
@@ -54,7 +91,22 @@ pub spec fn Charge.is_at_its_rate(self) -> Bool {
 // A stretch that's part of a bill gets its days' share of each block and of the fixed charge.
 pub fn charge_for(stretch: Stretch, units: Int, bill_days: Int) -> Charge {
   require units >= 0 and bill_days > 0
-  claim result.stretch == stretch and result.units == units and result.is_at_its_rate()
+  claim result.stretch == stretch and result.units == units and result.is_at_its_rate(bill_days)
+
+  // A bill that's all at one rate gets that rate's own blocks and fixed charge, with no rounding.
+  claim if stretch.rate.basis == :bill and stretch.to - stretch.from == bill_days {
+    result.fixed == stretch.rate.fixed and every i, block in stretch.rate.blocks {
+      result.tiers[i].units <= block.size
+        and (result.tiers[i + 1].units == 0 or result.tiers[i].units == block.size)
+    }
+  }
+
+  // Someone who used nothing pays for no use, and no line is ever a credit.
+  claim if units == 0 {
+    every tier in result.tiers { tier.cost == 0 }
+  }
+
+  claim result.fixed >= 0 and result.tax >= 0 and every tier in result.tiers { tier.cost >= 0 }
 
   (rate, days) = (stretch.rate, stretch.to - stretch.from)
   basis = basis_days(rate, bill_days)
@@ -67,4 +119,12 @@ pub fn charge_for(stretch: Stretch, units: Int, bill_days: Int) -> Charge {
   fixed = Money.units(scaled(rate.fixed.units, days, basis))
   tax = tax_on(tiers.sum(tier => tier.cost) + fixed, rate.tax)
   Charge { stretch, units, tiers, fixed, tax }
+}
+
+// Whatever the tiers and their prices, using less never makes a charge larger.
+pub proof fn less_use_never_costs_more(less: Charge, more: Charge, bill_days: Int) {
+  require bill_days > 0 and less.is_at_its_rate(bill_days) and more.is_at_its_rate(bill_days)
+  require less.stretch == more.stretch and less.units <= more.units
+  claim every i, tier in less.tiers { tier.cost <= more.tiers[i].cost }
+  claim less.fixed == more.fixed and less.tax <= more.tax
 }

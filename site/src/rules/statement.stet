@@ -61,7 +61,7 @@ spec fn is_fairly_priced(
   covers(charges.map(charge => charge.stretch), period.from, period.to)
     and every charge in charges {
       part = charge.stretch
-      charge.is_at_its_rate()
+      charge.is_at_its_rate(period.to - period.from)
         and charge.units == assigned_between(period, timeline, part.from, part.to)
         and every day in part.from..part.to { rates.is_in_force(part.rate, day) }
     }
