@@ -1,12 +1,11 @@
 // Decides what stands in for the days of each bill that no trusted readings speak for.
 import ./bills { Bill }
 import ./days { Day }
-import ./readings { Dial }
 import ./runs { is_run }
-import ./timeline { Timeline, share_on }
+import ./timeline { Timeline, Use, share_on }
 
 // A bill's days, with a guess for each that's only used if the day isn't measured.
-pub data Period { from: Day, to: Day, guesses: List<Dial>, is_from_actual_read: Bool = false }
+pub data Period { from: Day, to: Day, guesses: List<Use>, is_from_actual_read: Bool = false }
   where from < to and guesses.size == to - from
 
 pub fn Period.days(self) -> Int { @to - @from }
@@ -100,7 +99,7 @@ fn settled(run: [Bill], timeline: Timeline) -> List<Period> {
   missing = run.sum(bill => bill.days() - measured_days(bill, timeline))
   if missing == 0 or missing == run.sum(bill => bill.days()) { return periods }
 
-  left = run.sum(bill => bill.units - measured_units(bill, timeline)).clamp(0, 99_999_999)
+  left = max(run.sum(bill => bill.units - measured_units(bill, timeline)), 0)
   var shared = 0
   for edit period in periods {
     period.is_from_actual_read = true

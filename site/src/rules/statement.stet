@@ -4,15 +4,14 @@ import ./money { Money }
 import ./periods { Period, as_billed, has_readings, measured_days, periods_of }
 import ./pricing { Charge, charge_for }
 import ./rates { Rates, covers }
-import ./readings { Dial }
 import ./runs {
   Run, all_are_billed, all_have_a_rate, first_day, is_run, run_around, run_reaches_back,
 }
-import ./timeline { Timeline }
+import ./timeline { Timeline, Use }
 
 // The use that a day of a bill is given. The guess only fills in for a day that no
 // trusted readings speak for.
-pub fn assigned_on(period: Period, timeline: Timeline, day: Int) -> Dial {
+pub fn assigned_on(period: Period, timeline: Timeline, day: Int) -> Use {
   require period.from <= day < period.to
   claim if timeline.use_on(day) is some(measured) { result == measured }
 

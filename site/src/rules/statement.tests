@@ -107,6 +107,17 @@ test "readings that pass the actual read's total still count, and leave nothing 
   expect units_with_actual_read([]) == [50, 50, 800]
 }
 
+test "a run that was billed for more than one dial can show loses none of it" {
+  bills = [
+    bill("2026-01-01", "2026-01-02", 99_999_999, 0),
+    Bill { ..bill("2026-01-02", "2026-01-03", 99_999_999, 0), is_estimated: false },
+  ]
+  readings = [reading("2026-01-01", 0), reading("2026-01-02", 10)]
+  found = statement_of(bills, readings, [flat("2026-01-01", 0.01)])
+  expect found.lines.map(line => line.units) == [10, 199_999_988]
+  expect found.fair() == 1_999_999.98
+}
+
 test "wherever the readings fall, a run's use comes to the total at its actual read" (
   start: Gap,
   days: Gap,

@@ -1,15 +1,18 @@
 // Spreads the use between trusted readings over the days between them.
-import ./readings { Dial, Mark, rolls_over_at, step }
+import ./readings { Mark, rolls_over_at, step }
+
+// An amount of use. It has room for a bill of eight digits on every day that there is.
+pub type Use = Int where 0 <= it <= 5_000_000_000_000
 
 // How much of `total` falls in the first `elapsed` of `days` days.
-fn share_by(total: Dial, days: Int, elapsed: Int) -> Dial {
+fn share_by(total: Use, days: Int, elapsed: Int) -> Use {
   require 0 <= elapsed <= days and 0 < days < 100_000
 
   total * elapsed / days
 }
 
 // One day's whole units of `total`. Rounding the running total, and not each day, loses nothing.
-pub fn share_on(total: Dial, days: Int, index: Int) -> Dial {
+pub fn share_on(total: Use, days: Int, index: Int) -> Use {
   require 0 <= index < days < 100_000
   claim total / days <= result <= total / days + 1
 
@@ -43,7 +46,7 @@ pub fn Timeline.of(marks: [Mark]) -> Timeline? {
 }
 
 // The measured use on a day. It's none unless one meter has a trusted reading on each side.
-pub fn Timeline.use_on(self, day: Int) -> Dial? {
+pub fn Timeline.use_on(self, day: Int) -> Use? {
   next = try @marks.find_where(mark => mark.day > day)
   if next == 0 { return none }
   (from, to) = (@marks[next - 1], @marks[next])
