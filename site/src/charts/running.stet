@@ -1,8 +1,7 @@
 // Running totals of use, by the meter and by the bills, for the chart that compares them.
 import ../rules/bills { Bill }
 import ../rules/days { Day, date_of, day_of }
-import ../rules/periods { Period, periods_of }
-import ../rules/statement { assigned_on }
+import ../rules/periods { Period, assigned_on, periods_of }
 import ../rules/timeline { Timeline }
 import ./axis { percent_of }
 

@@ -10,8 +10,34 @@ pub data Period { from: Day, to: Day, guesses: List<Use>, is_from_actual_read: B
 
 pub fn Period.days(self) -> Int { @to - @from }
 
+// The use that a day of a bill is given. The guess only fills in for a day that no
+// trusted readings speak for.
+pub fn assigned_on(period: Period, timeline: Timeline, day: Int) -> Use {
+  require period.from <= day < period.to
+  claim if timeline.use_on(day) is some(measured) { result == measured }
+
+  timeline.use_on(day) else period.guesses[day - period.from]
+}
+
+pub spec fn assigned_between(period: Period, timeline: Timeline, from: Int, to: Int) -> Int {
+  range_list(from, to)
+    .sum(day => if period.from <= day < period.to { assigned_on(period, timeline, day) } else { 0 })
+}
+
+// Whether a period's guesses are its bill's own figure, spread evenly. Below zero, that's no use.
+pub spec fn keeps_own_figure(period: Period, bill: Bill) -> Bool {
+  figure = max(bill.units, 0)
+  average = figure / (bill.to - bill.from)
+  not period.is_from_actual_read
+    and period.guesses.sum() == figure
+    and every guess in period.guesses { average <= guess <= average + 1 }
+}
+
 pub fn as_billed(bill: Bill) -> Period {
+  claim result.from == bill.from and result.to == bill.to and keeps_own_figure(result, bill)
+
   guesses = List.filled_by(bill.days(), i => share_on(max(bill.units, 0), bill.days(), i))
+  prove every i in 0..=bill.days() { guesses[..i].sum() == max(bill.units, 0) * i / bill.days() }
   Period { from: bill.from, to: bill.to, guesses }
 }
 
@@ -65,6 +91,39 @@ spec fn all_share_evidence(periods: [Period], bills: [Bill], timeline: Timeline)
   }
 }
 
+spec fn unmeasured_days(timeline: Timeline, from: Int, to: Int) -> Int {
+  range_list(from, to).count(day => timeline.use_on(day) is none)
+}
+
+// Whether each of a period's unmeasured days gets the same share of `left`, to within a unit.
+spec fn shares_evenly(period: Period, timeline: Timeline, left: Int, days: Int) -> Bool {
+  require days > 0
+
+  period.is_from_actual_read and every day in period.from..period.to {
+    if timeline.use_on(day) is none {
+      left / days <= assigned_on(period, timeline, day) <= left / days + 1
+    }
+  }
+}
+
+// Whether these are the right guesses for a run. If only some of its days are measured, its use
+// comes to what was billed, or to what was measured if that's more.
+pub spec fn is_settled(periods: [Period], run: [Bill], timeline: Timeline) -> Bool {
+  require periods.size == run.size
+
+  billed = run.sum(bill => bill.units)
+  measured = run.sum(bill => timeline.use_between(bill.from, bill.to))
+  missing = run.sum(bill => unmeasured_days(timeline, bill.from, bill.to))
+  if 0 < missing < run.sum(bill => bill.to - bill.from) {
+    periods.sum(it => assigned_between(it, timeline, it.from, it.to)) == max(billed, measured)
+      and every period in periods {
+        shares_evenly(period, timeline, max(billed - measured, 0), missing)
+      }
+  } else {
+    every i, bill in run { keeps_own_figure(periods[i], bill) }
+  }
+}
+
 pub fn periods_of(bills: [Bill], timeline: Timeline) -> List<Period> {
   claim have_same_days(result, bills) and all_share_evidence(result, bills, timeline)
   claim every at, period in result {
@@ -94,26 +153,89 @@ pub fn periods_of(bills: [Bill], timeline: Timeline) -> List<Period> {
 fn settled(run: [Bill], timeline: Timeline) -> List<Period> {
   require run.size > 0
   claim have_same_days(result, run) and shares_evidence(result, run, 0, run.size - 1, timeline)
+  claim is_settled(result, run, timeline)
 
-  var periods = run.map(bill => as_billed(bill))
   missing = run.sum(bill => bill.days() - measured_days(bill, timeline))
-  if missing == 0 or missing == run.sum(bill => bill.days()) { return periods }
+  prove every bill in run {
+    bill.days() - measured_days(bill, timeline) == unmeasured_days(timeline, bill.from, bill.to)
+  }
+
+  prove missing == run.sum(bill => unmeasured_days(timeline, bill.from, bill.to))
+  if missing == 0 or missing == run.sum(bill => bill.days()) {
+    return run.map(bill => as_billed(bill))
+  }
 
   left = max(run.sum(bill => bill.units - measured_units(bill, timeline)), 0)
-  var shared = 0
-  for edit period in periods {
-    period.is_from_actual_read = true
-    for i, edit guess in period.guesses {
-      if timeline.use_on(period.from + i) is not none { continue }
-      guess = share_on(left, missing, shared)
+  prove left == max(
+    run.sum(bill => bill.units) - run.sum(bill => timeline.use_between(bill.from, bill.to)),
+    0,
+  )
+  var periods = List<Period>(), shared = 0
+  for at, bill in run {
+    invariant have_same_days(periods, run[..at])
+    invariant shared == run[..at].sum(it => unmeasured_days(timeline, it.from, it.to))
+    invariant periods.sum(it => assigned_between(it, timeline, it.from, it.to))
+      == run[..at].sum(it => timeline.use_between(it.from, it.to)) + left * shared / missing
+    invariant every period in periods { shares_evenly(period, timeline, left, missing) }
+
+    periods.push(with_shares(bill, timeline, left, missing, edit shared))
+  }
+
+  prove shared == missing and left * shared / missing == left
+  periods
+}
+
+// Gives each unmeasured day the next of `missing` shares of `left`. `shared` counts those given.
+fn with_shares(
+  bill: Bill,
+  timeline: Timeline,
+  left: Use,
+  missing: Int,
+  edit shared: Int,
+) -> Period {
+  require missing > 0
+  claim result.from == bill.from and result.to == bill.to
+  claim shares_evenly(result, timeline, left, missing)
+  claim shared == old shared + unmeasured_days(timeline, bill.from, bill.to)
+  claim assigned_between(result, timeline, bill.from, bill.to)
+    == timeline.use_between(bill.from, bill.to)
+      + left * shared / missing
+      - left * (old shared) / missing
+
+  var guesses = List<Use>()
+  for day in bill.from..bill.to {
+    invariant guesses.size == day - bill.from
+    invariant shared == old shared + unmeasured_days(timeline, bill.from, day)
+    invariant guesses.sum()
+      == timeline.use_between(bill.from, day)
+        + left * shared / missing
+        - left * (old shared) / missing
+    invariant every i, guess in guesses {
+      match timeline.use_on(bill.from + i) {
+        some(measured) => guess == measured
+        none => left / missing <= guess <= left / missing + 1
+      }
+    }
+
+    if timeline.use_on(day) is some(measured) {
+      guesses.push(measured)
+    } else {
+      guesses.push(share_on(left, missing, shared))
       shared += 1
     }
   }
 
-  periods
+  period = Period { from: bill.from, to: bill.to, guesses, is_from_actual_read: true }
+  prove every day in bill.from..=bill.to {
+    assigned_between(period, timeline, bill.from, day) == period.guesses[..day - bill.from].sum()
+  }
+
+  period
 }
 
 fn measured_units(bill: Bill, timeline: Timeline) -> Int {
+  claim result == timeline.use_between(bill.from, bill.to)
+
   var units = 0
   for day in bill.from..bill.to { units += timeline.use_on(day) else 0 }
   units

@@ -1,27 +1,15 @@
 // Sets each bill beside what it should have been.
 import ./bills { Bill, Bills }
 import ./money { Money }
-import ./periods { Period, as_billed, has_readings, measured_days, periods_of }
+import ./periods {
+  Period, as_billed, assigned_between, assigned_on, has_readings, measured_days, periods_of,
+}
 import ./pricing { Charge, charge_for }
 import ./rates { Rates, covers }
 import ./runs {
   Run, all_are_billed, all_have_a_rate, first_day, is_run, run_around, run_reaches_back,
 }
-import ./timeline { Timeline, Use }
-
-// The use that a day of a bill is given. The guess only fills in for a day that no
-// trusted readings speak for.
-pub fn assigned_on(period: Period, timeline: Timeline, day: Int) -> Use {
-  require period.from <= day < period.to
-  claim if timeline.use_on(day) is some(measured) { result == measured }
-
-  timeline.use_on(day) else period.guesses[day - period.from]
-}
-
-spec fn assigned_between(period: Period, timeline: Timeline, from: Int, to: Int) -> Int {
-  range_list(from, to)
-    .sum(day => if period.from <= day < period.to { assigned_on(period, timeline, day) } else { 0 })
-}
+import ./timeline { Timeline }
 
 fn units_between(period: Period, timeline: Timeline, from: Int, to: Int) -> Int {
   require period.from <= from <= to <= period.to
