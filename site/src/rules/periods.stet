@@ -91,7 +91,7 @@ spec fn all_share_evidence(periods: [Period], bills: [Bill], timeline: Timeline)
   }
 }
 
-spec fn unmeasured_days(timeline: Timeline, from: Int, to: Int) -> Int {
+pub spec fn unmeasured_days(timeline: Timeline, from: Int, to: Int) -> Int {
   range_list(from, to).count(day => timeline.use_on(day) is none)
 }
 
@@ -109,6 +109,8 @@ spec fn shares_evenly(period: Period, timeline: Timeline, left: Int, days: Int) 
 // Whether these are the right guesses for a run. If only some of its days are measured, its use
 // comes to what was billed, or to what was measured if that's more.
 pub spec fn is_settled(periods: [Period], run: [Bill], timeline: Timeline) -> Bool {
+  opaque
+
   require periods.size == run.size
 
   billed = run.sum(bill => bill.units)
@@ -124,8 +126,25 @@ pub spec fn is_settled(periods: [Period], run: [Bill], timeline: Timeline) -> Bo
   }
 }
 
+pub spec fn all_are_settled(periods: [Period], bills: [Bill], timeline: Timeline) -> Bool {
+  require periods.size <= bills.size
+
+  every last in 0..periods.size {
+    every first in 0..=last {
+      if is_run(bills, first, last) {
+        is_settled(periods[first..last + 1], bills[first..last + 1], timeline)
+      }
+    }
+  }
+}
+
 pub fn periods_of(bills: [Bill], timeline: Timeline) -> List<Period> {
   claim have_same_days(result, bills) and all_share_evidence(result, bills, timeline)
+  claim all_are_settled(result, bills, timeline)
+  claim every at, period in result {
+    if every i in at..bills.size { bills[i].is_estimated } { keeps_own_figure(period, bills[at]) }
+  }
+
   claim every at, period in result {
     if period.is_from_actual_read {
       any i in at..bills.size { not bills[i].is_estimated }
@@ -138,6 +157,7 @@ pub fn periods_of(bills: [Bill], timeline: Timeline) -> List<Period> {
     invariant periods.size == 0 or not bills[periods.size - 1].is_estimated
     invariant every j in periods.size..i { bills[j].is_estimated }
     invariant all_share_evidence(periods, bills, timeline)
+    invariant all_are_settled(periods, bills, timeline)
 
     if not bill.is_estimated {
       periods.append(settled(bills[periods.size..i + 1], timeline))

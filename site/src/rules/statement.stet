@@ -2,7 +2,8 @@
 import ./bills { Bill, Bills }
 import ./money { Money }
 import ./periods {
-  Period, as_billed, assigned_between, assigned_on, has_readings, measured_days, periods_of,
+  Period, all_are_settled, as_billed, assigned_between, assigned_on, has_readings, have_same_days,
+  is_settled, keeps_own_figure, measured_days, periods_of, unmeasured_days,
 }
 import ./pricing { Charge, charge_for }
 import ./rates { Rates, covers }
@@ -167,6 +168,43 @@ spec fn can_be_corrected(
     and all_are_billed(bills, from, to)
 }
 
+// A catch-up is neither lost nor counted twice. If only some of a run's days are measured, its use
+// comes to what was billed up to its actual read, unless the readings alone show more.
+spec fn has_the_runs_use(lines: [Line], run: [Bill], timeline: Timeline) -> Bool {
+  opaque
+
+  used = lines.sum(line => line.units)
+  measured = run.sum(bill => timeline.use_between(bill.from, bill.to))
+  missing = run.sum(bill => unmeasured_days(timeline, bill.from, bill.to))
+  if missing == 0 { return used == measured }
+  if missing == run.sum(bill => bill.to - bill.from) { return true }
+  used == max(run.sum(bill => bill.units), measured)
+}
+
+proof fn settled_lines_have_the_runs_use(
+  lines: [Line],
+  periods: [Period],
+  run: [Bill],
+  timeline: Timeline,
+) {
+  require lines.size == run.size
+    and have_same_days(periods, run)
+    and is_settled(periods, run, timeline)
+  require every i, period in periods {
+    lines[i].units == assigned_between(period, timeline, period.from, period.to)
+  }
+
+  claim has_the_runs_use(lines, run, timeline)
+
+  prove lines.sum(line => line.units)
+    == periods.sum(it => assigned_between(it, timeline, it.from, it.to))
+
+  if run.sum(bill => unmeasured_days(timeline, bill.from, bill.to)) == 0 {
+    prove every bill in run { unmeasured_days(timeline, bill.from, bill.to) == 0 }
+    prove every i, bill in run { lines[i].units == timeline.use_between(bill.from, bill.to) }
+  }
+}
+
 pub type Statement { pub readonly lines: List<Line> }
   // A catch-up bill and its estimates are corrected together or not at all.
   claim every last, catch_up in @lines {
@@ -193,10 +231,21 @@ pub fn Statement.of(bills: Bills, timeline: Timeline, rates: Rates) -> Statement
     }
   }
 
-  // An estimate after the last actual bill needs only its own readings and rate.
+  claim all_are_settled(result.lines.map(line => line.period), bills.all, timeline)
+  claim every last in 0..bills.all.size {
+    every first in 0..=last {
+      if is_run(bills.all, first, last) {
+        has_the_runs_use(result.lines[first..last + 1], bills.all[first..last + 1], timeline)
+      }
+    }
+  }
+
+  // An estimate after the last actual bill needs only its own readings and rate, and its own figure
+  // stands in for the days that aren't measured.
   claim every at, line in result.lines {
     if every i in at..bills.all.size { bills.all[i].is_estimated } {
       line.is_repriced() == (line.measured_days > 0 and line.charges is not none)
+        and keeps_own_figure(line.period, line.bill)
     }
   }
 
@@ -223,6 +272,22 @@ pub fn Statement.of(bills: Bills, timeline: Timeline, rates: Rates) -> Statement
     }
   } by {
     run_reaches_back(bills.all, at, last)
+  }
+
+  prove lines.map(line => line.period) == periods
+  prove every last in 0..lines.size {
+    every first in 0..=last {
+      if is_run(bills.all, first, last) {
+        has_the_runs_use(lines[first..last + 1], bills.all[first..last + 1], timeline)
+      }
+    }
+  } by {
+    settled_lines_have_the_runs_use(
+      lines[first..last + 1],
+      periods[first..last + 1],
+      bills.all[first..last + 1],
+      timeline,
+    )
   }
 
   Statement { lines }

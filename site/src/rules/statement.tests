@@ -1,7 +1,8 @@
 import ./helpers { Drawn, Gap, Rise, Short, bill, drawn_bills, flat, reading, statement_of, tiered }
+import ./loose_ends { find_loose_ends }
 import ./money { FivePlaces }
 import ./rates { Rate }
-import ./readings { Reading }
+import ./readings { Reading, trusted_marks }
 
 const low_then_catch_up = [
   bill("2026-01-01", "2026-01-31", 50, 5),
@@ -105,6 +106,18 @@ test "a catch-up's use isn't lost when the readings start late" {
 test "readings that pass the actual read's total still count, and leave nothing to share" {
   expect units_with_actual_read([steady[0], reading("2026-03-02", 2000)]) == [500, 500, 0]
   expect units_with_actual_read([]) == [50, 50, 800]
+}
+
+// The README's open questions have this case.
+test "a run shares its own bills' use, whatever the readings gave to the bills before it" {
+  first = Bill { ..bill("2026-01-01", "2026-01-31", 100, 10), is_estimated: false }
+  last = Bill { ..bill("2026-03-02", "2026-04-01", 750, 75), is_estimated: false }
+  readings = [steady[0], reading("2026-03-02", 1600)]
+  found = statement_of([first, low_then_catch_up[1], last], readings, [flat("2026-01-01", 0.1)])
+  expect found.lines.map(line => line.units) == [300, 300, 500]
+
+  marks = trusted_marks(readings)
+  expect find_loose_ends(found.lines, marks).last() == :not_level(last.to, 900, 1100)
 }
 
 test "a run that was billed for more than one dial can show loses none of it" {
