@@ -54,9 +54,15 @@ pub proof fn replacements_part_meters(earlier: Reading, later: Reading, replacem
   }
 }
 
+// Whether a mark says just what a reading does. It's a rollover only if the owner said so.
+pub spec fn is_mark_of(mark: Mark, reading: Reading, replacements: [Reading]) -> Bool {
+  (mark.id, mark.day, mark.dial) == (reading.id, reading.day, reading.dial)
+    and mark.meter == meter_of(reading, replacements)
+    and mark.is_rollover == (reading.event == :rollover)
+}
+
 fn mark_of(reading: Reading, replacements: [Reading]) -> Mark {
-  claim (result.day, result.dial) == (reading.day, reading.dial)
-  claim result.meter == meter_of(reading, replacements)
+  claim is_mark_of(result, reading, replacements)
 
   Mark {
     id: reading.id,
@@ -93,7 +99,12 @@ pub table rolls_over_at(dial: Dial) -> Int {
   else                  => 100_000_000
 }
 
+// That's the next power of ten.
 claim every dial: Dial { dial < rolls_over_at(dial) <= max(10 * dial, 10) }
+
+claim every dial: Dial {
+  any digits in 1..=8 { rolls_over_at(dial) == 10.pow(digits) }
+}
 
 pub type Step =
   | used(Dial)
@@ -107,9 +118,18 @@ pub fn step(from: Mark, to: Mark) -> Step {
     result == :used(to.dial - from.dial)
   }
 
+  claim if is_same_meter and from.day < to.day and to.dial < from.dial and to.is_rollover {
+    result is :used(units) and from.dial + units == rolls_over_at(from.dial) + to.dial
+  }
+
+  // Two readings of one meter on one day have to agree.
+  claim if is_same_meter and from.day == to.day {
+    result == if from.dial == to.dial { Step.used(0) } else { Step.conflict }
+  }
+
   claim if result is :used(units) { is_same_meter and units >= 0 }
   claim if result is :used(_) and to.dial < from.dial { to.is_rollover }
-  claim if from.meter < to.meter and from.day <= to.day { result == :replaced }
+  claim (result == :replaced) == (from.meter < to.meter and from.day <= to.day)
 
   if to.day < from.day or to.meter < from.meter { return :conflict }
   if to.meter > from.meter { return :replaced }

@@ -58,14 +58,16 @@ pub spec fn Timeline.use_between(self, from: Int, to: Int) -> Int {
   range_list(from, to).sum(day => @use_on(day) else 0)
 }
 
-// What the dial lost by going back to zero, between two of the marks.
+// What the dial lost by going back to zero, between two of the marks. That's one turn for each
+// mark that's a rollover and shows less than the one before.
 pub spec fn Timeline.rolled_over(self, first: Int, last: Int) -> Int {
   require 0 <= first <= last < @marks.size
   decreases last - first
 
   if first == last { return 0 }
   (from, to) = (@marks[last - 1], @marks[last])
-  @rolled_over(first, last - 1) + (if to.dial < from.dial { rolls_over_at(from.dial) } else { 0 })
+  has_turned = to.is_rollover and to.dial < from.dial
+  @rolled_over(first, last - 1) + (if has_turned { rolls_over_at(from.dial) } else { 0 })
 }
 
 // Between any two trusted readings of one meter, every day is measured, and the days add up to
