@@ -38,6 +38,15 @@ pub fn meter_of(reading: Reading, replacements: [Reading]) -> Size {
   })
 }
 
+// Whether a replacement comes between two readings from different days.
+pub spec fn is_replaced_between(earlier: Reading, later: Reading, replacements: [Reading]) -> Bool {
+  any first in replacements {
+    earlier.day < first.day < later.day
+      or (first.day == earlier.day and earlier.event != :new_meter)
+      or (first.day == later.day and later.event == :new_meter)
+  }
+}
+
 // Readings from either side of a replacement are never taken for the same meter's, and readings
 // with no replacement between them always are.
 pub proof fn replacements_part_meters(earlier: Reading, later: Reading, replacements: [Reading]) {
@@ -51,6 +60,11 @@ pub proof fn replacements_part_meters(earlier: Reading, later: Reading, replacem
 
   claim if every first in replacements { first.day < earlier.day or later.day < first.day } {
     meters_apart == 0
+  }
+
+  // That goes for a replacement on either reading's own day too.
+  claim if earlier.day < later.day {
+    (meters_apart != 0) == is_replaced_between(earlier, later, replacements)
   }
 }
 
@@ -78,6 +92,15 @@ pub fn trusted_marks(readings: [Reading]) -> List<Mark> {
   spec firsts = readings.filter(it => it.event == :new_meter)
   claim is_permutation(result, readings.filter(it => it.is_trusted).map(it => mark_of(it, firsts)))
   claim every i in 1..result.size { result[i - 1].day <= result[i].day }
+  claim every mark in result {
+    any it in readings { it.is_trusted and is_mark_of(mark, it, firsts) }
+  }
+
+  claim every it in readings {
+    if it.is_trusted {
+      any mark in result { is_mark_of(mark, it, firsts) }
+    }
+  }
 
   replacements = readings.filter(it => it.event == :new_meter)
   var marks = readings.filter(it => it.is_trusted).map(it => mark_of(it, replacements))

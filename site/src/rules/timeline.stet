@@ -1,5 +1,8 @@
 // Spreads the use between trusted readings over the days between them.
-import ./readings { Mark, rolls_over_at, step }
+import ./readings {
+  Mark, Reading, is_mark_of, is_replaced_between, replacements_part_meters, rolls_over_at, step,
+  trusted_marks,
+}
 
 // An amount of use. It has room for a bill of eight digits on every day that there is.
 pub type Use = Int where 0 <= it <= 5_000_000_000_000
@@ -135,6 +138,87 @@ pub proof fn nothing_is_measured_across_meters(timeline: Timeline, next: Int, da
   require timeline.marks[next - 1].meter != timeline.marks[next].meter
   require timeline.marks[next - 1].day <= day < timeline.marks[next].day
   claim timeline.use_on(day) is none
+
+  prove every i in 0..next { timeline.marks[i].day <= day }
+}
+
+// From the readings as they were entered: between two trusted ones with no replacement between
+// them, every day is measured. The days come to exactly their difference, unless the owner has
+// marked a trusted reading there as a rollover.
+pub proof fn entered_readings_add_up(
+  readings: [Reading],
+  timeline: Timeline,
+  earlier: Reading,
+  later: Reading,
+) {
+  require timeline.marks == trusted_marks(readings)
+  require readings.has(earlier) and readings.has(later) and earlier.day < later.day
+  require earlier.is_trusted and later.is_trusted
+  require not is_replaced_between(earlier, later, readings.filter(it => it.event == :new_meter))
+  claim every day in earlier.day..later.day { timeline.use_on(day) is not none }
+  claim timeline.use_between(earlier.day, later.day) == later.dial - earlier.dial
+    or any it in readings {
+      it.is_trusted and it.event == :rollover and earlier.day < it.day <= later.day
+    }
+
+  spec firsts = readings.filter(it => it.event == :new_meter)
+  spec marks = timeline.marks
+  replacements_part_meters(earlier, later, firsts)
+  first = marks.find_where(mark => is_mark_of(mark, earlier, firsts)) else return
+  last = marks.find_where(mark => is_mark_of(mark, later, firsts)) else return
+  if last <= first { marks_are_in_order(timeline, last, first) }
+  use_adds_up(timeline, first, last)
+  turns_are_marked(timeline, first, last)
+}
+
+proof fn turns_are_marked(timeline: Timeline, first: Int, last: Int) {
+  require 0 <= first <= last < timeline.marks.size
+  require timeline.marks[first].meter == timeline.marks[last].meter
+  claim timeline.rolled_over(first, last) == 0 or any mark in timeline.marks {
+    mark.is_rollover and timeline.marks[first].day < mark.day <= timeline.marks[last].day
+  }
+
+  if first < last {
+    marks_are_in_order(timeline, first, last - 1)
+    turns_are_marked(timeline, first, last - 1)
+  }
+}
+
+// The other way round: a day is only measured if it's between two trusted readings with no
+// replacement between them.
+pub proof fn only_trusted_readings_measure(readings: [Reading], timeline: Timeline, day: Int) {
+  require timeline.marks == trusted_marks(readings) and timeline.use_on(day) is not none
+
+  spec firsts = readings.filter(it => it.event == :new_meter)
+  claim any earlier in readings {
+    any later in readings {
+      earlier.is_trusted
+        and later.is_trusted
+        and earlier.day <= day < later.day
+        and not is_replaced_between(earlier, later, firsts)
+    }
+  }
+
+  spec marks = timeline.marks
+  next = marks.find_where(mark => mark.day > day) else return
+  earlier = readings.first_where(it => it.is_trusted and is_mark_of(marks[next - 1], it, firsts))
+    else return
+  later =
+    readings.first_where(it => it.is_trusted and is_mark_of(marks[next], it, firsts)) else return
+  replacements_part_meters(earlier, later, firsts)
+}
+
+// Each day between a trusted reading and the next gets the same use, to within a unit.
+pub proof fn use_is_spread_evenly(timeline: Timeline, next: Int, day: Int) {
+  require 1 <= next < timeline.marks.size
+  require timeline.marks[next - 1].day <= day < timeline.marks[next].day
+
+  spec from = timeline.marks[next - 1]
+  spec to = timeline.marks[next]
+  claim if step(from, to) is :used(total) {
+    average = total / (to.day - from.day)
+    timeline.use_on(day) is some(units) and average <= units <= average + 1
+  }
 
   prove every i in 0..next { timeline.marks[i].day <= day }
 }
