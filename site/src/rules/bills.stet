@@ -39,5 +39,9 @@ pub fn Bills.add(edit self, bill: Bill) {
 }
 
 pub fn Bills.remove(edit self, from: Day) {
+  claim every bill: Bill {
+    @all.has(bill) == ((old @all).has(bill) and bill.from != from)
+  }
+
   if @all.find_where(bill => bill.from == from) is some(at) { _ = @all.remove(at) }
 }

@@ -13,6 +13,9 @@ pub fn Logbook.new() -> Logbook { Logbook {} }
 
 // The reading is given a new id.
 pub fn Logbook.add(edit self, reading: Reading) {
+  claim @all.size == (old @all).size + 1 and @all[..@all.size - 1] == old @all
+  claim @all[@all.size - 1] == Reading { ..reading, id: @all[@all.size - 1].id }
+
   @all.push(Reading { ..reading, id: (@all.last()?.id else 0) + 1 })
 }
 
@@ -20,20 +23,36 @@ pub fn Logbook.get(self, id: Int) -> Reading? { @all.first_where(reading => read
 
 // Replaces the reading that has the same id, if it's still there.
 pub fn Logbook.update(edit self, reading: Reading) {
+  claim @all == (old @all).map(it => if it.id == reading.id { reading } else { it })
+
   if @all.find_where(other => other.id == reading.id) is some(at) { @all[at] = reading }
 }
 
 pub fn Logbook.remove(edit self, id: Int) {
+  claim every it: Reading { @all.has(it) == ((old @all).has(it) and it.id != id) }
+
   if @all.find_where(reading => reading.id == id) is some(at) { _ = @all.remove(at) }
 }
 
 pub fn Logbook.confirm(edit self, id: Int) {
+  claim @all
+    == (old @all).map(it => if it.id == id { Reading { ..it, is_confirmed: true } } else { it })
+
   if @get(id) is some(reading) { @update(Reading { ..reading, is_confirmed: true }) }
 }
 
 // Saves a form's changes to a reading. A new number or date is checked afresh, and the trust stays
 // as it is. If the reading was deleted while the form was open, it comes back.
 pub fn Logbook.amend(edit self, entered: Reading) {
+  claim @all.size >= (old @all).size
+  claim every i, was in old @all {
+    @all[i].is_trusted == was.is_trusted and (was.id == entered.id or @all[i] == was)
+  }
+
+  claim any it in @all {
+    (it.day, it.dial, it.event) == (entered.day, entered.dial, entered.event)
+  }
+
   saved = @get(entered.id) else return @add(entered)
   is_same_dial = entered.dial == saved.dial
   @update(Reading {
@@ -45,15 +64,22 @@ pub fn Logbook.amend(edit self, entered: Reading) {
 }
 
 pub fn Logbook.set_trust(edit self, id: Int, is_trusted: Bool) {
+  claim @all == (old @all).map(it => if it.id == id { Reading { ..it, is_trusted } } else { it })
+
   if @get(id) is some(reading) { @update(Reading { ..reading, is_trusted }) }
 }
 
 // Every reading, in the order that they were taken.
 pub fn Logbook.by_date(self) -> List<Reading> {
+  claim is_permutation(result, @all)
+  claim every i in 1..result.size { result[i - 1].day <= result[i].day }
+
   @all.sorted_by(reading => (reading.day, reading.event == :new_meter, -reading.dial))
 }
 
 pub data Changeover { day: Day, old_last: Dial, new_first: Dial }
+
+fn Logbook.starts_a_meter(self, mark: Mark) -> Bool { @get(mark.id)?.event == :new_meter }
 
 // Pins down a replacement that was only known to be between two readings.
 pub fn Logbook.add_changeover(
@@ -62,11 +88,26 @@ pub fn Logbook.add_changeover(
   first_seen: Mark,
   changeover: Changeover,
 ) {
+  claim @all.size > (old @all).size
+  claim every i, was in old @all { @all[i] == Reading { ..was, event: @all[i].event } }
+
+  // No replacement is forgotten unless it's between the two readings.
+  claim every i, was in old @all {
+    is_outside = was.day < last_seen.day
+      or was.day > first_seen.day
+      or (was.day == last_seen.day and (old self).starts_a_meter(last_seen))
+      or (was.day == first_seen.day and not (old self).starts_a_meter(first_seen))
+    if was.event == :new_meter and is_outside { @all[i].event == :new_meter }
+  }
+
   day = changeover.day
-  for reading in @by_date() {
-    is_between = last_seen.day <= reading.day <= first_seen.day and reading.id != last_seen.id
-    if is_between and reading.event == :new_meter and reading.day != day {
-      @update(Reading { ..reading, event: :nothing })
+
+  // A replacement comes after its day's other readings, and before the one that's marked as new.
+  from = if @starts_a_meter(last_seen) { last_seen.day + 1 } else { last_seen.day }
+  to = if @starts_a_meter(first_seen) { first_seen.day + 1 } else { first_seen.day }
+  for edit reading in @all {
+    if from <= reading.day < to and reading.event == :new_meter and reading.day != day {
+      reading.event = :nothing
     }
   }
 
@@ -81,6 +122,8 @@ pub fn Logbook.add_changeover(
 
 // Skips any that are here already, even if a misread in them has been corrected since.
 pub fn Logbook.add_new(edit self, readings: [Reading]) {
+  claim @all.size >= (old @all).size and @all[..(old @all).size] == old @all
+
   for reading in readings {
     is_here = @all.any(
       it => it.day == reading.day and (it.dial == reading.dial or it.first_written == reading.dial)

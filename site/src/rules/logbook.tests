@@ -18,6 +18,24 @@ test "a changeover on the day that the new meter was first read adds only the ol
   expect step(marks[1], marks[2]) == :replaced
 }
 
+test "pinning down one changeover keeps the next, on the day of the reading after it" {
+  var logbook = Logbook()
+  logbook.add(reading("2026-01-01", 5000))
+  logbook.add(Reading { ..reading("2026-01-20", 7, event: :new_meter), is_trusted: false })
+  logbook.add(reading("2026-03-01", 500))
+  logbook.add(reading("2026-03-01", 0, event: :new_meter))
+  seen = trusted_marks(logbook.all)
+  logbook.add_changeover(seen[0], seen[1], Changeover {
+    day: on("2026-01-10"),
+    old_last: 5100,
+    new_first: 0,
+  })
+
+  marks = trusted_marks(logbook.all)
+  expect List.filled_by(marks.size - 1, i => step(marks[i], marks[i + 1]))
+    == [:used(100), :replaced, :used(500), :replaced]
+}
+
 test "saving a form keeps a reading's trust, and brings it back if it was deleted meanwhile" {
   var logbook = Logbook()
   logbook.add(reading("2026-01-01", 5000))

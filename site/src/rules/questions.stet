@@ -14,6 +14,14 @@ pub data Question { reading: Reading, fix: Fix, from: Mark, to: Mark }
 pub fn Question.is_conflict(self) -> Bool { step(@from, @to) == :conflict }
 
 pub fn fixed(reading: Reading, fix: Fix) -> Reading {
+  // A fix changes only what the owner was asked about.
+  claim (result.id, result.day) == (reading.id, reading.day)
+  claim result.dial == if fix is :correct(guess) { guess.dial } else { reading.dial }
+  claim result.is_trusted == (reading.is_trusted and fix != :set_aside)
+  claim result.event == reading.event or fix == :rollover or fix == :new_meter
+  claim if fix == :rollover { result.event == :rollover }
+  claim if fix == :new_meter { result.event == :new_meter }
+
   match fix {
     :correct(guess) => Reading {
       ..reading,

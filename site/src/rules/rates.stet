@@ -46,6 +46,10 @@ pub fn Rates.add(edit self, rate: Rate) -> Bool {
 }
 
 pub fn Rates.remove(edit self, from: Day) {
+  claim every rate: Rate {
+    @all.has(rate) == ((old @all).has(rate) and rate.from != from)
+  }
+
   if @all.find_where(rate => rate.from == from) is some(at) { _ = @all.remove(at) }
 }
 
