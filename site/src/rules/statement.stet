@@ -134,6 +134,10 @@ spec fn is_line_for(line: Line, bill: Bill, timeline: Timeline, rates: Rates) ->
       some(charges) => is_fairly_priced(charges, period, timeline, rates)
       none => every rate in rates.all { bill.from < rate.from }
     }
+    and match line.billed_charges {
+      some(charges) => is_fairly_priced(charges, as_billed(bill), Timeline.empty(), rates)
+      none => line.charges is none
+    }
 }
 
 fn line_for(bill: Bill, period: Period, run: Run?, timeline: Timeline, rates: Rates) -> Line {
@@ -338,6 +342,19 @@ spec fn units_charged_for(line: Line) -> Int {
     units_in_tiers(charges)
   } else {
     line.bill.units
+  }
+}
+
+// An estimate never overrides a trusted reading. If all of a bill's days are measured, its figure
+// has no part in the use that it's given, or in the use that's priced at each rate.
+pub proof fn measured_bills_ignore_their_figures(line: Line, timeline: Timeline, rates: Rates) {
+  require is_line_for(line, line.bill, timeline, rates)
+  require every day in line.bill.from..line.bill.to { timeline.use_on(day) is not none }
+  claim line.units == timeline.use_between(line.bill.from, line.bill.to)
+  claim if line.charges is some(charges) {
+    every charge in charges {
+      charge.units == timeline.use_between(charge.stretch.from, charge.stretch.to)
+    }
   }
 }
 
