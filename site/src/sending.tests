@@ -79,6 +79,18 @@ test "the copied text and the spreadsheet have the letter's figures, and the lat
   ]
 }
 
+test "the copied text has the letter's request, all that it owns up to, and its readings" {
+  tab = open_records()
+  tab.click("Trust 97,214 on Oct 6, 2025")
+  tab.click("Letter")
+  tab.click("Copy as text")
+  lines = (tab.copied() else "").lines()
+  paragraphs = tab.texts(css(".letter .opening, .letter .note"))
+  expect paragraphs.size == 5 and paragraphs.all(paragraph => lines.has(paragraph))
+  expect lines.has("Jul 7, 2026: Reading 0 | Read by Utility | Remarks New meter")
+  expect lines.count(line => line.contains("| Read by ")) == 14
+}
+
 test "only the letter is printed" {
   tab = open_checked_example()
   tab.click("Letter")
