@@ -157,6 +157,8 @@ pub fn periods_of(bills: [Bill], timeline: Timeline) -> List<Period> {
     invariant periods.size == 0 or not bills[periods.size - 1].is_estimated
     invariant every j in periods.size..i { bills[j].is_estimated }
     invariant all_share_evidence(periods, bills, timeline)
+
+    // A run that's settled stays so, since periods are only added after it.
     invariant all_are_settled(periods, bills, timeline)
 
     if not bill.is_estimated {
@@ -225,6 +227,8 @@ fn with_shares(
   var guesses = List<Use>()
   for day in bill.from..bill.to {
     invariant guesses.size == day - bill.from
+
+    // Each unmeasured day so far has taken one share, and between them those shares lose nothing.
     invariant shared == old shared + unmeasured_days(timeline, bill.from, day)
     invariant guesses.sum()
       == timeline.use_between(bill.from, day)

@@ -278,7 +278,6 @@ pub fn Statement.of(bills: Bills, timeline: Timeline, rates: Rates) -> Statement
     run_reaches_back(bills.all, at, last)
   }
 
-  prove lines.map(line => line.period) == periods
   prove every last in 0..lines.size {
     every first in 0..=last {
       if is_run(bills.all, first, last) {

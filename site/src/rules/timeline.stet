@@ -163,7 +163,6 @@ pub proof fn entered_readings_add_up(
 
   spec firsts = readings.filter(it => it.event == :new_meter)
   spec marks = timeline.marks
-  replacements_part_meters(earlier, later, firsts)
   first = marks.find_where(mark => is_mark_of(mark, earlier, firsts)) else return
   last = marks.find_where(mark => is_mark_of(mark, later, firsts)) else return
   if last <= first { marks_are_in_order(timeline, last, first) }
