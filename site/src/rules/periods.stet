@@ -15,6 +15,7 @@ pub fn Period.days(self) -> Int { @to - @from }
 pub fn assigned_on(period: Period, timeline: Timeline, day: Int) -> Use {
   require period.from <= day < period.to
   claim if timeline.use_on(day) is some(measured) { result == measured }
+  claim if timeline.use_on(day) is none { result == period.guesses[day - period.from] }
 
   timeline.use_on(day) else period.guesses[day - period.from]
 }

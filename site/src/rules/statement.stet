@@ -111,7 +111,12 @@ pub fn Line.fair(self) -> Money {
 }
 
 // It's negative if the household was charged too much.
-pub fn Line.correction(self) -> Money { @fair() - @bill.charged }
+pub fn Line.correction(self) -> Money {
+  // This is the month's part of the sum that `Statement.correction` claims.
+  claim @bill.charged + result == @fair()
+
+  @fair() - @bill.charged
+}
 
 // What was charged beyond what the rates make of the bill's own use. It's none if they can't say.
 pub fn Line.unexplained(self) -> Money? {
