@@ -18,6 +18,11 @@ test "a line that could be misunderstood is refused" {
   expect parsed("2026-01-01 1\n2026-03-09 {number}") fails Mistake { .. }
 }
 
+test "a third column is never taken for the reading, or for part of it" {
+  row = each("2026-01-31,41300,300", "2026-01-31,418,300", "2026-01-31,,300", "2026-01-31\t\t300")
+  expect parsed("Date,Reading,Used\n{row}") fails Mistake { .. }
+}
+
 test "a date that doesn't exist, or hasn't come yet, is refused" {
   expect parsed("{each("2026-02-30", "2027-01-02", "13/1/2026")} 5") fails Mistake { .. }
 }
