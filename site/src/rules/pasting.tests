@@ -32,6 +32,22 @@ test "whatever is written reads back" (day: Day, dial: Dial) {
     == [Reading { id: 0, day, dial }]
 }
 
+type Used = Int where 0 <= it <= 1200
+
+test "a row is read as the number in its second cell, or else is refused" (dial: Dial, used: Used) {
+  separator = each("\t", ",", ";")
+  grouped = if separator == "," { "\"{dial.with_commas()}\"" } else { dial.with_commas() }
+  cell = each("{dial}", grouped, "")
+  third = each("", "{separator}{used}", "{separator}In the rain")
+  readings = parse_readings("1970-01-01{separator}{cell}{third}", true, 0) catch _ {
+    // Outside a tab-separated list, a number that follows the reading could be its tenths.
+    expect cell.is_empty() or (separator != "\t" and third == "{separator}{used}")
+    return
+  }
+
+  expect not cell.is_empty() and readings.map(it => it.dial) == [dial]
+}
+
 test "no text makes it panic" (text: Text) {
   _ = parsed(text) catch _ { return }
   _ = parsed("2026-01-01 1{text}") catch _ { return }
