@@ -5,6 +5,7 @@ import ./entries { mistake, past_day }
 import ./readings { Dial, Reading }
 
 const separators = ascii_set(" \t,;:\"")
+const column_ends = ascii_set("\t,;")
 const digits = ascii_set("0123456789")
 
 // A line is a date, a number and perhaps a note. One bad line refuses them all, so that none is
@@ -28,8 +29,17 @@ fn parse_line(line: Str, is_month_first: Bool, today: Day) -> Reading {
   date_size = row.bytes.find_in(separators) else row.size
   date = parse_date(row[..date_size], is_month_first)
     else fail mistake("Start with a date, such as 2026-03-09.")
-  (dial, rest) = parse_dial(without_separators(row[date_size..]))
-    else fail mistake("Put the meter's number after the date, with no tenths.")
+  dial_start = row.bytes.skip(date_size, separators)
+  gap = row[date_size..dial_start]
+  if gap.bytes.count(byte => column_ends.has(byte)) > 1 {
+    fail mistake("The column after the date is empty. Put the meter's number there.")
+  }
+
+  // Straight after a comma, the next one ends the column, and isn't between thousands.
+  (dial, rest) = parse_dial(row[dial_start..], may_have_commas: not gap.ends_with(","))
+    else fail mistake(
+      "Put the meter's number after the date, with no tenths or other number after it."
+    )
   note = without_separators(rest).trim().replace("\"", "")
   Reading { id: 0, day: past_day(date, "the date", today), dial, note }
 }
@@ -45,10 +55,11 @@ fn parse_date(text: Str, is_month_first: Bool) -> time.Date? {
   if is_month_first { time.Date.of(year, first, second) } else { time.Date.of(year, second, first) }
 }
 
-// Returns the number, which may have commas between its thousands, and what follows it.
-fn parse_dial(text: Str) -> (Dial, Str)? {
+// Returns the number, and what follows it.
+fn parse_dial(text: Str, may_have_commas: Bool) -> (Dial, Str)? {
   var end = text.bytes.skip(0, digits)
-  while end > 0 and text.bytes.get(end) == ',' and text.bytes.skip(end + 1, digits) == end + 4 {
+  is_grouped = may_have_commas and 1 <= end <= 3
+  while is_grouped and text.bytes.get(end) == ',' and text.bytes.skip(end + 1, digits) == end + 4 {
     end += 4
   }
 
