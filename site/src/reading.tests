@@ -118,3 +118,16 @@ test "a corrected reading remembers what was first written, until its number is 
     expect cells(tab, "readings", 2)[11] == shown
   }
 }
+
+test "a doubt about a reading just after a rollover counts the turn of the dial" {
+  tab = open_records()
+  for each in ["1,169 on Mar 8", "1,933 on Apr 12", "2,441 on May 10", "2,878 on Jun 7"] {
+    tab.click("Trust {each}, 2026")
+  }
+
+  tab.click("Edit 418 on Feb 8, 2026")
+  tab.type("The meter showed", "3118")
+  tab.click("Save")
+  expect tab.texts(css("#questions .explanation"))[0]
+    .starts_with("3,557 kWh from Jan 11, 2026 to Feb 8, 2026 is far more than you usually use.")
+}
