@@ -1,6 +1,7 @@
 import messages
 import ./helpers { Drawn, Rise, Short, drawn_bills, statement_of }
 import ./loose_ends { find_loose_ends }
+import ./questions { review }
 import ./rates { Rate }
 import ./readings { Event, Reading, trusted_marks }
 import ./timeline { Timeline }
@@ -108,4 +109,23 @@ test "someone who does as the loose ends say gets the figures in the Used column
 
   // No day is said to get a share unless it's on a bill that an actual read settles.
   expect said.count((_, it) => it == :a_share) == shared_days
+}
+
+type FourDigits = Int where 0 <= it <= 9999
+
+// The meter shows 100 units a month, until a last month of 2,000 or more that may turn the dial.
+test "a doubt states the use that the total counts between its two readings" (
+  start: FourDigits,
+  rise: Rise,
+) {
+  var readings = List<Reading>()
+  for month, used in [0, 100, 200, 300, 2300 + rise] {
+    dial = (start + used) % 10_000
+    event = if dial < (readings.last()?.dial else 0) { Event.rollover } else { :nothing }
+    readings.push(Reading { id: month, day: 30 * month, dial, event })
+  }
+
+  for question in review(readings, []).questions {
+    expect explanation(question, Account {}).starts_with("{(2000 + rise).with_commas()} kWh from")
+  }
 }
