@@ -6,7 +6,7 @@ import ./household { Account }
 import ./loose_ends { LooseEnd, Part, StandIn }
 import ./misreads { Slip }
 import ./questions { Question }
-import ./readings { rolls_over_at }
+import ./readings { rolls_over_at, step }
 import ./statement { Line }
 import ./wording { date, money, month_of, period, quantity }
 
@@ -37,8 +37,11 @@ fn problem(question: Question, account: Account) -> Text {
   (from, to) = (question.from, question.to)
   if from.day == to.day { return "Two readings on {date(to.day)} differ." }
   dates = "from {date(from.day)} to {date(to.day)}"
-  if question.is_conflict() { return "The number goes down {dates}." }
-  "{quantity(to.dial - from.dial, account)} {dates} is far more than you usually use."
+  match step(from, to) {
+    :used(units) => "{quantity(units, account)} {dates} is far more than you usually use."
+    :conflict => "The number goes down {dates}."
+    :replaced => panic("a question is about one meter's readings")
+  }
 }
 
 fn suggestion(question: Question, account: Account) -> Text {
