@@ -1,7 +1,10 @@
 // The letter, and the other forms that the correction takes.
 import csv
 import test_tabs { css, open_tab }
-import ./browsing { cells, open_checked_example, open_empty, open_own_bills, open_records }
+import ./browsing {
+  cells, open_checked_example, open_empty, open_own_bills, open_records, open_with,
+}
+import ./rules/helpers { bill, four_bills, reading }
 
 with test_tabs
 
@@ -48,6 +51,34 @@ test "the letter owns up to what wasn't checked, and to readings that were left 
     "I left out 2 readings that I doubt (Oct 6, 2025; Oct 11, 2026).",
   ]
   expect cells(tab, "letter-readings", 1).size == 13
+}
+
+test "the letter says that the meter was replaced, even if the new one's first reading is left out" {
+  tab = open_records()
+  tab.click("Trust 0 on Jul 7, 2026")
+  tab.click("Letter")
+  expect tab.texts(css("#letter-readings tbody tr"))[10..12]
+    == ["Jul 7, 2026 3,296 Utility", "Aug 2, 2026 371 Customer New meter"]
+}
+
+test "one turn of the dial is told once, though two readings have been marked with it" {
+  tab = open_records()
+  tab.click("Trust 418 on Feb 8, 2026")
+  tab.click("Yes, it rolled over")
+  tab.click("Trust 418 on Feb 8, 2026")
+  expect tab.texts(css(".tally li")).has("Rollovers 1")
+  tab.click("Letter")
+  expect cells(tab, "letter-readings", 4)[5..7] == ["The dial rolled over", ""]
+}
+
+test "the letter doesn't say that it kept a daily average that's below zero" {
+  bills = [four_bills[0], bill("2026-01-31", "2026-03-02", -100, -10)]
+  tab = open_with(bills, [reading("2026-01-01", 1000), reading("2026-02-15", 1450)])
+  tab.click("Letter")
+  expect cells(tab, "letter-months", 3) == ["300", "150"]
+  expect tab.texts(css(".letter .note"))[1]
+    == "The readings cover 15 of the 30 days in February 2026. "
+      + "For the rest I counted no use, since that bill's figure is below zero."
 }
 
 test "a household that was undercharged doesn't ask for a credit" {
