@@ -1,5 +1,5 @@
 import messages
-import ./helpers { Drawn, Rise, Short, drawn_bills, statement_of }
+import ./helpers { Drawn, Rise, Short, drawn_bills, even_part, statement_of }
 import ./loose_ends { find_loose_ends }
 import ./questions { review }
 import ./rates { Rate }
@@ -64,10 +64,6 @@ fn read_back(texts: [Text]) -> Map<Int, Said> {
   }
 
   said
-}
-
-fn even_part(total: Int, parts: Int, index: Int) -> Int {
-  total * (index + 1) / parts - total * index / parts
 }
 
 test "someone who does as the loose ends say gets the figures in the Used column" (

@@ -55,6 +55,11 @@ pub fn statement_of(bills: [Bill], readings: [Reading], rates: [Rate]) -> Statem
   Statement.of(bills_of(bills), timeline, rates_of(rates))
 }
 
+// How the tests' models share out use. The rules have their own way, which this checks.
+pub fn even_part(total: Int, parts: Int, index: Int) -> Int {
+  total * (index + 1) / parts - total * index / parts
+}
+
 pub type Gap = Int where 1 <= it <= 40
 pub type Rise = Int where 0 <= it <= 900
 pub type Short = Int where 1 <= it <= 9

@@ -2,7 +2,7 @@
 // each function, and this follows the records from how they're entered to what's sent. The model
 // calls none of the rules.
 import ./bills { Bill }
-import ./helpers { Drawn, Rise, Short, bills_of, drawn_bills, rates_of }
+import ./helpers { Drawn, Rise, Short, bills_of, drawn_bills, even_part, rates_of }
 import ./logbook { Logbook }
 import ./money { FivePlaces, Money, ThreePlaces }
 import ./questions { review }
@@ -23,10 +23,6 @@ type FewBills = List<Drawn> where 1 <= it.size <= 8
 
 // Each meter has four digits and starts here, so that it soon rolls over.
 const first_dial = 9500
-
-fn even_part(total: Int, parts: Int, index: Int) -> Int {
-  total * (index + 1) / parts - total * index / parts
-}
 
 fn nearest(top: Int, bottom: Int) -> Int {
   top / bottom + (if 2 * (top % bottom) >= bottom { 1 } else { 0 })
