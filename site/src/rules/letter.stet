@@ -3,7 +3,8 @@ import locale
 import ./bills { Bill }
 import ./days { Day }
 import ./household { Account, Household }
-import ./readings { Reading }
+import ./logbook { Logbook }
+import ./readings { Event, Reading, counted_events, trusted_marks }
 import ./statement { Line, Statement }
 import ./wording { change, date, money, month_of, period, quantity, what_is_missing }
 
@@ -39,7 +40,7 @@ pub fn write_letter(household: Household, statement: Statement, today: Day) -> L
       + left_as_sent(statement, coverage)
       + caveats(lines)
       + left_out(household.readings.all),
-    readings: readings(household.readings.by_date().filter(reading => reading.is_trusted)),
+    readings: readings(household.readings),
     signature: name,
   }
 }
@@ -172,6 +173,8 @@ fn caveats(lines: [Line]) -> List<Text> {
     covered = "{line.measured_days} of the {line.bill.days()} days in {month_of(line.bill)}"
     rest = if line.period.is_from_actual_read {
       "The rest share the use that your actual read leaves unaccounted for."
+    } else if line.bill.units < 0 {
+      "For the rest I counted no use, since that bill's figure is below zero."
     } else {
       "For the rest I kept that bill's daily average."
     }
@@ -189,21 +192,24 @@ fn left_out(all: [Reading]) -> List<Text> {
   ["I left out {dates.size.with_noun("reading", "readings")} that I doubt ({dates.join("; ")})."]
 }
 
-fn readings(trusted: [Reading]) -> Grid {
+fn readings(logbook: Logbook) -> Grid {
+  marks = trusted_marks(logbook.all)
+  events = counted_events(marks)
   Grid {
     headings: ["Date", "Reading", "Read by", "Remarks"],
-    rows: trusted.map(reading => {
+    rows: List.filled_by(marks.size, i => {
+      reading = logbook.get(marks[i].id) else panic("a mark has a reading")
       reader = if reading.reader == :utility { "Utility" } else { "Customer" }
-      [date(reading.day), locale.number(reading.dial), reader, remarks(reading)]
+      [date(reading.day), locale.number(reading.dial), reader, remarks(reading, events[i])]
     }),
   }
 }
 
 // The owner's own notes are private, so they stay out of the letter.
-fn remarks(reading: Reading) -> Text {
+fn remarks(reading: Reading, event: Event) -> Text {
   var said = List<Text>()
-  if reading.event == :rollover { said.push("The dial rolled over") }
-  if reading.event == :new_meter { said.push("New meter") }
+  if event == :rollover { said.push("The dial rolled over") }
+  if event == :new_meter { said.push("New meter") }
   if reading.first_written is some(written) { said.push("First noted as {locale.number(written)}") }
   said.join(". ")
 }

@@ -160,3 +160,23 @@ pub fn step(from: Mark, to: Mark) -> Step {
   if to.dial >= from.dial { return :used(to.dial - from.dial) }
   if to.is_rollover { :used(rolls_over_at(from.dial) - from.dial + to.dial) } else { :conflict }
 }
+
+// What the sums take to have happened before each mark. That needn't be what its reading says: a
+// rollover only counts where the number falls, and a replacement counts though it's set aside.
+pub fn counted_events(marks: [Mark]) -> List<Event> {
+  claim result.size == marks.size
+  claim every i in 1..marks.size {
+    (from, to) = (marks[i - 1], marks[i])
+    (result[i] == :new_meter) == (step(from, to) == :replaced)
+      and (result[i] == :rollover) == (step(from, to) is :used(units) and units != to.dial - from.dial)
+  }
+
+  List.filled_by(marks.size, i => {
+    if i == 0 { return :nothing }
+    match step(marks[i - 1], marks[i]) {
+      :replaced => :new_meter
+      :used(_) if marks[i].dial < marks[i - 1].dial => :rollover
+      else => :nothing
+    }
+  })
+}

@@ -2,7 +2,7 @@
 import icons { Icon }
 import ../rules/advice
 import ../rules/questions { Question }
-import ../rules/readings { Dial }
+import ../rules/readings { Dial, counted_events }
 import ../rules/wording { date }
 import ../screens
 import ../state
@@ -95,7 +95,7 @@ view AllClear() {
     ("Trusted readings", trusted.size),
     ("Set aside", readings.size - trusted.size),
     ("Misreads corrected", trusted.count(reading => reading.first_written is not none)),
-    ("Rollovers", trusted.count(reading => reading.event == :rollover)),
+    ("Rollovers", counted_events(state.review.timeline.marks).count(event => event == :rollover)),
     ("New meters", readings.count(reading => reading.event == :new_meter)),
   ]
 
