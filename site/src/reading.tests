@@ -1,6 +1,6 @@
 // Entering readings, and choosing which to trust.
 import test_tabs { css }
-import ./browsing { add_reading, cells, headline, open_records, percent, problem, question }
+import ./browsing { add_reading, cells, delete, headline, open_records, percent, problem, question }
 
 with test_tabs
 
@@ -69,6 +69,15 @@ test "a deleted reading can be taken back, but not at the cost of a later change
   tab.click("Trust 371 on Aug 2, 2026")
   tab.click("Take it back")
   expect cells(tab, "readings", 1).size == 14 and not tab.is_checked("Trust 371 on Aug 2, 2026")
+}
+
+test "taking back a deletion doesn't take back some other change in its place" {
+  tab = open_records()
+  delete(tab, "Edit 874 on Sep 6, 2026")
+  tab.click("Trust 371 on Aug 2, 2026")
+  tab.click("Trust 371 on Aug 2, 2026")
+  tab.click("Take it back")
+  expect cells(tab, "readings", 1).size == 15 and tab.is_checked("Trust 371 on Aug 2, 2026")
 }
 
 // The chart is 370 days wide and 8,000 kWh high. July 7 is day 274, when 6,082 kWh had been used.
