@@ -1,8 +1,10 @@
 // Starting afresh, and not losing what's been entered.
 import test_tabs { css, open_tab }
 import ./browsing {
-  add_reading, choose, headline, open_checked_example, open_empty, open_own_bills, problem, totals,
+  add_reading, choose, delete, headline, open_checked_example, open_empty, open_own_bills,
+  open_with, problem, totals,
 }
+import ./rules/helpers { four_bills, reading }
 
 with test_tabs
 
@@ -73,4 +75,31 @@ test "one reading of someone's own, added to the example, is enough to be asked 
   add_reading(tab, "2026-11-01", "1820")
   tab.click("Start with my own bills")
   expect tab.is_visible("Replace what you've entered?")
+}
+
+type Meanwhile = switch_trust | undo | redo | switch_in_another_tab
+type FewSteps = List<Meanwhile> where it.size <= 4
+
+test "whatever comes between, taking back a deletion restores the records or changes nothing" (
+  steps: FewSteps,
+) {
+  set_time_limit(120s)
+  tab = open_with(four_bills, [reading("2026-01-01", 1000), reading("2026-05-01", 2200)])
+  other = open_tab("/")
+  for each in [tab, other] { each.click("Readings & bills") }
+  before = tab.stored(:local, "household")
+  delete(tab, "Edit the bill for Jan 1 – Jan 31, 2026")
+  deleted = tab.stored(:local, "household")
+  for step in steps {
+    match step {
+      :switch_trust => tab.click("Trust 1,000 on Jan 1, 2026")
+      :undo => tab.press("ctrl+z")
+      :redo => tab.press("ctrl+shift+z")
+      :switch_in_another_tab => other.click("Trust 1,000 on Jan 1, 2026")
+    }
+  }
+
+  latest = tab.stored(:local, "household")
+  tab.click("Take it back")
+  expect tab.stored(:local, "household") == if latest == deleted { before } else { latest }
 }
