@@ -80,14 +80,20 @@ pub fn save_rate(rate: Rate, replacing: Day?) {
   })
 }
 
-// Offers to take back the latest change, as long as nothing else has changed since.
-pub action offer_undo(message: Text) {
+// Deletes a record, and offers to bring it back as long as nothing else has changed since.
+pub fn delete(message: Str, remove: pure fn(edit Household)) {
+  before = copy @household
+  change(remove)
+  offer_to_restore(before, message)
+}
+
+action offer_to_restore(before: Household, message: Text) {
   overlap if running
 
   after = copy @household
   if not await toasts.show_with_button(message, "Take it back") { return }
   if @household == after {
-    undo_change()
+    change(it => it = copy before)
   } else {
     toasts.show("There are later changes. Use Undo to step back.")
   }

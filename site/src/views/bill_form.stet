@@ -40,8 +40,7 @@ pub view BillForm(saved: Bill?, from: Day?, to: Day?) {
   }
 
   fn delete(first_day: Day) {
-    state.change(it => it.bills.remove(first_day))
-    state.offer_undo("The bill is deleted.")
+    state.delete("The bill is deleted.", it => it.bills.remove(first_day))
     screens.close_form()
   }
 

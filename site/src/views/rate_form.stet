@@ -66,8 +66,7 @@ pub view RateForm(saved: Rate?, like: Rate?, from: Day?) {
   }
 
   fn delete(first_day: Day) {
-    state.change(it => it.rates.remove(first_day))
-    state.offer_undo("The rate is deleted.")
+    state.delete("The rate is deleted.", it => it.rates.remove(first_day))
     screens.close_form()
   }
 

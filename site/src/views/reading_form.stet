@@ -34,8 +34,7 @@ pub view ReadingForm(saved: Reading?, day: Day?, reader: Reader) {
   }
 
   fn delete(id: Int) {
-    state.change(it => it.readings.remove(id))
-    state.offer_undo("The reading is deleted.")
+    state.delete("The reading is deleted.", it => it.readings.remove(id))
     screens.close_form()
   }
 
