@@ -22,3 +22,39 @@ test "saving a reading that's been deleted doesn't erase the one that was entere
   tab.click("Save")
   expect cells(other, "readings", 2) == ["2,500", "1,000"] and problem(tab) == changed
 }
+
+table Record | screen: Str        | button: Str                             | mine: Str          | theirs: Str {
+  reading    | "Readings & bills" | "Edit 2,200 on May 1, 2026"             | "Note"             | "The meter showed"
+  bill       | "Readings & bills" | "Edit the bill for Apr 1 – May 1, 2026" | "Use billed (kWh)" | "Amount charged"
+  rate       | "Rates"            | "Edit the rate from Jan 1, 2026"        | "Tax (%)"          | "Fixed charge"
+}
+
+test "no form saves over or deletes what another tab has put in its record's place" {
+  record = Record.all[each(0..Record.all.size)]
+  (tab, other) = open_twice(record.screen)
+  for each in [tab, other] { each.click(record.button) }
+  other.type(record.theirs, "2345")
+  other.click("Save")
+  theirs = other.stored(:local, "household")
+  tab.type(record.mine, "7")
+  tab.click(each("Save", "Delete"))
+  expect tab.stored(:local, "household") == theirs
+  expect problem(tab) == changed and tab.value(record.mine) == "7"
+}
+
+test "a form still saves if another tab has deleted its record, or changed something else" {
+  record = Record.all[each(0..Record.all.size)]
+  (tab, other) = open_twice(record.screen)
+  tab.click(record.button)
+  if each(true, false) {
+    delete(other, record.button)
+  } else {
+    other.click("Readings & bills")
+    other.click("Trust 2,200 on May 1, 2026")
+  }
+
+  tab.type(record.mine, "7")
+  tab.click("Save")
+  tab.click(record.button)
+  expect tab.value(record.mine).to_float() == 7.0
+}
