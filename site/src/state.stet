@@ -3,13 +3,13 @@ import storage
 import extra/undo
 import widgets/toasts
 import ./rules/bills { Bill }
-import ./rules/days { Day }
 import ./rules/entries { mistake }
 import ./rules/example { example }
-import ./rules/household { Household }
+import ./rules/household { Household, Opened }
 import ./rules/loose_ends { find_loose_ends }
 import ./rules/questions { Fix, Question, fixed }
 import ./rules/rates { Rate }
+import ./rules/readings { Reading }
 import ./rules/statement { Statement }
 import ./rules/wording { date, period }
 
@@ -62,18 +62,41 @@ pub fn dismiss(question: Question) {
   })
 }
 
-pub fn save_bill(bill: Bill, replacing: Day?) {
+fn refuse_if_superseded(current: Household, opened: Opened) {
+  if current.has_superseded(opened) {
+    fail mistake("That was changed in another tab. Cancel, and open it again.")
+  }
+}
+
+fn remove(edit current: Household, opened: Opened) {
+  refuse_if_superseded(current, opened)
+  match opened {
+    :reading(reading) => current.readings.remove(reading.id)
+    :bill(bill) => current.bills.remove(bill.from)
+    :rate(rate) => current.rates.remove(rate.from)
+  }
+}
+
+pub fn save_reading(reading: Reading, replacing: Reading?) {
   change(it => {
-    if replacing is some(from) { it.bills.remove(from) }
+    opened = replacing else return it.readings.add(reading)
+    refuse_if_superseded(it, :reading(opened))
+    it.readings.amend(reading)
+  })
+}
+
+pub fn save_bill(bill: Bill, replacing: Bill?) {
+  change(it => {
+    if replacing is some(opened) { remove(edit it, :bill(opened)) }
     it.bills.add(bill) catch e {
       fail mistake("That overlaps the bill for {period(e.other.from, e.other.to)}.")
     }
   })
 }
 
-pub fn save_rate(rate: Rate, replacing: Day?) {
+pub fn save_rate(rate: Rate, replacing: Rate?) {
   change(it => {
-    if replacing is some(from) { it.rates.remove(from) }
+    if replacing is some(opened) { remove(edit it, :rate(opened)) }
     if not it.rates.add(rate) {
       fail mistake("Another rate already starts on {date(rate.from)}.")
     }
@@ -81,9 +104,9 @@ pub fn save_rate(rate: Rate, replacing: Day?) {
 }
 
 // Deletes a record, and offers to bring it back as long as nothing else has changed since.
-pub fn delete(message: Str, remove: pure fn(edit Household)) {
+pub fn delete(opened: Opened, message: Str) {
   before = copy @household
-  change(remove)
+  change(it => remove(edit it, opened))
   offer_to_restore(before, message)
 }
 

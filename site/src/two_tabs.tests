@@ -1,5 +1,5 @@
 // A form is open in one tab while the records change in another.
-import test_tabs { BrowserTab }
+import test_tabs { BrowserTab, open_tab }
 import ./browsing { add_reading, cells, delete, open_with, problem }
 import ./rules/helpers { four_bills, reading }
 
@@ -9,7 +9,7 @@ const changed = "That was changed in another tab. Cancel, and open it again."
 
 fn open_twice(screen: Str) -> (BrowserTab, BrowserTab) {
   tab = open_with(four_bills, [reading("2026-01-01", 1000), reading("2026-05-01", 2200)])
-  other = test_tabs.open_tab("/")
+  other = open_tab("/")
   for each in [tab, other] { each.click(screen) }
   (tab, other)
 }

@@ -1,8 +1,9 @@
 // Everything that the owner enters. It's saved as one value, so Undo and backups cover all of it.
 import json { Json }
-import ./bills { Bills }
+import ./bills { Bill, Bills }
 import ./logbook { Logbook }
-import ./rates { Rates }
+import ./rates { Rate, Rates }
+import ./readings { Reading }
 
 pub table Unit | symbol: Str | label: Str {
   kwh          | "kWh"       | "Kilowatt-hours (kWh)"
@@ -41,4 +42,20 @@ pub Household is Json { is_saved = true }
 
 pub fn Household.empty() -> Household {
   Household { account: Account {}, readings: Logbook(), bills: Bills(), rates: Rates() }
+}
+
+// A record as it was when a form opened it.
+pub type Opened = reading(Reading) | bill(Bill) | rate(Rate)
+
+// Whether something else now has that record's id or first day, and would be lost in its place. A
+// reading's trust doesn't count, since no form changes it.
+pub fn Household.has_superseded(self, opened: Opened) -> Bool {
+  match opened {
+    :reading(was) => @readings.all.any(it => {
+      it.id == was.id
+        and it != Reading { ..was, is_trusted: it.is_trusted, is_confirmed: it.is_confirmed }
+    })
+    :bill(was) => @bills.all.any(it => it.from == was.from and it != was)
+    :rate(was) => @rates.all.any(it => it.from == was.from and it != was)
+  }
 }

@@ -168,7 +168,8 @@ pub fn counted_events(marks: [Mark]) -> List<Event> {
   claim every i in 1..marks.size {
     (from, to) = (marks[i - 1], marks[i])
     (result[i] == :new_meter) == (step(from, to) == :replaced)
-      and (result[i] == :rollover) == (step(from, to) is :used(units) and units != to.dial - from.dial)
+      and (result[i] == :rollover)
+        == (step(from, to) is :used(units) and units != to.dial - from.dial)
   }
 
   List.filled_by(marks.size, i => {

@@ -33,14 +33,14 @@ pub view BillForm(saved: Bill?, from: Day?, to: Day?) {
 
   fn save(adds_another: Bool) {
     bill = entered()
-    state.save_bill(bill, replacing: saved?.from)
+    state.save_bill(bill, replacing: saved)
     if not adds_another { return screens.close_form() }
     toasts.show("The bill for {month_of(bill)} is saved.", kind: :success, duration: 2s)
     screens.open(:new_bill(bill.to, none))
   }
 
-  fn delete(first_day: Day) {
-    state.delete("The bill is deleted.", it => it.bills.remove(first_day))
+  fn delete(bill: Bill) {
+    state.delete(:bill(bill), "The bill is deleted.")
     screens.close_form()
   }
 
@@ -51,7 +51,11 @@ pub view BillForm(saved: Bill?, from: Day?, to: Day?) {
   >
     view buttons() {
       if saved is some(bill) {
-        <button type="button" class="ghost danger apart" on.click={delete(bill.from)}>
+        <button
+          type="button"
+          class="ghost danger apart"
+          on.click={delete(bill) catch e { @problem = e.message }}
+        >
           "Delete"
         </button>
       } else {

@@ -54,7 +54,7 @@ pub view RateForm(saved: Rate?, like: Rate?, from: Day?) {
   }
 
   fn save() {
-    state.save_rate(entered(), replacing: saved?.from)
+    state.save_rate(entered(), replacing: saved)
     screens.close_form()
   }
 
@@ -65,8 +65,8 @@ pub view RateForm(saved: Rate?, like: Rate?, from: Day?) {
     @top_price = none
   }
 
-  fn delete(first_day: Day) {
-    state.delete("The rate is deleted.", it => it.rates.remove(first_day))
+  fn delete(rate: Rate) {
+    state.delete(:rate(rate), "The rate is deleted.")
     screens.close_form()
   }
 
@@ -77,7 +77,11 @@ pub view RateForm(saved: Rate?, like: Rate?, from: Day?) {
   >
     view buttons() {
       if saved is some(rate) {
-        <button type="button" class="ghost danger apart" on.click={delete(rate.from)}>
+        <button
+          type="button"
+          class="ghost danger apart"
+          on.click={delete(rate) catch e { @problem = e.message }}
+        >
           "Delete"
         </button>
       }

@@ -27,14 +27,12 @@ pub view ReadingForm(saved: Reading?, day: Day?, reader: Reader) {
   }
 
   fn save() {
-    reading = entered()
-    is_new = saved is none
-    state.change(it => if is_new { it.readings.add(reading) } else { it.readings.amend(reading) })
+    state.save_reading(entered(), replacing: saved)
     screens.close_form()
   }
 
-  fn delete(id: Int) {
-    state.delete("The reading is deleted.", it => it.readings.remove(id))
+  fn delete(reading: Reading) {
+    state.delete(:reading(reading), "The reading is deleted.")
     screens.close_form()
   }
 
@@ -45,7 +43,11 @@ pub view ReadingForm(saved: Reading?, day: Day?, reader: Reader) {
   >
     view buttons() {
       if saved is some(reading) {
-        <button type="button" class="ghost danger apart" on.click={delete(reading.id)}>
+        <button
+          type="button"
+          class="ghost danger apart"
+          on.click={delete(reading) catch e { @problem = e.message }}
+        >
           "Delete"
         </button>
       }
