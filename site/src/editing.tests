@@ -59,6 +59,25 @@ test "a changeover has to be between the two readings, and its new meter needn't
   expect used(tab) == ["400", "400", "200", "200"]
 }
 
+test "a changeover on the day of another replacement is refused, and measures nothing across meters" {
+  tab = open_with(four_bills, [
+    steady[0],
+    reading("2026-01-31", 1700, event: :new_meter),
+    reading("2026-05-01", 900, event: :new_meter),
+  ])
+
+  tab.click(css("#loose-ends li:nth-child(2) button"))
+  tab.type("Replaced on", "2026-01-31")
+  tab.type("Old meter's last reading", "1700")
+  tab.click("Save")
+  expect problem(tab)
+    == "Another replacement is recorded on that day. Use the nearest day that has none."
+  tab.type("Replaced on", "2026-02-01")
+  tab.click("Save")
+  expect cells(tab, "months", 2)
+    == ["Left as billed: no readings", "Readings", "Readings", "Readings"]
+}
+
 test "a bill whose start date is changed is moved, and is still an actual read" {
   tab = open_records_of(steady)
   tab.click("Edit the bill for Jan 1 – Jan 31, 2026")
