@@ -1,6 +1,7 @@
 import ./days { on }
 import ./helpers { reading }
-import ./readings { Step, step, trusted_marks }
+import ./readings { Event, Step, step, trusted_marks }
+import ./timeline { Timeline }
 
 test "a changeover on the day that the new meter was first read adds only the old one's last" {
   var logbook = Logbook()
@@ -55,4 +56,48 @@ test "saving a form keeps a reading's trust, and brings it back if it was delete
   logbook.remove(entered.id)
   logbook.amend(entered)
   expect logbook.all == [entered]
+}
+
+type FewDays = Int where 0 <= it <= 3
+type Visits = List<(FewDays, Bool, Bool)> where it.size <= 7
+
+// Every meter turns 10 units a day, and each shows 1,000 more than the one before.
+fn dial_on(day: Day, meter: Int) -> Dial { 1000 * meter + 10 * day }
+
+fn logbook_of(visits: Visits) -> Logbook {
+  var logbook = Logbook(), day = 0, meter = 0
+  logbook.add(Reading { id: 0, day, dial: 0 })
+  for (gap, is_replaced, is_trusted) in visits {
+    // A reading only shares its day with the one before if that's the old meter's last.
+    is_same_day = gap == 0 and is_replaced and logbook.all.last()?.event == :nothing
+    if not is_same_day { day += max(gap, 1) }
+    if is_replaced { meter += 1 }
+    event = if is_replaced { Event.new_meter } else { :nothing }
+    logbook.add(Reading { id: 0, day, dial: dial_on(day, meter), event, is_trusted })
+  }
+
+  logbook
+}
+
+test "a changeover measures the days between its two readings, and changes no other day" (
+  visits: Visits,
+) {
+  before = logbook_of(visits)
+  was = Timeline.of(trusted_marks(before.all)) else panic("the drawn readings agree")
+  for i in 1..was.marks.size {
+    (last_seen, first_seen) = (was.marks[i - 1], was.marks[i])
+    if last_seen.meter == first_seen.meter or last_seen.day == first_seen.day { continue }
+    for day in last_seen.day..=first_seen.day {
+      var logbook = copy before
+      (old_last, new_first) = (dial_on(day, last_seen.meter), dial_on(day, first_seen.meter))
+      logbook.add_changeover(last_seen, first_seen, Changeover { day, old_last, new_first })
+
+      now = Timeline.of(trusted_marks(logbook.all))
+      for each in 0..25 {
+        is_between = last_seen.day <= each < first_seen.day
+        expect now is some(it)
+          and it.use_on(each) == if is_between { some(10) } else { was.use_on(each) }
+      }
+    }
+  }
 }
