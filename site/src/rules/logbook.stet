@@ -1,6 +1,7 @@
 // Every reading that's been entered, trusted or not.
 import json { Json }
 import ./days { Day }
+import ./entries { mistake }
 import ./readings { Dial, Mark, Reading }
 
 // In the order that they were entered. No two share an id.
@@ -81,14 +82,19 @@ pub data Changeover { day: Day, old_last: Dial, new_first: Dial }
 
 fn Logbook.starts_a_meter(self, mark: Mark) -> Bool { @get(mark.id)?.event == :new_meter }
 
-// Pins down a replacement that was only known to be between two readings.
+// Pins down a replacement that was only known to be between two readings. It fails if its day has
+// another, since there'd be no telling which meter each of that day's readings is from.
 pub fn Logbook.add_changeover(
   edit self,
   last_seen: Mark,
   first_seen: Mark,
   changeover: Changeover,
 ) {
-  claim @all.size > (old @all).size
+  claim if fails { identical(self, old self) } else { @all.size > (old @all).size }
+  claim if fails {
+    any it in old @all { it.day == changeover.day and it.event == :new_meter }
+  }
+
   claim every i, was in old @all { @all[i] == Reading { ..was, event: @all[i].event } }
 
   // No replacement is forgotten unless it's between the two readings.
@@ -105,6 +111,10 @@ pub fn Logbook.add_changeover(
   // A replacement comes after its day's other readings, and before the one that's marked as new.
   from = if @starts_a_meter(last_seen) { last_seen.day + 1 } else { last_seen.day }
   to = if @starts_a_meter(first_seen) { first_seen.day + 1 } else { first_seen.day }
+  if not (from <= day < to) and @all.any(it => it.day == day and it.event == :new_meter) {
+    fail mistake("Another replacement is recorded on that day. Use the nearest day that has none.")
+  }
+
   for edit reading in @all {
     if from <= reading.day < to and reading.event == :new_meter and reading.day != day {
       reading.event = :nothing

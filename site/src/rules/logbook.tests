@@ -90,7 +90,18 @@ test "a changeover measures the days between its two readings, and changes no ot
     for day in last_seen.day..=first_seen.day {
       var logbook = copy before
       (old_last, new_first) = (dial_on(day, last_seen.meter), dial_on(day, first_seen.meter))
-      logbook.add_changeover(last_seen, first_seen, Changeover { day, old_last, new_first })
+      logbook.add_changeover(last_seen, first_seen, Changeover {
+        day,
+        old_last,
+        new_first,
+      }) catch _ {
+        expect logbook == before and before.all.any(it => {
+          is_another = not (last_seen.meter < it.dial / 1000 <= first_seen.meter)
+          it.day == day and it.event == :new_meter and is_another
+        })
+
+        continue
+      }
 
       now = Timeline.of(trusted_marks(logbook.all))
       for each in 0..25 {
