@@ -60,6 +60,12 @@ test "a changeover's two readings are understood in either order" {
   expect suggested(readings.reversed()) == ["0: new meter"]
 }
 
+test "a second-hand meter that shows more is spotted on the day of the changeover" {
+  readings =
+    monthly([1000, 1300, 1600, 56_300, 56_600]) + [Reading { id: 9, day: 60, dial: 56_000 }]
+  expect suggested(readings) == ["56000: new meter"]
+}
+
 test "a reading that no slip explains is set aside" {
   expect suggested(monthly([41_100, 41_700, 7777, 42_900, 43_500])) == ["7777: set aside"]
 }
