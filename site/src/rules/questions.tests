@@ -66,6 +66,23 @@ test "a second-hand meter that shows more is spotted on the day of the changeove
   expect suggested(readings) == ["56000: new meter"]
 }
 
+type FiveDigits = Int where 10_000 <= it <= 80_000
+
+test "a changeover's new meter is spotted whatever it shows, if that's far from the old one" (
+  old_last: FiveDigits,
+  other: FiveDigits,
+) {
+  new_first = each(0, other)
+  if (new_first - old_last).abs() < 5000 { return }
+  readings = monthly([old_last - 600, old_last - 300, old_last, new_first + 300, new_first + 600])
+    + [Reading { id: 9, day: 60, dial: new_first }]
+  expect suggested(readings) == ["{new_first}: new meter"]
+
+  // The question shows the old meter's number first.
+  question = review(readings, []).questions[0]
+  expect (question.from.dial, question.to.dial) == (old_last, new_first)
+}
+
 test "a reading that no slip explains is set aside" {
   expect suggested(monthly([41_100, 41_700, 7777, 42_900, 43_500])) == ["7777: set aside"]
 }
