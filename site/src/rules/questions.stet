@@ -129,7 +129,12 @@ fn Scene.possible_questions(self) -> List<Question> {
   if @to.dial < @from.dial and @from.dial >= 1000 { all.push(@question(@to, :rollover)) }
 
   // Of two readings from one day, the owner should choose one rather than rewrite the other.
-  if @from.day == @to.day { return all }
+  if @from.day == @to.day {
+    // Nothing says which was taken first, so either could be a new meter's.
+    all.push(Question { ..@question(@from, :new_meter), from: @to, to: @from })
+    return all
+  }
+
   for mark in [@to, @from] {
     for guess in guesses(mark.dial) { all.push(@question(mark, :correct(guess))) }
   }
@@ -174,11 +179,15 @@ fn Scene.unlikeliness(self, question: Question) -> F64 {
       :off_by_one | :look_alike | :extra_digit => 0.9
       :wrong_digit => 1.4
     }
-    :new_meter => if @could_have_started_at_zero() { 1.0 } else { 5.0 }
+    :new_meter => if could_have_started_at_zero(question.from, question.to, @pace) {
+      1.0
+    } else {
+      5.0
+    }
     :set_aside => if question.reading.reader == :household { 4.0 } else { 4.1 }
   }
 }
 
-fn Scene.could_have_started_at_zero(self) -> Bool {
-  @to.dial < @from.dial and F64(@to.dial) <= 2.0 * @pace * F64(@to.day - @from.day + 1)
+fn could_have_started_at_zero(from: Mark, to: Mark, pace: F64) -> Bool {
+  to.dial < from.dial and F64(to.dial) <= 2.0 * pace * F64(to.day - from.day + 1)
 }
