@@ -122,6 +122,13 @@ test "the copied text has the letter's request, all that it owns up to, and its 
   expect lines.count(line => line.contains("| Read by ")) == 14
 }
 
+test "a name that's still being typed is in the letter, ready for the browser's own Print" {
+  tab = open_checked_example()
+  tab.click("Letter")
+  tab.type("Your name", "Ana Reyes")
+  expect tab.texts(css(".sender")) == ["Ana Reyes Slip 14, Heron Dock"]
+}
+
 test "only the letter is printed" {
   tab = open_checked_example()
   tab.click("Letter")
