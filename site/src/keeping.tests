@@ -103,3 +103,23 @@ test "whatever comes between, taking back a deletion restores the records or cha
   tab.click("Take it back")
   expect tab.stored(:local, "household") == if latest == deleted { before } else { latest }
 }
+
+test "every field outside a form saves as it's typed in, and each visit to it is one step to undo" {
+  tab = open_own_bills()
+  tab.click("Letter")
+  expect tab.count(css("main input")) == 4
+  field = css("main label:nth-of-type({each(1..=4)}) input")
+  tab.type(field, "First try")
+  tab.press("tab")
+  tab.type(field, "Second try")
+  if each(true, false) {
+    tab.reload()
+    tab.click("Letter")
+    expect tab.value(field) == "Second try"
+  } else {
+    for left in ["First try", ""] {
+      tab.click("Undo")
+      expect tab.value(field) == left
+    }
+  }
+}
