@@ -15,8 +15,11 @@ import ./rules/wording { date, period }
 
 var history = undo.History<Household>.new(max_steps: 200)
 
+// Whether the history's latest step is for a field that's still being typed in.
+var is_typing = false
+
 // Undo would erase another tab's work, so a change from there ends the history.
-live saved = storage.slot("household", example(), on.outside_change: @history.clear())
+live saved = storage.slot("household", example(), on.outside_change: forget_history())
 
 pub live household = @saved.value
 pub live account = @household.account
@@ -36,6 +39,21 @@ pub fn change<E>(make_change: pure fn(edit Household) fails E) fails E {
   })
 
   if before != @household { @history.record(before) }
+}
+
+// Saves at each key. All that's typed until `stop_typing` is one step.
+pub fn change_by_typing(make_change: pure fn(edit Household)) {
+  if @is_typing { return @saved.change(make_change) }
+  before = copy @household
+  change(make_change)
+  @is_typing = @household != before
+}
+
+pub fn stop_typing() { @is_typing = false }
+
+fn forget_history() {
+  @history.clear()
+  stop_typing()
 }
 
 pub fn undo_change() {

@@ -51,32 +51,10 @@ view Sending(letter: Letter) {
 
   <section class="panel">
     <h2>"Send it in"</h2>
-    <label>
-      "Your name"
-      <input
-        autocomplete="name"
-        value={account.name}
-        on.change={state.change(it => it.account.name = copy value)}
-      />
-    </label>
-    <label>
-      "Service address"
-      <input
-        value={account.address}
-        on.change={state.change(it => it.account.address = copy value)}
-      />
-    </label>
-    <label>
-      "Utility"
-      <input
-        value={account.utility}
-        on.change={state.change(it => it.account.utility = copy value)}
-      />
-    </label>
-    <label>
-      "Account number"
-      <input value={account.number} on.change={state.change(it => it.account.number = copy value)}/>
-    </label>
+    <Detail label="Your name" autocomplete="name" text={account.name} on.type={state.change_by_typing(it => it.account.name = copy value)}/>
+    <Detail label="Service address" text={account.address} on.type={state.change_by_typing(it => it.account.address = copy value)}/>
+    <Detail label="Utility" text={account.utility} on.type={state.change_by_typing(it => it.account.utility = copy value)}/>
+    <Detail label="Account number" text={account.number} on.type={state.change_by_typing(it => it.account.number = copy value)}/>
     <button class="primary" on.click={Window.print()}>
       <Icon name={icons.printer}/>"Print or save as PDF"
     </button>
@@ -87,6 +65,13 @@ view Sending(letter: Letter) {
       <Icon name={icons.download}/>"Download a spreadsheet"
     </button>
   </section>
+}
+
+view Detail(label: Str, text: Str, on.type: Text, ...input) {
+  <label>
+    {label}
+    <input value={text} on.input={on.type(value)} on.blur={state.stop_typing()} .../>
+  </label>
 }
 
 fn copy_text(text: Str) {
