@@ -2,7 +2,7 @@
 import test_tabs { css, open_tab }
 import ./browsing {
   add_reading, choose, delete, headline, open_checked_example, open_empty, open_own_bills,
-  open_with, problem, totals,
+  open_records, open_with, problem, totals,
 }
 import ./rules/helpers { four_bills, reading }
 
@@ -73,6 +73,15 @@ test "one reading of someone's own, added to the example, is enough to be asked 
   tab = open_tab("/")
   tab.click("Readings & bills")
   add_reading(tab, "2026-11-01", "1820")
+  tab.click("Start with my own bills")
+  expect tab.is_visible("Replace what you've entered?")
+}
+
+test "a note that's added to the example is enough to be asked about" {
+  tab = open_records()
+  tab.click("Edit 874 on Sep 6, 2026")
+  tab.type("Note", "Gate code is 4417")
+  tab.click("Save")
   tab.click("Start with my own bills")
   expect tab.is_visible("Replace what you've entered?")
 }
