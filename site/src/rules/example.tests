@@ -1,0 +1,23 @@
+import ./questions { Fix, fixed }
+
+test "any change to one of the example's readings is someone's own, unless it's an answer" (
+  fix: Fix,
+  note: Text,
+  reader: Reader,
+) {
+  var household = example()
+  was = household.readings.all[each(0, 3, 14)]
+  answered = fixed(was, fix)
+  household.readings.update(answered)
+  expect not has_own_entries(household)
+
+  edited = match each(0..4) {
+    0 => Reading { ..answered, note }
+    1 => Reading { ..answered, reader }
+    2 => Reading { ..answered, day: was.day + 1 }
+    else => Reading { ..answered, dial: was.dial + 1, first_written: none }
+  }
+
+  household.readings.update(edited)
+  expect has_own_entries(household) == (edited != answered)
+}
