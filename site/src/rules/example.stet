@@ -1,7 +1,7 @@
 // A made-up year for a first visit. The utility guessed low all winter, then got past the gate to
 // replace the meter, and billed the rest in one month, just after its prices rose.
 import ./bills { Bill, BilledUnits }
-import ./days { Day, on }
+import ./days { on }
 import ./household { Account, Household }
 import ./money { Amount }
 import ./rates { Block, Rate }
@@ -104,6 +104,14 @@ pub fn has_own_entries(household: Household) -> Bool {
       != (plain.account, plain.bills, plain.rates)
 }
 
-fn as_entered(household: Household) -> List<(Day, Dial)> {
-  household.readings.all.map(it => (it.day, it.first_written else it.dial))
+// The readings, less whatever an answer can change.
+fn as_entered(household: Household) -> List<Reading> {
+  household.readings.all.map(it => Reading {
+    ..it,
+    dial: it.first_written else it.dial,
+    first_written: none,
+    event: :nothing,
+    is_trusted: true,
+    is_confirmed: false,
+  })
 }
