@@ -1,6 +1,8 @@
 // What the page says when the records have holes in them, and mending those.
 import test_tabs { BrowserTab, css }
-import ./browsing { cells, delete, headline, open_records, problem }
+import ./browsing { cells, delete, headline, open_records, open_with, problem, totals }
+import ./rules/bills { Bill }
+import ./rules/helpers { four_bills, reading }
 
 with test_tabs
 
@@ -100,4 +102,23 @@ test "without the catch-up bill's reading, its days get what's left of the bille
   expect tab.texts(css(".letter .note"))[1]
     == "The readings cover 3 of the 33 days in June 2026. "
       + "The rest share the use that your actual read leaves unaccounted for."
+}
+
+// The meter showed 1,350 on Jan 31, but even spreading gives January only 300 of its 350 kWh.
+test "use that slips across an actual read is pointed out, until that read is entered" {
+  january = Bill { ..four_bills[0], units: 350, charged: 55 }
+  catch_up = Bill { ..four_bills[3], units: 650, charged: 205 }
+  readings = [reading("2026-01-01", 1000), reading("2026-03-02", 1600)]
+  tab = open_with([january, four_bills[1], four_bills[2], catch_up], readings)
+  expect totals(tab) == ["$280.00", "for 1,200 kWh", "$115.00", "for 1,150 kWh"]
+  expect loose_ends(tab)[1..] == [
+    "You have no trusted reading for Jan 31, 2026, so use may have been spread across the utility's read that day, "
+      + "and be paid for twice or not at all. Up to the last actual read, the fair total is for 1,150 kWh, "
+      + "and the bills come to 1,200 kWh.",
+  ]
+
+  tab.click("Add the utility's read")
+  tab.type("The meter showed", "1350")
+  tab.click("Save")
+  expect totals(tab)[2..] == ["$140.00", "for 1,200 kWh"] and loose_ends(tab).size == 1
 }
