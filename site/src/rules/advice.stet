@@ -86,6 +86,10 @@ pub fn describe(end: LooseEnd, account: Account) -> Text {
     :no_bill(from, to, some(run)) =>
       "No bill covers {period(from, to)}. " + "{left_as_sent(run.first, run.last)} {no_gaps}"
     :other_prices(lines) => describe_prices(lines[0], lines.size - 1, account)
+    :crossed_read(day, billed, paid) => "You have no trusted reading for {date(day)}, so use may "
+      + "have been spread across the utility's read that day, and be paid for twice or not at all. "
+      + "Up to the last actual read, the fair total is for {quantity(paid, account)}, "
+      + "and the bills come to {quantity(billed, account)}."
     :not_level(day, billed, used) => "By the actual read on {date(day)}, the bills come to "
       + "{quantity(billed, account)}, but the use comes to {quantity(used, account)}. "
       + "An earlier bill or a reading may be missing, or the utility misread the meter."

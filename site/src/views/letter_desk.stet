@@ -51,10 +51,27 @@ view Sending(letter: Letter) {
 
   <section class="panel">
     <h2>"Send it in"</h2>
-    <Detail label="Your name" autocomplete="name" text={account.name} on.type={state.change_by_typing(it => it.account.name = copy value)}/>
-    <Detail label="Service address" text={account.address} on.type={state.change_by_typing(it => it.account.address = copy value)}/>
-    <Detail label="Utility" text={account.utility} on.type={state.change_by_typing(it => it.account.utility = copy value)}/>
-    <Detail label="Account number" text={account.number} on.type={state.change_by_typing(it => it.account.number = copy value)}/>
+    <Detail
+      label="Your name"
+      autocomplete="name"
+      text={account.name}
+      on.type={state.change_by_typing(it => it.account.name = copy value)}
+    />
+    <Detail
+      label="Service address"
+      text={account.address}
+      on.type={state.change_by_typing(it => it.account.address = copy value)}
+    />
+    <Detail
+      label="Utility"
+      text={account.utility}
+      on.type={state.change_by_typing(it => it.account.utility = copy value)}
+    />
+    <Detail
+      label="Account number"
+      text={account.number}
+      on.type={state.change_by_typing(it => it.account.number = copy value)}
+    />
     <button class="primary" on.click={Window.print()}>
       <Icon name={icons.printer}/>"Print or save as PDF"
     </button>
