@@ -97,6 +97,11 @@ pub fn Logbook.add_changeover(
 
   claim every i, was in old @all { @all[i] == Reading { ..was, event: @all[i].event } }
 
+  // No other reading loses a rollover, or gains a mark.
+  claim every i, was in old @all {
+    @all[i].event == was.event or was.event == :new_meter or was.id == first_seen.id
+  }
+
   // No replacement is forgotten unless it's between the two readings.
   claim every i, was in old @all {
     is_outside = was.day < last_seen.day

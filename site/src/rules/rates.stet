@@ -78,11 +78,16 @@ pub spec fn covers(stretches: [Stretch], from: Int, to: Int) -> Bool {
     and every i in 1..stretches.size { stretches[i - 1].to == stretches[i].from }
 }
 
+// Each stretch has its own tiers, so a cut with no change of rate would alter the charge.
+pub spec fn are_cut_only_at_changes(stretches: [Stretch]) -> Bool {
+  every i in 1..stretches.size { stretches[i].from == stretches[i].rate.from }
+}
+
 // Cuts a period at each change of rate. It's none if the period starts before the first rate does.
 pub fn Rates.stretches(self, from: Day, to: Day) -> List<Stretch>? {
   require from < to
   claim (result is none) == every rate in @all { from < rate.from }
-  claim if result is some(parts) { covers(parts, from, to) }
+  claim if result is some(parts) { covers(parts, from, to) and are_cut_only_at_changes(parts) }
   claim if result is some(parts) {
     every part in parts {
       every day in part.from..part.to { @is_in_force(part.rate, day) }
@@ -92,6 +97,8 @@ pub fn Rates.stretches(self, from: Day, to: Day) -> List<Stretch>? {
   var parts = List<Stretch>(), start = from
   while start < to {
     invariant from <= start <= to and covers(parts, from, start)
+    invariant are_cut_only_at_changes(parts)
+    invariant parts.is_empty() or start == to or any it in @all { it.from == start }
 
     rate = try @in_force_on(start)
     end = min(@all.first_where(next => next.from > start)?.from else to, to)

@@ -6,7 +6,7 @@ import ./periods {
   is_settled, keeps_own_figure, measured_days, periods_of, unmeasured_days,
 }
 import ./pricing { Charge, charge_for }
-import ./rates { Rates, covers }
+import ./rates { Rates, are_cut_only_at_changes, covers }
 import ./runs {
   Run, all_are_billed, all_have_a_rate, first_day, is_run, run_around, run_reaches_back,
 }
@@ -39,7 +39,7 @@ fn charges_for(period: Period, timeline: Timeline, rates: Rates) -> List<Charge>
 }
 
 // Every day of the bill is in just one charge, which is at the rate in force on that day and is for
-// just the use of its own days.
+// just the use of its own days. Only a new rate starts a new charge.
 spec fn is_fairly_priced(
   charges: [Charge],
   period: Period,
@@ -47,6 +47,7 @@ spec fn is_fairly_priced(
   rates: Rates,
 ) -> Bool {
   covers(charges.map(charge => charge.stretch), period.from, period.to)
+    and are_cut_only_at_changes(charges.map(charge => charge.stretch))
     and every charge in charges {
       part = charge.stretch
       charge.is_at_its_rate(period.to - period.from)
@@ -359,6 +360,11 @@ pub proof fn measured_bills_ignore_their_figures(line: Line, timeline: Timeline,
     every charge in charges {
       charge.units == timeline.use_between(charge.stretch.from, charge.stretch.to)
     }
+  }
+
+  charges = line.charges else return
+  prove every charge in charges {
+    line.bill.from <= charge.stretch.from and charge.stretch.to <= line.bill.to
   }
 }
 
