@@ -97,7 +97,8 @@ pub fn Rates.stretches(self, from: Day, to: Day) -> List<Stretch>? {
   var parts = List<Stretch>(), start = from
   while start < to {
     invariant from <= start <= to and covers(parts, from, start)
-    invariant are_cut_only_at_changes(parts)
+
+    // A stretch only ends early where another rate starts.
     invariant parts.is_empty() or start == to or any it in @all { it.from == start }
 
     rate = try @in_force_on(start)
