@@ -19,6 +19,12 @@ pub fn cells(tab: BrowserTab, table: Str, column: Int) -> List<Text> {
 
 pub fn question(tab: BrowserTab) -> Text { tab.texts(css("#questions h2")).join("") }
 
+// Goes to the first screen, and reads its loose ends.
+pub fn loose_ends(tab: BrowserTab) -> List<Text> {
+  tab.click("Fair total")
+  tab.texts(css("#loose-ends p"))
+}
+
 // The example, with its three suggestions taken.
 pub fn open_checked_example() -> BrowserTab {
   tab = open_tab("/")

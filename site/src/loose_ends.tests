@@ -1,15 +1,10 @@
 // What the page says when the records have holes in them, and mending those.
-import test_tabs { BrowserTab, css }
-import ./browsing { cells, delete, headline, open_records, open_with, problem, totals }
+import test_tabs { css }
+import ./browsing { cells, delete, headline, loose_ends, open_records, open_with, problem, totals }
 import ./rules/bills { Bill }
 import ./rules/helpers { four_bills, reading }
 
 with test_tabs
-
-fn loose_ends(tab: BrowserTab) -> List<Text> {
-  tab.click("Fair total")
-  tab.texts(css("#loose-ends p"))
-}
 
 test "days after the last trusted reading keep their estimate, and the page says so" {
   tab = open_records()
