@@ -10,10 +10,12 @@ with Intl = messages.English {}
 
 type FewBills = List<Drawn> where 1 <= it.size <= 7
 type FewDays = List<Gap> where 2 <= it.size <= 4
+type Misread = Int where -60 <= it <= 60
 
-// What the meter really showed on each day, and the bills from a utility that reads it truly and
-// otherwise estimates 50. The meter runs before the first bill, and after the last.
-fn honest_records(drawn: FewBills) -> (List<Int>, List<Bill>) {
+// What the meter really showed on each day, and the bills from a utility that estimates 50 when it
+// doesn't read it. A read is off by the bill's entry in `misreads`, if it has one, but the last is
+// always true. The meter runs before the first bill, and after the last.
+fn drawn_records(drawn: FewBills, misreads: [Misread]) -> (List<Int>, List<Bill>) {
   var dials = List.filled_by(6, day => 7 * day), bills = List<Bill>()
   var billed_to = dials[5]
   for i, each in drawn {
@@ -24,7 +26,8 @@ fn honest_records(drawn: FewBills) -> (List<Int>, List<Bill>) {
 
     to = dials.size - 1
     is_estimated = each.fate != :actual and i < drawn.size - 1
-    units = if is_estimated { 50 } else { dials[to] - billed_to }
+    misread = if i < min(misreads.size, drawn.size - 1) { misreads[i] } else { 0 }
+    units = if is_estimated { 50 } else { dials[to] + misread - billed_to }
     billed_to += units
     is_lost = each.fate == :lost and 0 < i < drawn.size - 1
     if not is_lost {
@@ -36,27 +39,61 @@ fn honest_records(drawn: FewBills) -> (List<Int>, List<Bill>) {
   (dials, bills)
 }
 
+// The statement for true readings on these days, and the days that its loose ends ask for.
+fn with_readings_on(
+  days: [Int],
+  dials: [Int],
+  bills: [Bill],
+  rates: [Rate],
+) -> (Statement, List<Day>) {
+  readings = List.filled_by(days.size, id => Reading { id, day: days[id], dial: dials[days[id]] })
+  found = statement_of(bills, readings, rates)
+  said = find_loose_ends(found.lines, trusted_marks(readings)).map(it => describe(it, Account {}))
+  asked = bills.flat_map(bill => [bill.from, bill.to]).filter(day => {
+    said.any(text => text.starts_with("You have no trusted reading for {date(day)}, "))
+  })
+
+  (found, asked)
+}
+
 // The last bill is an actual one, so honest bills come to just what was used.
 test "the fair total is for the true use, once each read that the loose ends ask for is entered" (
   drawn: FewBills,
   read_on: FewDays,
   rate_from: Short,
 ) {
-  (dials, bills) = honest_records(drawn)
+  (dials, bills) = drawn_records(drawn, [])
   rates = [Rate { from: each(0, 5 + rate_from), top_price: 0.10 }]
   var days = read_on.map(day => Int(day))
   loop {
-    readings = List.filled_by(days.size, id => Reading { id, day: days[id], dial: dials[days[id]] })
-    found = statement_of(bills, readings, rates)
-    said = find_loose_ends(found.lines, trusted_marks(readings)).map(it => describe(it, Account {}))
-    asked = bills.flat_map(bill => [bill.from, bill.to]).filter(day => {
-      said.any(text => text.starts_with("You have no trusted reading for {date(day)}, "))
-    })
-
+    (found, asked) = with_readings_on(days, dials, bills, rates)
     expect asked.is_empty() == (found.paid_units() == bills.sum(bill => bill.units))
     day = asked.first() else return
     expect not days.has(day)
     expect day == bills[0].from or bills.any(bill => bill.to == day and not bill.is_estimated)
+    days.push(day)
+  }
+}
+
+// A bill that's left as sent keeps its misread, and the page says that it couldn't be checked.
+test "whatever the utility misread, checked bills come to the true use once nothing is asked for" (
+  drawn: FewBills,
+  misreads: List<Misread>,
+  read_on: FewDays,
+) {
+  (dials, bills) = drawn_records(drawn, misreads)
+  used = dials[bills[bills.size - 1].to] - dials[bills[0].from]
+
+  // The owner also read the meter on the day that one of the bills ended.
+  var days = read_on.map(day => Int(day)) + [bills[each(0..7) % bills.size].to]
+  loop {
+    (found, asked) = with_readings_on(days, dials, bills, [Rate { from: 0, top_price: 0.10 }])
+    day = asked.first() else {
+      expect found.unchecked_bills() > 0 or found.paid_units() == used
+      return
+    }
+
+    expect not days.has(day)
     days.push(day)
   }
 }
