@@ -7,6 +7,7 @@ import ./rules/entries { mistake }
 import ./rules/example { example }
 import ./rules/household { Household, Opened }
 import ./rules/loose_ends { find_loose_ends }
+import ./rules/missing_reads { find_missing_reads }
 import ./rules/questions { Fix, Question, fixed }
 import ./rules/rates { Rate }
 import ./rules/readings { Reading }
@@ -25,7 +26,8 @@ pub live household = @saved.value
 pub live account = @household.account
 pub live review = questions.review(@household.readings.all, @household.bills.all)
 pub live statement = Statement.of(@household.bills, @review.timeline, @household.rates)
-pub live loose_ends = find_loose_ends(@statement.lines, @review.timeline.marks)
+live missing_reads = find_missing_reads(@statement.lines, @review.timeline, @household.readings.all)
+pub live loose_ends = find_loose_ends(@statement.lines, @review.timeline.marks, @missing_reads)
 pub live is_unreadable = @saved.is_unreadable
 pub live can_undo = @history.can_undo()
 pub live can_redo = @history.can_redo()

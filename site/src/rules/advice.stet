@@ -5,6 +5,7 @@ import ./days { Day }
 import ./household { Account }
 import ./loose_ends { LooseEnd, Part, StandIn }
 import ./misreads { Slip }
+import ./missing_reads { MissingRead, Reason }
 import ./questions { Question }
 import ./readings { rolls_over_at, step }
 import ./statement { Line }
@@ -86,14 +87,23 @@ pub fn describe(end: LooseEnd, account: Account) -> Text {
     :no_bill(from, to, some(run)) =>
       "No bill covers {period(from, to)}. " + "{left_as_sent(run.first, run.last)} {no_gaps}"
     :other_prices(lines) => describe_prices(lines[0], lines.size - 1, account)
-    :crossed_read(day, billed, paid) => "You have no trusted reading for {date(day)}, so use may "
-      + "have been spread across the utility's read that day, and be paid for twice or not at all. "
-      + "Up to the last actual read, the fair total is for {quantity(paid, account)}, "
-      + "and the bills come to {quantity(billed, account)}."
+    :missing_read(read) => describe_read(read, account)
     :not_level(day, billed, used) => "By the actual read on {date(day)}, the bills come to "
       + "{quantity(billed, account)}, but the use comes to {quantity(used, account)}. "
       + "An earlier bill or a reading may be missing, or the utility misread the meter."
   }
+}
+
+fn describe_read(read: MissingRead, account: Account) -> Text {
+  "You have no trusted reading for {date(read.day)}, {risk(read.reason)} be paid for twice or not at all. "
+    + "Up to the last actual read, the fair total is for {quantity(read.paid, account)}, "
+    + "and the bills come to {quantity(read.billed, account)}."
+}
+
+table risk(reason: Reason) -> Str {
+  :spread_across     => "so use may have been spread across the utility's read that day, and"
+  :unmeasured_before => "and the days just before it aren't measured. Their use comes from what was billed, and may"
+  :unmeasured_after  => "and the days just after it aren't measured. Their use comes from what was billed, and may"
 }
 
 // Finishes a sentence about days that aren't measured, by saying what the Used column does with

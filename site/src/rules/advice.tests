@@ -1,6 +1,7 @@
 import messages
 import ./helpers { Drawn, Rise, Short, drawn_bills, even_part, statement_of }
 import ./loose_ends { find_loose_ends }
+import ./missing_reads { find_missing_reads }
 import ./questions { review }
 import ./rates { Rate }
 import ./readings { Event, Reading, trusted_marks }
@@ -76,7 +77,8 @@ test "someone who does as the loose ends say gets the figures in the Used column
   readings = drawn_readings(steps)
   timeline = Timeline.of(trusted_marks(readings)) else panic("the readings only rise")
   lines = statement_of(bills, readings, [Rate { from: each(0, rate_from), top_price: 0.10 }]).lines
-  said = read_back(find_loose_ends(lines, timeline.marks).map(end => describe(end, Account {})))
+  ends = find_loose_ends(lines, timeline.marks, find_missing_reads(lines, timeline, readings))
+  said = read_back(ends.map(end => describe(end, Account {})))
 
   // `sharing` has the position of a bill for each of its days that's waiting for an actual read.
   var used = List.filled(bills.size, 0), left = 0, sharing = List<Int>(), shared_days = 0

@@ -1,10 +1,11 @@
 // What's missing from the records, or doesn't add up, and so could change the fair total.
 import ./bills { Bill }
 import ./days { Day }
+import ./missing_reads { MissingRead }
 import ./money { Money }
 import ./readings { Mark }
 import ./runs { Run }
-import ./statement { Line, Statement }
+import ./statement { Line }
 
 // What the Used column has for a day that isn't measured: its bill's own figure, or a share of
 // what's left of the use billed up to an actual read.
@@ -23,18 +24,21 @@ pub type LooseEnd =
   | no_bill(from: Day, to: Day, run: Run?)
   // The rates don't give these bills' charges, even for the use that's on them.
   | other_prices(List<Line>)
-  // Use was spread across the utility's read on this day, and the total isn't for the use billed.
-  | crossed_read(day: Day, billed: Int, paid: Int)
+  | missing_read(MissingRead)
   // An actual read should bring the billed use level with the meter, and didn't.
   | not_level(day: Day, billed: Int, used: Int)
 
-pub fn find_loose_ends(lines: [Line], marks: [Mark]) -> List<LooseEnd> {
+pub fn find_loose_ends(
+  lines: [Line],
+  marks: [Mark],
+  missing_reads: [MissingRead],
+) -> List<LooseEnd> {
   if not lines.any(line => line.is_repriced()) { return reasons_for_no_result(lines, marks) }
 
   var ends = unmeasured(lines, marks) + unpriced(lines) + unbilled(lines)
   mispriced = lines.filter(line => line.is_repriced() and is_mispriced(line))
   if not mispriced.is_empty() { ends.push(:other_prices(mispriced)) }
-  if crossing(lines, marks) is some(end) { ends.push(end) }
+  if missing_reads.first() is some(read) { ends.push(:missing_read(read)) }
   if imbalance(lines) is some(end) { ends.push(end) }
   ends
 }
@@ -108,33 +112,6 @@ fn unbilled(lines: [Line]) -> List<LooseEnd> {
 fn is_mispriced(line: Line) -> Bool {
   difference = (line.unexplained() else Money(0)).abs()
   difference > 0.10 and difference * 100 > line.bill.charged.abs()
-}
-
-// Even spreading moves some use across any actual read that has no trusted reading. That cancels
-// out if the bills on both sides follow the readings. If one is held to what was billed, or hasn't
-// been entered, the use is paid for twice or not at all, so no difference is let pass.
-fn crossing(lines: [Line], marks: [Mark]) -> LooseEnd? {
-  last_read = try lines.find_last_where(line => not line.bill.is_estimated)
-  settled = lines[..last_read + 1]
-  billed = settled.sum(line => line.bill.units)
-  paid = settled.sum(line => Statement.of_one(line).paid_units())
-  if paid == billed { return none }
-
-  actual = settled.filter(line => not line.bill.is_estimated)
-  for day in [lines[0].bill.from] + actual.map(line => line.bill.to) {
-    corrected = lines.filter(it => it.is_repriced() and (it.bill.from == day or it.bill.to == day))
-    cancels_out = corrected.count(it => not it.period.is_from_actual_read) == 2
-    if is_spread_across(marks, day) and not corrected.is_empty() and not cancels_out {
-      return :crossed_read(day, billed, paid)
-    }
-  }
-
-  none
-}
-
-fn is_spread_across(marks: [Mark], day: Day) -> Bool {
-  next = marks.find_where(mark => mark.day >= day) else return false
-  next > 0 and marks[next].day > day and marks[next - 1].meter == marks[next].meter
 }
 
 // Use between readings isn't really even, so 5% is let pass.

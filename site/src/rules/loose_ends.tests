@@ -2,8 +2,11 @@ import messages
 import ./advice { describe }
 import ./helpers { Drawn, Gap, Short, even_part, statement_of }
 import ./household { Account }
+import ./missing_reads { find_missing_reads }
 import ./rates { Rate }
 import ./readings { Reading, trusted_marks }
+import ./statement { Statement }
+import ./timeline { Timeline }
 import ./wording { date }
 
 with Intl = messages.English {}
@@ -48,7 +51,9 @@ fn with_readings_on(
 ) -> (Statement, List<Day>) {
   readings = List.filled_by(days.size, id => Reading { id, day: days[id], dial: dials[days[id]] })
   found = statement_of(bills, readings, rates)
-  said = find_loose_ends(found.lines, trusted_marks(readings)).map(it => describe(it, Account {}))
+  timeline = Timeline.of(trusted_marks(readings)) else panic("true readings agree")
+  missing = find_missing_reads(found.lines, timeline, readings)
+  said = find_loose_ends(found.lines, timeline.marks, missing).map(it => describe(it, Account {}))
   asked = bills.flat_map(bill => [bill.from, bill.to]).filter(day => {
     said.any(text => text.starts_with("You have no trusted reading for {date(day)}, "))
   })
