@@ -1,5 +1,5 @@
 // The page asks for one of the utility's reads when the fair total isn't for the use billed.
-import test_tabs { BrowserTab }
+import test_tabs { BrowserTab, css }
 import ./browsing { cells, headline, loose_ends, open_with, totals }
 import ./rules/bills { Bill }
 import ./rules/helpers { four_bills, reading }
@@ -9,12 +9,40 @@ with test_tabs
 
 const own_readings: List<Reading> = [reading("2026-01-01", 1000), reading("2026-03-02", 1600)]
 
+fn bills_with(january: Bill, april: Bill) -> List<Bill> {
+  [january, four_bills[1], four_bills[2], april]
+}
+
+// The meter showed 1,350 on Jan 31, but even spreading gives January only 300 of its 350 kWh.
+fn open_household_a(more: [Reading]) -> BrowserTab {
+  january = Bill { ..four_bills[0], units: 350, charged: 55 }
+  april = Bill { ..four_bills[3], units: 650, charged: 205 }
+  open_with(bills_with(january, april), own_readings + more)
+}
+
 // The meter showed 1,300 on Jan 31, and the utility read it as 1,250.
 fn open_household_b() -> BrowserTab {
   january = Bill { ..four_bills[0], units: 250, charged: 25 }
-  catch_up = Bill { ..four_bills[3], units: 750, charged: 255 }
-  bills = [january, four_bills[1], four_bills[2], catch_up]
-  open_with(bills, own_readings + [reading("2026-01-31", 1300)])
+  april = Bill { ..four_bills[3], units: 750, charged: 255 }
+  open_with(bills_with(january, april), own_readings + [reading("2026-01-31", 1300)])
+}
+
+const ways_to_send: List<Text> = ["Print or save as PDF", "Copy as text", "Download a spreadsheet"]
+
+fn can_send(tab: BrowserTab) -> Bool {
+  is_shown = tab.count(css(".letter")) == 1
+  expect ways_to_send.all(way => tab.is_visible(way) == is_shown)
+  is_shown
+}
+
+fn expect_held_for(tab: BrowserTab, day: Str) {
+  expect not can_send(tab)
+  expect tab.texts(css(".held h2")) == ["Your letter is waiting for the read on {day}"]
+}
+
+fn expect_letter_for(tab: BrowserTab, credit: Str) {
+  expect can_send(tab) and tab.count(css(".held")) == 0
+  expect tab.texts(css(".letter .opening"))[1].contains("the difference of {credit}, ")
 }
 
 fn add_read(tab: BrowserTab, date: Str, dial: Str) {
@@ -36,4 +64,16 @@ test "a misread that a later run counts again is put right by the read that ends
   add_read(tab, "2026-05-01", "2200")
   expect cells(tab, "months", 4) == ["300", "300", "300", "300"]
   expect headline(tab) == "You were overcharged $180.00" and loose_ends(tab) == []
+}
+
+test "the letter is held until the read that puts its credit right is added" {
+  tab = open_household_a([])
+  expect cells(tab, "months", 4) == ["300", "300", "275", "275"]
+  tab.click("Letter")
+  expect headline(tab) == "You were overcharged $165.00"
+  expect_held_for(tab, "Jan 31, 2026")
+  expect tab.has_text(css(".held"), "use may have been spread across the utility's read that day")
+  add_read(tab, "2026-01-31", "1350")
+  expect_letter_for(tab, "$140.00")
+  expect cells(tab, "letter-months", 3) == ["350", "250", "300", "300"]
 }
