@@ -77,3 +77,15 @@ test "the letter is held until the read that puts its credit right is added" {
   expect_letter_for(tab, "$140.00")
   expect cells(tab, "letter-months", 3) == ["350", "250", "300", "300"]
 }
+
+// The utility's January is low, right or high, and the owner has read the meter on some days.
+test "the letter and the spreadsheet can be had just when no read is asked for" {
+  units = each(250, 300, 301)
+  april = Bill { ..four_bills[3], units: 1000 - units }
+  more = [reading("2026-01-31", 1300), reading("2026-05-01", 2200)].filter(_ => each(false, true))
+  tab = open_with(bills_with(Bill { ..four_bills[0], units }, april), own_readings + more)
+  is_asking = tab.is_visible("Add the utility's read")
+  expect is_asking == (totals(tab)[3] != "for 1,200 kWh")
+  tab.click("Letter")
+  expect can_send(tab) == not is_asking
+}

@@ -4,6 +4,7 @@ import ./bills { Bill }
 import ./days { Day }
 import ./household { Account, Household }
 import ./logbook { Logbook }
+import ./missing_reads { MissingRead }
 import ./readings { Event, Reading, counted_events, trusted_marks }
 import ./statement { Line, Statement }
 import ./wording { change, date, money, month_of, period, quantity, what_is_missing }
@@ -22,7 +23,9 @@ pub data Letter {
   signature: Text,
 }
 
-pub fn write_letter(household: Household, statement: Statement, today: Day) -> Letter {
+pub fn write_letter(household: Household, statement: Statement, missing_reads: [MissingRead], today: Day) -> Letter {
+  // No letter is written while the page is asking for a read.
+  proved require missing_reads.is_empty()
   require not statement.lines.is_empty()
 
   (account, lines) = (household.account, statement.lines)

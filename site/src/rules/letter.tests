@@ -20,7 +20,7 @@ test "the bills that the letter counts as checked and names as unchecked come to
   found = statement_of(bills, readings, [Rate { from: each(0, rate_from), top_price: 0.10 }])
   if not found.has_result() { return }
 
-  letter = write_letter(Household.empty(), found, 0)
+  letter = write_letter(Household.empty(), found, [], 0)
   left = found.lines.filter(line => line.correction() == 0).map(line => month_of(line.bill))
   named = letter.notes.filter(note => note.starts_with("I could not check")).join(" ")
   for month in bills.map(bill => month_of(bill)) {
@@ -90,7 +90,7 @@ test "a clerk who follows the letter's readings and notes gets its Used column" 
   found = statement_of(bills, household.readings.all, [Rate { from: 0, top_price: 0.10 }])
   if not found.has_result() { return }
 
-  letter = write_letter(household, found, 0)
+  letter = write_letter(household, found, [], 0)
   measured = measured_by(letter.readings.rows)
   var notes = letter.notes.filter(note => note.starts_with("The readings cover"))
   for i, bill in bills {

@@ -34,7 +34,7 @@ pub view LetterDesk() {
       <Questions/>
     </div>
   } else {
-    letter = write_letter(state.household, state.statement, @today)
+    letter = write_letter(state.household, state.statement, state.missing_reads, @today)
     <LooseEndList/>
     <div class="beside desk">
       <LetterSheet letter={letter}/>
