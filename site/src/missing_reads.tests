@@ -89,3 +89,32 @@ test "the letter and the spreadsheet can be had just when no read is asked for" 
   tab.click("Letter")
   expect can_send(tab) == not is_asking
 }
+
+test "the letter is held for a run's last read too, with the reason for that day" {
+  tab = open_household_b()
+  tab.click("Letter")
+  expect_held_for(tab, "May 1, 2026")
+  expect tab.has_text(css(".held"), "the days just before it aren't measured")
+  expect not tab.has_text(css(".screen"), "spread across")
+  add_read(tab, "2026-05-01", "2200")
+  expect_letter_for(tab, "$180.00")
+}
+
+test "readings that contradict each other come before a missing read" {
+  tab = open_household_a([reading("2026-03-02", 1660)])
+  tab.click("Letter")
+  expect tab.texts(css(".held h2")) == ["Your letter is nearly ready"] and not can_send(tab)
+  tab.click("Set it aside")
+  expect_held_for(tab, "Jan 31, 2026")
+}
+
+test "nothing is asked for if both ends of a catch-up are read, though its use differs" {
+  tab = open_with([four_bills[3]], [reading("2026-04-01", 1900), reading("2026-05-01", 2200)])
+  expect loose_ends(tab) == [
+    "By the actual read on May 1, 2026, the bills come to 700 kWh, but the use comes to 300 kWh. "
+      + "An earlier bill or a reading may be missing, or the utility misread the meter.",
+  ]
+
+  tab.click("Letter")
+  expect_letter_for(tab, "$200.00")
+}

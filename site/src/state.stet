@@ -26,7 +26,10 @@ pub live household = @saved.value
 pub live account = @household.account
 pub live review = questions.review(@household.readings.all, @household.bills.all)
 pub live statement = Statement.of(@household.bills, @review.timeline, @household.rates)
-pub live missing_reads = find_missing_reads(@statement.lines, @review.timeline, @household.readings.all)
+
+pub live missing_reads =
+  find_missing_reads(@statement.lines, @review.timeline, @household.readings.all)
+
 pub live loose_ends = find_loose_ends(@statement.lines, @review.timeline.marks, @missing_reads)
 pub live is_unreadable = @saved.is_unreadable
 pub live can_undo = @history.can_undo()

@@ -23,7 +23,12 @@ pub data Letter {
   signature: Text,
 }
 
-pub fn write_letter(household: Household, statement: Statement, missing_reads: [MissingRead], today: Day) -> Letter {
+pub fn write_letter(
+  household: Household,
+  statement: Statement,
+  missing_reads: [MissingRead],
+  today: Day,
+) -> Letter {
   // No letter is written while the page is asking for a read.
   proved require missing_reads.is_empty()
   require not statement.lines.is_empty()

@@ -2,7 +2,10 @@
 import browser
 import icons { Icon }
 import widgets/toasts
+import ../rules/advice { describe }
 import ../rules/letter { Letter, write_letter }
+import ../rules/missing_reads { MissingRead }
+import ../rules/wording { date }
 import ../rules/worksheet { worksheet }
 import ../screens
 import ../state
@@ -13,6 +16,8 @@ import ./questions { Questions }
 
 pub view LetterDesk() {
   var today = screens.today()
+
+  missing_reads = state.missing_reads
 
   if not state.statement.has_result() {
     <p class="alert">
@@ -33,8 +38,14 @@ pub view LetterDesk() {
       </section>
       <Questions/>
     </div>
+  } else if missing_reads.first() is some(read) {
+    <div class.beside={not state.review.questions.is_empty()}>
+      <ReadRequest read={read}/>
+      if not state.review.questions.is_empty() { <Questions/> }
+    </div>
+    <LooseEndList except={:missing_read(read)}/>
   } else {
-    letter = write_letter(state.household, state.statement, state.missing_reads, @today)
+    letter = write_letter(state.household, state.statement, missing_reads, @today)
     <LooseEndList/>
     <div class="beside desk">
       <LetterSheet letter={letter}/>
@@ -44,6 +55,19 @@ pub view LetterDesk() {
       </div>
     </div>
   }
+}
+
+view ReadRequest(read: MissingRead) {
+  <section class="panel held">
+    <Icon name={icons.mail}/>
+    <h2>"Your letter is waiting for the read on {date(read.day)}"</h2>
+    <p class="muted">{describe(:missing_read(read), state.account)}</p>
+    <div class="row">
+      <button class="primary" on.click={screens.open(:new_reading(read.day, :utility))}>
+        "Add the utility's read"
+      </button>
+    </div>
+  </section>
 }
 
 view Sending(letter: Letter) {

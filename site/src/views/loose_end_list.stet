@@ -5,13 +5,16 @@ import ../rules/loose_ends { LooseEnd }
 import ../screens { Form }
 import ../state
 
-pub view LooseEndList() {
-  if state.loose_ends.is_empty() { return }
+// `except` is one that the screen shows elsewhere.
+pub view LooseEndList(except: LooseEnd? = none) {
+  ends = state.loose_ends.filter(end => end != except)
+
+  if ends.is_empty() { return }
 
   <section class="panel" id="loose-ends">
     <h2>"Loose ends"</h2>
     <ul>
-      for i, end in state.loose_ends key i {
+      for i, end in ends key i {
         <li>
           <Icon name={icons.triangle_alert}/>
           <p>{describe(end, state.account)}</p>
