@@ -1,8 +1,10 @@
 // The page asks for one of the utility's reads when the fair total isn't for the use billed.
-import test_tabs { BrowserTab, css }
-import ./browsing { cells, headline, loose_ends, open_with, totals }
+import json
+import test_tabs { BrowserTab, css, open_tab }
+import ./browsing { cells, choose, headline, loose_ends, open_with, totals }
 import ./rules/bills { Bill }
 import ./rules/helpers { four_bills, reading }
+import ./rules/household { Household }
 import ./rules/readings { Reading }
 
 with test_tabs
@@ -45,8 +47,15 @@ fn expect_letter_for(tab: BrowserTab, credit: Str) {
   expect tab.texts(css(".letter .opening"))[1].contains("the difference of {credit}, ")
 }
 
-fn add_read(tab: BrowserTab, date: Str, dial: Str) {
-  tab.click("Add the utility's read")
+fn missing_note(tab: BrowserTab) -> Text {
+  tab.texts(css(".letter .note")).filter(note => note.starts_with("I have no reading")).join("")
+}
+
+const without_either = "I have no reading that I trust for Jan 31, 2026 and May 1, 2026. "
+  + "Up to your last actual read, this total is for 1,150 kWh, and your bills come to 1,200 kWh."
+
+fn add_read(tab: BrowserTab, date: Str, dial: Str, place: Str = "main") {
+  tab.click(css("{place} button", text: "Add the utility's read"))
   expect tab.value("Date") == date and tab.value("Read by") == "utility"
   tab.type("The meter showed", dial)
   tab.click("Save")
@@ -75,7 +84,7 @@ test "the letter is held until the read that puts its credit right is added" {
   expect tab.has_text(css(".held"), "use may have been spread across the utility's read that day")
   add_read(tab, "2026-01-31", "1350")
   expect_letter_for(tab, "$140.00")
-  expect cells(tab, "letter-months", 3) == ["350", "250", "300", "300"]
+  expect cells(tab, "letter-months", 3) == ["350", "250", "300", "300"] and missing_note(tab) == ""
 }
 
 // The utility's January is low, right or high, and the owner has read the meter on some days.
@@ -117,4 +126,77 @@ test "nothing is asked for if both ends of a catch-up are read, though its use d
 
   tab.click("Letter")
   expect_letter_for(tab, "$200.00")
+}
+
+test "going on without a read is for that day alone, is one step for Undo, and outlasts a reload" {
+  tab = open_household_a([])
+  tab.click("Letter")
+  tab.click("Go on without it")
+  expect_held_for(tab, "May 1, 2026")
+  tab.click("Go on without it")
+  expect_letter_for(tab, "$165.00")
+  expect missing_note(tab) == without_either
+  tab.press("ctrl+z")
+  expect_held_for(tab, "May 1, 2026")
+  tab.click("Go on without it")
+  tab.reload()
+  tab.click("Letter")
+  tab.click("Copy as text")
+  expect (tab.copied() else "").lines().has(without_either)
+
+  // Each has a loose end, after the one about the unmeasured days.
+  ends = tab.texts(css("#loose-ends p"))[1..]
+  expect ends.map(end => end.cut_text(", 2026").0)
+    == ["You have no trusted reading for Jan 31", "You have no trusted reading for May 1"]
+  expect ends.all(end => end.ends_with("The letter goes without that read, and says so."))
+  add_read(tab, "2026-01-31", "1350", place: "#loose-ends li:nth-child(2)")
+  expect_letter_for(tab, "$140.00")
+  expect missing_note(tab) == "" and not tab.is_visible("Add the utility's read")
+}
+
+test "a double click goes on without just one read, which changes no figure and no record" {
+  tab = open_household_a([])
+  before = json.decode<Household>(tab.stored(:local, "household") else "")
+  figures = (totals(tab), tab.texts(css("#months td")))
+  tab.click("Letter")
+  tab.double_click("Go on without it")
+  expect_held_for(tab, "May 1, 2026")
+  expect loose_ends(tab)[1..].map(end => end.contains("May 1")) == [true]
+  expect (totals(tab), tab.texts(css("#months td"))) == figures
+  expect json.decode<Household>(tab.stored(:local, "household") else "")
+    == Household { ..before, skipped_reads: [four_bills[0].to] }
+}
+
+test "two tabs each go on without a read, and a backup has both" {
+  tab = open_household_a([])
+  other = open_tab("/")
+  for each in [tab, other] { each.click("Letter") }
+  for each in [tab, other] { each.click("Go on without it") }
+  choose(tab, "Save a backup")
+  laptop = open_tab("/", browser: "laptop")
+  open_backup(laptop, tab.downloads()[0].text())
+  laptop.click("Letter")
+  expect missing_note(laptop) == without_either
+}
+
+fn open_backup(tab: BrowserTab, text: Str) {
+  tab.add_file("mine.json", "application/json", text.bytes)
+  choose(tab, "Open a backup…")
+  tab.drop_files(css(".drop-zone"), ["mine.json"])
+}
+
+test "records and backups from before a read could be skipped still open" {
+  saved = open_household_a([]).stored(:local, "household") else ""
+  older = saved.replace(`,"skipped_reads":[]`, "")
+  expect older != saved and not older.contains("skipped")
+  tab = open_tab("/", browser: "laptop")
+  if each(true, false) {
+    open_backup(tab, older)
+  } else {
+    tab.store(:local, "household", older)
+    tab.reload()
+  }
+
+  tab.click("Letter")
+  expect_held_for(tab, "Jan 31, 2026")
 }

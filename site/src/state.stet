@@ -3,6 +3,7 @@ import storage
 import extra/undo
 import widgets/toasts
 import ./rules/bills { Bill }
+import ./rules/days { Day }
 import ./rules/entries { mistake }
 import ./rules/example { example }
 import ./rules/household { Household, Opened }
@@ -27,8 +28,9 @@ pub live account = @household.account
 pub live review = questions.review(@household.readings.all, @household.bills.all)
 pub live statement = Statement.of(@household.bills, @review.timeline, @household.rates)
 
-pub live missing_reads =
-  find_missing_reads(@statement.lines, @review.timeline, @household.readings.all)
+pub live missing_reads = find_missing_reads(
+  @statement.lines, @review.timeline, @household.readings.all, @household.skipped_reads,
+)
 
 pub live loose_ends = find_loose_ends(@statement.lines, @review.timeline.marks, @missing_reads)
 pub live is_unreadable = @saved.is_unreadable
@@ -76,6 +78,8 @@ pub fn apply(id: Int, fix: Fix) {
 }
 
 pub fn set_trust(id: Int, is_trusted: Bool) { change(it => it.readings.set_trust(id, is_trusted)) }
+
+pub fn skip_read(day: Day) { change(it => it.skip_read(day)) }
 
 // Both readings are confirmed, or the page would go on to doubt the other one.
 pub fn dismiss(question: Question) {

@@ -98,6 +98,7 @@ fn describe_read(read: MissingRead, account: Account) -> Text {
   "You have no trusted reading for {date(read.day)}, {risk(read.reason)} be paid for twice or not at all. "
     + "Up to the last actual read, the fair total is for {quantity(read.paid, account)}, "
     + "and the bills come to {quantity(read.billed, account)}."
+    + (if read.is_skipped { " The letter goes without that read, and says so." } else { "" })
 }
 
 table risk(reason: Reason) -> Str {

@@ -1,6 +1,7 @@
 // Everything that the owner enters. It's saved as one value, so Undo and backups cover all of it.
 import json { Json }
 import ./bills { Bill, Bills }
+import ./days { Day }
 import ./logbook { Logbook }
 import ./rates { Rate, Rates }
 import ./readings { Reading }
@@ -36,12 +37,24 @@ pub data Household {
   bills: Bills,
   rates: Rates,
   is_example: Bool = false,
+  // The days whose read from the utility the owner has chosen to go on without.
+  skipped_reads: List<Day> = [],
 }
 
 pub Household is Json { is_saved = true }
 
 pub fn Household.empty() -> Household {
   Household { account: Account {}, readings: Logbook(), bills: Bills(), rates: Rates() }
+}
+
+pub fn Household.skip_read(edit self, day: Day) {
+  // That day alone is skipped, and no reading, bill or rate changes, so no figure can.
+  claim identical(self, Household { ..old self, skipped_reads: @skipped_reads })
+  claim every it: Day {
+    @skipped_reads.has(it) == (it == day or (old @skipped_reads).has(it))
+  }
+
+  if not @skipped_reads.has(day) { @skipped_reads.push(day) }
 }
 
 // A record as it was when a form opened it.

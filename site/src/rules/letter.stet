@@ -30,7 +30,7 @@ pub fn write_letter(
   today: Day,
 ) -> Letter {
   // No letter is written while the page is asking for a read.
-  proved require missing_reads.is_empty()
+  proved require every read in missing_reads { read.is_skipped }
   require not statement.lines.is_empty()
 
   (account, lines) = (household.account, statement.lines)
@@ -47,6 +47,7 @@ pub fn write_letter(
     notes: [method]
       + left_as_sent(statement, coverage)
       + caveats(lines)
+      + gone_without(missing_reads, account)
       + left_out(household.readings.all),
     readings: readings(household.readings),
     signature: name,
@@ -191,6 +192,15 @@ fn caveats(lines: [Line]) -> List<Text> {
   }
 
   notes
+}
+
+fn gone_without(reads: [MissingRead], account: Account) -> List<Text> {
+  first = reads.first() else return []
+  [
+    "I have no reading that I trust for {locale.list(reads.map(read => date(read.day)))}. "
+      + "Up to your last actual read, this total is for {quantity(first.paid, account)}, "
+      + "and your bills come to {quantity(first.billed, account)}.",
+  ]
 }
 
 fn left_out(all: [Reading]) -> List<Text> {

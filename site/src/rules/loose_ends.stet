@@ -1,7 +1,7 @@
 // What's missing from the records, or doesn't add up, and so could change the fair total.
 import ./bills { Bill }
 import ./days { Day }
-import ./missing_reads { MissingRead }
+import ./missing_reads { MissingRead, asked_for }
 import ./money { Money }
 import ./readings { Mark }
 import ./runs { Run }
@@ -24,6 +24,7 @@ pub type LooseEnd =
   | no_bill(from: Day, to: Day, run: Run?)
   // The rates don't give these bills' charges, even for the use that's on them.
   | other_prices(List<Line>)
+  // The read that the page is asking for, or once there's none, each that the owner went without.
   | missing_read(MissingRead)
   // An actual read should bring the billed use level with the meter, and didn't.
   | not_level(day: Day, billed: Int, used: Int)
@@ -38,7 +39,11 @@ pub fn find_loose_ends(
   var ends = unmeasured(lines, marks) + unpriced(lines) + unbilled(lines)
   mispriced = lines.filter(line => line.is_repriced() and is_mispriced(line))
   if not mispriced.is_empty() { ends.push(:other_prices(mispriced)) }
-  if missing_reads.first() is some(read) { ends.push(:missing_read(read)) }
+  asked = asked_for(missing_reads)
+  for read in missing_reads {
+    if asked is none or asked == read { ends.push(:missing_read(read)) }
+  }
+
   if imbalance(lines) is some(end) { ends.push(end) }
   ends
 }

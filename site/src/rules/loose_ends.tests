@@ -52,7 +52,7 @@ fn with_readings_on(
   readings = List.filled_by(days.size, id => Reading { id, day: days[id], dial: dials[days[id]] })
   found = statement_of(bills, readings, rates)
   timeline = Timeline.of(trusted_marks(readings)) else panic("true readings agree")
-  missing = find_missing_reads(found.lines, timeline, readings)
+  missing = find_missing_reads(found.lines, timeline, readings, [])
   said = find_loose_ends(found.lines, timeline.marks, missing).map(it => describe(it, Account {}))
   asked = bills.flat_map(bill => [bill.from, bill.to]).filter(day => {
     said.any(text => text.starts_with("You have no trusted reading for {date(day)}, "))

@@ -9,7 +9,7 @@ import ./timeline { Timeline }
 pub type Reason = spread_across | unmeasured_before | unmeasured_after
 
 // `paid` is the fair total's use up to the last actual read, and `billed` is the bills'.
-pub data MissingRead { day: Day, reason: Reason, paid: Int, billed: Int }
+pub data MissingRead { day: Day, reason: Reason, paid: Int, billed: Int, is_skipped: Bool }
 
 // Earliest first. In a preview the timeline may leave out a reading that the owner still trusts, so
 // this goes by her readings too.
@@ -17,11 +17,13 @@ pub fn find_missing_reads(
   lines: [Line],
   timeline: Timeline,
   readings: [Reading],
+  skipped: [Day],
 ) -> List<MissingRead> {
   spec totals = totals_of(lines)
   claim if totals.0 == totals.1 { result.is_empty() } else { has_run_ends(result, lines, readings) }
   claim every read in result { (read.paid, read.billed) == totals }
   claim every read in result { not is_read_on(read.day, readings) }
+  claim every read in result { read.is_skipped == skipped.has(read.day) }
 
   (paid, billed) = totals_of(lines)
   if paid == billed { return [] }
@@ -36,6 +38,7 @@ pub fn find_missing_reads(
       (read.paid, read.billed) == (paid, billed) and not is_read_on(read.day, readings)
     }
 
+    invariant every read in reads { read.is_skipped == skipped.has(read.day) }
     invariant every done in days[..at] {
       not has_shares_next_to(done, lines)
         or is_read_on(done, readings)
@@ -44,10 +47,15 @@ pub fn find_missing_reads(
 
     if readings.any(it => it.is_trusted and it.day == day) { continue }
     reason = reason_for(day, lines, timeline) else continue
-    reads.push(MissingRead { day, reason, paid, billed })
+    reads.push(MissingRead { day, reason, paid, billed, is_skipped: skipped.has(day) })
   }
 
   reads
+}
+
+// The page asks for one at a time.
+pub fn asked_for(reads: [MissingRead]) -> MissingRead? {
+  reads.first_where(read => not read.is_skipped)
 }
 
 // The fair total's use and the use billed, up to the last actual read.

@@ -60,7 +60,7 @@ test "the missing reads are those that README gives, in order, each for a reason
     if slips_across or runs.any(((from, to)) => from == day or to == day) { expected.push(day) }
   }
 
-  found = find_missing_reads(lines, timeline, readings)
+  found = find_missing_reads(lines, timeline, readings, [])
   expect found.map(read => read.day) == expected
   for read in found {
     day = read.day
@@ -77,6 +77,6 @@ test "a trusted reading's day isn't asked for, even if a preview leaves that rea
   mended = [reading("2026-01-01", 1000), reading("2026-03-02", 1600)]
   timeline = Timeline.of(trusted_marks(mended)) else panic("they agree")
   lines = statement_of(bills, mended, [tiered("2026-01-01")]).lines
-  found = find_missing_reads(lines, timeline, mended + [reading("2026-01-31", 7)])
+  found = find_missing_reads(lines, timeline, mended + [reading("2026-01-31", 7)], [])
   expect found.map(read => read.day) == [bills[3].to]
 }

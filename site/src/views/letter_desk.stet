@@ -4,7 +4,7 @@ import icons { Icon }
 import widgets/toasts
 import ../rules/advice { describe }
 import ../rules/letter { Letter, write_letter }
-import ../rules/missing_reads { MissingRead }
+import ../rules/missing_reads { MissingRead, asked_for }
 import ../rules/wording { date }
 import ../rules/worksheet { worksheet }
 import ../screens
@@ -38,9 +38,10 @@ pub view LetterDesk() {
       </section>
       <Questions/>
     </div>
-  } else if missing_reads.first() is some(read) {
+  } else if asked_for(missing_reads) is some(read) {
     <div class.beside={not state.review.questions.is_empty()}>
-      <ReadRequest read={read}/>
+      // With a key, the second half of a double click can't skip the next read.
+      <ReadRequest key={read.day} read={read}/>
       if not state.review.questions.is_empty() { <Questions/> }
     </div>
     <LooseEndList except={:missing_read(read)}/>
@@ -62,10 +63,15 @@ view ReadRequest(read: MissingRead) {
     <Icon name={icons.mail}/>
     <h2>"Your letter is waiting for the read on {date(read.day)}"</h2>
     <p class="muted">{describe(:missing_read(read), state.account)}</p>
+    <p class="muted">
+      "So the letter could ask for the wrong sum. Look for the read on your bills. "
+      "If you go on without it, the letter will say so, and give both totals."
+    </p>
     <div class="row">
       <button class="primary" on.click={screens.open(:new_reading(read.day, :utility))}>
         "Add the utility's read"
       </button>
+      <button on.click={state.skip_read(read.day)}>"Go on without it"</button>
     </div>
   </section>
 }
