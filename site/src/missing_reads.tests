@@ -154,6 +154,28 @@ test "going on without a read is for that day alone, is one step for Undo, and o
   expect missing_note(tab) == "" and not tab.is_visible("Add the utility's read")
 }
 
+test "a read from the utility that's set aside counts as gone without" {
+  read = Reading { ..reading("2026-01-31", 1350), reader: :utility, is_trusted: false }
+  tab = open_household_a([read])
+  expect not loose_ends(tab).any(end => end.contains("Jan 31"))
+  tab.click("Letter")
+  expect_held_for(tab, "May 1, 2026")
+  tab.click("Go on without it")
+  expect missing_note(tab) == without_either
+  tab.click("Undo")
+  add_read(tab, "2026-05-01", "2200")
+  expect_letter_for(tab, "$160.00")
+  expect cells(tab, "letter-months", 3) == ["300", "300", "300", "300"]
+  expect tab.texts(css(".letter .note"))[1..]
+    == ["I left out 1 reading that I doubt (Jan 31, 2026)."]
+}
+
+test "a reading of the owner's own that's set aside doesn't" {
+  tab = open_household_a([Reading { ..reading("2026-01-31", 1350), is_trusted: false }])
+  tab.click("Letter")
+  expect_held_for(tab, "Jan 31, 2026")
+}
+
 test "a double click goes on without just one read, which changes no figure and no record" {
   tab = open_household_a([])
   before = json.decode<Household>(tab.stored(:local, "household") else "")

@@ -1,7 +1,9 @@
 import messages
 import ./helpers { Drawn, Gap, Rise, Short, drawn_bills, even_part, statement_of }
+import ./missing_reads { asked_for, find_missing_reads }
 import ./rates { Rate }
 import ./readings { Event }
+import ./timeline { Timeline }
 
 with Intl = messages.English {}
 
@@ -108,4 +110,30 @@ test "a clerk who follows the letter's readings and notes gets its Used column" 
   }
 
   expect notes.is_empty()
+}
+
+test "a letter that goes without reads names each day that was asked for, and gives both totals" (
+  drawn: FewBills,
+  steps: FewReadings,
+) {
+  var household = drawn_household(steps)
+  readings = copy household.readings.all
+  timeline = Timeline.of(trusted_marks(readings)) else panic("each fall is explained")
+  found = statement_of(drawn_bills(drawn), readings, [Rate { from: 0, top_price: 0.10 }])
+  if not found.has_result() { return }
+
+  var missing = find_missing_reads(found.lines, timeline, readings, []), asked = List<Text>()
+  while asked_for(missing) is some(read) {
+    asked.push(date(read.day))
+    household.skip_read(read.day)
+    missing = find_missing_reads(found.lines, timeline, readings, household.skipped_reads)
+  }
+
+  settled = found.lines.filter(line => line.run is not none)
+  paid = settled.sum(line => if line.is_repriced() { line.units } else { line.bill.units })
+  note = "I have no reading that I trust for {locale.list(asked)}. Up to your last actual read, "
+    + "this total is for {paid.with_commas()} kWh, "
+    + "and your bills come to {settled.sum(line => line.bill.units).with_commas()} kWh."
+  said = write_letter(household, found, missing, 0).notes.filter(it => it.contains("I trust"))
+  expect said == if asked.is_empty() { [] } else { [note] }
 }

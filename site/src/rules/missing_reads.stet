@@ -23,7 +23,7 @@ pub fn find_missing_reads(
   claim if totals.0 == totals.1 { result.is_empty() } else { has_run_ends(result, lines, readings) }
   claim every read in result { (read.paid, read.billed) == totals }
   claim every read in result { not is_read_on(read.day, readings) }
-  claim every read in result { read.is_skipped == skipped.has(read.day) }
+  claim every read in result { read.is_skipped == is_gone_without(read.day, readings, skipped) }
 
   (paid, billed) = totals_of(lines)
   if paid == billed { return [] }
@@ -38,7 +38,7 @@ pub fn find_missing_reads(
       (read.paid, read.billed) == (paid, billed) and not is_read_on(read.day, readings)
     }
 
-    invariant every read in reads { read.is_skipped == skipped.has(read.day) }
+    invariant every read in reads { read.is_skipped == is_gone_without(read.day, readings, skipped) }
     invariant every done in days[..at] {
       not has_shares_next_to(done, lines)
         or is_read_on(done, readings)
@@ -47,7 +47,8 @@ pub fn find_missing_reads(
 
     if readings.any(it => it.is_trusted and it.day == day) { continue }
     reason = reason_for(day, lines, timeline) else continue
-    reads.push(MissingRead { day, reason, paid, billed, is_skipped: skipped.has(day) })
+    is_skipped = skipped.has(day) or readings.any(it => it.day == day and it.reader == :utility)
+    reads.push(MissingRead { day, reason, paid, billed, is_skipped })
   }
 
   reads
@@ -78,6 +79,11 @@ fn totals_of(lines: [Line]) -> (Int, Int) {
 
 spec fn is_read_on(day: Day, readings: [Reading]) -> Bool {
   any it in readings { it.is_trusted and it.day == day }
+}
+
+// A read from the utility that the owner entered and set aside counts as one that she skipped.
+spec fn is_gone_without(day: Day, readings: [Reading], skipped: [Day]) -> Bool {
+  skipped.has(day) or any it in readings { it.day == day and it.reader == :utility and not it.is_trusted }
 }
 
 spec fn has_shares_next_to(day: Day, lines: [Line]) -> Bool {
