@@ -1,7 +1,8 @@
 // A form is open in one tab while the records change in another.
 import test_tabs { BrowserTab, open_tab }
-import ./browsing { add_reading, cells, delete, open_with, problem }
+import ./browsing { add_reading, cells, delete, headline, open_with, problem, question }
 import ./rules/helpers { four_bills, reading }
+import ./rules/readings { Reading }
 
 with test_tabs
 
@@ -57,4 +58,32 @@ test "a form still saves if another tab has deleted its record, or changed somet
   tab.click("Save")
   tab.click(record.button)
   expect tab.value(record.mine).to_float() == 7.0
+}
+
+// The meter was replaced between Mar 2 and Apr 10.
+const two_meters: List<Reading> = [
+  reading("2026-01-01", 1000),
+  reading("2026-03-02", 1600),
+  reading("2026-04-10", 90, event: :new_meter),
+  reading("2026-05-01", 300),
+]
+
+fn save_changeover(tab: BrowserTab, date: Str, old_last: Str) {
+  tab.type("Replaced on", date)
+  tab.type("Old meter's last reading", old_last)
+  tab.click("Save")
+}
+
+test "a changeover isn't saved over the one that another tab has just entered" {
+  tab = open_with(four_bills, two_meters)
+  other = open_tab("/")
+  for each in [tab, other] { each.click("Enter the changeover") }
+  save_changeover(other, "2026-04-01", "1900")
+  save_changeover(tab, "2026-03-20", "1780")
+  expect question(other) == "Your readings agree" and problem(tab) == changed
+  expect tab.value("Replaced on") == "2026-03-20"
+    and tab.value("Old meter's last reading") == "1780"
+  expect headline(other) == "You were overcharged $160.00"
+  other.click("Readings & bills")
+  expect cells(other, "readings", 1).size == 6
 }
