@@ -1,7 +1,10 @@
 // A form is open in one tab while the records change in another.
+import json
 import test_tabs { BrowserTab, open_tab }
 import ./browsing { add_reading, cells, delete, headline, open_with, problem, question }
+import ./rules/days { on }
 import ./rules/helpers { four_bills, reading }
+import ./rules/household { Household }
 import ./rules/readings { Reading }
 
 with test_tabs
@@ -86,4 +89,35 @@ test "a changeover isn't saved over the one that another tab has just entered" {
   expect headline(other) == "You were overcharged $160.00"
   other.click("Readings & bills")
   expect cells(other, "readings", 1).size == 6
+}
+
+type Change = add_another | delete | renumber | annotate | switch_trust | move_away | move_between
+
+test "a changeover is refused just when another tab has touched a reading in its stretch of days" {
+  set_time_limit(120s)
+  aside = ["2026-03-01", "2026-03-15", "2026-04-11"].map(date => {
+    Reading { ..reading(date, 7), is_trusted: false }
+  })
+
+  tab = open_with(four_bills, two_meters + aside)
+  tab.click("Enter the changeover")
+  var household = json.decode<Household>(tab.stored(:local, "household") else "")
+  was = household.readings.all[each(0..7)]
+  change = Change.all[each(0..Change.all.size)]
+  match change {
+    :add_another => household.readings.add(Reading { id: 0, day: was.day, dial: was.dial })
+    :delete => household.readings.remove(was.id)
+    :renumber => household.readings.update(Reading { ..was, dial: was.dial + 1 })
+    :annotate => household.readings.update(Reading { ..was, note: "Checked" })
+    :switch_trust => household.readings.set_trust(was.id, not was.is_trusted)
+    :move_away => household.readings.update(Reading { ..was, day: on("2026-06-01") })
+    :move_between => household.readings.update(Reading { ..was, day: on("2026-03-20") })
+  }
+
+  theirs = json.encode(household)
+  tab.store(:local, "household", theirs)
+  save_changeover(tab, "2026-04-01", "1900")
+  is_touched = change == :move_between or on("2026-03-02") <= was.day <= on("2026-04-10")
+  expect (tab.stored(:local, "household") == theirs) == is_touched
+  expect problem(tab) == if is_touched { changed } else { "" }
 }
