@@ -7,11 +7,12 @@ import ./rules/days { Day }
 import ./rules/entries { mistake }
 import ./rules/example { example }
 import ./rules/household { Household, Opened }
+import ./rules/logbook { Changeover }
 import ./rules/loose_ends { find_loose_ends }
 import ./rules/missing_reads { find_missing_reads }
 import ./rules/questions { Fix, Question, fixed }
 import ./rules/rates { Rate }
-import ./rules/readings { Reading }
+import ./rules/readings { Mark, Reading }
 import ./rules/statement { Statement }
 import ./rules/wording { date, period }
 
@@ -89,10 +90,10 @@ pub fn dismiss(question: Question) {
   })
 }
 
+const changed_elsewhere = "That was changed in another tab. Cancel, and open it again."
+
 fn refuse_if_superseded(current: Household, opened: Opened) {
-  if current.has_superseded(opened) {
-    fail mistake("That was changed in another tab. Cancel, and open it again.")
-  }
+  if current.has_superseded(opened) { fail mistake(changed_elsewhere) }
 }
 
 fn remove(edit current: Household, opened: Opened) {
@@ -109,6 +110,15 @@ pub fn save_reading(reading: Reading, replacing: Reading?) {
     opened = replacing else return it.readings.add(reading)
     refuse_if_superseded(it, :reading(opened))
     it.readings.amend(reading)
+  })
+}
+
+// `opened` has the readings from the one mark's day to the other's, as they were when the form
+// opened.
+pub fn save_changeover(last_seen: Mark, first_seen: Mark, opened: [Reading], changeover: Changeover) {
+  change(it => {
+    if it.readings.between(last_seen.day, first_seen.day) != opened { fail mistake(changed_elsewhere) }
+    it.readings.add_changeover(last_seen, first_seen, changeover)
   })
 }
 

@@ -78,6 +78,11 @@ pub fn Logbook.by_date(self) -> List<Reading> {
   @all.sorted_by(reading => (reading.day, reading.event == :new_meter, -reading.dial))
 }
 
+// Trusted or not, and with both days included.
+pub fn Logbook.between(self, first: Day, last: Day) -> List<Reading> {
+  @all.filter(reading => first <= reading.day <= last)
+}
+
 pub data Changeover { day: Day, old_last: Dial, new_first: Dial }
 
 fn Logbook.starts_a_meter(self, mark: Mark) -> Bool { @get(mark.id)?.event == :new_meter }

@@ -10,6 +10,7 @@ import ./form_dialog { FormDialog }
 
 // The marks are the nearest trusted readings of the old meter and the new one.
 pub view ChangeoverForm(last_seen: Mark, first_seen: Mark) {
+  var opened = state.household.readings.between(last_seen.day, first_seen.day)
   var date: time.Date? = none
   var old_last: Dial? = none
   var new_first: Dial? = 0
@@ -33,8 +34,7 @@ pub view ChangeoverForm(last_seen: Mark, first_seen: Mark) {
       new_first: first else fail mistake("Enter the new meter's first reading."),
     }
 
-    (before, after) = (last_seen, first_seen)
-    state.change(it => it.readings.add_changeover(before, after, changeover))
+    state.save_changeover(last_seen, first_seen, @opened, changeover)
     screens.close_form()
   }
 
