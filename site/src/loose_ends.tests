@@ -2,7 +2,7 @@
 import test_tabs { css }
 import ./browsing { cells, delete, headline, loose_ends, open_records, open_with, problem, totals }
 import ./rules/bills { Bill }
-import ./rules/helpers { four_bills, reading }
+import ./rules/helpers { bill, four_bills, reading }
 
 with test_tabs
 
@@ -116,4 +116,23 @@ test "use that slips across an actual read is pointed out, until that read is en
   tab.type("The meter showed", "1350")
   tab.click("Save")
   expect totals(tab)[2..] == ["$140.00", "for 1,200 kWh"] and loose_ends(tab).size == 1
+}
+
+test "a rollover that counts no turn is pointed out, until a reading in between shows the turn" {
+  readings = [reading("2026-01-01", 1000), reading("2026-05-01", 1200, event: :rollover)]
+  tab = open_with([bill("2026-01-01", "2026-05-01", 9000, 4380)], readings)
+  expect totals(tab)[3] == "for 200 kWh"
+  expect loose_ends(tab) == [
+    "1,200 on May 1, 2026 is marked as a rollover, but is no lower than the reading before it, "
+      + "so no turn was counted. If the dial went all the way round, add a reading in between.",
+  ]
+
+  tab.click("Letter")
+  expect tab.count(css(".letter")) == 1
+  tab.click("Add a reading in between")
+  tab.type("Date", "2026-03-02")
+  tab.type("The meter showed", "6000")
+  tab.click("Save")
+  expect totals(tab)[3] == "for 10,200 kWh" and loose_ends(tab) == []
+  expect headline(tab) == "You were undercharged $600.00"
 }
