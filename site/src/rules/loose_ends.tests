@@ -4,7 +4,7 @@ import ./helpers { Drawn, Gap, Short, even_part, statement_of }
 import ./household { Account }
 import ./missing_reads { find_missing_reads }
 import ./rates { Rate }
-import ./readings { Reading, trusted_marks }
+import ./readings { Event, Reading, trusted_marks }
 import ./statement { Statement }
 import ./timeline { Timeline }
 import ./wording { date }
@@ -101,4 +101,38 @@ test "whatever the utility misread, checked bills come to the true use once noth
     expect not days.has(day)
     days.push(day)
   }
+}
+
+type Visits = List<(Thousands, Event, Bool, Bool)> where it.size <= 6
+type Thousands = Int where 1 <= it <= 3
+
+// A visit may have been written down twice, with its mark on the second copy alone.
+test "each trusted rollover after a reading of its meter is counted as a turn, or else pointed out" (
+  visits: Visits,
+) {
+  var readings = List<Reading>(), ignored = List<Text>(), before: Int? = none
+  for day, (thousands, mark, is_trusted, is_twice) in visits {
+    dial = 1000 * thousands
+    event = if mark == :nothing and dial < (before else 0) { Event.rollover } else { mark }
+    if is_twice and event == :rollover and dial >= (before else 0) {
+      readings.push(Reading { id: readings.size, day, dial, is_trusted })
+    }
+
+    readings.push(Reading { id: readings.size, day, dial, event, is_trusted })
+    if event == :new_meter { before = none }
+    if not is_trusted { continue }
+    if event == :rollover and before is some(earlier) and dial >= earlier {
+      ignored.push("{thousands},000 on {date(day)}")
+    }
+
+    before = dial
+  }
+
+  // With no bill, there's no total.
+  bills = [Bill { from: 0, to: 9, units: 1, charged: 1, is_estimated: true }][..each(0, 1)]
+  lines = statement_of(bills, readings, [Rate { from: 0, top_price: 0.10 }]).lines
+  said = find_loose_ends(lines, trusted_marks(readings), []).map(it => describe(it, Account {}))
+  named =
+    said.filter(it => it.contains("no turn was counted")).map(it => copy it.cut_text(" is ").0)
+  expect named == ignored
 }
