@@ -80,6 +80,9 @@ pub fn describe(end: LooseEnd, account: Account) -> Text {
     :changeover(before, after, parts) =>
       "The meter was replaced in {period(before.day, after.day)}. "
         + "Those days aren't measured{stand_ins(before.day, after.day, parts)}"
+    :uncounted_turn(mark) => "{locale.number(mark.dial)} on {date(mark.day)} is marked as a "
+      + "rollover, but is no lower than the reading before it, so no turn was counted. "
+      + "If the dial went all the way round, add a reading in between."
     :no_rate(first, last) =>
       "No rate is in force on {date(first.from)}. {left_as_sent(first, last)}"
     :no_bill(from, to, none) =>

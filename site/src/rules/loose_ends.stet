@@ -18,6 +18,8 @@ pub type LooseEnd =
   | before_readings(from: Day, to: Day, parts: List<Part>)
   | after_readings(from: Day, to: Day, parts: List<Part>)
   | changeover(last_seen: Mark, first_seen: Mark, parts: List<Part>)
+  // It's marked as a rollover, but its number didn't fall.
+  | uncounted_turn(Mark)
   // These two bills and those between them are left as sent.
   | no_rate(first: Bill, last: Bill)
   // The run that these days are in is left as sent. After the last actual bill, there's none.
@@ -34,9 +36,12 @@ pub fn find_loose_ends(
   marks: [Mark],
   missing_reads: [MissingRead],
 ) -> List<LooseEnd> {
-  if not lines.any(line => line.is_repriced()) { return reasons_for_no_result(lines, marks) }
+  turns = uncounted_turns(marks)
+  if not lines.any(line => line.is_repriced()) {
+    return turns + reasons_for_no_result(lines, marks)
+  }
 
-  var ends = unmeasured(lines, marks) + unpriced(lines) + unbilled(lines)
+  var ends = turns + unmeasured(lines, marks) + unpriced(lines) + unbilled(lines)
   mispriced = lines.filter(line => line.is_repriced() and is_mispriced(line))
   if not mispriced.is_empty() { ends.push(:other_prices(mispriced)) }
   asked = asked_for(missing_reads)
@@ -54,6 +59,16 @@ fn reasons_for_no_result(lines: [Line], marks: [Mark]) -> List<LooseEnd> {
   missing = unpriced(lines) + unbilled(lines)
   if marks.size >= 2 { return unmeasured(lines, marks) + missing }
   if lines.any(line => line.is_in_incomplete_run()) { missing } else { [] }
+}
+
+// Each is compared with an earlier day's reading, so a duplicate on its own day can't hide it.
+fn uncounted_turns(marks: [Mark]) -> List<LooseEnd> {
+  marks.filter_map(mark => {
+    if not mark.is_rollover { return none }
+    before = try marks.last_where(it => it.day < mark.day)
+    if before.meter != mark.meter or mark.dial < before.dial { return none }
+    :uncounted_turn(mark)
+  })
 }
 
 fn unmeasured(lines: [Line], marks: [Mark]) -> List<LooseEnd> {

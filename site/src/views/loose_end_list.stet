@@ -32,6 +32,7 @@ fn remedy(end: LooseEnd) -> (Text, Form)? {
     :before_readings(from, _, _) => ("Add an earlier reading", :new_reading(from, :utility))
     :after_readings(_, _, _) => ("Add a later reading", :new_reading(none, :household))
     :changeover(before, after, _) => ("Enter the changeover", :changeover(before, after))
+    :uncounted_turn(_) => ("Add a reading in between", :new_reading(none, :household))
     :no_rate(first, _) => ("Add an earlier rate", :new_rate(first.from))
     :no_bill(from, to, _) => ("Add the missing bill", :new_bill(from, to))
     :missing_read(read) => ("Add the utility's read", :new_reading(read.day, :utility))
