@@ -23,7 +23,9 @@ pub fn find_missing_reads(
   claim if totals.0 == totals.1 { result.is_empty() } else { has_run_ends(result, lines, readings) }
   claim every read in result { (read.paid, read.billed) == totals }
   claim every read in result { not is_read_on(read.day, readings) }
-  claim every read in result { read.is_skipped == is_gone_without(read.day, readings, skipped) }
+  claim every read in result {
+    read.is_skipped == is_gone_without(read.day, readings, skipped)
+  }
 
   (paid, billed) = totals_of(lines)
   if paid == billed { return [] }
@@ -38,7 +40,10 @@ pub fn find_missing_reads(
       (read.paid, read.billed) == (paid, billed) and not is_read_on(read.day, readings)
     }
 
-    invariant every read in reads { read.is_skipped == is_gone_without(read.day, readings, skipped) }
+    invariant every read in reads {
+      read.is_skipped == is_gone_without(read.day, readings, skipped)
+    }
+
     invariant every done in days[..at] {
       not has_shares_next_to(done, lines)
         or is_read_on(done, readings)
@@ -83,7 +88,9 @@ spec fn is_read_on(day: Day, readings: [Reading]) -> Bool {
 
 // A read from the utility that the owner entered and set aside counts as one that she skipped.
 spec fn is_gone_without(day: Day, readings: [Reading], skipped: [Day]) -> Bool {
-  skipped.has(day) or any it in readings { it.day == day and it.reader == :utility and not it.is_trusted }
+  skipped.has(day) or any it in readings {
+    it.day == day and it.reader == :utility and not it.is_trusted
+  }
 }
 
 spec fn has_shares_next_to(day: Day, lines: [Line]) -> Bool {

@@ -80,3 +80,20 @@ test "a trusted reading's day isn't asked for, even if a preview leaves that rea
   found = find_missing_reads(lines, timeline, mended + [reading("2026-01-31", 7)], [])
   expect found.map(read => read.day) == [bills[3].to]
 }
+
+// The utility read 1,250 on Jan 31, when the meter showed 1,300. README names both cases.
+test "a misread is still counted again where no read could be asked for" {
+  (january, april) = (Bill { ..four_bills[0], units: 250 }, Bill { ..four_bills[3], units: 750 })
+  across_two_meters = [
+    reading("2026-03-02", 1600),
+    reading("2026-04-01", 0, event: :new_meter),
+    reading("2026-05-01", 300),
+  ]
+  readings =
+    [reading("2026-01-01", 1000), reading("2026-01-31", 1300)] + across_two_meters[..each(0, 3)]
+  timeline = Timeline.of(trusted_marks(readings)) else panic("they agree")
+  found =
+    statement_of([january, four_bills[1], four_bills[2], april], readings, [tiered("2026-01-01")])
+  expect found.paid_units() == 1250
+    and find_missing_reads(found.lines, timeline, readings, []) == []
+}
