@@ -115,9 +115,17 @@ pub fn save_reading(reading: Reading, replacing: Reading?) {
 
 // `opened` has the readings from the one mark's day to the other's, as they were when the form
 // opened.
-pub fn save_changeover(last_seen: Mark, first_seen: Mark, opened: [Reading], changeover: Changeover) {
+pub fn save_changeover(
+  last_seen: Mark,
+  first_seen: Mark,
+  opened: [Reading],
+  changeover: Changeover,
+) {
   change(it => {
-    if it.readings.between(last_seen.day, first_seen.day) != opened { fail mistake(changed_elsewhere) }
+    if it.readings.between(last_seen.day, first_seen.day) != opened {
+      fail mistake(changed_elsewhere)
+    }
+
     it.readings.add_changeover(last_seen, first_seen, changeover)
   })
 }

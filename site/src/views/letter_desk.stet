@@ -17,6 +17,7 @@ import ./questions { Questions }
 pub view LetterDesk() {
   var today = screens.today()
 
+  // It's read once, so that the prover knows that the letter gets the list that was checked.
   missing_reads = state.missing_reads
 
   if not state.statement.has_result() {
