@@ -63,8 +63,9 @@ pub fn open_records() -> BrowserTab {
 }
 
 // Fills in the open form, apart from the start date.
-pub fn fill_bill(tab: BrowserTab, end: Str, units: Str, charged: Str) {
+pub fn fill_bill(tab: BrowserTab, end: Str, units: Str, charged: Str, kind: Str = "Estimated") {
   tab.type("End date", end)
+  tab.type("Kind of bill", kind)
   tab.type("Use billed (kWh)", units)
   tab.type("Amount charged", charged)
 }
@@ -85,8 +86,7 @@ pub fn open_own_bills() -> BrowserTab {
   tab.type("Start date", "2026-01-01")
   fill_bill(tab, "2026-01-31", "50", "5")
   tab.click("Save and add the next")
-  fill_bill(tab, "2026-03-02", "550", "155")
-  tab.click("The utility estimated this bill")
+  fill_bill(tab, "2026-03-02", "550", "155", kind: "Actual")
   tab.click("Save")
   tab.click("Add a rate")
   tab.type("Price of tier 1", "0.10")

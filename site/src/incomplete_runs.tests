@@ -77,6 +77,7 @@ test "a catch-up isn't corrected while one of its estimates is missing" {
   )
   tab.click("Add the missing bill")
   expect (tab.value("Start date"), tab.value("End date")) == ("2026-01-31", "2026-03-02")
+  tab.type("Kind of bill", "Estimated")
   tab.type("Use billed (kWh)", "100")
   tab.type("Amount charged", "10")
   tab.click("Save")

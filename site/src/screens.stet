@@ -1,6 +1,6 @@
 // Which screen is showing, and which form is open over it.
 import locale
-import ./rules/bills { Bill }
+import ./rules/bills { Bill, Read }
 import ./rules/days { Day, day_of }
 import ./rules/rates { Rate }
 import ./rules/readings { Mark, Reader, Reading }
@@ -16,7 +16,7 @@ pub table Screen | label: Str {
 pub type Form =
   | new_reading(day: Day?, reader: Reader)
   | reading(Reading)
-  | new_bill(from: Day?, to: Day?)
+  | new_bill(from: Day?, to: Day?, opening: Read?)
   | bill(Bill)
   | new_rate(from: Day?)
   | rate(Rate)
@@ -38,7 +38,7 @@ pub fn edit_reading(id: Int) {
 
 pub fn add_reading() { open(:new_reading(none, :household)) }
 
-pub fn add_bill() { open(:new_bill(state.household.bills.all.last()?.to, none)) }
+pub fn add_bill() { open(:new_bill(state.household.bills.all.last()?.to, none, none)) }
 
 // The first rate has to reach back to the first bill.
 pub fn add_rate() {

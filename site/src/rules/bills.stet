@@ -2,13 +2,28 @@
 import json { Json }
 import ./days { Day }
 import ./money { Amount }
+import ./readings { Dial }
 
 // A bill that follows estimates which were too high can give use back.
 pub type BilledUnits = Int where -99_999_999 <= it <= 99_999_999, "Enter at most eight digits."
 
+// What a bill says of the meter at one of its ends. The owner may have left out the number.
+pub data Read { dial: Dial?, is_estimated: Bool }
+
 // A bill runs from one read date to the next, so `to` is also where the next bill starts.
-pub data Bill { key from: Day, to: Day, units: BilledUnits, charged: Amount, is_estimated: Bool }
+pub data Bill {
+  key from: Day,
+  to: Day,
+  units: BilledUnits,
+  charged: Amount,
+  // This is the closing read's kind too.
+  is_estimated: Bool,
+  opening: Read? = none,
+  closing_dial: Dial? = none,
+}
   where from < to
+
+pub fn Bill.closing(self) -> Read { Read { dial: @closing_dial, is_estimated: @is_estimated } }
 
 pub fn Bill.days(self) -> Int { @to - @from }
 

@@ -1,42 +1,40 @@
 import time
 import widgets/toasts
-import ../rules/bills { Bill, BilledUnits }
+import ../rules/bill_entry { BillEntry, Kind, kind_of }
+import ../rules/bills { Bill, Read }
 import ../rules/days { Day, date_of }
-import ../rules/entries { mistake, past_day }
-import ../rules/money { Amount }
+import ../rules/entries { mistake }
 import ../rules/wording { month_of }
 import ../screens
 import ../state
 import ./form_dialog { FormDialog }
 
-// With no `saved` bill it adds one, which runs from `from` to `to` if those are known.
-pub view BillForm(saved: Bill?, from: Day?, to: Day?) {
-  var start: time.Date? = from.map(day => date_of(day))
-  var end: time.Date? = to.map(day => date_of(day))
-  var units: BilledUnits? = saved?.units
-  var charged: Amount? = saved?.charged
-  var is_estimated = saved?.is_estimated else true
+// With no `saved` bill it adds one, which starts with as much as is known of its dates and its
+// opening read.
+pub view BillForm(saved: Bill?, from: Day?, to: Day?, opening: Read?) {
+  var entry = BillEntry {
+    start: from.map(day => date_of(day)),
+    end: to.map(day => date_of(day)),
+    opening: opening?.dial,
+    opening_kind: opening.map(read => kind_of(read)),
+    closing: saved?.closing_dial,
+    kind: saved.map(bill => kind_of(bill.closing())),
+    units: saved?.units,
+    charged: saved?.charged,
+  }
   var problem = ""
 
-  fn entered() -> Bill {
-    first = past_day(@start, "the start date", screens.today())
-    last = past_day(@end, "the end date", screens.today())
-    if last <= first { fail mistake("The end date has to be after the start date.") }
-    Bill {
-      from: first,
-      to: last,
-      units: @units else fail mistake("Enter the use that was billed."),
-      charged: @charged else fail mistake("Enter the amount that was charged."),
-      is_estimated: @is_estimated,
-    }
-  }
-
   fn save(adds_another: Bool) {
-    bill = entered()
+    // Only Save makes the browser check the fields, and a slip mustn't be taken for a blank.
+    if not Window.find(".form-dialog input:invalid", "type").is_empty() {
+      fail mistake("A date or a number can't be read. Check what you typed.")
+    }
+
+    bill = @entry.to_bill(screens.today())
     state.save_bill(bill, replacing: saved)
     if not adds_another { return screens.close_form() }
     toasts.show("The bill for {month_of(bill)} is saved.", kind: :success, duration: 2s)
-    screens.open(:new_bill(bill.to, none))
+    screens.open(:new_bill(bill.to, none, bill.closing_dial.map(_ => bill.closing())))
   }
 
   fn delete(bill: Bill) {
@@ -65,24 +63,53 @@ pub view BillForm(saved: Bill?, from: Day?, to: Day?) {
       }
     }
     <div class="fields">
-      <label>"Start date" <input type="date" autofocus={from is none} value={edit @start}/></label>
-      <label>"End date" <input type="date" autofocus={from is not none} value={edit @end}/></label>
+      <label>"Start date" <input type="date" autofocus={from is none} value={edit @entry.start}/></label>
+      <label>"End date" <input type="date" autofocus={from is not none} value={edit @entry.end}/></label>
     </div>
     <p class="hint">
-      if @start is some(first) and @end is some(last) and first < last {
+      if @entry.start is some(first) and @entry.end is some(last) and first < last {
         <b>"{time.days_between(first, last).with_noun("day", "days")}. "</b>
       }
       "A bill ends on the date that the next one starts."
     </p>
     <div class="fields">
-      <label>"Use billed ({state.account.unit.symbol})" <input value={edit @units}/></label>
-      <label>"Amount charged" <input value={edit @charged}/></label>
+      <label>
+        "Opening read"
+        <input
+          inputmode="numeric"
+          placeholder="Optional"
+          value={edit @entry.opening}
+          on.change={if @entry.opening is none { @entry.opening_kind = none }}
+        />
+      </label>
+      <KindField label="Kind of opening read" kind={edit @entry.opening_kind}/>
+    </div>
+    <div class="fields">
+      <label>
+        "Closing read"
+        <input inputmode="numeric" placeholder="Optional" value={edit @entry.closing}/>
+      </label>
+      <KindField label="Kind of bill" kind={edit @entry.kind}/>
+    </div>
+    <p class="hint">"The closing read's kind is the bill's."</p>
+    <div class="fields">
+      <label>"Use billed ({state.account.unit.symbol})" <input value={edit @entry.units}/></label>
+      <label>"Amount charged" <input value={edit @entry.charged}/></label>
     </div>
     <p class="hint">
+      "A blank use means closing minus opening. "
       "Include the fixed charge and tax, but not an earlier balance or a late fee."
     </p>
-    <label>
-      <input type="checkbox" checked={edit @is_estimated}/>"The utility estimated this bill"
-    </label>
   </FormDialog>
+}
+
+view KindField(label: Str, edit kind: Kind?) {
+  <label>
+    {label}
+    <select value={edit @kind}>
+      <option value="">"Not chosen"</option>
+      <option value="actual">"Actual"</option>
+      <option value="estimated">"Estimated"</option>
+    </select>
+  </label>
 }

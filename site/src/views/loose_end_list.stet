@@ -34,7 +34,7 @@ fn remedy(end: LooseEnd) -> (Text, Form)? {
     :changeover(before, after, _) => ("Enter the changeover", :changeover(before, after))
     :uncounted_turn(_) => ("Add a reading in between", :new_reading(none, :household))
     :no_rate(first, _) => ("Add an earlier rate", :new_rate(first.from))
-    :no_bill(from, to, _) => ("Add the missing bill", :new_bill(from, to))
+    :no_bill(from, to, _) => ("Add the missing bill", :new_bill(from, to, none))
     :missing_read(read) => ("Add the utility's read", :new_reading(read.day, :utility))
     :other_prices(_) | :not_level(_, _, _) => none
   }
