@@ -112,3 +112,10 @@ pub fn choose(tab: BrowserTab, item: Str) {
   tab.click("More")
   tab.click(item)
 }
+
+pub fn paste_bills(tab: BrowserTab, lines: [Text]) {
+  tab.click("Readings & bills")
+  tab.click(css("#bills button", text: "Paste a list"))
+  tab.type(css("textarea"), lines.join("\n"))
+  tab.click("Save")
+}

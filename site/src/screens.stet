@@ -13,6 +13,12 @@ pub table Screen | label: Str {
   letter         | "Letter"
 }
 
+// What a pasted list is of.
+pub table Listed | label: Str | noun: Str {
+  readings | "Readings" | "reading"
+  bills | "Bills" | "bill"
+}
+
 pub type Form =
   | new_reading(day: Day?, reader: Reader)
   | reading(Reading)
@@ -21,7 +27,7 @@ pub type Form =
   | new_rate(from: Day?)
   | rate(Rate)
   | changeover(last_seen: Mark, first_seen: Mark)
-  | pasted_readings
+  | pasted(Listed)
   | backup
 
 pub var screen = Screen.overview

@@ -2,6 +2,7 @@
 import storage
 import extra/undo
 import widgets/toasts
+import ./rules/bill_entry { overlap_mistake }
 import ./rules/bills { Bill }
 import ./rules/days { Day }
 import ./rules/entries { mistake }
@@ -14,7 +15,7 @@ import ./rules/questions { Fix, Question, fixed }
 import ./rules/rates { Rate }
 import ./rules/readings { Mark, Reading }
 import ./rules/statement { Statement }
-import ./rules/wording { date, period }
+import ./rules/wording { date }
 
 var history = undo.History<Household>.new(max_steps: 200)
 
@@ -133,9 +134,7 @@ pub fn save_changeover(
 pub fn save_bill(bill: Bill, replacing: Bill?) {
   change(it => {
     if replacing is some(opened) { remove(edit it, :bill(opened)) }
-    it.bills.add(bill) catch e {
-      fail mistake("That overlaps the bill for {period(e.other.from, e.other.to)}.")
-    }
+    it.bills.add(bill) catch e { fail overlap_mistake(e) }
   })
 }
 

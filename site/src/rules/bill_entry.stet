@@ -1,10 +1,11 @@
 // Checks a bill as it was typed or pasted.
 import time
-import ./bills { Bill, BilledUnits, Read }
+import ./bills { Bill, BilledUnits, Overlap, Read }
 import ./days { Day }
-import ./entries { mistake, past_day }
+import ./entries { Mistake, mistake, past_day }
 import ./money { Amount }
 import ./readings { Dial }
+import ./wording { period }
 
 pub type Kind = actual | estimated
 
@@ -64,4 +65,8 @@ fn use_billed(units: BilledUnits?, opening: Dial?, closing: Dial?) -> BilledUnit
     else fail mistake("Enter the use that was billed, or both reads.")
   if last < first { fail mistake("The number fell, so enter the use that was billed.") }
   last - first
+}
+
+pub fn overlap_mistake(overlap: Overlap) -> Mistake {
+  mistake("That overlaps the bill for {period(overlap.other.from, overlap.other.to)}.")
 }

@@ -1,7 +1,7 @@
 // Reads a list of readings that's pasted from a spreadsheet or a note, one to a line.
 import time
 import ./days { Day }
-import ./entries { mistake, past_day }
+import ./entries { Mistake, mistake, past_day }
 import ./readings { Dial, Reading }
 
 const separators = ascii_set(" \t,;:\"")
@@ -9,19 +9,25 @@ const column_ends = ascii_set("\t,;")
 const digits = ascii_set("0123456789")
 
 // A line is a date, a number and perhaps a note. One bad line refuses them all, so that none is
-// lost unnoticed. A first line with no digits is taken for headings.
+// lost unnoticed.
 pub fn parse_readings(text: Str, is_month_first: Bool, today: Day) -> List<Reading> {
   var readings = List<Reading>()
   for index, line in text.lines() {
-    if line.is_blank() or (index == 0 and line.bytes.find_in(digits) is none) { continue }
-    reading = parse_line(line, is_month_first, today) catch e {
-      fail mistake("Line {index + 1}: {e.message}")
-    }
-
+    if is_blank_or_headings(index, line) { continue }
+    reading = parse_line(line, is_month_first, today) catch e { fail on_line(index, e) }
     readings.push(reading)
   }
 
   readings
+}
+
+// A first line with no digits is taken for headings.
+pub fn is_blank_or_headings(index: Int, line: Str) -> Bool {
+  line.is_blank() or (index == 0 and line.bytes.find_in(digits) is none)
+}
+
+pub fn on_line(index: Int, problem: Mistake) -> Mistake {
+  mistake("Line {index + 1}: {problem.message}")
 }
 
 fn parse_line(line: Str, is_month_first: Bool, today: Day) -> Reading {
@@ -46,7 +52,7 @@ fn parse_line(line: Str, is_month_first: Bool, today: Day) -> Reading {
 
 fn without_separators(text: Str) -> Str { text[text.bytes.skip(0, separators)..] }
 
-fn parse_date(text: Str, is_month_first: Bool) -> time.Date? {
+pub fn parse_date(text: Str, is_month_first: Bool) -> time.Date? {
   parts =
     text.replace("/", "-").replace(".", "-").split('-').list().map(part => part.parse_digits(10))
   [some(first), some(second), some(third)] = parts else return none

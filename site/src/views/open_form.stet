@@ -29,7 +29,7 @@ pub view OpenForm() {
       first_seen={after}
     />
     :rate(rate) => <RateForm key={rate.from} saved={rate} like={rate} from={rate.from}/>
-    :pasted_readings => <PasteForm/>
+    :pasted(listed) => <PasteForm key={listed.name} listed={listed}/>
     :backup => <BackupDialog/>
     :reading(reading) => <ReadingForm
       key={reading.id}

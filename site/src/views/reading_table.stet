@@ -41,7 +41,7 @@ pub view ReadingTable() {
   <section class="panel" id="readings">
     <header>
       <h2>"Readings"</h2>
-      <button class="ghost" on.click={screens.open(:pasted_readings)}>"Paste a list"</button>
+      <button class="ghost" on.click={screens.open(:pasted(:readings))}>"Paste a list"</button>
       <button on.click={screens.add_reading()}>
         <Icon name={icons.plus}/>"Add a reading"
       </button>
