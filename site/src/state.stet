@@ -101,7 +101,7 @@ fn remove(edit current: Household, opened: Opened) {
   refuse_if_superseded(current, opened)
   match opened {
     :reading(reading) => current.readings.remove(reading.id)
-    :bill(bill) => current.bills.remove(bill.from)
+    :bill(bill) => current.delete_bill(bill.from)
     :rate(rate) => current.rates.remove(rate.from)
   }
 }
@@ -133,8 +133,8 @@ pub fn save_changeover(
 
 pub fn save_bill(bill: Bill, replacing: Bill?) {
   change(it => {
-    if replacing is some(opened) { remove(edit it, :bill(opened)) }
-    it.bills.add(bill) catch e { fail overlap_mistake(e) }
+    if replacing is some(opened) { refuse_if_superseded(it, :bill(opened)) }
+    it.save_bill(bill, replacing) catch e { fail overlap_mistake(e) }
   })
 }
 

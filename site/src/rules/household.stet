@@ -3,6 +3,7 @@ import json { Json }
 import ./bills { Bill, Bills }
 import ./days { Day }
 import ./logbook { Logbook }
+import ./printed_reads { Standing, gives_read_on, printed_readings, standing_of }
 import ./rates { Rate, Rates }
 import ./readings { Reading }
 
@@ -33,18 +34,67 @@ pub data Account {
 
 pub data Household {
   account: Account,
+  // Those that she entered herself. `all_readings` adds the reads on her bills.
   readings: Logbook,
   bills: Bills,
   rates: Rates,
   is_example: Bool = false,
   // The days whose read from the utility the owner has chosen to go on without.
   skipped_reads: List<Day> = [],
+  // The trust and marks of the reads on the bills, by day, where they aren't as they started.
+  standings: Map<Day, Standing> = Map(),
 }
 
 pub Household is Json { is_saved = true }
 
 pub fn Household.empty() -> Household {
   Household { account: Account {}, readings: Logbook(), bills: Bills(), rates: Rates() }
+}
+
+pub fn Household.all_readings(self) -> Logbook {
+  @readings.with_printed(printed_readings(@bills, @readings.all, @standings))
+}
+
+// Changes readings of either sort. Of a printed read, only its trust and marks are kept.
+pub fn Household.change_readings<E>(edit self, change: fn(edit Logbook) fails E) fails E {
+  var logbook = @all_readings()
+  change(edit logbook)
+  @readings = logbook.with_printed([])
+  for reading in logbook.all {
+    if reading.is_printed() { @set_standing(reading.day, standing_of(reading)) }
+  }
+}
+
+fn Household.standing_on(self, day: Day) -> Standing { @standings.get(day) else Standing {} }
+
+fn Household.set_standing(edit self, day: Day, standing: Standing) {
+  if standing == Standing {} { _ = @standings.swap_remove(day) } else { @standings[day] = standing }
+}
+
+pub fn Household.delete_bill(edit self, from: Day) {
+  @bills.remove(from)
+  @standings.retain((day, _) => @bills.all.any(bill => gives_read_on(day, bill)))
+}
+
+// Each of the bill's reads keeps its trust and marks, even if its number or its date changes.
+pub fn Household.save_bill(edit self, bill: Bill, replacing: Bill?) {
+  was = replacing else return @bills.add(bill)
+  opening = @carried(was, was.from, bill.from)
+  closing = @carried(was, was.to, bill.to)
+  @delete_bill(was.from)
+  @bills.add(bill)
+  @attach(opening, bill, bill.from)
+  @attach(closing, bill, bill.to)
+}
+
+// What goes with a bill's read, when an edit takes it from one day to the same day or another.
+fn Household.carried(self, was: Bill, from: Day, to: Day) -> Standing {
+  standing = if gives_read_on(from, was) { @standing_on(from) } else { Standing {} }
+  if from == to { standing } else { Standing { ..standing, confirmed_as: none } }
+}
+
+fn Household.attach(edit self, standing: Standing, bill: Bill, day: Day) {
+  if gives_read_on(day, bill) { @set_standing(day, @standing_on(day).joined_by(standing)) }
 }
 
 pub fn Household.skip_read(edit self, day: Day) {

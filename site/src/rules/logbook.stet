@@ -1,10 +1,12 @@
-// Every reading that's been entered, trusted or not.
+// Readings, trusted or not. The saved logbook has those that were entered, and the one that the
+// page works from has the bills' reads too.
 import json { Json }
 import ./days { Day }
 import ./entries { mistake }
 import ./readings { Dial, Mark, Reading }
 
-// In the order that they were entered. No two share an id.
+// Any printed reads come first, and the rest are in the order that they were entered. No two share
+// an id.
 pub type Logbook { pub readonly all: List<Reading> = [] }
   claim every i in 1..@all.size { @all[i - 1].id < @all[i].id }
 
@@ -12,12 +14,20 @@ pub Logbook is Json
 
 pub fn Logbook.new() -> Logbook { Logbook {} }
 
+// The entered readings, with these printed reads in place of any others.
+pub fn Logbook.with_printed(self, printed: [Reading]) -> Logbook {
+  proved require every it in printed { it.is_printed() }
+  proved require every i in 1..printed.size { printed[i - 1].id < printed[i].id }
+
+  Logbook { all: printed + @all.filter(it => not it.is_printed()) }
+}
+
 // The reading is given a new id.
 pub fn Logbook.add(edit self, reading: Reading) {
   claim @all.size == (old @all).size + 1 and @all[..@all.size - 1] == old @all
   claim @all[@all.size - 1] == Reading { ..reading, id: @all[@all.size - 1].id }
 
-  @all.push(Reading { ..reading, id: (@all.last()?.id else 0) + 1 })
+  @all.push(Reading { ..reading, id: max(@all.last()?.id else 0, 0) + 1 })
 }
 
 pub fn Logbook.get(self, id: Int) -> Reading? { @all.first_where(reading => reading.id == id) }

@@ -27,6 +27,11 @@ pub data Reading {
 
 pub Reading is Json
 
+// A read that's printed on a bill is known by its day. Its id is below that of any entered reading.
+pub fn printed_id(day: Day) -> Int { day - 100_000 }
+
+pub fn Reading.is_printed(self) -> Bool { @id < 0 }
+
 // A trusted reading, with the meter that it's from. Later meters have higher numbers.
 pub data Mark { id: Int, day: Day, meter: Size, dial: Dial, is_rollover: Bool }
 
