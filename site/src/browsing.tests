@@ -119,3 +119,9 @@ pub fn paste_bills(tab: BrowserTab, lines: [Text]) {
   tab.type(css("textarea"), lines.join("\n"))
   tab.click("Save")
 }
+
+pub fn open_backup(tab: BrowserTab, text: Str) {
+  tab.add_file("mine.json", "application/json", text.bytes)
+  choose(tab, "Open a backup…")
+  tab.drop_files(css(".drop-zone"), ["mine.json"])
+}

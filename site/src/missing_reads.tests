@@ -1,7 +1,7 @@
 // The page asks for one of the utility's reads when the fair total isn't for the use billed.
 import json
 import test_tabs { BrowserTab, css, open_tab }
-import ./browsing { cells, choose, headline, loose_ends, open_with, totals }
+import ./browsing { cells, choose, headline, loose_ends, open_backup, open_with, totals }
 import ./rules/bills { Bill }
 import ./rules/helpers { four_bills, reading }
 import ./rules/household { Household }
@@ -199,12 +199,6 @@ test "two tabs each go on without a read, and a backup has both" {
   open_backup(laptop, tab.downloads()[0].text())
   laptop.click("Letter")
   expect missing_note(laptop) == without_either
-}
-
-fn open_backup(tab: BrowserTab, text: Str) {
-  tab.add_file("mine.json", "application/json", text.bytes)
-  choose(tab, "Open a backup…")
-  tab.drop_files(css(".drop-zone"), ["mine.json"])
 }
 
 test "records and backups from before a read could be skipped still open" {

@@ -2,6 +2,7 @@
 import locale
 import ./rules/bills { Bill, Read }
 import ./rules/days { Day, day_of }
+import ./rules/printed_reads { bill_giving }
 import ./rules/rates { Rate }
 import ./rules/readings { Mark, Reader, Reading }
 import ./state
@@ -39,7 +40,12 @@ pub fn open(take next: Form) { @form = next }
 
 // A question's own copy of a reading may have earlier suggestions in it, so this goes by the id.
 pub fn edit_reading(id: Int) {
-  if state.household.readings.get(id) is some(reading) { open(:reading(reading)) }
+  if state.logbook.get(id) is some(reading) { open(:reading(reading)) }
+}
+
+// Opens the bill whose read counts on that day.
+pub fn edit_bill_giving(day: Day) {
+  if bill_giving(day, state.household.bills) is some(bill) { open(:bill(bill)) }
 }
 
 pub fn add_reading() { open(:new_reading(none, :household)) }

@@ -8,7 +8,7 @@ import ./rules/days { Day }
 import ./rules/entries { mistake }
 import ./rules/example { example }
 import ./rules/household { Household, Opened }
-import ./rules/logbook { Changeover }
+import ./rules/logbook { Changeover, Logbook }
 import ./rules/loose_ends { find_loose_ends }
 import ./rules/missing_reads { find_missing_reads }
 import ./rules/questions { Fix, Question, fixed }
@@ -27,11 +27,12 @@ live saved = storage.slot("household", example(), on.outside_change: forget_hist
 
 pub live household = @saved.value
 pub live account = @household.account
-pub live review = questions.review(@household.readings.all, @household.bills.all)
+pub live logbook = @household.all_readings()
+pub live review = questions.review(@logbook.all, @household.bills.all)
 pub live statement = Statement.of(@household.bills, @review.timeline, @household.rates)
 
 pub live missing_reads = find_missing_reads(
-  @statement.lines, @review.timeline, @household.readings.all, @household.skipped_reads,
+  @statement.lines, @review.timeline, @logbook.all, @household.skipped_reads,
 )
 
 pub live loose_ends = find_loose_ends(@statement.lines, @review.timeline.marks, @missing_reads)
@@ -75,19 +76,24 @@ pub fn redo_change() {
   if @history.redo(edit restored) { @saved.set(restored) }
 }
 
-pub fn apply(id: Int, fix: Fix) {
-  change(it => if it.readings.get(id) is some(reading) { it.readings.update(fixed(reading, fix)) })
+// The readings that it's given include the reads on the bills.
+fn change_readings<E>(make_change: pure fn(edit Logbook) fails E) fails E {
+  change(it => it.change_readings(make_change))
 }
 
-pub fn set_trust(id: Int, is_trusted: Bool) { change(it => it.readings.set_trust(id, is_trusted)) }
+pub fn apply(id: Int, fix: Fix) {
+  change_readings(it => if it.get(id) is some(reading) { it.update(fixed(reading, fix)) })
+}
+
+pub fn set_trust(id: Int, is_trusted: Bool) { change_readings(it => it.set_trust(id, is_trusted)) }
 
 pub fn skip_read(day: Day) { change(it => it.skip_read(day)) }
 
 // Both readings are confirmed, or the page would go on to doubt the other one.
 pub fn dismiss(question: Question) {
-  change(it => {
-    it.readings.confirm(question.from.id)
-    it.readings.confirm(question.to.id)
+  change_readings(it => {
+    it.confirm(question.from.id)
+    it.confirm(question.to.id)
   })
 }
 
@@ -110,7 +116,7 @@ pub fn save_reading(reading: Reading, replacing: Reading?) {
   change(it => {
     opened = replacing else return it.readings.add(reading)
     refuse_if_superseded(it, :reading(opened))
-    it.readings.amend(reading)
+    it.change_readings(all => all.amend(reading))
   })
 }
 
@@ -122,12 +128,12 @@ pub fn save_changeover(
   opened: [Reading],
   changeover: Changeover,
 ) {
-  change(it => {
-    if it.readings.between(last_seen.day, first_seen.day) != opened {
+  change_readings(it => {
+    if it.between(last_seen.day, first_seen.day) != opened {
       fail mistake(changed_elsewhere)
     }
 
-    it.readings.add_changeover(last_seen, first_seen, changeover)
+    it.add_changeover(last_seen, first_seen, changeover)
   })
 }
 

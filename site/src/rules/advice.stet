@@ -22,6 +22,7 @@ pub fn title(question: Question) -> Str {
 
 // The label of the button that takes the suggestion.
 pub fn answer(question: Question) -> Text {
+  if question.is_for_the_bill() { return "Edit the bill" }
   match question.fix {
     :correct(guess) => "Change it to {locale.number(guess.dial)}"
     :rollover => "Yes, it rolled over"
@@ -48,7 +49,10 @@ fn problem(question: Question, account: Account) -> Text {
 fn suggestion(question: Question, account: Account) -> Text {
   (from, to) = (question.from, question.to)
   match question.fix {
-    :correct(guess) => "It fits if {cause(guess.slip)}. Check your note or photo."
+    :correct(guess) => {
+      source = if question.reading.is_printed() { "the bill" } else { "your note or photo" }
+      "It fits if {cause(guess.slip)}. Check {source}."
+    }
     :rollover => {
       top = rolls_over_at(from.dial)
       used = quantity(top - from.dial + to.dial, account)

@@ -111,13 +111,14 @@ pub fn Household.skip_read(edit self, day: Day) {
 pub type Opened = reading(Reading) | bill(Bill) | rate(Rate)
 
 // Whether something else now has that record's id or first day, and would be lost in its place. A
-// reading's trust doesn't count, since no form changes it.
+// reading's trust doesn't count, since no form changes it. A printed read that has gone counts too,
+// since only a bill can bring it back.
 pub fn Household.has_superseded(self, opened: Opened) -> Bool {
   match opened {
-    :reading(was) => @readings.all.any(it => {
-      it.id == was.id
-        and it != Reading { ..was, is_trusted: it.is_trusted, is_confirmed: it.is_confirmed }
-    })
+    :reading(was) => {
+      now = @all_readings().get(was.id) else return was.is_printed()
+      now != Reading { ..was, is_trusted: now.is_trusted, is_confirmed: now.is_confirmed }
+    }
     :bill(was) => @bills.all.any(it => it.from == was.from and it != was)
     :rate(was) => @rates.all.any(it => it.from == was.from and it != was)
   }

@@ -7,7 +7,9 @@ import ./logbook { Logbook }
 import ./missing_reads { MissingRead }
 import ./readings { Event, Reading, counted_events, trusted_marks }
 import ./statement { Line, Statement }
-import ./wording { change, date, money, month_of, period, quantity, what_is_missing }
+import ./wording {
+  change, date, money, month_of, period, printed_on_the_bill, quantity, what_is_missing,
+}
 
 pub data Grid { headings: List<Text>, rows: List<List<Text>>, totals: List<Text>? = none }
 
@@ -36,6 +38,7 @@ pub fn write_letter(
   (account, lines) = (household.account, statement.lines)
   dates = period(lines[0].bill.from, lines[lines.size - 1].bill.to)
   coverage = coverage_of(lines)
+  logbook = household.all_readings()
   name = or_blank(account.name, "your name")
   Letter {
     sender: [name, or_blank(account.address, "your address")],
@@ -48,8 +51,8 @@ pub fn write_letter(
       + left_as_sent(statement, coverage)
       + caveats(lines)
       + gone_without(missing_reads, account)
-      + left_out(household.readings.all),
-    readings: readings(household.readings),
+      + left_out(logbook.all),
+    readings: readings(logbook),
     signature: name,
   }
 }
@@ -226,6 +229,7 @@ fn readings(logbook: Logbook) -> Grid {
 // The owner's own notes are private, so they stay out of the letter.
 fn remarks(reading: Reading, event: Event) -> Text {
   var said = List<Text>()
+  if reading.is_printed() { said.push(printed_on_the_bill) }
   if event == :rollover { said.push("The dial rolled over") }
   if event == :new_meter { said.push("New meter") }
   if reading.first_written is some(written) { said.push("First noted as {locale.number(written)}") }

@@ -3,7 +3,7 @@
 import json { Json }
 import ./days { Day }
 import ./entries { mistake }
-import ./readings { Dial, Mark, Reading }
+import ./readings { Dial, Event, Mark, Reading }
 
 // Any printed reads come first, and the rest are in the order that they were entered. No two share
 // an id.
@@ -141,7 +141,12 @@ pub fn Logbook.add_changeover(
     }
   }
 
-  last = Reading { id: 0, day, dial: changeover.old_last, reader: :utility }
+  // If that's a bill's read, the entry will stand for it, and so has to take over its rollover.
+  dial = changeover.old_last
+  has_turned =
+    @all.any(it => it.is_printed() and (it.day, it.dial, it.event) == (day, dial, :rollover))
+  event = if has_turned { Event.rollover } else { :nothing }
+  last = Reading { id: 0, day, dial, reader: :utility, event }
   @add(last)
   if day < first_seen.day {
     @add(Reading { ..last, dial: changeover.new_first, event: :new_meter })

@@ -13,6 +13,9 @@ pub data Question { reading: Reading, fix: Fix, from: Mark, to: Mark }
 
 pub fn Question.is_conflict(self) -> Bool { step(@from, @to) == :conflict }
 
+// A printed read's number can only be changed on its bill.
+pub fn Question.is_for_the_bill(self) -> Bool { @reading.is_printed() and @fix is :correct(_) }
+
 pub fn fixed(reading: Reading, fix: Fix) -> Reading {
   // A fix changes only what the owner was asked about.
   claim (result.id, result.day) == (reading.id, reading.day)

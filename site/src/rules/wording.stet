@@ -7,6 +7,8 @@ import ./money { Money, Price }
 import ./runs { Run }
 import ./statement { Line }
 
+pub const printed_on_the_bill = "Printed on the bill"
+
 pub fn date(day: Day) -> Text { locale.date(date_of(day)) }
 
 pub fn period(from: Day, to: Day) -> Text {

@@ -10,7 +10,7 @@ import ./form_dialog { FormDialog }
 
 // The marks are the nearest trusted readings of the old meter and the new one.
 pub view ChangeoverForm(last_seen: Mark, first_seen: Mark) {
-  var opened = state.household.readings.between(last_seen.day, first_seen.day)
+  var opened = state.logbook.between(last_seen.day, first_seen.day)
   var date: time.Date? = none
   var old_last: Dial? = none
   var new_first: Dial? = 0

@@ -15,7 +15,7 @@ pub view FirstSteps() {
       button="Add a reading"
       on.add={screens.add_reading()}
     >
-      "Two or more, from notes or photos. Any actual read on a bill counts too."
+      "Two or more, from notes or photos. Any actual read that you enter with a bill counts too."
     </Step>
     <Step
       title="The bills"

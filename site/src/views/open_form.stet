@@ -5,7 +5,7 @@ import ./changeover_form { ChangeoverForm }
 import ./file_menu { BackupDialog }
 import ./paste_form { PasteForm }
 import ./rate_form { RateForm }
-import ./reading_form { ReadingForm }
+import ./reading_form { PrintedReadForm, ReadingForm }
 
 pub view OpenForm() {
   open = screens.form else return
@@ -31,6 +31,7 @@ pub view OpenForm() {
     :rate(rate) => <RateForm key={rate.from} saved={rate} like={rate} from={rate.from}/>
     :pasted(listed) => <PasteForm key={listed.name} listed={listed}/>
     :backup => <BackupDialog/>
+    :reading(reading) if reading.is_printed() => <PrintedReadForm key={reading.id} saved={reading}/>
     :reading(reading) => <ReadingForm
       key={reading.id}
       saved={reading}

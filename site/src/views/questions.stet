@@ -28,12 +28,17 @@ pub view Questions() {
   </section>
 }
 
+fn take_suggestion(question: Question) {
+  if question.is_for_the_bill() { return screens.edit_bill_giving(question.reading.day) }
+  state.apply(question.reading.id, question.fix)
+}
+
 view Asking(question: Question) {
   <h2>{advice.title(question)}</h2>
   <Evidence question={question}/>
   <p class="explanation">{advice.explanation(question, state.account)}</p>
   <div class="answers">
-    <button class="primary" on.click={state.apply(question.reading.id, question.fix)}>
+    <button class="primary" on.click={take_suggestion(question)}>
       {advice.answer(question)}
     </button>
     if not question.is_conflict() {
@@ -89,7 +94,7 @@ view Waiting() {
 }
 
 view AllClear() {
-  readings = state.household.readings.all
+  readings = state.logbook.all
   trusted = readings.filter(reading => reading.is_trusted)
   tally = [
     ("Trusted readings", trusted.size),

@@ -1,7 +1,9 @@
+import locale
 import time
 import ../rules/days { Day, date_of }
 import ../rules/entries { mistake, past_day }
 import ../rules/readings { Dial, Event, Reader, Reading }
+import ../rules/wording
 import ../screens
 import ../state
 import ./form_dialog { FormDialog }
@@ -64,14 +66,46 @@ pub view ReadingForm(saved: Reading?, day: Day?, reader: Reader) {
         <option value="utility">"The utility, as an actual read"</option>
       </select>
     </label>
-    <label>
-      "Since the reading before"
-      <select value={edit @what_happened}>
-        <option value="nothing">"Nothing unusual happened"</option>
-        <option value="rollover">"The dial rolled over to zero"</option>
-        <option value="new_meter">"The meter was replaced"</option>
-      </select>
-    </label>
+    <EventField what_happened={edit @what_happened}/>
     <label>"Note" <input maxlength="80" placeholder="Optional" value={edit @note}/></label>
   </FormDialog>
+}
+
+// A read that's printed on a bill can only be marked here.
+pub view PrintedReadForm(saved: Reading) {
+  var what_happened = saved.event
+  var problem = ""
+
+  fn save() {
+    state.save_reading(Reading { ..saved, event: @what_happened }, replacing: saved)
+    screens.close_form()
+  }
+
+  <FormDialog
+    title="Edit a reading"
+    problem={edit @problem}
+    on.submit={save() catch e { @problem = e.message }}
+  >
+    view buttons() {
+      <button type="button" class="apart" on.click={screens.edit_bill_giving(saved.day)}>
+        "Edit the bill"
+      </button>
+    }
+    <p>
+      <b>"{locale.number(saved.dial)} on {wording.date(saved.day)}"</b>
+      " is printed on the bill, so its date and number can only be changed there."
+    </p>
+    <EventField what_happened={edit @what_happened}/>
+  </FormDialog>
+}
+
+view EventField(edit what_happened: Event) {
+  <label>
+    "Since the reading before"
+    <select value={edit @what_happened}>
+      <option value="nothing">"Nothing unusual happened"</option>
+      <option value="rollover">"The dial rolled over to zero"</option>
+      <option value="new_meter">"The meter was replaced"</option>
+    </select>
+  </label>
 }

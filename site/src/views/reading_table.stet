@@ -6,7 +6,7 @@ import time
 import extra/data_table { column }
 import ../rules/days { date_of }
 import ../rules/readings { Reading, Step, step, trusted_marks }
-import ../rules/wording { date, quantity }
+import ../rules/wording { date, printed_on_the_bill, quantity }
 import ../screens
 import ../state
 
@@ -32,11 +32,11 @@ pub view ReadingTable() {
     column("trust", "Trust", has_data: false),
     data_table.actions_column("Edit"),
   ]
-  live rows = state.household.readings.by_date()
+  live rows = state.logbook.by_date()
     .reversed()
     .map(it => Row { id: it.id, date: date_of(it.day) })
   live table = data_table.table(@rows, row => "{row.id}", @columns, default_sort: "-date")
-  live steps = steps_of(state.household.readings.all)
+  live steps = steps_of(state.logbook.all)
 
   <section class="panel" id="readings">
     <header>
@@ -52,7 +52,7 @@ pub view ReadingTable() {
       empty="No readings yet. Any two will make a start."
     >
       view cell(row, field) {
-        if state.household.readings.get(row.id) is some(reading) {
+        if state.logbook.get(row.id) is some(reading) {
           if field == "use" {
             <Use since={@steps.get(row.id)}/>
           } else {
@@ -69,7 +69,9 @@ pub view ReadingTable() {
 
 view Cell(reading: Reading, field: Str) {
   name = "{locale.number(reading.dial)} on {date(reading.day)}"
-  reader = if reading.reader == :utility { "Utility" } else { "You" }
+  reader = if reading.is_printed() {
+    printed_on_the_bill
+  } else if reading.reader == :utility { "Utility" } else { "You" }
 
   match field {
     "date" => <span class="titled">

@@ -80,7 +80,7 @@ view Plot(running: Running, axis: Axis) {
 }
 
 view Dot(mark: Mark, left: F64, bottom: F64) {
-  reading = state.household.readings.get(mark.id) else return
+  reading = state.logbook.get(mark.id) else return
   name = "{locale.number(reading.dial)} on {date(reading.day)}"
   is_doubted = state.review.questions.any(question => question.reading.id == mark.id)
 
