@@ -1,4 +1,5 @@
 // Bills that are entered as they're printed, with the meter's reads.
+import csv
 import test_tabs { BrowserTab, css, open_tab }
 import ./browsing {
   add_reading, cells, choose, delete, fill_bill, headline, loose_ends, open_backup, open_with,
@@ -258,4 +259,53 @@ test "records and backups from before bills had reads open with the same figures
 
   expect readings(tab) == ["1,000 on Jan 1, 2026 You", "2,200 on May 1, 2026 You"]
   expect_result(tab, "300 300 300 300", "$160.00")
+}
+
+const left_together =
+  "left as sent, since an actual bill and any estimates before it are only corrected together."
+
+fn expect_no_total_or_letter(tab: BrowserTab, reason: Str) {
+  expect loose_ends(tab).has(reason) and headline(tab) == "What should your bills have been?"
+  tab.click("Letter")
+  expect tab.count(css(".letter")) == 0 and tab.is_visible(reason)
+}
+
+test "a first bill that opens on an estimate isn't corrected until the bills before it are there" {
+  tab = open_with([], [reading("2026-04-01", 1900)])
+  paste_bills(tab, four[3..])
+  missing = "opens on an estimate, so earlier bills are missing."
+  expect_no_total_or_letter(tab, "April 2026 {missing} April 2026 is {left_together}")
+  tab.click("Add the bill that ends on Apr 1, 2026")
+  expect (tab.value("Start date"), tab.value("End date")) == ("", "2026-04-01")
+  tab.click("Cancel")
+  paste_bills(tab, four[2..3])
+  expect_no_total_or_letter(
+    tab,
+    "March 2026 {missing} March 2026 to April 2026 are {left_together}",
+  )
+  expect tab.is_visible("Add the bill that ends on Mar 2, 2026")
+  paste_bills(tab, four[1..2])
+  expect_result(tab, "275 275 300", "$140.00")
+}
+
+test "a later run is still corrected, and the page, the letter and the spreadsheet say why the first isn't" {
+  tab = open_with([], [reading("2026-04-01", 1900)])
+  paste_bills(tab, [four[3], "2026-05-01, 2026-05-31, 2200 A, 2500 A, , 35.00"])
+  why = "the first bill opens on an estimate, so earlier bills are missing"
+  tab.click("Fair total")
+  expect headline(tab) == "You were overcharged $5.00"
+  expect cells(tab, "months", 2) == ["Left as billed: {why}", "Readings"]
+  tab.click("Letter")
+  note = tab.texts(css(".letter .note"))[1]
+  expect note.starts_with("I could not check April 2026, ") and note.ends_with(", but {why}.")
+  tab.click("Download a spreadsheet")
+  expect csv.rows(tab.downloads()[0].text(), ',')[1][6..]
+    == ["205.00", "0.00", "Left as billed: {why}"]
+}
+
+test "an estimate that's in no run is corrected by itself, even if it opens on one" {
+  tab = open_with([], [reading("2026-03-02", 1600), reading("2026-04-01", 1900)])
+  paste_bills(tab, four[2..3])
+  expect loose_ends(tab) == ["March 2026 opens on an estimate, so earlier bills are missing."]
+  expect headline(tab) == "You were undercharged $20.00"
 }

@@ -93,6 +93,9 @@ pub fn describe(end: LooseEnd, account: Account) -> Text {
       "No bill covers {period(from, to)}, so that use isn't counted. {no_gaps}"
     :no_bill(from, to, some(run)) =>
       "No bill covers {period(from, to)}. " + "{left_as_sent(run.first, run.last)} {no_gaps}"
+    :no_earlier_bill(first, run) =>
+      "{month_of(first)} opens on an estimate, so earlier bills are missing."
+        + (run.map(it => " {left_as_sent(it.first, it.last)}") else "")
     :other_prices(lines) => describe_prices(lines[0], lines.size - 1, account)
     :missing_read(read) => describe_read(read, account)
     :not_level(day, billed, used) => "By the actual read on {date(day)}, the bills come to "

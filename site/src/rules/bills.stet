@@ -25,6 +25,8 @@ pub data Bill {
 
 pub fn Bill.closing(self) -> Read { Read { dial: @closing_dial, is_estimated: @is_estimated } }
 
+pub fn Bill.opens_on_estimate(self) -> Bool { @opening is some(read) and read.is_estimated }
+
 pub fn Bill.days(self) -> Int { @to - @from }
 
 pub fn Bill.middle(self) -> Day { @from + @days() / 2 }

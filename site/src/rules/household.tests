@@ -1,7 +1,7 @@
 // The reads on the bills, as bills are added, edited and deleted.
 import ./bills { Read }
 import ./days { on }
-import ./helpers { bill, reading }
+import ./helpers { Drawn, Gap, Rise, bill, even_part, reading, statement_of }
 import ./readings { Event, printed_id }
 
 fn actual(from: Str, to: Str, opening: Int, closing: Int) -> Bill {
@@ -173,4 +173,50 @@ test "in any order of changes, the reads that count match a model, and no entry 
       expect (now.is_trusted, now.event) == (was.is_trusted, was.event)
     }
   }
+}
+
+type FewBills = List<(Drawn, Rise)> where it.size <= 8
+
+// The meter is read truly, and each estimate is anything at all. The owner may have lost any bill,
+// such as the earliest ones, and has one true reading of her own.
+test "from honest bills as printed, the fair total is for just the use billed up to the last read" (
+  drawn: FewBills,
+  own_day: Gap,
+) {
+  var household = Household.empty(), dials: List<Int> = [0]
+  var opening = Read { dial: 0, is_estimated: false }
+  for (each, guess) in drawn {
+    (from, start) = (dials.size - 1, opening.dial else panic("each read has a number"))
+    for i in 0..each.days {
+      dials.push(dials[from + i] + even_part(each.units, each.days, i))
+    }
+
+    is_estimated = each.fate == :estimated or (each.fate == :lost and guess % 2 == 0)
+    (to, end) = (dials.size - 1, if is_estimated { start + guess } else { dials[dials.size - 1] })
+    bill = Bill {
+      from,
+      to,
+      units: end - start,
+      charged: 1,
+      is_estimated,
+      opening,
+      closing_dial: end,
+    }
+
+    if each.fate != :lost { household.save_bill(bill, none) }
+    opening = bill.closing()
+  }
+
+  if dials.get(own_day) is some(dial) {
+    household.readings.add(Reading { id: 0, day: own_day, dial })
+  }
+
+  rate = Rate { from: 0, top_price: 0.10 }
+  lines = statement_of(household.bills.all, household.all_readings().all, [rate]).lines
+  last = lines.find_last_where(line => not line.bill.is_estimated) else return
+  expect lines[..last + 1].sum(line => if line.is_repriced() {
+    line.units
+  } else {
+    line.bill.units
+  }) == lines[..last + 1].sum(line => line.bill.units)
 }

@@ -24,6 +24,8 @@ pub type LooseEnd =
   | no_rate(first: Bill, last: Bill)
   // The run that these days are in is left as sent. After the last actual bill, there's none.
   | no_bill(from: Day, to: Day, run: Run?)
+  // The first bill opens on an estimate, so its run is left as sent, if it's in one.
+  | no_earlier_bill(first: Bill, run: Run?)
   // The rates don't give these bills' charges, even for the use that's on them.
   | other_prices(List<Line>)
   // The read that the page is asking for, or once there's none, each that the owner went without.
@@ -120,6 +122,10 @@ fn unpriced(lines: [Line]) -> List<LooseEnd> {
 
 fn unbilled(lines: [Line]) -> List<LooseEnd> {
   var ends = List<LooseEnd>()
+  if lines.first() is some(first) and first.bill.opens_on_estimate() {
+    ends.push(:no_earlier_bill(first.bill, first.run))
+  }
+
   for i in 1..lines.size {
     (from, to) = (lines[i - 1].bill.to, lines[i].bill.from)
     if from < to { ends.push(:no_bill(from, to, lines[i].run)) }

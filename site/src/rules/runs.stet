@@ -40,10 +40,18 @@ pub spec fn all_are_billed(bills: [Bill], from: Int, to: Int) -> Bool {
   }
 }
 
-// A run's first and last bills, and whether any of its days has no rate or is on no bill.
-pub data Run { first: Bill, last: Bill, lacks_rate: Bool, lacks_bill: Bool }
+// If the very first bill opens on an estimate, its run began with bills that haven't been entered.
+pub spec fn began_earlier(bills: [Bill], first: Int) -> Bool {
+  require 0 <= first < bills.size
 
-pub fn Run.is_incomplete(self) -> Bool { @lacks_rate or @lacks_bill }
+  first == 0 and bills[0].opening?.is_estimated == true
+}
+
+// A run's first and last bills, whether any of its days has no rate or is on no bill, and whether
+// it began before the first bill.
+pub data Run { first: Bill, last: Bill, lacks_rate: Bool, lacks_bill: Bool, lacks_start: Bool }
+
+pub fn Run.is_incomplete(self) -> Bool { @lacks_rate or @lacks_bill or @lacks_start }
 
 // The run that the bill at a position is in. An estimate after the last actual bill is in none.
 pub fn run_around(at: Int, bills: Bills, rates: Rates) -> Run? {
@@ -56,6 +64,7 @@ pub fn run_around(at: Int, bills: Bills, rates: Rates) -> Run? {
         result is some(run)
           and run.lacks_rate == not all_have_a_rate(rates, from, to)
           and run.lacks_bill == not all_are_billed(bills.all, from, to)
+          and run.lacks_start == began_earlier(bills.all, first)
       }
     }
   }
@@ -70,6 +79,7 @@ pub fn run_around(at: Int, bills: Bills, rates: Rates) -> Run? {
     last: all[last],
     lacks_rate: rates.in_force_on(from) is none,
     lacks_bill: has_gap(bills, first, last),
+    lacks_start: first == 0 and all[0].opens_on_estimate(),
   }
 }
 

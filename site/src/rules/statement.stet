@@ -8,7 +8,8 @@ import ./periods {
 import ./pricing { Charge, charge_for }
 import ./rates { Rates, are_cut_only_at_changes, covers }
 import ./runs {
-  Run, all_are_billed, all_have_a_rate, first_day, is_run, run_around, run_reaches_back,
+  Run, all_are_billed, all_have_a_rate, began_earlier, first_day, is_run, run_around,
+  run_reaches_back,
 }
 import ./timeline { Timeline }
 
@@ -162,7 +163,7 @@ fn line_for(bill: Bill, period: Period, run: Run?, timeline: Timeline, rates: Ra
   }
 }
 
-// The run has readings, and each of its days has a rate and is on a bill.
+// The run has readings, each of its days has a rate and is on a bill, and its start is known.
 spec fn can_be_corrected(
   bills: [Bill],
   first: Int,
@@ -176,6 +177,7 @@ spec fn can_be_corrected(
   has_readings(bills, first, last, timeline)
     and all_have_a_rate(rates, from, to)
     and all_are_billed(bills, from, to)
+    and not began_earlier(bills, first)
 }
 
 // A catch-up is neither lost nor counted twice. If only some of a run's days are measured, its use

@@ -51,8 +51,11 @@ pub fn basis_of(line: Line) -> Text {
 pub fn what_is_missing(run: Run, no_rate: Str) -> Text {
   require run.is_incomplete()
 
-  if not run.lacks_bill { return no_rate }
-  if run.lacks_rate { "{no_rate}, and a bill is missing" } else { "a bill is missing" }
+  var reasons = List<Text>()
+  if run.lacks_rate { reasons.push(no_rate) }
+  if run.lacks_bill { reasons.push("a bill is missing") }
+  if run.lacks_start { reasons.push("the first bill opens on an estimate, so earlier bills are missing") }
+  reasons.join(", and ")
 }
 
 // With as many places as it needs, and at least two.

@@ -1,7 +1,7 @@
 // Compares the spreadsheet, for drawn records, with a slow model of the README. The claims stop at
 // each function, and this follows the records from how they're entered to what's sent. The model
 // calls none of the rules.
-import ./bills { Bill }
+import ./bills { Bill, Read }
 import ./helpers { Drawn, Rise, Short, bills_of, drawn_bills, even_part, rates_of }
 import ./logbook { Logbook }
 import ./money { FivePlaces, Money, ThreePlaces }
@@ -134,6 +134,7 @@ fn model(bills: [Bill], measured: Map<Int, Int>, rates: [Rate]) -> List<Text> {
     start = if actual is none or first == 0 { group[0].from } else { bills[first - 1].to }
     is_corrected = use.any((day, _) => measured.has(day))
       and rates[0].from <= start
+      and not (first == 0 and actual is not none and bills[0].opening?.is_estimated == true)
       and use.size == group[group.size - 1].to - start
 
     for bill in group {
@@ -150,9 +151,11 @@ test "the spreadsheet matches a model that goes day by day and unit by unit" (
   visits: Visits,
   drawn: FewBills,
   tariffs: Tariffs,
+  opening_is_estimated: Bool?,
 ) {
   // Some bills give use back, and some start before the first reading or the first rate.
-  bills = drawn_bills(drawn).map(it => Bill { ..it, units: it.units - 100 })
+  opening = opening_is_estimated.map(is_estimated => Read { dial: none, is_estimated })
+  bills = drawn_bills(drawn).map(it => Bill { ..it, units: it.units - 100, opening })
   if bills.is_empty() { return }
   (readings, measured) = read_meter(visits, each(0, 4))
   rates = rates_from(tariffs, each(0, 2))

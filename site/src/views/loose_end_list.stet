@@ -2,6 +2,7 @@
 import icons { Icon }
 import ../rules/advice { describe }
 import ../rules/loose_ends { LooseEnd }
+import ../rules/wording { date }
 import ../screens { Form }
 import ../state
 
@@ -35,6 +36,7 @@ fn remedy(end: LooseEnd) -> (Text, Form)? {
     :uncounted_turn(_) => ("Add a reading in between", :new_reading(none, :household))
     :no_rate(first, _) => ("Add an earlier rate", :new_rate(first.from))
     :no_bill(from, to, _) => ("Add the missing bill", :new_bill(from, to, none))
+    :no_earlier_bill(first, _) => ("Add the bill that ends on {date(first.from)}", :new_bill(none, first.from, none))
     :missing_read(read) => ("Add the utility's read", :new_reading(read.day, :utility))
     :other_prices(_) | :not_level(_, _, _) => none
   }
