@@ -309,3 +309,40 @@ test "an estimate that's in no run is corrected by itself, even if it opens on o
   expect loose_ends(tab) == ["March 2026 opens on an estimate, so earlier bills are missing."]
   expect headline(tab) == "You were undercharged $20.00"
 }
+
+test "a read that another bill calls estimated stops counting, and a loose end says so" {
+  tab = open_pasted([four[3].replace("1550 E", "1550 A")])
+  expect readings(tab) == ["1,550 on Apr 1, 2026 Printed on the bill", three_reads[2]]
+  expect headline(tab) == "Your bills add up"
+  paste_bills(tab, four[..3])
+  expect_as_printed(tab)
+  expect loose_ends(tab) == [
+    "March 2026 and April 2026 disagree on the kind of their shared read on Apr 1, 2026. "
+      + "March 2026 calls it estimated, so it doesn't count as a reading.",
+  ]
+  change_bill(tab, "Edit April 2026", "Kind of opening read", "Estimated")
+  expect loose_ends(tab) == []
+}
+
+test "two numbers for one read count as the earlier bill's, and don't hold the letter" {
+  tab = open_pasted(four)
+  change_bill(tab, "Edit the bill for Jan 31 – Mar 2, 2026", "Opening read", "1,305")
+  expect_as_printed(tab)
+  expect loose_ends(tab) == [
+    "January 2026 and February 2026 disagree on the number of their shared read on Jan 31, 2026. "
+      + "One closes on 1,350, and the next opens on 1,305.",
+    "The reads for February 2026 differ by 145 kWh, but 100 kWh were billed.",
+  ]
+  change_bill(tab, css("#loose-ends li:last-child button"), "Opening read", "1,350")
+  expect loose_ends(tab) == []
+}
+
+test "bills that disagree on both have one loose end, even before there's a total" {
+  tab = open_pasted([four[0].replace("1000 A", ""), four[1].replace("1350 A", "1450 E")])
+  expect loose_ends(tab) == [
+    "January 2026 and February 2026 disagree on the number and kind of their shared read on Jan 31, 2026. "
+      + "One closes on 1,350, and the next opens on 1,450. "
+      + "February 2026 calls it estimated, so it doesn't count as a reading.",
+    "The reads for February 2026 differ by 0 kWh, but 100 kWh were billed.",
+  ]
+}

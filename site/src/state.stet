@@ -9,7 +9,7 @@ import ./rules/entries { mistake }
 import ./rules/example { example }
 import ./rules/household { Household, Opened }
 import ./rules/logbook { Changeover, Logbook }
-import ./rules/loose_ends { find_loose_ends }
+import ./rules/loose_ends { find_loose_ends, find_mismatches }
 import ./rules/missing_reads { find_missing_reads }
 import ./rules/questions { Fix, Question, fixed }
 import ./rules/rates { Rate }
@@ -35,7 +35,8 @@ pub live missing_reads = find_missing_reads(
   @statement.lines, @review.timeline, @logbook.all, @household.skipped_reads,
 )
 
-pub live loose_ends = find_loose_ends(@statement.lines, @review.timeline.marks, @missing_reads)
+pub live loose_ends = find_mismatches(@household.bills.all, @logbook.all)
+  + find_loose_ends(@statement.lines, @review.timeline.marks, @missing_reads)
 pub live is_unreadable = @saved.is_unreadable
 pub live can_undo = @history.can_undo()
 pub live can_redo = @history.can_redo()

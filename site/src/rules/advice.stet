@@ -7,7 +7,7 @@ import ./loose_ends { LooseEnd, Part, StandIn }
 import ./misreads { Slip }
 import ./missing_reads { MissingRead, Reason }
 import ./questions { Question }
-import ./readings { rolls_over_at, step }
+import ./readings { Dial, rolls_over_at, step }
 import ./statement { Line }
 import ./wording { date, money, month_of, period, quantity }
 
@@ -101,7 +101,40 @@ pub fn describe(end: LooseEnd, account: Account) -> Text {
     :not_level(day, billed, used) => "By the actual read on {date(day)}, the bills come to "
       + "{quantity(billed, account)}, but the use comes to {quantity(used, account)}. "
       + "An earlier bill or a reading may be missing, or the utility misread the meter."
+    :shared_read(earlier, later, numbers, differ_in_kind) =>
+      describe_disagreement(earlier, later, numbers, differ_in_kind)
+    :other_use(bill, difference) => "The reads for {month_of(bill)} differ by "
+      + "{quantity(difference, account)}, but {quantity(bill.units, account)} were billed."
   }
+}
+
+fn describe_disagreement(
+  earlier: Bill,
+  later: Bill,
+  numbers: (Dial, Dial)?,
+  differ_in_kind: Bool,
+) -> Text {
+  what = if numbers is none {
+    "kind"
+  } else if differ_in_kind {
+    "number and kind"
+  } else {
+    "number"
+  }
+
+  var text =
+    "{month_of(earlier)} and {month_of(later)} disagree on the {what} of their shared read "
+  text += "on {date(earlier.to)}."
+  if numbers is some((closing, opening)) {
+    text += " One closes on {locale.number(closing)}, and the next opens on {locale.number(opening)}."
+  }
+
+  if differ_in_kind {
+    estimating = if earlier.is_estimated { earlier } else { later }
+    text += " {month_of(estimating)} calls it estimated, so it doesn't count as a reading."
+  }
+
+  text
 }
 
 fn describe_read(read: MissingRead, account: Account) -> Text {

@@ -3,7 +3,7 @@ import ./bills { Bill }
 import ./days { Day }
 import ./missing_reads { MissingRead, asked_for }
 import ./money { Money }
-import ./readings { Mark }
+import ./readings { Dial, Mark, Reading }
 import ./runs { Run }
 import ./statement { Line }
 
@@ -32,6 +32,10 @@ pub type LooseEnd =
   | missing_read(MissingRead)
   // An actual read should bring the billed use level with the meter, and didn't.
   | not_level(day: Day, billed: Int, used: Int)
+  // They disagree on the read that they share. `numbers` is none if it's only on its kind.
+  | shared_read(earlier: Bill, later: Bill, numbers: (Dial, Dial)?, differ_in_kind: Bool)
+  // The use on this bill isn't the difference between its reads.
+  | other_use(bill: Bill, difference: Int)
 
 pub fn find_loose_ends(
   lines: [Line],
@@ -53,6 +57,38 @@ pub fn find_loose_ends(
 
   if imbalance(lines) is some(end) { ends.push(end) }
   ends
+}
+
+// Where the bills' reads don't agree with each other, or with the use billed.
+pub fn find_mismatches(bills: [Bill], readings: [Reading]) -> List<LooseEnd> {
+  replacements = readings.filter(it => it.event == :new_meter).map(it => it.day)
+  var ends = List<LooseEnd>()
+  for i, bill in bills {
+    if i > 0 and disagreement(bills[i - 1], bill, replacements) is some(end) { ends.push(end) }
+    if other_use(bill, replacements) is some(end) { ends.push(end) }
+  }
+
+  ends
+}
+
+fn disagreement(earlier: Bill, later: Bill, replacements: [Day]) -> LooseEnd? {
+  if earlier.to != later.from { return none }
+  opening = try later.opening
+  differ_in_kind = opening.is_estimated != earlier.is_estimated
+  if not replacements.has(earlier.to)
+      and earlier.closing_dial is some(closing)
+      and opening.dial is some(dial)
+      and closing != dial {
+    return :shared_read(earlier, later, (closing, dial), differ_in_kind)
+  }
+
+  if differ_in_kind { :shared_read(earlier, later, none, true) } else { none }
+}
+
+fn other_use(bill: Bill, replacements: [Day]) -> LooseEnd? {
+  if replacements.any(day => bill.from <= day <= bill.to) { return none }
+  difference = (try bill.closing_dial) - (try bill.opening?.dial)
+  if difference < 0 or difference == bill.units { none } else { :other_use(bill, difference) }
 }
 
 // The first steps already ask for whatever hasn't been entered at all, but not for what a run

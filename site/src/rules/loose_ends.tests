@@ -1,4 +1,5 @@
 import messages
+import ./bills { Read }
 import ./advice { describe }
 import ./helpers { Drawn, Gap, Short, even_part, statement_of }
 import ./household { Account }
@@ -135,4 +136,33 @@ test "each trusted rollover after a reading of its meter is counted as a turn, o
   named =
     said.filter(it => it.contains("no turn was counted")).map(it => copy it.cut_text(" is ").0)
   expect named == ignored
+}
+
+fn printed(from: Day, to: Day, opening: Dial?, closing_dial: Dial?) -> Bill {
+  Bill {
+    from,
+    to,
+    units: 10,
+    charged: 1,
+    is_estimated: false,
+    opening: Read { dial: opening, is_estimated: false },
+    closing_dial,
+  }
+}
+
+test "numbers aren't compared across a replacement, even one that's set aside, but kinds are" {
+  earlier = printed(2, 4, 100, 111)
+  later = Bill { ..printed(4, 6, 112, 122), opening: Read { dial: 112, is_estimated: true } }
+  day = each(1..=5)
+  replacement = Reading { id: 1, day, dial: 0, event: :new_meter, is_trusted: each(true, false) }
+  shared = LooseEnd.shared_read(earlier, later, if day == 4 { none } else { (111, 112) }, true)
+  expect find_mismatches([earlier, later], [replacement])
+    == if 2 <= day <= 4 { [shared] } else { [:other_use(earlier, 11), shared] }
+}
+
+test "there's nothing to compare if a number fell or is missing, or the bills don't meet" {
+  bills = [
+    printed(0, 2, 100, 99), printed(2, 4, none, none), printed(4, 6, 5, 15), printed(7, 9, 20, 30),
+  ]
+  expect find_mismatches(bills, []) == []
 }

@@ -1,8 +1,9 @@
 // Says what could still change the total, with a way to mend each thing.
 import icons { Icon }
 import ../rules/advice { describe }
+import ../rules/bills { Bill }
 import ../rules/loose_ends { LooseEnd }
-import ../rules/wording { date }
+import ../rules/wording { date, month_of }
 import ../screens { Form }
 import ../state
 
@@ -19,7 +20,7 @@ pub view LooseEndList(except: LooseEnd? = none) {
         <li>
           <Icon name={icons.triangle_alert}/>
           <p>{describe(end, state.account)}</p>
-          if remedy(end) is some((label, form)) {
+          for j, (label, form) in remedies(end) key j {
             <button on.click={screens.open(form)}>{label}</button>
           }
         </li>
@@ -28,16 +29,21 @@ pub view LooseEndList(except: LooseEnd? = none) {
   </section>
 }
 
-fn remedy(end: LooseEnd) -> (Text, Form)? {
+fn remedies(end: LooseEnd) -> List<(Text, Form)> {
   match end {
-    :before_readings(from, _, _) => ("Add an earlier reading", :new_reading(from, :utility))
-    :after_readings(_, _, _) => ("Add a later reading", :new_reading(none, :household))
-    :changeover(before, after, _) => ("Enter the changeover", :changeover(before, after))
-    :uncounted_turn(_) => ("Add a reading in between", :new_reading(none, :household))
-    :no_rate(first, _) => ("Add an earlier rate", :new_rate(first.from))
-    :no_bill(from, to, _) => ("Add the missing bill", :new_bill(from, to, none))
-    :no_earlier_bill(first, _) => ("Add the bill that ends on {date(first.from)}", :new_bill(none, first.from, none))
-    :missing_read(read) => ("Add the utility's read", :new_reading(read.day, :utility))
-    :other_prices(_) | :not_level(_, _, _) => none
+    :before_readings(from, _, _) => [("Add an earlier reading", :new_reading(from, :utility))]
+    :after_readings(_, _, _) => [("Add a later reading", :new_reading(none, :household))]
+    :changeover(before, after, _) => [("Enter the changeover", :changeover(before, after))]
+    :uncounted_turn(_) => [("Add a reading in between", :new_reading(none, :household))]
+    :no_rate(first, _) => [("Add an earlier rate", :new_rate(first.from))]
+    :no_bill(from, to, _) => [("Add the missing bill", :new_bill(from, to, none))]
+    :no_earlier_bill(first, _) =>
+      [("Add the bill that ends on {date(first.from)}", :new_bill(none, first.from, none))]
+    :missing_read(read) => [("Add the utility's read", :new_reading(read.day, :utility))]
+    :shared_read(earlier, later, _, _) => [editing(earlier), editing(later)]
+    :other_use(bill, _) => [editing(bill)]
+    :other_prices(_) | :not_level(_, _, _) => []
   }
 }
+
+fn editing(bill: Bill) -> (Text, Form) { ("Edit {month_of(bill)}", :bill(bill)) }
