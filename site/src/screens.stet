@@ -16,8 +16,8 @@ pub table Screen | label: Str {
 
 // What a pasted list is of.
 pub table Listed | label: Str | noun: Str {
-  readings | "Readings" | "reading"
-  bills | "Bills" | "bill"
+  readings       | "Readings" | "reading"
+  bills          | "Bills"    | "bill"
 }
 
 pub type Form =
@@ -50,7 +50,9 @@ pub fn edit_bill_giving(day: Day) {
 
 pub fn add_reading() { open(:new_reading(none, :household)) }
 
-pub fn add_bill() { open(:new_bill(state.household.bills.all.last()?.to, none, none)) }
+pub fn add_bill() {
+  open(:new_bill(state.household.bills.all.last()?.to, none, none))
+}
 
 // The first rate has to reach back to the first bill.
 pub fn add_rate() {

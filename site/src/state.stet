@@ -31,12 +31,12 @@ pub live logbook = @household.all_readings()
 pub live review = questions.review(@logbook.all, @household.bills.all)
 pub live statement = Statement.of(@household.bills, @review.timeline, @household.rates)
 
-pub live missing_reads = find_missing_reads(
-  @statement.lines, @review.timeline, @logbook.all, @household.skipped_reads,
-)
+pub live missing_reads =
+  find_missing_reads(@statement.lines, @review.timeline, @logbook.all, @household.skipped_reads)
 
 pub live loose_ends = find_mismatches(@household.bills.all, @logbook.all)
   + find_loose_ends(@statement.lines, @review.timeline.marks, @missing_reads)
+
 pub live is_unreadable = @saved.is_unreadable
 pub live can_undo = @history.can_undo()
 pub live can_redo = @history.can_redo()
@@ -130,9 +130,7 @@ pub fn save_changeover(
   changeover: Changeover,
 ) {
   change_readings(it => {
-    if it.between(last_seen.day, first_seen.day) != opened {
-      fail mistake(changed_elsewhere)
-    }
+    if it.between(last_seen.day, first_seen.day) != opened { fail mistake(changed_elsewhere) }
 
     it.add_changeover(last_seen, first_seen, changeover)
   })

@@ -9,7 +9,9 @@ import ./wording { period }
 
 pub type Kind = actual | estimated
 
-pub fn kind_of(read: Read) -> Kind { if read.is_estimated { :estimated } else { :actual } }
+pub fn kind_of(read: Read) -> Kind {
+  if read.is_estimated { :estimated } else { :actual }
+}
 
 // Whatever was left blank is none.
 pub data BillEntry {
@@ -29,7 +31,9 @@ pub fn BillEntry.to_bill(self, today: Day) -> Bill {
     @kind == kind_of(result.closing()) and @opening_kind == result.opening.map(it => kind_of(it))
   }
 
-  claim if succeeds { result.opening?.dial == @opening and result.closing_dial == @closing }
+  claim if succeeds {
+    result.opening?.dial == @opening and result.closing_dial == @closing
+  }
 
   from = past_day(@start, "the start date", today)
   to = past_day(@end, "the end date", today)
@@ -61,9 +65,12 @@ fn use_billed(units: BilledUnits?, opening: Dial?, closing: Dial?) -> BilledUnit
   }
 
   if units is some(given) { return given }
-  (some(first), some(last)) = (opening, closing)
-    else fail mistake("Enter the use that was billed, or both reads.")
-  if last < first { fail mistake("The number fell, so enter the use that was billed.") }
+  (some(first), some(last)) =
+    (opening, closing) else fail mistake("Enter the use that was billed, or both reads.")
+  if last < first {
+    fail mistake("The number fell, so enter the use that was billed.")
+  }
+
   last - first
 }
 

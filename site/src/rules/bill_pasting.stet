@@ -25,6 +25,12 @@ pub fn parse_bills(text: Str, is_month_first: Bool, today: Day) -> List<PastedBi
 
 // Skips any that's the same in every part as one that's there already.
 pub fn with_pasted(bills: Bills, pasted: [PastedBill]) -> Bills {
+  claim if succeeds {
+    every bill: Bill {
+      result.all.has(bill) == (bills.all.has(bill) or any it in pasted { it.bill == bill })
+    }
+  }
+
   var all = copy bills
   for each in pasted {
     if all.all.has(each.bill) { continue }

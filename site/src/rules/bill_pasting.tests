@@ -1,7 +1,6 @@
 import messages
 import ./bills { Read }
 import ./days { date_of, on }
-import ./entries { Mistake }
 
 with Intl = messages.English {}
 

@@ -20,8 +20,7 @@ pub data Bill {
   is_estimated: Bool,
   opening: Read? = none,
   closing_dial: Dial? = none,
-}
-  where from < to
+} where from < to
 
 pub fn Bill.closing(self) -> Read { Read { dial: @closing_dial, is_estimated: @is_estimated } }
 

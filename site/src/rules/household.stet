@@ -1,11 +1,15 @@
 // Everything that the owner enters. It's saved as one value, so Undo and backups cover all of it.
 import json { Json }
+import ./bill_pasting { PastedBill, with_pasted }
 import ./bills { Bill, Bills }
 import ./days { Day }
 import ./logbook { Logbook }
-import ./printed_reads { Standing, gives_read_on, printed_readings, standing_of }
+import ./printed_reads {
+  Standing, counts, gives_read_on, has_utility_read, is_actual_read, is_called_estimated,
+  printed_readings, standing_of,
+}
 import ./rates { Rate, Rates }
-import ./readings { Reading }
+import ./readings { Dial, Reading, printed_id }
 
 pub table Unit | symbol: Str | label: Str {
   kwh          | "kWh"       | "Kilowatt-hours (kWh)"
@@ -52,11 +56,43 @@ pub fn Household.empty() -> Household {
 }
 
 pub fn Household.all_readings(self) -> Logbook {
+  // Each one that's shown as printed has the date and number of an actual read on one of these
+  // bills, and none of them calls that day's read estimated.
+  claim every it in result.all {
+    if it.is_printed() {
+      is_actual_read(it.day, it.dial, @bills.all) and not is_called_estimated(it.day, @bills.all)
+    }
+  }
+
+  // It has the earlier bill's number, no entry stands for it, and it's the only one on its day.
+  claim every it in result.all {
+    if it.is_printed() {
+      counts(it.day, it.dial, @bills.all)
+        and not has_utility_read(@readings.all, it.day, it.dial)
+        and it.id == printed_id(it.day)
+    }
+  }
+
+  // No read that counts is left out, unless an entry stands for it.
+  claim every day: Day {
+    every dial: Dial {
+      if counts(day, dial, @bills.all) {
+        has_utility_read(@readings.all, day, dial) or has_utility_read(result.all, day, dial)
+      }
+    }
+  }
+
+  // The rest are the owner's entries, whatever the bills say.
+  claim result.all.filter(it => not it.is_printed())
+    == @readings.all.filter(it => not it.is_printed())
+
   @readings.with_printed(printed_readings(@bills, @readings.all, @standings))
 }
 
 // Changes readings of either sort. Of a printed read, only its trust and marks are kept.
 pub fn Household.change_readings<E>(edit self, change: fn(edit Logbook) fails E) fails E {
+  claim identical(self, Household { ..old self, readings: @readings, standings: @standings })
+
   var logbook = @all_readings()
   change(edit logbook)
   @readings = logbook.with_printed([])
@@ -72,12 +108,18 @@ fn Household.set_standing(edit self, day: Day, standing: Standing) {
 }
 
 pub fn Household.delete_bill(edit self, from: Day) {
+  // No reading that the owner entered changes.
+  claim identical(self, Household { ..old self, bills: @bills, standings: @standings })
+
   @bills.remove(from)
   @standings.retain((day, _) => @bills.all.any(bill => gives_read_on(day, bill)))
 }
 
 // Each of the bill's reads keeps its trust and marks, even if its number or its date changes.
 pub fn Household.save_bill(edit self, bill: Bill, replacing: Bill?) {
+  // No reading that the owner entered changes.
+  claim identical(self, Household { ..old self, bills: @bills, standings: @standings })
+
   was = replacing else return @bills.add(bill)
   opening = @carried(was, was.from, bill.from)
   closing = @carried(was, was.to, bill.to)
@@ -85,6 +127,14 @@ pub fn Household.save_bill(edit self, bill: Bill, replacing: Bill?) {
   @bills.add(bill)
   @attach(opening, bill, bill.from)
   @attach(closing, bill, bill.to)
+}
+
+pub fn Household.paste_bills(edit self, pasted: [PastedBill]) {
+  // No reading that the owner entered changes, and a refusal changes nothing at all.
+  claim identical(self, Household { ..old self, bills: @bills })
+  claim if fails { identical(self, old self) }
+
+  @bills = with_pasted(@bills, pasted)
 }
 
 // What goes with a bill's read, when an edit takes it from one day to the same day or another.

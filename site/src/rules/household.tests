@@ -2,7 +2,7 @@
 import ./bills { Read }
 import ./days { on }
 import ./helpers { Drawn, Gap, Rise, bill, even_part, reading, statement_of }
-import ./readings { Event, printed_id }
+import ./readings { Event }
 
 fn actual(from: Str, to: Str, opening: Int, closing: Int) -> Bill {
   Bill {

@@ -29,6 +29,32 @@ pub fn Standing.joined_by(self, other: Standing) -> Standing {
   }
 }
 
+// The claims about these reads go by the next four functions, which share no code with the rest.
+pub spec fn is_called_estimated(day: Day, bills: [Bill]) -> Bool {
+  any bill in bills {
+    (bill.to == day and bill.is_estimated)
+      or (bill.from == day and bill.opening?.is_estimated == true)
+  }
+}
+
+pub spec fn is_actual_read(day: Day, dial: Dial, bills: [Bill]) -> Bool {
+  any bill in bills {
+    (bill.to == day and bill.closing_dial == dial and not bill.is_estimated)
+      or (bill.from == day and bill.opening == Read { dial, is_estimated: false })
+  }
+}
+
+// No bill calls it estimated, and it has the earlier bill's number if there is one.
+pub spec fn counts(day: Day, dial: Dial, bills: [Bill]) -> Bool {
+  is_actual_read(day, dial, bills) and not is_called_estimated(day, bills) and every bill in bills {
+    bill.to != day or bill.closing_dial is none or bill.closing_dial == dial
+  }
+}
+
+pub spec fn has_utility_read(readings: [Reading], day: Day, dial: Dial) -> Bool {
+  any it in readings { it.day == day and it.dial == dial and it.reader == :utility }
+}
+
 fn read_on(day: Day, bill: Bill) -> Read? {
   if day == bill.to { return bill.closing() }
   if day == bill.from { bill.opening } else { none }
@@ -51,6 +77,22 @@ pub fn printed_readings(
   entered: [Reading],
   standings: Map<Day, Standing>,
 ) -> List<Reading> {
+  claim every i in 1..result.size { result[i - 1].id < result[i].id }
+  claim every it in result {
+    it.id == printed_id(it.day)
+      and it.reader == :utility
+      and counts(it.day, it.dial, bills.all)
+      and not has_utility_read(entered, it.day, it.dial)
+  }
+
+  claim every day: Day {
+    every dial: Dial {
+      if counts(day, dial, bills.all) {
+        has_utility_read(entered, day, dial) or has_utility_read(result, day, dial)
+      }
+    }
+  }
+
   read_days(bills).filter_map(day => {
     dial = try read_on(day, try bill_giving(day, bills))?.dial
     if entered.any(it => it.day == day and it.dial == dial and it.reader == :utility) {
@@ -72,8 +114,16 @@ pub fn printed_readings(
 
 // Each day that a bill starts or ends on, once.
 fn read_days(bills: Bills) -> List<Day> {
+  claim every later in 0..result.size {
+    every earlier in 0..later { result[earlier] < result[later] }
+  }
+
+  claim every bill in bills.all { result.has(bill.from) and result.has(bill.to) }
+
   var days = List<Day>()
-  for bill in bills.all {
+  for at, bill in bills.all {
+    invariant if at == 0 { days.is_empty() } else { days.last() == bills.all[at - 1].to }
+
     if days.last() != bill.from { days.push(bill.from) }
     days.push(bill.to)
   }

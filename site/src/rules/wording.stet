@@ -54,7 +54,10 @@ pub fn what_is_missing(run: Run, no_rate: Str) -> Text {
   var reasons = List<Text>()
   if run.lacks_rate { reasons.push(no_rate) }
   if run.lacks_bill { reasons.push("a bill is missing") }
-  if run.lacks_start { reasons.push("the first bill opens on an estimate, so earlier bills are missing") }
+  if run.lacks_start {
+    reasons.push("the first bill opens on an estimate, so earlier bills are missing")
+  }
+
   reasons.join(", and ")
 }
 

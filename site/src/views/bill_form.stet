@@ -22,6 +22,7 @@ pub view BillForm(saved: Bill?, from: Day?, to: Day?, opening: Read?) {
     units: saved?.units,
     charged: saved?.charged,
   }
+
   var problem = ""
 
   fn save(adds_another: Bool) {
@@ -63,8 +64,12 @@ pub view BillForm(saved: Bill?, from: Day?, to: Day?, opening: Read?) {
       }
     }
     <div class="fields">
-      <label>"Start date" <input type="date" autofocus={from is none} value={edit @entry.start}/></label>
-      <label>"End date" <input type="date" autofocus={from is not none} value={edit @entry.end}/></label>
+      <label>
+        "Start date" <input type="date" autofocus={from is none} value={edit @entry.start}/>
+      </label>
+      <label>
+        "End date" <input type="date" autofocus={from is not none} value={edit @entry.end}/>
+      </label>
     </div>
     <p class="hint">
       if @entry.start is some(first) and @entry.end is some(last) and first < last {

@@ -25,7 +25,11 @@ pub view BillTable() {
   <section class="panel" id="bills">
     <header>
       <h2>"Bills"</h2>
-      <button class="ghost" aria-label="Paste a list of bills" on.click={screens.open(:pasted(:bills))}>
+      <button
+        class="ghost"
+        aria-label="Paste a list of bills"
+        on.click={screens.open(:pasted(:bills))}
+      >
         "Paste a list"
       </button>
       <button on.click={screens.add_bill()}><Icon name={icons.plus}/>"Add a bill"</button>

@@ -37,8 +37,9 @@ fn remedies(end: LooseEnd) -> List<(Text, Form)> {
     :uncounted_turn(_) => [("Add a reading in between", :new_reading(none, :household))]
     :no_rate(first, _) => [("Add an earlier rate", :new_rate(first.from))]
     :no_bill(from, to, _) => [("Add the missing bill", :new_bill(from, to, none))]
-    :no_earlier_bill(first, _) =>
-      [("Add the bill that ends on {date(first.from)}", :new_bill(none, first.from, none))]
+    :no_earlier_bill(first, _) => [
+      ("Add the bill that ends on {date(first.from)}", :new_bill(none, first.from, none)),
+    ]
     :missing_read(read) => [("Add the utility's read", :new_reading(read.day, :utility))]
     :shared_read(earlier, later, _, _) => [editing(earlier), editing(later)]
     :other_use(bill, _) => [editing(bill)]

@@ -12,8 +12,20 @@ pub view OpenForm() {
 
   match open {
     :new_reading(day, reader) => <ReadingForm key="new" saved={none} day={day} reader={reader}/>
-    :new_bill(from, to, opening) => <BillForm key={from else -1} saved={none} from={from} to={to} opening={opening}/>
-    :bill(bill) => <BillForm key={bill.from} saved={bill} from={bill.from} to={bill.to} opening={bill.opening}/>
+    :new_bill(from, to, opening) => <BillForm
+      key={from else -1}
+      saved={none}
+      from={from}
+      to={to}
+      opening={opening}
+    />
+    :bill(bill) => <BillForm
+      key={bill.from}
+      saved={bill}
+      from={bill.from}
+      to={bill.to}
+      opening={bill.opening}
+    />
     :new_rate(from) => {
       rates = state.household.rates.all
       <RateForm

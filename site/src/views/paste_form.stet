@@ -1,6 +1,6 @@
 import locale
 import widgets/toasts
-import ../rules/bill_pasting { parse_bills, with_pasted }
+import ../rules/bill_pasting { parse_bills }
 import ../rules/entries { mistake }
 import ../rules/pasting { parse_readings }
 import ../screens { Listed }
@@ -9,7 +9,7 @@ import ./form_dialog { FormDialog }
 
 table sample(listed: Listed) -> Str {
   :readings => "2026-01-11  99561\n2026-02-08  00418  In the rain"
-  :bills => "2026-01-01, 2026-01-31, 1000 A, 1350 A, 350, 55.00\n2026-01-31, 2026-03-02, 1350 A, 1450 E, , 10.00"
+  :bills    => "2026-01-01, 2026-01-31, 1000 A, 1350 A, 350, 55.00\n2026-01-31, 2026-03-02, 1350 A, 1450 E, , 10.00"
 }
 
 // Each of these returns how many it found, and how many of those were new.
@@ -25,7 +25,7 @@ fn paste_bills(text: Str) -> (Int, Int) {
   pasted = parse_bills(text, locale.is_month_first(), screens.today())
   if pasted.is_empty() { fail mistake("Paste or type at least one bill.") }
   before = state.household.bills.all.size
-  state.change(it => it.bills = with_pasted(it.bills, pasted))
+  state.change(it => it.paste_bills(pasted))
   (pasted.size, state.household.bills.all.size - before)
 }
 

@@ -38,9 +38,7 @@ view Asking(question: Question) {
   <Evidence question={question}/>
   <p class="explanation">{advice.explanation(question, state.account)}</p>
   <div class="answers">
-    <button class="primary" on.click={take_suggestion(question)}>
-      {advice.answer(question)}
-    </button>
+    <button class="primary" on.click={take_suggestion(question)}>{advice.answer(question)}</button>
     if not question.is_conflict() {
       <button on.click={state.dismiss(question)}>"It's right as it is"</button>
     }

@@ -32,9 +32,7 @@ pub view ReadingTable() {
     column("trust", "Trust", has_data: false),
     data_table.actions_column("Edit"),
   ]
-  live rows = state.logbook.by_date()
-    .reversed()
-    .map(it => Row { id: it.id, date: date_of(it.day) })
+  live rows = state.logbook.by_date().reversed().map(it => Row { id: it.id, date: date_of(it.day) })
   live table = data_table.table(@rows, row => "{row.id}", @columns, default_sort: "-date")
   live steps = steps_of(state.logbook.all)
 
@@ -71,7 +69,11 @@ view Cell(reading: Reading, field: Str) {
   name = "{locale.number(reading.dial)} on {date(reading.day)}"
   reader = if reading.is_printed() {
     printed_on_the_bill
-  } else if reading.reader == :utility { "Utility" } else { "You" }
+  } else if reading.reader == :utility {
+    "Utility"
+  } else {
+    "You"
+  }
 
   match field {
     "date" => <span class="titled">
