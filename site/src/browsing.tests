@@ -116,7 +116,7 @@ pub fn choose(tab: BrowserTab, item: Str) {
 pub fn paste_bills(tab: BrowserTab, lines: [Text]) {
   tab.click("Readings & bills")
   tab.click(css("#bills button", text: "Paste a list"))
-  tab.type(css("textarea"), lines.join("\n"))
+  tab.paste(css("textarea"), lines.join("\n"))
   tab.click("Save")
 }
 

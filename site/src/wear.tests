@@ -1,9 +1,11 @@
 // The page under rough use, on a phone, and with many years of records.
 import json
 import test_tabs { css, open_tab, role }
-import ./browsing { headline, open_checked_example, open_empty, question, totals }
+import ./browsing {
+  headline, open_checked_example, open_empty, open_with, paste_bills, question, totals,
+}
 import ./rules/bills { Bill }
-import ./rules/days { on }
+import ./rules/days { date_of, on }
 import ./rules/helpers { tiered }
 import ./rules/household { Household }
 import ./rules/readings { Reading }
@@ -70,4 +72,21 @@ test "ten years of weekly readings add up" {
   expect totals(tab) == ["$1,200.00", "for 12,000 kWh", "$6,000.00", "for 36,000 kWh"]
   tab.click("Readings & bills")
   expect question(tab) == "Your readings agree" and tab.count(css(".dot")) == 521
+}
+
+// Every other bill guesses 100 kWh of 300, and the next one catches up.
+test "ten years of bills can be pasted at once" {
+  set_time_limit(120s)
+  tab = open_with([], [], rate_from: "2016-01-01")
+  lines = List.filled_by(60, pair => {
+    (day, dial) = (on("2016-01-01") + 60 * pair, 600 * pair)
+    [
+      "{date_of(day)}, {date_of(day + 30)}, {dial} A, {dial + 100} E, , 10.00",
+      "{date_of(day + 30)}, {date_of(day + 60)}, {dial + 100} E, {dial + 600} A, , 130.00",
+    ]
+  })
+
+  paste_bills(tab, lines.flat_map(pair => pair).reversed())
+  expect totals(tab) == ["$8,400.00", "for 36,000 kWh", "$3,600.00", "for 36,000 kWh"]
+  expect question(tab) == "Your readings agree" and tab.count(css(".dot")) == 61
 }
