@@ -26,6 +26,8 @@ pub fn Bill.closing(self) -> Read { Read { dial: @closing_dial, is_estimated: @i
 
 pub fn Bill.opens_on_estimate(self) -> Bool { @opening is some(read) and read.is_estimated }
 
+pub fn Bill.is_settled(self, up_to: Day?) -> Bool { up_to is some(day) and @to <= day }
+
 pub fn Bill.days(self) -> Int { @to - @from }
 
 pub fn Bill.middle(self) -> Day { @from + @days() / 2 }

@@ -102,6 +102,7 @@ pub fn has_own_entries(household: Household) -> Bool {
   as_entered(household) != as_entered(plain)
     or (household.account, household.bills, household.rates)
       != (plain.account, plain.bills, plain.rates)
+    or household.settled_up_to != plain.settled_up_to
 }
 
 // The readings, less whatever an answer can change.

@@ -3,6 +3,7 @@ import json { Json }
 import ./bill_pasting { PastedBill, with_pasted }
 import ./bills { Bill, Bills }
 import ./days { Day }
+import ./entries { mistake }
 import ./logbook { Logbook }
 import ./printed_reads {
   Standing, counts, gives_read_on, has_utility_read, is_actual_read, is_called_estimated,
@@ -47,6 +48,8 @@ pub data Household {
   skipped_reads: List<Day> = [],
   // The trust and marks of the reads on the bills, by day, where they aren't as they started.
   standings: Map<Day, Standing> = Map(),
+  // A bill that ends on or before this day is settled.
+  settled_up_to: Day? = none,
 }
 
 pub Household is Json { is_saved = true }
@@ -155,6 +158,17 @@ pub fn Household.skip_read(edit self, day: Day) {
   }
 
   if not @skipped_reads.has(day) { @skipped_reads.push(day) }
+}
+
+// A blank date clears it.
+pub fn Household.settle_up_to(edit self, day: Day?, today: Day) {
+  // No bill, reading or rate changes. A date after today is refused, and the old one stays.
+  claim fails == (day is some(last) and last > today)
+  claim if fails { identical(self, old self) }
+  claim if succeeds { identical(self, Household { ..old self, settled_up_to: day }) }
+
+  if day is some(last) and last > today { fail mistake("Choose a date that's no later than today.") }
+  @settled_up_to = day
 }
 
 // A record as it was when a form opened it.

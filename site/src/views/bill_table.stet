@@ -8,6 +8,7 @@ import ../rules/days { date_of }
 import ../rules/wording { money, month_of, period, quantity }
 import ../screens
 import ../state
+import ./settled_form { SettledForm }
 
 data Row { start: time.Date, bill: Bill }
 Row is fields.Fields
@@ -34,6 +35,7 @@ pub view BillTable() {
       </button>
       <button on.click={screens.add_bill()}><Icon name={icons.plus}/>"Add a bill"</button>
     </header>
+    <SettledForm/>
     <data_table.Table
       table={@table}
       label="Bills"
@@ -48,7 +50,11 @@ pub view BillTable() {
 view Cell(bill: Bill, field: Str) {
   match field {
     "start" => <span class="titled">
-      {month_of(bill)}<small>{period(bill.from, bill.to)}</small>
+      <span>
+        {month_of(bill)}
+        if bill.is_settled(state.household.settled_up_to) { " " <span class="badge">"Settled"</span> }
+      </span>
+      <small>{period(bill.from, bill.to)}</small>
     </span>
     "bill.units" => <span class="titled figures">
       {quantity(bill.units, state.account)}
