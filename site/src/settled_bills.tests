@@ -1,7 +1,10 @@
 // Bills that the owner has already settled with the utility.
+import csv
 import test_tabs { BrowserTab, css, open_tab }
 import time
-import ./browsing { cells, open_with, paste_bills }
+import ./browsing {
+  add_reading, cells, choose, headline, loose_ends, open_backup, open_with, paste_bills, totals,
+}
 
 with test_tabs
 
@@ -77,7 +80,7 @@ test "a date after today is refused, and the old one stays" {
   settle(tab, "2026-05-01")
   today = time.date(Clock.now())
   (date, refusal) = each(
-    ("{today.plus_days(1) else today}", "Choose a date that's no later than today."),
+    ("{time.date(Clock.now() + 24h)}", "Choose a date that's no later than today."),
     ("1926-05-01", "Check the year in the date."),
   )
   settle(tab, date)
@@ -110,4 +113,164 @@ test "a date that's set on the example is enough to be asked about" {
   settle(tab, "2026-07-07")
   tab.click("Start with my own bills")
   expect tab.is_visible("Replace what you've entered?")
+}
+
+fn under_headline(tab: BrowserTab) -> List<Text> { tab.texts(css(".verdict h2 ~ .settled")) }
+
+fn opening(tab: BrowserTab) -> List<Text> {
+  tab.click("Letter")
+  tab.texts(css(".letter .opening"))
+}
+
+fn asks_for(tab: BrowserTab, credit: Str) -> Bool {
+  opening(tab)[1].contains("credit my account with the difference of {credit}, ")
+}
+
+fn used(tab: BrowserTab) -> Text {
+  tab.click("Fair total")
+  cells(tab, "months", 4).join(" ")
+}
+
+fn spreadsheet(tab: BrowserTab) -> List<Text> {
+  tab.click("Letter")
+  tab.click("Download a spreadsheet")
+  csv.rows(tab.downloads()[0].text(), ',')[1..].map(row => row.join(" "))
+}
+
+fn change_bill(tab: BrowserTab, period: Str, field: Str, text: Str) {
+  tab.click("Readings & bills")
+  tab.click("Edit the bill for {period}, 2026")
+  tab.type(field, text)
+  tab.click("Save")
+}
+
+fn expect_nothing_settled(tab: BrowserTab) {
+  expect asks_for(tab, "$300.00") and not tab.screen().contains("settled")
+}
+
+test "settled bills are left out of the headline, the months, the letter and the spreadsheet" {
+  tab = open_pasted(seven)
+  expect_nothing_settled(tab)
+  settle(tab, each("2026-05-01", "2026-05-30"))
+  expect headline(tab) == "You were overcharged $160.00"
+  expect under_headline(tab) == ["4 earlier bills are settled"]
+  expect tab.texts(css(".verdict .eyebrow")) == ["3 bills, May 1 – Jul 30, 2026"]
+  expect totals(tab) == ["$250.00", "for 900 kWh", "$90.00", "for 900 kWh"]
+  expect used(tab) == "300 300 300" and loose_ends(tab) == []
+  expect tab.texts(css("#months tbody button")) == ["May 2026", "June 2026", "July 2026"]
+  expect tab.count(css("#tiers .pair")) == 3
+  expect spreadsheet(tab) == [
+    "2026-05-01 2026-05-31 yes 100 300 10.00 30.00 20.00 Readings",
+    "2026-05-31 2026-06-30 yes 100 300 10.00 30.00 20.00 Readings",
+    "2026-06-30 2026-07-30 no 700 300 230.00 30.00 -200.00 Readings",
+  ]
+  expect tab.texts(css(".letter h2"))[0].ends_with("correction of bills for May 1 – Jul 30, 2026")
+  expect opening(tab)[0]
+    == "I have checked 3 bills against the meter readings below. Of those bills, 2 were estimated. "
+      + "This letter leaves out the bills up to May 1, 2026, which are settled."
+  expect asks_for(tab, "$160.00") and cells(tab, "letter-months", 3) == ["300", "300", "300"]
+  tab.click("Undo")
+  expect_nothing_settled(tab)
+}
+
+test "nothing speaks of settled bills until one ends on or before the date" {
+  tab = open_pasted(seven)
+  settle(tab, "2026-01-30")
+  expect_nothing_settled(tab)
+  settle(tab, "2026-01-31")
+  expect under_headline(tab) == ["1 earlier bill is settled"]
+  expect totals(tab) == ["$475.00", "for 1,750 kWh", "$175.00", "for 1,750 kWh"]
+}
+
+test "a settled bill's reads still count, and the letter lists every reading" {
+  tab = open_pasted(seven)
+  settle(tab, "2026-05-01")
+  change_bill(tab, "May 1 – May 31", "Opening read", "")
+  add_reading(tab, "2026-05-31", "2600")
+  expect cells(tab, "readings", 1).has("May 1, 2026 Printed on the bill")
+  expect used(tab) == "400 250 250" and asks_for(tab, "$120.00")
+  expect tab.texts(css("#letter-readings tbody tr")) == [
+    "Jan 1, 2026 1,000 Utility Printed on the bill",
+    "Jan 31, 2026 1,350 Utility Printed on the bill",
+    "May 1, 2026 2,200 Utility Printed on the bill",
+    "May 31, 2026 2,600 Customer",
+    "Jul 30, 2026 3,100 Utility Printed on the bill",
+  ]
+}
+
+test "a settled bill can be edited, and its charge counts only once the date is cleared" {
+  tab = open_pasted(seven)
+  settle(tab, "2026-05-01")
+  change_bill(tab, "Jan 1 – Jan 31", "Amount charged", "75.00")
+  expect loose_ends(tab) == [] and asks_for(tab, "$160.00")
+  tab.click("Readings & bills")
+  tab.click("Clear date")
+  expect asks_for(tab, "$320.00")
+  expect loose_ends(tab).map(it => copy it.cut_text(". ").0)
+    == ["At your rates, the 350 kWh billed for January 2026 would cost $55.00, not $75.00"]
+}
+
+test "a settled bill's use isn't compared with its reads" {
+  tab = open_pasted(seven)
+  change_bill(tab, "Jan 1 – Jan 31", "Use billed (kWh)", "351")
+  expect loose_ends(tab)
+    .has("The reads for January 2026 differ by 350 kWh, but 351 kWh were billed.")
+  settle(tab, "2026-05-01")
+  expect loose_ends(tab) == []
+}
+
+test "with every bill settled there's no total, letter or spreadsheet, until the next bill" {
+  tab = open_pasted(seven)
+  settle(tab, "2026-07-30")
+  expect headline(tab) == "All your bills are settled" and totals(tab) == []
+  expect under_headline(tab) == ["7 earlier bills are settled"]
+  expect loose_ends(tab) == [] and tab.count(css("#months, #tiers")) == 0
+  expect tab.texts(css(".first-steps footer span")) == ["4 so far", "1 so far"]
+  expect opening(tab) == [] and not tab.is_visible("Download a spreadsheet")
+  expect tab.is_visible("There's no letter to send until you add a bill that isn't settled.")
+  paste_bills(tab, ["2026-07-30, 2026-08-29, 3100 A, 3400 A, 300, 30.00"])
+  expect headline(tab) == "Your bills add up"
+  expect under_headline(tab) == ["7 earlier bills are settled"]
+}
+
+test "settled bills aren't among those that couldn't be checked" {
+  tab = open_pasted(seven)
+  tab.click("Rates")
+  tab.click("Edit the rate from Jan 1, 2026")
+  tab.type(css("dialog input[type=date]"), "2026-05-01")
+  tab.click("Save")
+  expect tab.is_visible("4 of your 7 bills couldn't be checked")
+  settle(tab, "2026-05-01")
+  expect loose_ends(tab) == [] and not tab.screen().contains("couldn't be checked")
+  expect asks_for(tab, "$160.00") and not tab.screen().contains("could not check")
+}
+
+test "the date outlasts a refused one and a reload, and goes into a backup" {
+  tab = open_pasted(seven)
+  settle(tab, "2026-05-01")
+  settle(tab, "{time.date(Clock.now() + 24h)}")
+  tab.reload()
+  choose(tab, "Save a backup")
+  other = open_tab("/", browser: "laptop")
+  open_backup(other, tab.downloads()[0].text())
+  for each in [tab, other] {
+    expect settled_up_to(each) == "2026-05-01" and asks_for(each, "$160.00")
+  }
+}
+
+test "records and backups from before there was such a date open with it blank" {
+  tab = open_pasted(seven)
+  older = tab.stored(:local, "household") else ""
+  expect not older.contains("settled")
+  settle(tab, "2026-05-01")
+  if each(true, false) {
+    open_backup(tab, older)
+    tab.click("Replace")
+  } else {
+    tab.store(:local, "household", older)
+    tab.reload()
+  }
+
+  expect settled_up_to(tab) == ""
+  expect_nothing_settled(tab)
 }

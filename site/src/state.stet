@@ -14,7 +14,7 @@ import ./rules/missing_reads { find_missing_reads }
 import ./rules/questions { Fix, Question, fixed }
 import ./rules/rates { Rate }
 import ./rules/readings { Mark, Reading }
-import ./rules/statement { Statement }
+import ./rules/settling { remaining_bills, remaining_statement, settled_bills }
 import ./rules/wording { date }
 
 var history = undo.History<Household>.new(max_steps: 200)
@@ -29,12 +29,14 @@ pub live household = @saved.value
 pub live account = @household.account
 pub live logbook = @household.all_readings()
 pub live review = questions.review(@logbook.all, @household.bills.all)
-pub live statement = Statement.of(@household.bills, @review.timeline, @household.rates)
+pub live statement = remaining_statement(@household, @review.timeline)
+pub live settled_count = settled_bills(@household).size
+pub live is_all_settled = @settled_count > 0 and @statement.lines.is_empty()
 
 pub live missing_reads =
   find_missing_reads(@statement.lines, @review.timeline, @logbook.all, @household.skipped_reads)
 
-pub live loose_ends = find_mismatches(@household.bills.all, @logbook.all)
+pub live loose_ends = find_mismatches(remaining_bills(@household).all, @logbook.all)
   + find_loose_ends(@statement.lines, @review.timeline.marks, @missing_reads)
 
 pub live is_unreadable = @saved.is_unreadable

@@ -63,3 +63,7 @@ pub fn Bills.remove(edit self, from: Day) {
 
   if @all.find_where(bill => bill.from == from) is some(at) { _ = @all.remove(at) }
 }
+
+pub fn Bills.without_settled(self, up_to: Day?) -> Bills {
+  Bills { all: @all.filter(bill => not bill.is_settled(up_to)) }
+}

@@ -6,6 +6,7 @@ import ./household { Account, Household }
 import ./logbook { Logbook }
 import ./missing_reads { MissingRead }
 import ./readings { Event, Reading, counted_events, trusted_marks }
+import ./settling { settled_bills }
 import ./statement { Line, Statement }
 import ./wording {
   change, date, money, month_of, period, printed_on_the_bill, quantity, what_is_missing,
@@ -45,7 +46,7 @@ pub fn write_letter(
     date: date(today),
     recipient: "Billing Department, {or_blank(account.utility, "your utility")}",
     subject: "Account {or_blank(account.number, "number")}: correction of bills for {dates}",
-    opening: [background(lines, coverage), request(statement, account)],
+    opening: [background(lines, coverage) + leaves_out_settled(household), request(statement, account)],
     months: months(statement, account),
     notes: [method]
       + left_as_sent(statement, coverage)
@@ -99,6 +100,12 @@ fn background(lines: [Line], coverage: Coverage) -> Text {
   if estimated == 0 { return checked }
   if lines.size == 1 { return "{checked} It was estimated." }
   "{checked} Of {whole}, {estimated.with_noun("was", "were")} estimated."
+}
+
+// A sentence to add, with its leading space. It's empty unless some bill is settled.
+fn leaves_out_settled(household: Household) -> Text {
+  last = settled_bills(household).last() else return ""
+  " This letter leaves out the bills up to {date(last.to)}, which are settled."
 }
 
 fn request(statement: Statement, account: Account) -> Text {

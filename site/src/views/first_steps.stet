@@ -4,8 +4,7 @@ import ../screens
 import ../state
 
 pub view FirstSteps() {
-  household = state.household
-  (readings, bills, rates) = (state.review.timeline.marks, household.bills.all, household.rates.all)
+  (readings, rates) = (state.review.timeline.marks, state.household.rates.all)
 
   <ol class="first-steps" aria-label="First steps">
     <Step
@@ -19,7 +18,7 @@ pub view FirstSteps() {
     </Step>
     <Step
       title="The bills"
-      count={bills.size}
+      count={state.statement.lines.size}
       needed={1}
       button="Add a bill"
       on.add={screens.add_bill()}

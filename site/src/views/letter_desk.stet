@@ -22,8 +22,12 @@ pub view LetterDesk() {
 
   if not state.statement.has_result() {
     <p class="alert">
-      "The letter needs at least one bill that can be corrected. That takes readings and a rate, "
-      "and an actual bill also needs a rate and a bill for every day since the previous one."
+      if state.is_all_settled {
+        "There's no letter to send until you add a bill that isn't settled."
+      } else {
+        "The letter needs at least one bill that can be corrected. That takes readings and a rate, "
+        "and an actual bill also needs a rate and a bill for every day since the previous one."
+      }
     </p>
     <LooseEndList/>
     <FirstSteps/>

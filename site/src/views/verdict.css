@@ -11,6 +11,7 @@
 h2 { font-size: clamp(1.7rem, 3.3vw, 2.6rem); font-weight: 400; line-height: 1.15; }
 h2 strong { color: var(--lamp); font-weight: 700; }
 .shortfall { font-size: 1.05rem; font-weight: 600; }
+.settled { color: var(--mist); }
 .pitch { max-width: 36rem; color: var(--mist); font-size: 1.05rem; }
 .preview { color: var(--lamp); font-size: 0.85rem; }
 .preview button { color: inherit; font: inherit; }

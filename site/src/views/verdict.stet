@@ -7,7 +7,14 @@ import ./harbor { Harbor }
 pub view Verdict() {
   <section class="verdict" aria-label="Result">
     <div class="words" aria-live="polite">
-      if state.statement.has_result() { <Result/> } else { <Welcome/> }
+      if state.statement.has_result() {
+        <Result/>
+      } else if state.is_all_settled {
+        <h2>"All your bills are settled"</h2>
+        <SettledCount/>
+      } else {
+        <Welcome/>
+      }
     </div>
     <Harbor/>
   </section>
@@ -35,6 +42,7 @@ view Result() {
     }
   </h2>
   if correction != 0 and unchecked > 0 { <p class="shortfall">{shortfall}</p> }
+  <SettledCount/>
   <dl>
     <div>
       <dt>"Billed"</dt>
@@ -60,6 +68,14 @@ view Result() {
   }
 }
 
+view SettledCount() {
+  if state.settled_count == 0 { return }
+
+  <p class="settled">
+    "{state.settled_count.with_noun("earlier bill is", "earlier bills are")} settled"
+  </p>
+}
+
 fn show_loose_ends() {
   screens.show(:overview)
   await next_draw()
@@ -69,6 +85,7 @@ fn show_loose_ends() {
 view Welcome() {
   <p class="eyebrow">"When the utility guesses, check its math"</p>
   <h2>"What should your bills have been?"</h2>
+  <SettledCount/>
   <p class="pitch">
     "A catch-up bill crams months of use into the priciest tier, at the newest prices. "
     "Your own readings can put it back where it belongs."
