@@ -3,7 +3,8 @@ import csv
 import test_tabs { BrowserTab, css, open_tab }
 import time
 import ./browsing {
-  add_reading, cells, choose, headline, loose_ends, open_backup, open_with, paste_bills, totals,
+  add_reading, cells, choose, delete, headline, loose_ends, open_backup, open_with, paste_bills,
+  totals,
 }
 
 with test_tabs
@@ -273,4 +274,78 @@ test "records and backups from before there was such a date open with it blank" 
 
   expect settled_up_to(tab) == ""
   expect_nothing_settled(tab)
+}
+
+const left_together =
+  "left as sent, since an actual bill and any estimates before it are only corrected together."
+
+// Correcting March and April alone would ask for $158.30, and never pay for February's use.
+test "a catch-up isn't corrected without its estimates, if one of them is settled" {
+  tab = open_pasted(seven)
+  if each(true, false) { change_bill(tab, "Mar 2 – Apr 1", "Opening read", "") }
+  settle(tab, "2026-03-02")
+  expect tab.texts(css(".verdict h2 ~ p"))[..2]
+    == ["2 of your 5 bills couldn't be checked", "2 earlier bills are settled"]
+  expect totals(tab) == ["$465.00", "for 1,650 kWh", "$305.00", "for 1,650 kWh"]
+  expect loose_ends(tab) == [
+    "March 2026 follows an estimate that's settled. March 2026 to April 2026 are {left_together} "
+      + "Check the date that your bills are settled up to.",
+  ]
+  expect spreadsheet(tab)[1]
+    == "2026-04-01 2026-05-01 no 650 284 205.00 205.00 0.00 Left as billed: an earlier estimate is settled"
+  expect asks_for(tab, "$160.00")
+    and tab.is_visible(
+      "I could not check March 2026 and April 2026, and have left your charges as they are. "
+        + "An actual bill and the estimates before it can only be corrected together, "
+        + "but an earlier estimate is settled."
+    )
+}
+
+test "estimates after a settled one are corrected by themselves, until their catch-up comes" {
+  tab = open_pasted(seven[..6])
+  add_reading(tab, "2026-06-30", "2800")
+  settle(tab, "2026-05-31")
+  expect headline(tab) == "You were undercharged $20.00" and loose_ends(tab) == []
+  paste_bills(tab, seven[6..])
+  expect headline(tab) == "What should your bills have been?"
+  expect under_headline(tab) == ["5 earlier bills are settled"]
+  expect loose_ends(tab).map(it => copy it.cut('.').0)
+    == ["June 2026 follows an estimate that's settled"]
+  expect opening(tab) == []
+}
+
+test "any settled bill can be deleted, if the rest open on an actual read" {
+  tab = open_pasted(seven)
+  settle(tab, "2026-05-01")
+  delete(tab, "Edit the bill for {each("Jan 1 – Jan 31", "Mar 2 – Apr 1", "Apr 1 – May 1")}, 2026")
+  expect under_headline(tab) == ["3 earlier bills are settled"]
+  expect loose_ends(tab) == [] and asks_for(tab, "$160.00")
+}
+
+test "days on no bill after the settled ones are a missing bill, unless the rest start afresh" {
+  tab = open_pasted(seven[..1] + seven[4..])
+  settle(tab, "2026-05-01")
+  expect loose_ends(tab) == [] and asks_for(tab, "$160.00")
+  if each(true, false) {
+    settle(tab, "2026-04-30")
+  } else {
+    change_bill(tab, "May 1 – May 31", "Opening read", "")
+  }
+
+  expect opening(tab) == []
+    and loose_ends(tab) == [
+      "No bill covers Jan 31 – May 1, 2026. May 2026 to July 2026 are {left_together} "
+        + "Each bill should start on the date that the last one ends.",
+    ]
+}
+
+// With no read on May 1, the use from Jan 31 to Jul 30 is spread evenly across it.
+test "the letter waits for the read where the settled bills end, if use was spread across it" {
+  tab = open_pasted(
+    seven[..3] + [seven[3].replace("2200 ", ""), seven[4].replace("2200 A", "")] + seven[5..]
+  )
+  expect asks_for(tab, "$300.00")
+  settle(tab, "2026-05-01")
+  expect opening(tab) == [] and tab.is_visible("Your letter is waiting for the read on May 1, 2026")
+  expect tab.screen().contains("the fair total is for 875 kWh, and the bills come to 900 kWh.")
 }

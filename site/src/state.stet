@@ -14,7 +14,7 @@ import ./rules/missing_reads { find_missing_reads }
 import ./rules/questions { Fix, Question, fixed }
 import ./rules/rates { Rate }
 import ./rules/readings { Mark, Reading }
-import ./rules/settling { remaining_bills, remaining_statement, settled_bills }
+import ./rules/settling { previous_bill, remaining_bills, remaining_statement, settled_bills }
 import ./rules/wording { date }
 
 var history = undo.History<Household>.new(max_steps: 200)
@@ -37,7 +37,7 @@ pub live missing_reads =
   find_missing_reads(@statement.lines, @review.timeline, @logbook.all, @household.skipped_reads)
 
 pub live loose_ends = find_mismatches(remaining_bills(@household).all, @logbook.all)
-  + find_loose_ends(@statement.lines, @review.timeline.marks, @missing_reads)
+  + find_loose_ends(@statement.lines, @review.timeline.marks, @missing_reads, previous_bill(@household))
 
 pub live is_unreadable = @saved.is_unreadable
 pub live can_undo = @history.can_undo()

@@ -96,6 +96,8 @@ pub fn describe(end: LooseEnd, account: Account) -> Text {
     :no_earlier_bill(first, run) =>
       "{month_of(first)} opens on an estimate, so earlier bills are missing."
         + (run.map(it => " {left_as_sent(it.first, it.last)}") else "")
+    :partly_settled(run) => "{month_of(run.first)} follows an estimate that's settled. "
+      + "{left_as_sent(run.first, run.last)} Check the date that your bills are settled up to."
     :other_prices(lines) => describe_prices(lines[0], lines.size - 1, account)
     :missing_read(read) => describe_read(read, account)
     :not_level(day, billed, used) => "By the actual read on {date(day)}, the bills come to "

@@ -165,9 +165,14 @@ pub fn Household.settle_up_to(edit self, day: Day?, today: Day) {
   // No bill, reading or rate changes. A date after today is refused, and the old one stays.
   claim fails == (day is some(last) and last > today)
   claim if fails { identical(self, old self) }
-  claim if succeeds { identical(self, Household { ..old self, settled_up_to: day }) }
+  claim if succeeds {
+    identical(self, Household { ..old self, settled_up_to: day })
+  }
 
-  if day is some(last) and last > today { fail mistake("Choose a date that's no later than today.") }
+  if day is some(last) and last > today {
+    fail mistake("Choose a date that's no later than today.")
+  }
+
   @settled_up_to = day
 }
 

@@ -46,7 +46,10 @@ pub fn write_letter(
     date: date(today),
     recipient: "Billing Department, {or_blank(account.utility, "your utility")}",
     subject: "Account {or_blank(account.number, "number")}: correction of bills for {dates}",
-    opening: [background(lines, coverage) + leaves_out_settled(household), request(statement, account)],
+    opening: [
+      background(lines, coverage) + leaves_out_settled(household),
+      request(statement, account),
+    ],
     months: months(statement, account),
     notes: [method]
       + left_as_sent(statement, coverage)

@@ -26,6 +26,8 @@ pub type LooseEnd =
   | no_bill(from: Day, to: Day, run: Run?)
   // The first bill opens on an estimate, so its run is left as sent, if it's in one.
   | no_earlier_bill(first: Bill, run: Run?)
+  // The run that the remaining bills start in has a settled estimate, so the rest is left as sent.
+  | partly_settled(Run)
   // The rates don't give these bills' charges, even for the use that's on them.
   | other_prices(List<Line>)
   // The read that the page is asking for, or once there's none, each that the owner went without.
@@ -37,17 +39,19 @@ pub type LooseEnd =
   // The use on this bill isn't the difference between its reads.
   | other_use(bill: Bill, difference: Int)
 
+// `previous` is the settled bill that these follow on from, if there is one.
 pub fn find_loose_ends(
   lines: [Line],
   marks: [Mark],
   missing_reads: [MissingRead],
+  previous: Bill? = none,
 ) -> List<LooseEnd> {
   turns = uncounted_turns(marks)
   if not lines.any(line => line.is_repriced()) {
-    return turns + reasons_for_no_result(lines, marks)
+    return turns + reasons_for_no_result(lines, marks, previous)
   }
 
-  var ends = turns + unmeasured(lines, marks) + unpriced(lines) + unbilled(lines)
+  var ends = turns + unmeasured(lines, marks) + unpriced(lines) + unbilled(lines, previous)
   mispriced = lines.filter(line => line.is_repriced() and is_mispriced(line))
   if not mispriced.is_empty() { ends.push(:other_prices(mispriced)) }
   asked = asked_for(missing_reads)
@@ -93,8 +97,8 @@ fn other_use(bill: Bill, replacements: [Day]) -> LooseEnd? {
 
 // The first steps already ask for whatever hasn't been entered at all, but not for what a run
 // lacks.
-fn reasons_for_no_result(lines: [Line], marks: [Mark]) -> List<LooseEnd> {
-  missing = unpriced(lines) + unbilled(lines)
+fn reasons_for_no_result(lines: [Line], marks: [Mark], previous: Bill?) -> List<LooseEnd> {
+  missing = unpriced(lines) + unbilled(lines, previous)
   if marks.size >= 2 { return unmeasured(lines, marks) + missing }
   if lines.any(line => line.is_in_incomplete_run()) { missing } else { [] }
 }
@@ -156,9 +160,13 @@ fn unpriced(lines: [Line]) -> List<LooseEnd> {
   [:no_rate(lines[0].bill, last.bill)]
 }
 
-fn unbilled(lines: [Line]) -> List<LooseEnd> {
+fn unbilled(lines: [Line], previous: Bill?) -> List<LooseEnd> {
+  first = lines.first() else return []
   var ends = List<LooseEnd>()
-  if lines.first() is some(first) and first.bill.opens_on_estimate() {
+  if previous is some(settled) {
+    if first.run is some(run) and run.is_partly_settled { ends.push(:partly_settled(run)) }
+    if settled.to < first.bill.from { ends.push(:no_bill(settled.to, first.bill.from, first.run)) }
+  } else if first.bill.opens_on_estimate() {
     ends.push(:no_earlier_bill(first.bill, first.run))
   }
 
@@ -176,11 +184,12 @@ fn is_mispriced(line: Line) -> Bool {
   difference > 0.10 and difference * 100 > line.bill.charged.abs()
 }
 
-// Use between readings isn't really even, so 5% is let pass.
+// Use between readings isn't really even, so 5% is let pass. Part of a run can't be expected to be
+// level.
 fn imbalance(lines: [Line]) -> LooseEnd? {
   last_read = try lines.find_last_where(line => not line.bill.is_estimated)
-  settled = lines[..last_read + 1]
-  (billed, used) = (settled.sum(line => line.bill.units), settled.sum(line => line.units))
+  compared = lines[..last_read + 1].filter(line => line.run?.is_partly_settled != true)
+  (billed, used) = (compared.sum(line => line.bill.units), compared.sum(line => line.units))
   if (billed - used).abs() <= used / 20 + 2 { return none }
   :not_level(lines[last_read].bill.to, billed, used)
 }

@@ -1,6 +1,7 @@
 // A run is an actual bill together with the estimated bills since the previous actual one.
 // Correcting it moves use between its days, which is only fair if every one of them can be charged
-// for.
+// for. Where some bills are settled, `bills` are the rest, and `previous` is the settled one that
+// they follow on from.
 import ./bills { Bill, Bills }
 import ./rates { Rates }
 
@@ -41,20 +42,40 @@ pub spec fn all_are_billed(bills: [Bill], from: Int, to: Int) -> Bool {
 }
 
 // If the very first bill opens on an estimate, its run began with bills that haven't been entered.
-pub spec fn began_earlier(bills: [Bill], first: Int) -> Bool {
+pub spec fn began_earlier(bills: [Bill], first: Int, previous: Bill?) -> Bool {
   require 0 <= first < bills.size
 
-  first == 0 and bills[0].opening?.is_estimated == true
+  first == 0 and previous is none and bills[0].opening?.is_estimated == true
 }
 
-// A run's first and last bills, whether any of its days has no rate or is on no bill, and whether
-// it began before the first bill.
-pub data Run { first: Bill, last: Bill, lacks_rate: Bool, lacks_bill: Bool, lacks_start: Bool }
+// Whether there are days on no bill between the settled bills and this run.
+pub spec fn follows_gap(bills: [Bill], first: Int, previous: Bill?) -> Bool {
+  require 0 <= first < bills.size
 
-pub fn Run.is_incomplete(self) -> Bool { @lacks_rate or @lacks_bill or @lacks_start }
+  first == 0 and previous is some(settled) and settled.to < bills[0].from
+}
+
+pub spec fn follows_settled_estimate(first: Int, previous: Bill?) -> Bool {
+  first == 0 and previous is some(settled) and settled.is_estimated
+}
+
+// A run's first and last bills, whether any of its days has no rate or is on no bill, whether it
+// began before the first bill, and whether it began with estimates that are settled.
+pub data Run {
+  first: Bill,
+  last: Bill,
+  lacks_rate: Bool,
+  lacks_bill: Bool,
+  lacks_start: Bool,
+  is_partly_settled: Bool,
+}
+
+pub fn Run.is_incomplete(self) -> Bool {
+  @lacks_rate or @lacks_bill or @lacks_start or @is_partly_settled
+}
 
 // The run that the bill at a position is in. An estimate after the last actual bill is in none.
-pub fn run_around(at: Int, bills: Bills, rates: Rates) -> Run? {
+pub fn run_around(at: Int, bills: Bills, rates: Rates, previous: Bill?) -> Run? {
   require 0 <= at < bills.all.size
   claim (result is none) == every i in at..bills.all.size { bills.all[i].is_estimated }
   claim every last in at..bills.all.size {
@@ -63,23 +84,25 @@ pub fn run_around(at: Int, bills: Bills, rates: Rates) -> Run? {
         (from, to) = (first_day(bills.all, first), bills.all[last].to)
         result is some(run)
           and run.lacks_rate == not all_have_a_rate(rates, from, to)
-          and run.lacks_bill == not all_are_billed(bills.all, from, to)
-          and run.lacks_start == began_earlier(bills.all, first)
+          and run.lacks_bill == (not all_are_billed(bills.all, from, to) or follows_gap(bills.all, first, previous))
+          and run.lacks_start == began_earlier(bills.all, first, previous)
+          and run.is_partly_settled == follows_settled_estimate(first, previous)
       }
     }
   }
 
   all = bills.all
   last = at + try all[at..].find_where(bill => not bill.is_estimated)
-  previous = all[..at].find_last_where(bill => not bill.is_estimated)
-  first = if previous is some(i) { i + 1 } else { 0 }
-  from = if previous is some(i) { all[i].to } else { all[0].from }
+  last_read = all[..at].find_last_where(bill => not bill.is_estimated)
+  first = if last_read is some(i) { i + 1 } else { 0 }
+  from = if last_read is some(i) { all[i].to } else { all[0].from }
   Run {
     first: all[first],
     last: all[last],
     lacks_rate: rates.in_force_on(from) is none,
-    lacks_bill: has_gap(bills, first, last),
-    lacks_start: first == 0 and all[0].opens_on_estimate(),
+    lacks_bill: has_gap(bills, first, last) or (first == 0 and (previous?.to else from) < from),
+    lacks_start: first == 0 and previous is none and all[0].opens_on_estimate(),
+    is_partly_settled: first == 0 and previous?.is_estimated == true,
   }
 }
 

@@ -12,7 +12,16 @@ pub fn remaining_bills(household: Household) -> Bills {
   household.bills.without_settled(household.settled_up_to)
 }
 
+// The settled bill that the remaining ones follow on from. They start afresh if all that's missing
+// between them is settled too, and they open on an actual read.
+pub fn previous_bill(household: Household) -> Bill? {
+  last = try settled_bills(household).last()
+  next = try remaining_bills(household).all.first()
+  lacks_only_settled = last.to < next.from <= try household.settled_up_to
+  if lacks_only_settled and next.opening?.is_estimated == false { none } else { last }
+}
+
 // The headline, the Fair total screen, the letter and the spreadsheet all come from this.
 pub fn remaining_statement(household: Household, timeline: Timeline) -> Statement {
-  Statement.of(remaining_bills(household), timeline, household.rates)
+  Statement.of(remaining_bills(household), timeline, household.rates, previous_bill(household))
 }

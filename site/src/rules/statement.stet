@@ -8,8 +8,8 @@ import ./periods {
 import ./pricing { Charge, charge_for }
 import ./rates { Rates, are_cut_only_at_changes, covers }
 import ./runs {
-  Run, all_are_billed, all_have_a_rate, began_earlier, first_day, is_run, run_around,
-  run_reaches_back,
+  Run, all_are_billed, all_have_a_rate, began_earlier, first_day, follows_gap,
+  follows_settled_estimate, is_run, run_around, run_reaches_back,
 }
 import ./timeline { Timeline }
 
@@ -163,13 +163,15 @@ fn line_for(bill: Bill, period: Period, run: Run?, timeline: Timeline, rates: Ra
   }
 }
 
-// The run has readings, each of its days has a rate and is on a bill, and its start is known.
+// The run has readings, each of its days has a rate and is on a bill, its start is known, and
+// none of its estimates is settled.
 spec fn can_be_corrected(
   bills: [Bill],
   first: Int,
   last: Int,
   timeline: Timeline,
   rates: Rates,
+  previous: Bill?,
 ) -> Bool {
   require is_run(bills, first, last)
 
@@ -177,7 +179,9 @@ spec fn can_be_corrected(
   has_readings(bills, first, last, timeline)
     and all_have_a_rate(rates, from, to)
     and all_are_billed(bills, from, to)
-    and not began_earlier(bills, first)
+    and not began_earlier(bills, first, previous)
+    and not follows_gap(bills, first, previous)
+    and not follows_settled_estimate(first, previous)
 }
 
 // A catch-up is neither lost nor counted twice. If only some of a run's days are measured, its use
@@ -227,7 +231,13 @@ pub type Statement { pub readonly lines: List<Line> }
     }
   }
 
-pub fn Statement.of(bills: Bills, timeline: Timeline, rates: Rates) -> Statement {
+// `previous` is the settled bill that these follow on from, if there is one.
+pub fn Statement.of(
+  bills: Bills,
+  timeline: Timeline,
+  rates: Rates,
+  previous: Bill? = none,
+) -> Statement {
   claim result.lines.size == bills.all.size
   claim every i, bill in bills.all { is_line_for(result.lines[i], bill, timeline, rates) }
 
@@ -237,7 +247,7 @@ pub fn Statement.of(bills: Bills, timeline: Timeline, rates: Rates) -> Statement
       if is_run(bills.all, first, last) {
         every at in first..=last {
           result.lines[at].is_repriced()
-            == can_be_corrected(bills.all, first, last, timeline, rates)
+            == can_be_corrected(bills.all, first, last, timeline, rates, previous)
         }
       }
     }
@@ -263,14 +273,15 @@ pub fn Statement.of(bills: Bills, timeline: Timeline, rates: Rates) -> Statement
 
   periods = periods_of(bills.all, timeline)
   lines = List.filled_by(periods.size, i => {
-    line_for(bills.all[i], periods[i], run_around(i, bills, rates), timeline, rates)
+    line_for(bills.all[i], periods[i], run_around(i, bills, rates, previous), timeline, rates)
   })
 
   prove every last in 0..lines.size {
     every first in 0..=last {
       if is_run(bills.all, first, last) {
         every at in first..=last {
-          lines[at].is_repriced() == can_be_corrected(bills.all, first, last, timeline, rates)
+          lines[at].is_repriced()
+            == can_be_corrected(bills.all, first, last, timeline, rates, previous)
         }
       }
     }

@@ -58,6 +58,7 @@ pub fn what_is_missing(run: Run, no_rate: Str) -> Text {
     reasons.push("the first bill opens on an estimate, so earlier bills are missing")
   }
 
+  if run.is_partly_settled { reasons.push("an earlier estimate is settled") }
   reasons.join(", and ")
 }
 

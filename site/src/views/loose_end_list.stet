@@ -43,7 +43,7 @@ fn remedies(end: LooseEnd) -> List<(Text, Form)> {
     :missing_read(read) => [("Add the utility's read", :new_reading(read.day, :utility))]
     :shared_read(earlier, later, _, _) => [editing(earlier), editing(later)]
     :other_use(bill, _) => [editing(bill)]
-    :other_prices(_) | :not_level(_, _, _) => []
+    :partly_settled(_) | :other_prices(_) | :not_level(_, _, _) => []
   }
 }
 
