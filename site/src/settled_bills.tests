@@ -349,3 +349,41 @@ test "the letter waits for the read where the settled bills end, if use was spre
   expect opening(tab) == [] and tab.is_visible("Your letter is waiting for the read on May 1, 2026")
   expect tab.screen().contains("the fair total is for 875 kWh, and the bills come to 900 kWh.")
 }
+
+test "a disagreement over the read where the settled bills end names only the remaining bill" {
+  tab = open_pasted(seven)
+  change_bill(tab, "Jan 31 – Mar 2", "Kind of opening read", "Estimated")
+  change_bill(tab, "Apr 1 – May 1", "Closing read", "2170")
+  settle(tab, "2026-05-01")
+  expect loose_ends(tab) == [
+    "The last settled bill and May 2026 disagree on the number of their shared read on May 1, 2026. "
+      + "One closes on 2,170, and the next opens on 2,200.",
+  ]
+  expect tab.texts(css("#loose-ends button")) == ["Edit May 2026"]
+  expect used(tab) == "310 310 310"
+}
+
+test "a read where the settled bills end doesn't count if either bill calls it estimated" {
+  tab = open_pasted(seven)
+  (period, field, caller, result) = each(
+    ("Apr 1 – May 1", "Kind of bill", "The last settled bill", "What should your bills have been?"),
+    ("May 1 – May 31", "Kind of opening read", "May 2026", "You were overcharged $162.50"),
+  )
+  change_bill(tab, period, field, "Estimated")
+  settle(tab, "2026-05-01")
+  expect loose_ends(tab)[0]
+    == "The last settled bill and May 2026 disagree on the kind of their shared read on May 1, 2026. "
+      + "{caller} calls it estimated, so it doesn't count as a reading."
+  expect headline(tab) == result and opening(tab) == []
+}
+
+test "a rollover that counts no turn is only pointed out after the settled bills" {
+  tab = open_pasted(seven)
+  tab.click("Edit 2,200 on May 1, 2026")
+  tab.type("Since the reading before", "The dial rolled over to zero")
+  tab.click("Save")
+  settle(tab, "2026-01-31")
+  expect loose_ends(tab).map(it => copy it.cut_text(" is ").0) == ["2,200 on May 1, 2026"]
+  settle(tab, "2026-05-01")
+  expect loose_ends(tab) == []
+}

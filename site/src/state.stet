@@ -9,12 +9,11 @@ import ./rules/entries { mistake }
 import ./rules/example { example }
 import ./rules/household { Household, Opened }
 import ./rules/logbook { Changeover, Logbook }
-import ./rules/loose_ends { find_loose_ends, find_mismatches }
 import ./rules/missing_reads { find_missing_reads }
 import ./rules/questions { Fix, Question, fixed }
 import ./rules/rates { Rate }
 import ./rules/readings { Mark, Reading }
-import ./rules/settling { previous_bill, remaining_bills, remaining_statement, settled_bills }
+import ./rules/settling { remaining_loose_ends, remaining_statement, settled_bills }
 import ./rules/wording { date }
 
 var history = undo.History<Household>.new(max_steps: 200)
@@ -36,8 +35,8 @@ pub live is_all_settled = @settled_count > 0 and @statement.lines.is_empty()
 pub live missing_reads =
   find_missing_reads(@statement.lines, @review.timeline, @logbook.all, @household.skipped_reads)
 
-pub live loose_ends = find_mismatches(remaining_bills(@household).all, @logbook.all)
-  + find_loose_ends(@statement.lines, @review.timeline.marks, @missing_reads, previous_bill(@household))
+pub live loose_ends =
+  remaining_loose_ends(@household, @statement.lines, @logbook.all, @review.timeline.marks, @missing_reads)
 
 pub live is_unreadable = @saved.is_unreadable
 pub live can_undo = @history.can_undo()

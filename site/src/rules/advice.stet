@@ -111,7 +111,7 @@ pub fn describe(end: LooseEnd, account: Account) -> Text {
 }
 
 fn describe_disagreement(
-  earlier: Bill,
+  earlier: Bill?,
   later: Bill,
   numbers: (Dial, Dial)?,
   differ_in_kind: Bool,
@@ -124,16 +124,16 @@ fn describe_disagreement(
     "number"
   }
 
-  var text =
-    "{month_of(earlier)} and {month_of(later)} disagree on the {what} of their shared read "
-  text += "on {date(earlier.to)}."
+  name = earlier.map(bill => month_of(bill)) else "The last settled bill"
+  var text = "{name} and {month_of(later)} disagree on the {what} of their shared read "
+  text += "on {date(later.from)}."
   if numbers is some((closing, opening)) {
     text += " One closes on {locale.number(closing)}, and the next opens on {locale.number(opening)}."
   }
 
   if differ_in_kind {
-    estimating = if earlier.is_estimated { earlier } else { later }
-    text += " {month_of(estimating)} calls it estimated, so it doesn't count as a reading."
+    estimating = if later.opens_on_estimate() { month_of(later) } else { name }
+    text += " {estimating} calls it estimated, so it doesn't count as a reading."
   }
 
   text

@@ -34,8 +34,9 @@ pub type LooseEnd =
   | missing_read(MissingRead)
   // An actual read should bring the billed use level with the meter, and didn't.
   | not_level(day: Day, billed: Int, used: Int)
-  // They disagree on the read that they share. `numbers` is none if it's only on its kind.
-  | shared_read(earlier: Bill, later: Bill, numbers: (Dial, Dial)?, differ_in_kind: Bool)
+  // They disagree on the read that they share. `earlier` is none if it's settled, and `numbers` is
+  // none if it's only on its kind.
+  | shared_read(earlier: Bill?, later: Bill, numbers: (Dial, Dial)?, differ_in_kind: Bool)
   // The use on this bill isn't the difference between its reads.
   | other_use(bill: Bill, difference: Int)
 
@@ -64,29 +65,39 @@ pub fn find_loose_ends(
 }
 
 // Where the bills' reads don't agree with each other, or with the use billed.
-pub fn find_mismatches(bills: [Bill], readings: [Reading]) -> List<LooseEnd> {
+pub fn find_mismatches(
+  bills: [Bill],
+  readings: [Reading],
+  previous: Bill? = none,
+) -> List<LooseEnd> {
   replacements = readings.filter(it => it.event == :new_meter).map(it => it.day)
   var ends = List<LooseEnd>()
   for i, bill in bills {
-    if i > 0 and disagreement(bills[i - 1], bill, replacements) is some(end) { ends.push(end) }
+    before = if i == 0 { previous } else { bills[i - 1] }
+    if before is some(earlier)
+        and disagreement(earlier, bill, replacements, is_settled: i == 0) is some(end) {
+      ends.push(end)
+    }
+
     if other_use(bill, replacements) is some(end) { ends.push(end) }
   }
 
   ends
 }
 
-fn disagreement(earlier: Bill, later: Bill, replacements: [Day]) -> LooseEnd? {
+fn disagreement(earlier: Bill, later: Bill, replacements: [Day], is_settled: Bool) -> LooseEnd? {
   if earlier.to != later.from { return none }
+  named = if is_settled { none } else { some(earlier) }
   opening = try later.opening
   differ_in_kind = opening.is_estimated != earlier.is_estimated
   if not replacements.has(earlier.to)
       and earlier.closing_dial is some(closing)
       and opening.dial is some(dial)
       and closing != dial {
-    return :shared_read(earlier, later, (closing, dial), differ_in_kind)
+    return :shared_read(named, later, (closing, dial), differ_in_kind)
   }
 
-  if differ_in_kind { :shared_read(earlier, later, none, true) } else { none }
+  if differ_in_kind { :shared_read(named, later, none, true) } else { none }
 }
 
 fn other_use(bill: Bill, replacements: [Day]) -> LooseEnd? {

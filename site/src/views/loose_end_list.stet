@@ -41,8 +41,8 @@ fn remedies(end: LooseEnd) -> List<(Text, Form)> {
       ("Add the bill that ends on {date(first.from)}", :new_bill(none, first.from, none)),
     ]
     :missing_read(read) => [("Add the utility's read", :new_reading(read.day, :utility))]
-    :shared_read(earlier, later, _, _) => [editing(earlier), editing(later)]
-    :other_use(bill, _) => [editing(bill)]
+    :shared_read(some(earlier), later, _, _) => [editing(earlier), editing(later)]
+    :shared_read(none, bill, _, _) | :other_use(bill, _) => [editing(bill)]
     :partly_settled(_) | :other_prices(_) | :not_level(_, _, _) => []
   }
 }
