@@ -35,8 +35,9 @@ pub live is_all_settled = @settled_count > 0 and @statement.lines.is_empty()
 pub live missing_reads =
   find_missing_reads(@statement.lines, @review.timeline, @logbook.all, @household.skipped_reads)
 
-pub live loose_ends =
-  remaining_loose_ends(@household, @statement.lines, @logbook.all, @review.timeline.marks, @missing_reads)
+pub live loose_ends = remaining_loose_ends(
+  @household, @statement.lines, @logbook.all, @review.timeline.marks, @missing_reads,
+)
 
 pub live is_unreadable = @saved.is_unreadable
 pub live can_undo = @history.can_undo()

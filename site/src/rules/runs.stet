@@ -84,7 +84,8 @@ pub fn run_around(at: Int, bills: Bills, rates: Rates, previous: Bill?) -> Run? 
         (from, to) = (first_day(bills.all, first), bills.all[last].to)
         result is some(run)
           and run.lacks_rate == not all_have_a_rate(rates, from, to)
-          and run.lacks_bill == (not all_are_billed(bills.all, from, to) or follows_gap(bills.all, first, previous))
+          and run.lacks_bill
+            == (not all_are_billed(bills.all, from, to) or follows_gap(bills.all, first, previous))
           and run.lacks_start == began_earlier(bills.all, first, previous)
           and run.is_partly_settled == follows_settled_estimate(first, previous)
       }

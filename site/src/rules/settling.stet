@@ -4,20 +4,38 @@ import ./household { Household }
 import ./loose_ends { LooseEnd, find_loose_ends, find_mismatches }
 import ./missing_reads { MissingRead }
 import ./readings { Mark, Reading }
+import ./runs { is_run }
 import ./statement { Line, Statement }
 import ./timeline { Timeline }
 
+// The claims go by this, which shares no code with the rest.
+spec fn remains(bill: Bill, household: Household) -> Bool {
+  match household.settled_up_to {
+    some(day) => bill.to > day
+    none => true
+  }
+}
+
 pub fn settled_bills(household: Household) -> List<Bill> {
+  claim result == household.bills.all.filter(bill => not remains(bill, household))
+
   household.bills.all.filter(bill => bill.is_settled(household.settled_up_to))
 }
 
 fn remaining_bills(household: Household) -> Bills {
+  claim result.all == household.bills.all.filter(bill => remains(bill, household))
+
   household.bills.without_settled(household.settled_up_to)
 }
 
 // The settled bill that the remaining ones follow on from. They start afresh if all that's missing
 // between them is settled too, and they open on an actual read.
 fn previous_bill(household: Household) -> Bill? {
+  claim if remaining_bills(household).all.first() is some(first)
+      and follows_on_from_settled_estimate(first, household) {
+    result is some(settled) and settled.is_estimated
+  }
+
   last = try settled_bills(household).last()
   next = try remaining_bills(household).all.first()
   lacks_only_settled = last.to < next.from <= try household.settled_up_to
@@ -26,7 +44,31 @@ fn previous_bill(household: Household) -> Bill? {
 
 // The headline, the Fair total screen, the letter and the spreadsheet all come from this.
 pub fn remaining_statement(household: Household, timeline: Timeline) -> Statement {
+  // It has every bill that remains, and no settled one, so no total can have a settled charge.
+  spec remaining = household.bills.all.filter(bill => remains(bill, household))
+  claim result.lines.map(line => line.bill) == remaining
+  claim result.lines.sum(line => line.bill.charged) == remaining.sum(bill => bill.charged)
+
+  // With a blank date, it's the statement of all the bills.
+  claim if household.settled_up_to is none {
+    result == Statement.of(household.bills, timeline, household.rates)
+  }
+
+  // No credit is asked for on a catch-up while one of its estimates is left out as settled.
+  claim every last in 0..remaining.size {
+    if is_run(remaining, 0, last) and follows_on_from_settled_estimate(remaining[0], household) {
+      every at in 0..=last { not result.lines[at].is_repriced() }
+    }
+  }
+
   Statement.of(remaining_bills(household), timeline, household.rates, previous_bill(household))
+}
+
+// The last settled bill is an estimate, and no actual read is known between it and this one.
+spec fn follows_on_from_settled_estimate(first: Bill, household: Household) -> Bool {
+  household.bills.all.filter(bill => not remains(bill, household)).last() is some(settled)
+    and settled.is_estimated
+    and (settled.to == first.from or first.opening?.is_estimated != false)
 }
 
 pub fn remaining_loose_ends(
@@ -41,5 +83,7 @@ pub fn remaining_loose_ends(
     + find_loose_ends(lines, marks, missing_reads, previous)
 
   // A turn would only add to the use before its reading.
-  ends.filter(end => not (end is :uncounted_turn(mark) and settled.any(bill => mark.day <= bill.to)))
+  ends.filter(
+    end => not (end is :uncounted_turn(mark) and settled.any(bill => mark.day <= bill.to))
+  )
 }

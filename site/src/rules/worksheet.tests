@@ -2,12 +2,14 @@
 // each function, and this follows the records from how they're entered to what's sent. The model
 // calls none of the rules.
 import ./bills { Bill, Read }
-import ./helpers { Drawn, Rise, Short, bills_of, drawn_bills, even_part, rates_of }
+import ./helpers { Drawn, Gap, Rise, Short, bills_of, drawn_bills, even_part, rates_of }
+import ./household { Household }
 import ./logbook { Logbook }
 import ./money { FivePlaces, Money, ThreePlaces }
 import ./questions { review }
 import ./rates { Basis, Block, Rate }
 import ./readings { Event, Reading }
+import ./settling { remaining_statement }
 
 // What happened between one trusted reading and the next. A changeover has both meters' readings.
 type Happening = nothing | misread | replacement | untrusted_replacement | changeover
@@ -123,8 +125,17 @@ fn cents_for(bill: Bill, use: Map<Int, Int>, rates: [Rate]) -> Int {
   total
 }
 
+// Whether the first run of the bills that remain has all that it needs from those before it.
+fn has_its_start(first: Bill, settled: [Bill], settled_up_to: Int) -> Bool {
+  last = settled.last() else return first.opening?.is_estimated != true
+  if last.to == first.from { return not last.is_estimated }
+  first.from <= settled_up_to and first.opening?.is_estimated == false
+}
+
 // The Used, Charged, Fair charge and Correction columns.
-fn model(bills: [Bill], measured: Map<Int, Int>, rates: [Rate]) -> List<Text> {
+fn model(all: [Bill], settled_up_to: Int, measured: Map<Int, Int>, rates: [Rate]) -> List<Text> {
+  settled = all[..all.count(bill => bill.to <= settled_up_to)]
+  bills = all[settled.size..]
   var rows = List<Text>()
   while rows.size < bills.size {
     first = rows.size
@@ -134,7 +145,7 @@ fn model(bills: [Bill], measured: Map<Int, Int>, rates: [Rate]) -> List<Text> {
     start = if actual is none or first == 0 { group[0].from } else { bills[first - 1].to }
     is_corrected = use.any((day, _) => measured.has(day))
       and rates[0].from <= start
-      and not (first == 0 and actual is not none and bills[0].opening?.is_estimated == true)
+      and (first > 0 or actual is none or has_its_start(bills[0], settled, settled_up_to))
       and use.size == group[group.size - 1].to - start
 
     for bill in group {
@@ -152,6 +163,7 @@ test "the spreadsheet matches a model that goes day by day and unit by unit" (
   drawn: FewBills,
   tariffs: Tariffs,
   opening_is_estimated: Bool?,
+  settled_up_to: Gap,
 ) {
   // Some bills give use back, and some start before the first reading or the first rate.
   opening = opening_is_estimated.map(is_estimated => Read { dial: none, is_estimated })
@@ -166,7 +178,14 @@ test "the spreadsheet matches a model that goes day by day and unit by unit" (
   found = review(logbook.all, bills)
   expect not found.is_preview
 
-  statement = Statement.of(bills_of(bills.reversed()), found.timeline, rates_of(rates.reversed()))
-  rows = csv.rows(worksheet(statement, Account {}), ',')[1..]
-  expect rows.map(row => row[4..8].join(" ")) == model(bills, measured, rates)
+  household = Household {
+    ..Household.empty(),
+    bills: bills_of(bills.reversed()),
+    rates: rates_of(rates.reversed()),
+    settled_up_to: if each(true, false) { none } else { settled_up_to },
+  }
+
+  rows = csv.rows(worksheet(remaining_statement(household, found.timeline), Account {}), ',')[1..]
+  expect rows.map(row => row[4..8].join(" "))
+    == model(bills, household.settled_up_to else 0, measured, rates)
 }

@@ -52,7 +52,9 @@ view Cell(bill: Bill, field: Str) {
     "start" => <span class="titled">
       <span>
         {month_of(bill)}
-        if bill.is_settled(state.household.settled_up_to) { " " <span class="badge">"Settled"</span> }
+        if bill.is_settled(state.household.settled_up_to) {
+          " " <span class="badge">"Settled"</span>
+        }
       </span>
       <small>{period(bill.from, bill.to)}</small>
     </span>

@@ -1,0 +1,75 @@
+// What settling some bills does to the others, for drawn records.
+import messages
+import ./advice { describe }
+import ./bills { Read }
+import ./helpers { Drawn, Gap, Rise, Short, bills_of, drawn_bills, rates_of }
+import ./household { Account }
+import ./missing_reads { find_missing_reads }
+import ./rates { Rate }
+import ./readings { trusted_marks }
+
+with Intl = messages.English {}
+
+type FewBills = List<Drawn> where it.size <= 7
+type FewReadings = List<(Short, Rise)> where it.size <= 6
+
+fn drawn_household(drawn: FewBills, steps: FewReadings, opens_on_estimate: Bool?) -> Household {
+  opening = opens_on_estimate.map(is_estimated => Read { dial: none, is_estimated })
+  var household = Household {
+    ..Household.empty(),
+    bills: bills_of(drawn_bills(drawn).map(bill => Bill { ..bill, opening })),
+    rates: rates_of([Rate { from: each(0, 6), top_price: 0.10 }]),
+  }
+
+  var day = -1, dial = 0
+  for (gap, rise) in steps {
+    day += gap
+    dial += rise
+    household.readings.add(Reading { id: 0, day, dial })
+  }
+
+  household
+}
+
+// The statement, and the words of its loose ends.
+fn outcome(household: Household) -> (Statement, List<Text>) {
+  readings = household.all_readings().all
+  timeline = Timeline.of(trusted_marks(readings)) else panic("the readings only rise")
+  found = remaining_statement(household, timeline)
+  missing = find_missing_reads(found.lines, timeline, readings, [])
+  ends = remaining_loose_ends(household, found.lines, readings, timeline.marks, missing)
+  (found, ends.map(end => describe(end, Account {})))
+}
+
+test "what a settled bill charged, and for how much, changes no figure and no loose end" (
+  drawn: FewBills,
+  steps: FewReadings,
+  opens_on_estimate: Bool?,
+  day: Gap,
+) {
+  household = Household { ..drawn_household(drawn, steps, opens_on_estimate), settled_up_to: day }
+  edited = household.bills.all.map(bill => {
+    if bill.to <= day { Bill { ..bill, units: bill.units + 500, charged: 7 } } else { bill }
+  })
+
+  expect outcome(Household { ..household, bills: bills_of(edited) }) == outcome(household)
+}
+
+test "settling keeps each later correction, unless it splits that bill's run and says so" (
+  drawn: FewBills,
+  steps: FewReadings,
+  opens_on_estimate: Bool?,
+  day: Gap,
+) {
+  household = drawn_household(drawn, steps, opens_on_estimate)
+  (after, said) = outcome(Household { ..household, settled_up_to: day })
+  for was in outcome(household).0.lines {
+    if was.bill.to <= day or not was.is_repriced() { continue }
+    line = after.lines.first_where(it => it.bill == was.bill) else panic("that bill remains")
+    if was.run is some(run) and run.first.to <= day {
+      expect line.correction() == 0 and said.any(it => it.contains("an estimate that's settled"))
+    } else {
+      expect (line.units, line.fair()) == (was.units, was.fair())
+    }
+  }
+}
