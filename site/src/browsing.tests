@@ -125,3 +125,34 @@ pub fn open_backup(tab: BrowserTab, text: Str) {
   choose(tab, "Open a backup…")
   tab.drop_files(css(".drop-zone"), ["mine.json"])
 }
+
+// It ends on the screen of readings and bills, with those pasted.
+pub fn open_pasted(lines: [Text]) -> BrowserTab {
+  tab = open_with([], [])
+  paste_bills(tab, lines)
+  tab
+}
+
+// Goes to the first screen, and reads each bill's use.
+pub fn used(tab: BrowserTab) -> Text {
+  tab.click("Fair total")
+  cells(tab, "months", 4).join(" ")
+}
+
+// Goes to the letter, and reads the credit that it asks for.
+pub fn credit_asked(tab: BrowserTab) -> Text? {
+  tab.click("Letter")
+  request = try tab.texts(css(".letter .opening")).last()
+  (try request.cut_text("credit my account with the difference of ").1).cut_text(", ").0
+}
+
+// Two actual bills and three low estimates, for a meter that turns 10 kWh a day.
+pub const gate_bills: List<Text> = [
+  "2026-01-01, 2026-01-31, 41000 A, 41300 A, 300, 30.00",
+  "2026-01-31, 2026-03-02, 41300 A, 41600 A, 300, 30.00",
+  "2026-03-02, 2026-04-01, 41600 A, 41700 E, 100, 10.00",
+  "2026-04-01, 2026-05-01, 41700 E, 41800 E, 100, 10.00",
+  "2026-05-01, 2026-05-31, 41800 E, 41900 E, 100, 10.00",
+]
+
+pub const catch_up: List<Text> = ["2026-05-31, 2026-06-30, 41900 E, 42800 A, 900, 330.00"]

@@ -2,7 +2,7 @@
 import csv
 import test_tabs { BrowserTab, css, open_tab }
 import ./browsing {
-  add_reading, cells, choose, delete, fill_bill, headline, loose_ends, open_backup, open_with,
+  add_reading, cells, choose, delete, fill_bill, headline, loose_ends, open_backup, open_pasted, open_with,
   paste_bills, problem, question,
 }
 import ./rules/helpers { four_bills, reading }
@@ -16,12 +16,6 @@ const four: List<Text> = [
   "2026-03-02, 2026-04-01, 1450 E, 1550 E, 100, 10.00",
   "2026-04-01, 2026-05-01, 1550 E, 2200 A, , 205.00",
 ]
-
-fn open_pasted(lines: [Text]) -> BrowserTab {
-  tab = open_with([], [])
-  paste_bills(tab, lines)
-  tab
-}
 
 test "a paste is one step for Undo, in any order, and bills that are there already are skipped" {
   tab = open_pasted(four)
