@@ -31,3 +31,11 @@ test "a reading that no slip explains is asked about until it's answered, and ho
   tab.reload()
   expect question(tab) == "Your readings agree" and headline(tab) == "You were undercharged {owed}"
 }
+
+test "a reading with its tenths loses its last digit, even if the bills are all there is to go by" {
+  tab = open_pasted(gate_bills[2..])
+  add_reading(tab, "2026-06-05", "425504")
+  tab.click("Change it to 42,550")
+  expect question(tab) == "Your readings agree" and used(tab) == "300 300 300"
+  expect headline(tab) == "You were undercharged $60.00"
+}

@@ -29,6 +29,13 @@ test "misread digits are spotted, whether they made the reading too low or too h
     == ["423004: extra_digit 42300"]
 }
 
+test "the digit that's dropped is the last, unless that would contradict another reading" {
+  expect suggested(monthly([41_000, 41_300, 41_600, 42_000, 425_304]))
+    == ["425304: extra_digit 42530"]
+  expect suggested(monthly([41_000, 41_300, 41_600, 401_900])) == ["401900: extra_digit 41900"]
+  expect suggested(monthly([41_000, 41_300, 491_600, 41_900])) == ["491600: extra_digit 41600"]
+}
+
 test "a misread is spotted at either end, where it makes no conflict" {
   latest = monthly([40_100, 40_700, 41_300, 47_900])
   expect suggested(latest) == ["47900: look_alike 41900"]
