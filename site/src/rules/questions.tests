@@ -1,4 +1,4 @@
-import ./helpers { bill, reading }
+import ./helpers { Rise, bill, reading }
 import ./readings { Dial, Event }
 
 // Readings that are 30 days apart, with ids that count from 0.
@@ -88,6 +88,28 @@ test "a changeover's new meter is spotted whatever it shows, if that's far from 
   // The question shows the old meter's number first.
   question = review(readings, []).questions[0]
   expect (question.from.dial, question.to.dial) == (old_last, new_first)
+}
+
+type Start = Int where 1000 <= it <= 80_000
+type Tenths = Int where 0 <= it <= 9
+type Rises = List<Rise> where 3 <= it.size <= 6
+
+test "however uneven the use, a shorter number for a reading with its tenths is the true one" (
+  start: Start,
+  rises: Rises,
+  tenths: Tenths,
+) {
+  dials: List<Dial> = List.filled_by(rises.size + 1, i => start + rises[..i].sum())
+  for at, dial in dials {
+    var readings = monthly(dials)
+    readings[at].dial = 10 * dial + tenths
+    for question in review(readings, []).questions {
+      :correct(guess) = question.fix else continue
+      if question.reading.id == at and "{guess.dial}".size == "{dial}".size {
+        expect guess.dial == dial
+      }
+    }
+  }
 }
 
 test "a reading that no slip explains is set aside" {
