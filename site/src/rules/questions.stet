@@ -139,10 +139,30 @@ fn Scene.possible_questions(self) -> List<Question> {
   }
 
   for mark in [@to, @from] {
-    for guess in guesses(mark.dial) { all.push(@question(mark, :correct(guess))) }
+    for guess in @guesses_for(mark) { all.push(@question(mark, :correct(guess))) }
   }
 
   all
+}
+
+// An extra digit is most often the tenths, so no other is dropped unless the last can't be. That
+// goes for a first digit that's taken for a zero too, which comes to the same number.
+fn Scene.guesses_for(self, mark: Mark) -> List<Guess> {
+  all = guesses(mark.dial)
+  without_tenths = Guess { dial: mark.dial / 10, slip: :extra_digit }
+  if is_contradicted(mark.id, with_fix(@readings, mark.id, :correct(without_tenths))) { return all }
+  shorter = all.filter(guess => guess.slip == :extra_digit).map(guess => guess.dial)
+  all.filter(guess => guess == without_tenths or not shorter.has(guess.dial))
+}
+
+fn is_contradicted(id: Int, readings: [Reading]) -> Bool {
+  marks = trusted_marks(readings)
+  for i in 1..marks.size {
+    (from, to) = (marks[i - 1], marks[i])
+    if (from.id == id or to.id == id) and step(from, to) == :conflict { return true }
+  }
+
+  false
 }
 
 fn Scene.after(self, question: Question) -> List<Reading> {

@@ -32,7 +32,7 @@ test "misread digits are spotted, whether they made the reading too low or too h
 test "the digit that's dropped is the last, unless that would contradict another reading" {
   expect suggested(monthly([41_000, 41_300, 41_600, 42_000, 425_304]))
     == ["425304: extra_digit 42530"]
-  expect suggested(monthly([41_000, 41_300, 41_600, 401_900])) == ["401900: extra_digit 41900"]
+  expect suggested(monthly([41_000, 41_300, 41_600, 410_900])) == ["410900: extra_digit 41900"]
   expect suggested(monthly([41_000, 41_300, 491_600, 41_900])) == ["491600: extra_digit 41600"]
 }
 
