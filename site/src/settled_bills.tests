@@ -3,8 +3,8 @@ import csv
 import test_tabs { BrowserTab, css, open_tab }
 import time
 import ./browsing {
-  add_reading, cells, choose, delete, headline, loose_ends, open_backup, open_with, paste_bills,
-  totals,
+  add_reading, cells, choose, delete, headline, loose_ends, open_backup, open_pasted, open_with, paste_bills,
+  totals, used,
 }
 
 with test_tabs
@@ -18,12 +18,6 @@ const seven: List<Text> = [
   "2026-05-31, 2026-06-30, 2300 E, 2400 E, 100, 10.00",
   "2026-06-30, 2026-07-30, 2400 E, 3100 A, 700, 230.00",
 ]
-
-fn open_pasted(lines: [Text]) -> BrowserTab {
-  tab = open_with([], [])
-  paste_bills(tab, lines)
-  tab
-}
 
 fn settle(tab: BrowserTab, date: Str) {
   tab.click("Readings & bills")
@@ -125,11 +119,6 @@ fn opening(tab: BrowserTab) -> List<Text> {
 
 fn asks_for(tab: BrowserTab, credit: Str) -> Bool {
   opening(tab)[1].contains("credit my account with the difference of {credit}, ")
-}
-
-fn used(tab: BrowserTab) -> Text {
-  tab.click("Fair total")
-  cells(tab, "months", 4).join(" ")
 }
 
 fn spreadsheet(tab: BrowserTab) -> List<Text> {

@@ -27,7 +27,7 @@ live saved = storage.slot("household", example(), on.outside_change: forget_hist
 pub live household = @saved.value
 pub live account = @household.account
 pub live logbook = @household.all_readings()
-pub live review = questions.review(@logbook.all, @household.bills.all)
+pub live review = questions.review(@logbook.all, @household.bills.all, @household.answers)
 pub live statement = remaining_statement(@household, @review.timeline)
 pub live settled_count = settled_bills(@household).size
 pub live is_all_settled = @settled_count > 0 and @statement.lines.is_empty()
@@ -92,13 +92,7 @@ pub fn set_trust(id: Int, is_trusted: Bool) { change_readings(it => it.set_trust
 
 pub fn skip_read(day: Day) { change(it => it.skip_read(day)) }
 
-// Both readings are confirmed, or the page would go on to doubt the other one.
-pub fn dismiss(question: Question) {
-  change_readings(it => {
-    it.confirm(question.from.id)
-    it.confirm(question.to.id)
-  })
-}
+pub fn dismiss(question: Question) { change(it => it.accept_stretch(question.from, question.to)) }
 
 const changed_elsewhere = "That was changed in another tab. Cancel, and open it again."
 

@@ -1,6 +1,8 @@
 // Readings that make the use far higher than it is on the other days.
 import test_tabs
-import ./browsing { add_reading, catch_up, gate_bills, headline, open_pasted, question, used }
+import ./browsing {
+  add_reading, catch_up, cells, gate_bills, headline, open_pasted, question, used,
+}
 
 with test_tabs
 
@@ -24,7 +26,8 @@ test "a reading that no slip explains is asked about until it's answered, and ho
   (dial, owed) = each(("67,777", "$12,698.50"), ("44,301", "$960.50"))
   tab = open_pasted(gate_bills)
   add_reading(tab, "2026-05-31", dial)
-  expect question(tab) == "A reading that doesn't fit" and tab.is_visible("{dial} Check")
+  expect question(tab) == "A reading that doesn't fit"
+    and cells(tab, "readings", 2)[0] == "{dial} Check"
   tab.click("Letter")
   expect tab.is_visible("Copy as text")
   tab.click("It's right as it is")

@@ -1,4 +1,5 @@
 import messages
+import ./answers { Answers }
 import ./helpers { Drawn, Rise, Short, drawn_bills, even_part, statement_of }
 import ./loose_ends { find_loose_ends }
 import ./missing_reads { find_missing_reads }
@@ -123,7 +124,7 @@ test "a doubt states the use that the total counts between its two readings" (
     readings.push(Reading { id: month, day: 30 * month, dial, event })
   }
 
-  for question in review(readings, []).questions {
+  for question in review(readings, [], Answers {}).questions {
     expect explanation(question, Account {}).starts_with("{(2000 + rise).with_commas()} kWh from")
   }
 }

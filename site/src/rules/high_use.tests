@@ -1,4 +1,5 @@
 // What's asked about stretches of high use, for drawn records.
+import ./answers { Answers }
 import ./bills { Bill }
 import ./helpers { Drawn, Gap, Rise, bills_of, drawn_bills }
 import ./household { Household }
@@ -35,7 +36,7 @@ fn ends_of(question: Question) -> Ends {
 }
 
 fn questions_of(household: Household) -> List<Question> {
-  review(household.all_readings().all, household.bills.all).questions
+  review(household.all_readings().all, household.bills.all, household.answers).questions
 }
 
 type Few = Int where 0 <= it <= 6
@@ -72,16 +73,74 @@ test "whatever has been answered, each stretch over the limit is asked about unt
     if questions_of(household).any(it => it.is_conflict()) { return }
 
     if move == :say_it_is_right and first is some(question) {
-      household.change_readings(logbook => {
-        logbook.confirm(question.from.id)
-        logbook.confirm(question.to.id)
-      })
-
+      household.accept_stretch(question.from, question.to)
       answered.push(ends_of(question))
     }
 
     asked = questions_of(household).map(it => ends_of(it))
     for stretch in over_the_limit(household) { expect asked.has(stretch) != answered.has(stretch) }
+  }
+}
+
+// Each pair is a reading's day and number.
+fn household_of(readings: [(Int, Int)], bills: [Bill] = []) -> Household {
+  var household = Household { ..Household.empty(), bills: bills_of(bills) }
+  for (day, dial) in readings { household.readings.add(Reading { id: 0, day, dial }) }
+  household
+}
+
+// The first day of each stretch that's asked about.
+fn asked_from(household: Household) -> List<Int> { questions_of(household).map(it => it.from.day) }
+
+test "the limit is over three times the other days' use, for seven days or more" {
+  expect asked_from(household_of([(0, 1000), (28, 1028), (35, 1050)])) == [28]
+  expect asked_from(household_of([(0, 1000), (28, 1028), (35, 1049)])) == []
+  expect asked_from(household_of([(0, 1000), (28, 1028), (34, 1050)])) == []
+}
+
+test "under 28 other days give way to the bills, if there are any" {
+  bills = [Bill { from: 0, to: 30, units: 60, charged: 1, is_estimated: true }]
+  expect asked_from(household_of([(0, 1000), (28, 1028), (35, 1050)], bills)) == [28]
+  expect asked_from(household_of([(0, 1000), (27, 1027), (34, 1049)], bills)) == []
+  expect asked_from(household_of([(0, 1000), (27, 1027), (34, 1049)])) == [27]
+  expect asked_from(household_of([(0, 1000), (7, 1043)], bills)) == [0]
+  expect asked_from(household_of([(0, 1000), (7, 1043)])) == []
+  expect asked_from(household_of([(0, 1000), (7, 1000)], [Bill { ..bills[0], units: -5 }])) == []
+}
+
+// A quiet year, and then three busy weeks.
+fn busy_weeks() -> Household {
+  household_of([(0, 1000), (365, 1365), (372, 1400), (379, 1435), (386, 1470)])
+}
+
+test "answers about the stretches on either side don't do for the one between" {
+  var household = busy_weeks()
+  questions = questions_of(household)
+  expect questions.map(it => Int(it.from.day)) == [365, 372, 379]
+  for at in [0, 2] {
+    household.accept_stretch(questions[at].from, questions[at].to)
+  }
+
+  expect asked_from(household) == [372]
+}
+
+test "an answer in older records stands, where it's clear which stretch it was for" {
+  var household = busy_weeks()
+  for id in [2, 3] { household.readings.confirm(id) }
+  expect asked_from(household) == [372, 379]
+  for id in [4, 5] { household.readings.confirm(id) }
+  expect asked_from(household) == [372]
+}
+
+test "an answer does for a reading that agrees, but not for one that's been edited since" {
+  var household = household_of([(0, 1000), (28, 1028), (35, 1050)])
+  question = questions_of(household)[0]
+  household.accept_stretch(question.from, question.to)
+  household.readings.add(Reading { id: 0, day: 28, dial: 1028 })
+  expect asked_from(household) == []
+  for dial in [1051, 1050] {
+    household.readings.amend(Reading { id: question.to.id, day: 35, dial })
+    expect asked_from(household) == [28]
   }
 }
 
@@ -112,5 +171,5 @@ test "a reading that's far too high gets the blame, however long it's been since
   }
 
   bills = [Bill { from: 0, to: day, units: day * pace, charged: 1, is_estimated: true }]
-  expect review(readings, bills).questions.first()?.reading.id == 20
+  expect review(readings, bills, Answers {}).questions.first()?.reading.id == 20
 }

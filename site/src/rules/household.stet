@@ -1,5 +1,6 @@
 // Everything that the owner enters. It's saved as one value, so Undo and backups cover all of it.
 import json { Json }
+import ./answers { Answers, Stretch, seen }
 import ./bill_pasting { PastedBill, with_pasted }
 import ./bills { Bill, Bills }
 import ./days { Day }
@@ -10,7 +11,7 @@ import ./printed_reads {
   printed_readings, standing_of,
 }
 import ./rates { Rate, Rates }
-import ./readings { Dial, Reading, printed_id }
+import ./readings { Dial, Mark, Reading, printed_id }
 
 pub table Unit | symbol: Str | label: Str {
   kwh          | "kWh"       | "Kilowatt-hours (kWh)"
@@ -50,6 +51,7 @@ pub data Household {
   standings: Map<Day, Standing> = Map(),
   // A bill that ends on or before this day is settled.
   settled_up_to: Day? = none,
+  answers: Answers = Answers {},
 }
 
 pub Household is Json { is_saved = true }
@@ -102,6 +104,17 @@ pub fn Household.change_readings<E>(edit self, change: fn(edit Logbook) fails E)
   for reading in logbook.all {
     if reading.is_printed() { @set_standing(reading.day, standing_of(reading)) }
   }
+}
+
+// Both readings are confirmed, or the page would go on to doubt the other one.
+pub fn Household.accept_stretch(edit self, from: Mark, to: Mark) {
+  @change_readings(it => {
+    it.confirm(from.id)
+    it.confirm(to.id)
+  })
+
+  stretch = Stretch { from: seen(from), to: seen(to) }
+  if not @answers.stretches.has(stretch) { @answers.stretches.push(stretch) }
 }
 
 fn Household.standing_on(self, day: Day) -> Standing { @standings.get(day) else Standing {} }

@@ -1,8 +1,9 @@
 // Finds readings that look wrong, and the likeliest reason for each. Every possible fix is tried on
 // the readings nearby, and the one that leaves the steadiest use for the least unlikely story wins.
+import ./answers { Answers }
 import ./bills { Bill }
 import ./misreads { Guess, guesses }
-import ./pace { span_between, strangeness, usual_pace }
+import ./pace { Limit, ends_over_the_limit, span_between, strangeness, usual_pace }
 import ./readings { Mark, Reading, step, trusted_marks }
 import ./timeline { Timeline, first_conflict }
 
@@ -46,29 +47,36 @@ fn with_fix(readings: [Reading], id: Int, fix: Fix) -> List<Reading> {
 // owner took the suggestion for each conflict.
 pub data Review { questions: List<Question>, timeline: Timeline, is_preview: Bool }
 
-pub fn review(readings: [Reading], bills: [Bill]) -> Review {
+pub fn review(readings: [Reading], bills: [Bill], answers: Answers) -> Review {
   claim result.is_preview == (first_conflict(trusted_marks(readings)) is not none)
   claim result.is_preview or result.timeline.marks == trusted_marks(readings)
 
   marks = trusted_marks(readings)
   pace = usual_pace(marks, bills)
   if Timeline.of(marks) is some(timeline) {
-    return Review { questions: doubts(readings, marks, pace), timeline, is_preview: false }
+    questions = doubts(readings, marks, bills, answers, pace)
+    return Review { questions, timeline, is_preview: false }
   }
 
-  (questions, mended) = conflicts(readings, pace)
+  (questions, mended) = conflicts(readings, pace, ends_over_the_limit(marks, bills))
   timeline = Timeline.of(trusted_marks(mended)) else panic("a conflict was left")
-  Review { questions: questions + doubts(mended, timeline.marks, pace), timeline, is_preview: true }
+  later = doubts(mended, timeline.marks, bills, answers, pace)
+  Review { questions: questions + later, timeline, is_preview: true }
 }
 
 // Settles the conflicts one at a time, so that one mistake raises only one question. This ends
 // because a reading that's asked about for a second time is set aside.
-fn conflicts(readings: [Reading], pace: F64) -> (List<Question>, List<Reading>) {
+fn conflicts(
+  readings: [Reading],
+  pace: F64,
+  suspects: Set<Int>,
+) -> (List<Question>, List<Reading>) {
   var questions = List<Question>(), mended: List<Reading> = readings
   loop {
     marks = trusted_marks(mended)
     at = first_conflict(marks) else return (questions, mended)
-    scene = Scene.around(mended, marks, at, pace)
+    var scene = Scene.around(mended, marks, at, pace)
+    scene.suspects = [scene.from.id, scene.to.id].filter(id => suspects.has(id))
     var question = scene.best_question(_ => true) else scene.question(scene.to, :set_aside)
     if questions.any(it => it.reading.id == question.reading.id) { question.fix = :set_aside }
     mended = with_fix(mended, question.reading.id, question.fix)
@@ -83,15 +91,26 @@ const doubtful_ratio = 1.5
 // A fix has to explain this much more than it assumes.
 const benefit_of_the_doubt = 0.5
 
-// Questions about readings that could be right, but would make far more sense if they weren't.
-fn doubts(readings: [Reading], marks: [Mark], pace: F64) -> List<Question> {
+// Questions about readings that could be right, but would make far more sense if they weren't. A
+// stretch that's over the limit gets no benefit of the doubt, and is asked about even with no fix.
+fn doubts(
+  readings: [Reading],
+  marks: [Mark],
+  bills: [Bill],
+  answers: Answers,
+  pace: F64,
+) -> List<Question> {
+  limit = Limit.of(marks, bills)
   var questions = List<Question>()
   for at in 1..marks.size {
     span = span_between(marks[at - 1], marks[at]) else continue
-    if span.ratio_to(pace) < doubtful_ratio or questions.last()?.to == marks[at - 1] { continue }
+    is_over = limit.is_passed_by(span)
+    is_high = span.ratio_to(pace) >= doubtful_ratio and questions.last()?.to != marks[at - 1]
+    if not (is_over or is_high) or answers.accepts_stretch(marks, at, readings) { continue }
     scene = Scene.around(readings, marks, at, pace)
-    question = scene.best_question(reading => not reading.is_confirmed) else continue
-    if scene.cost(question) + benefit_of_the_doubt < scene.misfit(scene.readings) {
+    if is_over {
+      questions.push(scene.explanation(margin: 0.0) else scene.worse_reading())
+    } else if scene.explanation(margin: benefit_of_the_doubt) is some(question) {
       questions.push(question)
     }
   }
@@ -99,8 +118,9 @@ fn doubts(readings: [Reading], marks: [Mark], pace: F64) -> List<Question> {
   questions
 }
 
-// Two readings that don't fit together, with their neighbors.
-data Scene { from: Mark, to: Mark, readings: List<Reading>, pace: F64 }
+// Two readings that don't fit together, with their neighbors. In a conflict, `suspects` has the id
+// of either one that's also at the end of a stretch over the limit.
+data Scene { from: Mark, to: Mark, readings: List<Reading>, pace: F64, suspects: List<Int> = [] }
 
 fn Scene.around(readings: [Reading], marks: [Mark], at: Int, pace: F64) -> Scene {
   (first, last) = (marks[max(at - 2, 0)], marks[min(at + 1, marks.size - 1)])
@@ -122,6 +142,18 @@ fn Scene.best_question(self, may_ask: fn(Reading) -> Bool) -> Question? {
   }
 
   best
+}
+
+// The best fix for a reading that isn't confirmed, if it explains `margin` more than it assumes.
+fn Scene.explanation(self, margin: F64) -> Question? {
+  question = try @best_question(reading => not reading.is_confirmed)
+  if @cost(question) + margin < @misfit(@readings) { question } else { none }
+}
+
+// Suggests setting aside whichever of the two the rest fit better without.
+fn Scene.worse_reading(self) -> Question {
+  (earlier, later) = (@question(@from, :set_aside), @question(@to, :set_aside))
+  if @cost(earlier) < @cost(later) { earlier } else { later }
 }
 
 fn Scene.possible_questions(self) -> List<Question> {
@@ -190,7 +222,13 @@ fn Scene.misfit(self, readings: [Reading]) -> F64 {
 }
 
 fn Scene.cost(self, question: Question) -> F64 {
-  @misfit(@after(question)) + @unlikeliness(question)
+  @misfit(@after(question)) + @unlikeliness(question) - @suspicion(question)
+}
+
+// A reading that's too far from one neighbor, and contradicts the other, is likely the wrong one.
+fn Scene.suspicion(self, question: Question) -> F64 {
+  is_suspect = @suspects.has(question.reading.id) and not question.reading.is_confirmed
+  if is_suspect and question.fix is :correct(_) | :set_aside { 2.5 } else { 0.0 }
 }
 
 // How much a fix asks us to believe, on the same scale as `strangeness`.

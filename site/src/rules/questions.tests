@@ -7,7 +7,7 @@ fn monthly(dials: [Dial]) -> List<Reading> {
 }
 
 fn suggested(readings: [Reading], bills: [Bill] = []) -> List<Text> {
-  review(readings, bills).questions.map(question => {
+  review(readings, bills, Answers {}).questions.map(question => {
     fix = match question.fix {
       :correct(guess) => "{guess.slip.name} {guess.dial}"
       :rollover => "rollover"
@@ -39,7 +39,7 @@ test "the digit that's dropped is the last, unless that would contradict another
 test "a misread is spotted at either end, where it makes no conflict" {
   latest = monthly([40_100, 40_700, 41_300, 47_900])
   expect suggested(latest) == ["47900: look_alike 41900"]
-  expect not review(latest, []).is_preview
+  expect not review(latest, [], Answers {}).is_preview
   expect suggested(monthly([14_100, 41_700, 42_300, 42_900])) == ["14100: swapped 41100"]
 }
 
@@ -86,7 +86,7 @@ test "a changeover's new meter is spotted whatever it shows, if that's far from 
   expect suggested(readings) == ["{new_first}: new meter"]
 
   // The question shows the old meter's number first.
-  question = review(readings, []).questions[0]
+  question = review(readings, [], Answers {}).questions[0]
   expect (question.from.dial, question.to.dial) == (old_last, new_first)
 }
 
@@ -103,7 +103,7 @@ test "however uneven the use, a shorter number for a reading with its tenths is 
   for at, dial in dials {
     var readings = monthly(dials)
     readings[at].dial = 10 * dial + tenths
-    for question in review(readings, []).questions {
+    for question in review(readings, [], Answers {}).questions {
       :correct(guess) = question.fix else continue
       if question.reading.id == at and "{guess.dial}".size == "{dial}".size {
         expect guess.dial == dial
@@ -144,7 +144,7 @@ test "taking the first suggestion, again and again, ends every conflict" (
   }
 
   for _ in 0..=3 * readings.size {
-    found = review(readings, [])
+    found = review(readings, [], Answers {})
     if not found.is_preview { return }
     expect found.questions[0].is_conflict()
     readings = with_fix(readings, found.questions[0].reading.id, found.questions[0].fix)

@@ -1,6 +1,7 @@
 // Compares the spreadsheet, for drawn records, with a slow model of the README. The claims stop at
 // each function, and this follows the records from how they're entered to what's sent. The model
 // calls none of the rules.
+import ./answers { Answers }
 import ./bills { Bill, Read }
 import ./helpers { Drawn, Gap, Rise, Short, bills_of, drawn_bills, even_part, rates_of }
 import ./household { Household }
@@ -175,7 +176,7 @@ test "the spreadsheet matches a model that goes day by day and unit by unit" (
   // Everything is entered newest first.
   var logbook = Logbook()
   for reading in readings.reversed() { logbook.add(reading) }
-  found = review(logbook.all, bills)
+  found = review(logbook.all, bills, Answers {})
   expect not found.is_preview
 
   household = Household {

@@ -1,0 +1,40 @@
+// What the owner has answered with "It's right as it is". An answer goes by dates and numbers, so
+// it also does for a second reading that agrees.
+import ./days { Day }
+import ./readings { Dial, Mark, Reading }
+
+pub data Seen { day: Day, dial: Dial }
+
+pub fn seen(mark: Mark) -> Seen { Seen { day: mark.day, dial: mark.dial } }
+
+pub data Stretch { from: Seen, to: Seen }
+
+pub data Answers { stretches: List<Stretch> = [] }
+
+// Whether she has accepted the stretch that ends at a mark. It isn't enough that both its readings
+// are confirmed, since that may have been for the stretches on either side.
+pub fn Answers.accepts_stretch(self, marks: [Mark], at: Int, readings: [Reading]) -> Bool {
+  (from, to) = (seen(marks[at - 1]), seen(marks[at]))
+  if @stretches.has(Stretch { from, to }) {
+    // A reading that has been edited since is no longer confirmed.
+    return confirmed(from, readings) is not none and confirmed(to, readings) is not none
+  }
+
+  // Older records list no stretches, so they count where no other one explains both readings.
+  @is_from_older_answer(marks.get(at - 1), readings)
+    and @is_from_older_answer(marks.get(at), readings)
+    and not (@is_from_older_answer(marks.get(at - 2), readings)
+      and @is_from_older_answer(marks.get(at + 1), readings))
+}
+
+fn confirmed(seen_as: Seen, readings: [Reading]) -> Reading? {
+  readings.first_where(it => it.is_confirmed and Seen { day: it.day, dial: it.dial } == seen_as)
+}
+
+// Whether a reading is confirmed, but not by a correction or by any of these answers.
+fn Answers.is_from_older_answer(self, mark: Mark?, readings: [Reading]) -> Bool {
+  end = mark.map(it => seen(it)) else return false
+  confirmed(end, readings) is some(reading)
+    and reading.first_written is none
+    and not @stretches.any(it => it.from == end or it.to == end)
+}
