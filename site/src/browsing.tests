@@ -156,3 +156,10 @@ pub const gate_bills: List<Text> = [
 ]
 
 pub const catch_up: List<Text> = ["2026-05-31, 2026-06-30, 41900 E, 42800 A, 900, 330.00"]
+
+pub fn paste_readings(tab: BrowserTab, lines: [Text]) {
+  tab.click("Readings & bills")
+  tab.click(css("#readings button", text: "Paste a list"))
+  tab.paste(css("textarea"), lines.join("\n"))
+  tab.click("Save")
+}
