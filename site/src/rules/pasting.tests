@@ -52,3 +52,35 @@ test "no text makes it panic" (text: Text) {
   _ = parsed(text) catch _ { return }
   _ = parsed("2026-01-01 1{text}") catch _ { return }
 }
+
+// Whether each word says that a row is an estimate.
+table Word | text: Str   | is_estimate: Bool {
+  e        | "e"         | true
+  est      | "Est"       | true
+  estimate | "estimate"  | true
+  past     | "estimated" | true
+  west     | "west"      | false
+  estuary  | "estuary"   | false
+  actual   | "A"         | false
+  slip     | "E4"        | false
+  accented | "fée"       | false
+}
+
+type FewWords = List<Word> where it.size <= 3
+
+test "a row is refused just when a word of its note says that it's an estimate" (words: FewWords) {
+  (before, between, after) = each(
+    (" ", " ", ""),
+    ("\t", "\t", "\r"),
+    (",\"", "\",\"", "\""),
+    (" (", "./", ")"),
+    ("; “", "—", "”"),
+  )
+  note = words.map(word => "{word.text}").join(between)
+  rows = "2026-01-01 1\n2026-03-09 418{before}{each(note, note.upper_ascii())}{after}"
+  if words.any(word => word.is_estimate) {
+    expect parsed(rows) fails Mistake { message } and message.starts_with("Line 2: ")
+  } else {
+    expect parsed(rows).size == 2
+  }
+}
