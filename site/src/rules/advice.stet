@@ -107,6 +107,8 @@ pub fn describe(end: LooseEnd, account: Account) -> Text {
       describe_disagreement(earlier, later, numbers, differ_in_kind)
     :other_use(bill, difference) => "The reads for {month_of(bill)} differ by "
       + "{quantity(difference, account)}, but {quantity(bill.units, account)} were billed."
+    :entered_estimate(reading) => "{locale.number(reading.dial)} on {date(reading.day)} is a "
+      + "bill's estimate, and estimates aren't readings. It counts until you set it aside."
   }
 }
 

@@ -1,8 +1,9 @@
 // What's missing from the records, or doesn't add up, and so could change the fair total.
-import ./bills { Bill }
+import ./bills { Bill, Read }
 import ./days { Day }
 import ./missing_reads { MissingRead, asked_for }
 import ./money { Money }
+import ./printed_reads { read_on }
 import ./readings { Dial, Mark, Reading }
 import ./runs { Run }
 import ./statement { Line }
@@ -39,6 +40,8 @@ pub type LooseEnd =
   | shared_read(earlier: Bill?, later: Bill, numbers: (Dial, Dial)?, differ_in_kind: Bool)
   // The use on this bill isn't the difference between its reads.
   | other_use(bill: Bill, difference: Int)
+  // The owner entered it, and trusts it, but a bill gives its date and number as an estimate.
+  | entered_estimate(Reading)
 
 // `previous` is the settled bill that these follow on from, if there is one.
 pub fn find_loose_ends(
@@ -83,6 +86,15 @@ pub fn find_mismatches(
   }
 
   ends
+}
+
+// A printed read is never one of these, since it doesn't count if any bill calls it estimated.
+pub fn find_entered_estimates(bills: [Bill], readings: [Reading]) -> List<LooseEnd> {
+  readings.filter_map(reading => {
+    estimate = Read { dial: reading.dial, is_estimated: true }
+    is_estimate = bills.any(bill => read_on(reading.day, bill) == estimate)
+    if reading.is_trusted and is_estimate { :entered_estimate(reading) } else { none }
+  })
 }
 
 fn disagreement(earlier: Bill, later: Bill, replacements: [Day], is_settled: Bool) -> LooseEnd? {

@@ -1,5 +1,6 @@
 // Reads a list of readings that's pasted from a spreadsheet or a note, one to a line.
 import time
+import unicode
 import ./days { Day }
 import ./entries { Mistake, mistake, past_day }
 import ./readings { Dial, Reading }
@@ -46,8 +47,19 @@ fn parse_line(line: Str, is_month_first: Bool, today: Day) -> Reading {
     else fail mistake(
       "Put the meter's number after the date, with no tenths or other number after it."
     )
+  if says_estimated(rest) {
+    fail mistake(
+      "Its note says that it's an estimate, and estimates aren't readings. Leave it out."
+    )
+  }
+
   note = without_separators(rest).trim().replace("\"", "")
   Reading { id: 0, day: past_day(date, "the date", today), dial, note }
+}
+
+fn says_estimated(note: Str) -> Bool {
+  words = unicode.split_where(note, char => not unicode.is_word_char(char))
+  words.any(word => word.lower_ascii() is "e" | "est" | "estimate" | "estimated")
 }
 
 fn without_separators(text: Str) -> Str { text[text.bytes.skip(0, separators)..] }

@@ -55,7 +55,7 @@ pub spec fn has_utility_read(readings: [Reading], day: Day, dial: Dial) -> Bool 
   any it in readings { it.day == day and it.dial == dial and it.reader == :utility }
 }
 
-fn read_on(day: Day, bill: Bill) -> Read? {
+pub fn read_on(day: Day, bill: Bill) -> Read? {
   if day == bill.to { return bill.closing() }
   if day == bill.from { bill.opening } else { none }
 }

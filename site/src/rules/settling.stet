@@ -1,7 +1,7 @@
 // The bills that the owner has already settled with the utility, and those that remain.
 import ./bills { Bill, Bills }
 import ./household { Household }
-import ./loose_ends { LooseEnd, find_loose_ends, find_mismatches }
+import ./loose_ends { LooseEnd, find_entered_estimates, find_loose_ends, find_mismatches }
 import ./missing_reads { MissingRead }
 import ./readings { Mark, Reading }
 import ./runs { is_run }
@@ -79,7 +79,9 @@ pub fn remaining_loose_ends(
   missing_reads: [MissingRead],
 ) -> List<LooseEnd> {
   (settled, previous) = (settled_bills(household), previous_bill(household))
-  ends = find_mismatches(remaining_bills(household).all, readings, previous)
+  remaining = remaining_bills(household).all
+  ends = find_entered_estimates(remaining, readings)
+    + find_mismatches(remaining, readings, previous)
     + find_loose_ends(lines, marks, missing_reads, previous)
 
   // A turn would only add to the use before its reading.

@@ -23,12 +23,17 @@ pub view LooseEndList(except: LooseEnd? = none) {
           for j, (label, form) in remedies(end) key j {
             <button on.click={screens.open(form)}>{label}</button>
           }
+          if end is :entered_estimate(reading) {
+            // With a key, the second half of a double click can't set the next one aside.
+            <button key={reading.id} on.click={state.set_trust(reading.id, false)}>"Set it aside"</button>
+          }
         </li>
       }
     </ul>
   </section>
 }
 
+// The forms that could mend it.
 fn remedies(end: LooseEnd) -> List<(Text, Form)> {
   match end {
     :before_readings(from, _, _) => [("Add an earlier reading", :new_reading(from, :utility))]
@@ -43,7 +48,7 @@ fn remedies(end: LooseEnd) -> List<(Text, Form)> {
     :missing_read(read) => [("Add the utility's read", :new_reading(read.day, :utility))]
     :shared_read(some(earlier), later, _, _) => [editing(earlier), editing(later)]
     :shared_read(none, bill, _, _) | :other_use(bill, _) => [editing(bill)]
-    :partly_settled(_) | :other_prices(_) | :not_level(_, _, _) => []
+    :partly_settled(_) | :other_prices(_) | :not_level(_, _, _) | :entered_estimate(_) => []
   }
 }
 

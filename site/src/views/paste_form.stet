@@ -56,7 +56,7 @@ pub view PasteForm(listed: Listed) {
         "End a read with A for actual or E for estimated. The opening read and the use may be empty, "
         "and the closing read may be its letter alone. "
       } else {
-        "One to a line: the date, the number, and a note if you like. "
+        "One to a line: the date, the number, and a note if you like. Leave out any estimates. "
       }
       if locale.is_month_first() { "3/9/2026 means March 9." } else { "9/3/2026 means 9 March." }
     </p>
