@@ -3,7 +3,7 @@
 import json { Json }
 import ./days { Day }
 import ./entries { mistake }
-import ./readings { Dial, Event, Mark, Reading }
+import ./readings { Dial, Event, Mark, Reading, starts_new_meter }
 
 // Any printed reads come first, and the rest are in the order that they were entered. No two share
 // an id.
@@ -85,8 +85,16 @@ pub fn Logbook.by_date(self) -> List<Reading> {
   claim is_permutation(result, @all)
   claim every i in 1..result.size { result[i - 1].day <= result[i].day }
 
-  @all.sorted_by(reading => (reading.day, reading.event == :new_meter, -reading.dial))
+  replacements = @replacements()
+  @all.sorted_by(
+    it => (it.day, starts_new_meter(it, replacements), -it.dial, it.event != :rollover)
+  )
 }
+
+fn Logbook.replacements(self) -> List<Reading> { @all.filter(it => it.event == :new_meter) }
+
+// A day has at most one, however many of its readings are marked.
+pub fn Logbook.count_new_meters(self) -> Int { Set.of(@replacements().map(it => it.day)).size }
 
 // Trusted or not, and with both days included.
 pub fn Logbook.between(self, first: Day, last: Day) -> List<Reading> {
@@ -95,7 +103,9 @@ pub fn Logbook.between(self, first: Day, last: Day) -> List<Reading> {
 
 pub data Changeover { day: Day, old_last: Dial, new_first: Dial }
 
-fn Logbook.starts_a_meter(self, mark: Mark) -> Bool { @get(mark.id)?.event == :new_meter }
+fn Logbook.starts_a_meter(self, mark: Mark) -> Bool {
+  @get(mark.id) is some(reading) and starts_new_meter(reading, @replacements())
+}
 
 // Pins down a replacement that was only known to be between two readings. It fails if its day has
 // another, since there'd be no telling which meter each of that day's readings is from.
@@ -128,7 +138,7 @@ pub fn Logbook.add_changeover(
 
   day = changeover.day
 
-  // A replacement comes after its day's other readings, and before the one that's marked as new.
+  // A replacement comes after its day's other readings, and before the new meter's.
   from = if @starts_a_meter(last_seen) { last_seen.day + 1 } else { last_seen.day }
   to = if @starts_a_meter(first_seen) { first_seen.day + 1 } else { first_seen.day }
   if not (from <= day < to) and @all.any(it => it.day == day and it.event == :new_meter) {
@@ -148,7 +158,9 @@ pub fn Logbook.add_changeover(
   event = if has_turned { Event.rollover } else { :nothing }
   last = Reading { id: 0, day, dial, reader: :utility, event }
   @add(last)
-  if day < first_seen.day {
+
+  // If the two numbers are the same, it takes the pair of entries to tell the meters apart.
+  if day < first_seen.day or dial == changeover.new_first {
     @add(Reading { ..last, dial: changeover.new_first, event: :new_meter })
   } else if @get(first_seen.id) is some(first) {
     @update(Reading { ..first, event: :new_meter })

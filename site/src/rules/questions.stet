@@ -1,6 +1,6 @@
 // Finds readings that look wrong, and the likeliest reason for each. Every possible fix is tried on
 // the readings nearby, and the one that leaves the steadiest use for the least unlikely story wins.
-import ./answers { Answers }
+import ./answers { Answers, seen }
 import ./bills { Bill }
 import ./misreads { Guess, guesses }
 import ./pace { Limit, ends_over_the_limit, span_between, strangeness, usual_pace }
@@ -105,7 +105,8 @@ fn doubts(
   for at in 1..marks.size {
     span = span_between(marks[at - 1], marks[at]) else continue
     is_over = limit.is_passed_by(span)
-    is_high = span.ratio_to(pace) >= doubtful_ratio and questions.last()?.to != marks[at - 1]
+    is_high = span.ratio_to(pace) >= doubtful_ratio
+      and questions.last().map(it => seen(it.to)) != seen(marks[at - 1])
     if not (is_over or is_high) or answers.accepts_stretch(marks, at, readings) { continue }
     scene = Scene.around(readings, marks, at, pace)
     if is_over {
@@ -123,9 +124,13 @@ fn doubts(
 data Scene { from: Mark, to: Mark, readings: List<Reading>, pace: F64, suspects: List<Int> = [] }
 
 fn Scene.around(readings: [Reading], marks: [Mark], at: Int, pace: F64) -> Scene {
-  (first, last) = (marks[max(at - 2, 0)], marks[min(at + 1, marks.size - 1)])
+  (from, to) = (marks[at - 1], marks[at])
+
+  // A second reading that agrees says nothing new, so it doesn't count as a neighbor.
+  first = marks[..at].last_where(it => seen(it) != seen(from)) else from
+  last = marks[at..].first_where(it => seen(it) != seen(to)) else to
   nearby = readings.filter(reading => first.day <= reading.day <= last.day)
-  Scene { from: marks[at - 1], to: marks[at], readings: nearby, pace }
+  Scene { from, to, readings: nearby, pace }
 }
 
 fn Scene.question(self, mark: Mark, fix: Fix) -> Question {

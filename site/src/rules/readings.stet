@@ -35,11 +35,33 @@ pub fn Reading.is_printed(self) -> Bool { @id < 0 }
 // A trusted reading, with the meter that it's from. Later meters have higher numbers.
 pub data Mark { id: Int, day: Day, meter: Size, dial: Dial, is_rollover: Bool }
 
-// On the day of a replacement, only the reading that's marked as such is from the new meter. A
-// replacement counts even if its reading isn't trusted.
+pub fn Reading.agrees_with(self, other: Reading) -> Bool {
+  @day == other.day and @dial == other.dial
+}
+
+// On the day of a replacement, the new meter's readings are the one that's marked as such, and any
+// that agree with it.
+pub fn starts_new_meter(reading: Reading, replacements: [Reading]) -> Bool {
+  reading.event == :new_meter
+    or (replacements.any(first => first.agrees_with(reading))
+      and not replacements.any(first => is_changeover(reading, first)))
+}
+
+// A changeover enters the old meter's last reading and then the new one's first, which are from two
+// meters even if they agree. Once the first is set aside, the number has to go with just one meter,
+// or there'd be no telling which a third reading of it was from.
+fn is_changeover(last: Reading, first: Reading) -> Bool {
+  last.agrees_with(first)
+    and last.id == first.id - 1
+    and (last.reader, first.reader) == (:utility, :utility)
+    and first.is_trusted
+}
+
+// A replacement counts even if its reading isn't trusted.
 pub fn meter_of(reading: Reading, replacements: [Reading]) -> Size {
   replacements.count(first => {
-    first.day < reading.day or (first.day == reading.day and reading.event == :new_meter)
+    first.day < reading.day
+      or (first.day == reading.day and starts_new_meter(reading, replacements))
   })
 }
 
@@ -47,8 +69,8 @@ pub fn meter_of(reading: Reading, replacements: [Reading]) -> Size {
 pub spec fn is_replaced_between(earlier: Reading, later: Reading, replacements: [Reading]) -> Bool {
   any first in replacements {
     earlier.day < first.day < later.day
-      or (first.day == earlier.day and earlier.event != :new_meter)
-      or (first.day == later.day and later.event == :new_meter)
+      or (first.day == earlier.day and not starts_new_meter(earlier, replacements))
+      or (first.day == later.day and starts_new_meter(later, replacements))
   }
 }
 
@@ -110,8 +132,9 @@ pub fn trusted_marks(readings: [Reading]) -> List<Mark> {
   replacements = readings.filter(it => it.event == :new_meter)
   var marks = readings.filter(it => it.is_trusted).map(it => mark_of(it, replacements))
 
-  // Within a day the higher number goes first, as it would if the meter had been replaced.
-  marks.sort_by(mark => (mark.day, mark.meter, -mark.dial))
+  // Within a day the higher number goes first, as it would if the meter had been replaced. Of two
+  // that agree, a rollover goes first, and so does for both.
+  marks.sort_by(mark => (mark.day, mark.meter, -mark.dial, not mark.is_rollover))
   marks
 }
 

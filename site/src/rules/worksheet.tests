@@ -45,10 +45,14 @@ fn read_meter(visits: Visits, start: Int) -> (List<Reading>, Map<Int, Int>) {
     }
 
     if visit.happening is :nothing | :misread | :changeover {
-      for i in 0..to - from { measured[from + i] = even_part(visit.rise, to - from, i) }
       event = if dial + visit.rise >= 10_000 { Event.rollover } else { :nothing }
       dial = (dial + visit.rise) % 10_000
       readings.push(Reading { id: 0, day, dial, event })
+
+      // If her own reading agrees with the new meter's first, it's taken for that meter's too.
+      if visit.happening != :changeover or dial != first_dial {
+        for i in 0..to - from { measured[from + i] = even_part(visit.rise, to - from, i) }
+      }
     }
 
     if visit.happening is :replacement | :untrusted_replacement | :changeover {

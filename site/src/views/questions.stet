@@ -99,7 +99,7 @@ view AllClear() {
     ("Set aside", readings.size - trusted.size),
     ("Misreads corrected", trusted.count(reading => reading.first_written is not none)),
     ("Rollovers", counted_events(state.review.timeline.marks).count(event => event == :rollover)),
-    ("New meters", readings.count(reading => reading.event == :new_meter)),
+    ("New meters", state.logbook.count_new_meters()),
   ]
 
   <p class="count clear"><Icon name={icons.circle_check}/>"Nothing to check"</p>
