@@ -75,3 +75,44 @@ test "two readings that agree count as one new meter, even if both are marked" {
   tab.click("Save")
   expect_one_new_meter(tab)
 }
+
+// The owner's 800 is marked before the bills show that the new meter was already there on Apr 1.
+fn open_marked_late() -> BrowserTab {
+  tab = open_with([], [])
+  paste_readings(tab, own)
+  say_it_was_replaced(tab)
+  paste_bills(tab, bills)
+  tab
+}
+
+fn say_it_is_the_same(tab: BrowserTab) {
+  expect question(tab) == "Is it the same new meter?"
+  expect tab.texts(css(".register")).last() == "8 0 0"
+  tab.click("Yes, it's the same meter")
+}
+
+test "a new meter that's marked twice is asked about, and either answer is one step and is saved" {
+  tab = open_marked_late()
+  say_it_was_replaced(tab)
+  expect credit_asked(tab) == "$80.00"
+  before = tab.stored(:local, "household") else panic("it's saved")
+  say_it_is_the_same(tab)
+  expect_one_new_meter(tab)
+  tab.click("Undo")
+  expect tab.stored(:local, "household") == before
+  tab.click("It's right as it is")
+  tab.click("Undo")
+  expect tab.stored(:local, "household") == before
+  tab.click("Redo")
+  tab.reload()
+  expect question(tab) == "Your readings agree"
+  expect tab.texts(css(".tally li")).last() == "New meters 2" and credit_asked(tab) == "$80.00"
+}
+
+test "it's asked about after a changeover too" {
+  tab = open_marked_late()
+  enter_changeover(tab)
+  say_it_is_the_same(tab)
+  expect loose_ends(tab) == []
+  expect_one_new_meter(tab)
+}
