@@ -2,8 +2,8 @@
 import csv
 import test_tabs { BrowserTab, css, open_tab }
 import ./browsing {
-  add_reading, cells, choose, delete, fill_bill, headline, loose_ends, open_backup, open_pasted, open_with,
-  paste_bills, problem, question,
+  add_reading, cells, choose, delete, fill_bill, headline, loose_ends, open_backup, open_pasted,
+  open_with, paste_bills, problem, question,
 }
 import ./rules/helpers { four_bills, reading }
 import ./rules/readings { Reading }

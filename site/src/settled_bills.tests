@@ -3,8 +3,8 @@ import csv
 import test_tabs { BrowserTab, css, open_tab }
 import time
 import ./browsing {
-  add_reading, cells, choose, delete, headline, loose_ends, open_backup, open_pasted, open_with, paste_bills,
-  totals, used,
+  add_reading, cells, choose, delete, headline, loose_ends, open_backup, open_pasted, open_with,
+  paste_bills, totals, used,
 }
 
 with test_tabs

@@ -10,7 +10,7 @@ import ./rules/example { example }
 import ./rules/household { Household, Opened }
 import ./rules/logbook { Changeover, Logbook }
 import ./rules/missing_reads { find_missing_reads }
-import ./rules/questions { Fix, Question, fixed }
+import ./rules/questions { Fix, Question, apply_fix }
 import ./rules/rates { Rate }
 import ./rules/readings { Mark, Reading }
 import ./rules/settling { remaining_loose_ends, remaining_statement, settled_bills }
@@ -84,15 +84,16 @@ fn change_readings<E>(make_change: pure fn(edit Logbook) fails E) fails E {
   change(it => it.change_readings(make_change))
 }
 
-pub fn apply(id: Int, fix: Fix) {
-  change_readings(it => if it.get(id) is some(reading) { it.update(fixed(reading, fix)) })
-}
+pub fn apply(id: Int, fix: Fix) { change_readings(it => apply_fix(edit it, id, fix)) }
 
 pub fn set_trust(id: Int, is_trusted: Bool) { change_readings(it => it.set_trust(id, is_trusted)) }
 
 pub fn skip_read(day: Day) { change(it => it.skip_read(day)) }
 
-pub fn dismiss(question: Question) { change(it => it.accept_stretch(question.from, question.to)) }
+pub fn dismiss(question: Question) {
+  if question.fix == :same_meter { return change(it => it.accept_new_meter(question.to)) }
+  change(it => it.accept_stretch(question.from, question.to))
+}
 
 const changed_elsewhere = "That was changed in another tab. Cancel, and open it again."
 

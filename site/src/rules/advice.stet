@@ -16,6 +16,7 @@ pub fn title(question: Question) -> Str {
     :correct(_) => "A misread digit?"
     :rollover => "Did the dial roll over?"
     :new_meter => "Was the meter replaced?"
+    :same_meter => "Is it the same new meter?"
     :set_aside => "A reading that doesn't fit"
   }
 }
@@ -27,6 +28,7 @@ pub fn answer(question: Question) -> Text {
     :correct(guess) => "Change it to {locale.number(guess.dial)}"
     :rollover => "Yes, it rolled over"
     :new_meter => "Yes, it's a new meter"
+    :same_meter => "Yes, it's the same meter"
     :set_aside => "Set it aside"
   }
 }
@@ -42,7 +44,7 @@ fn problem(question: Question, account: Account) -> Text {
   match step(from, to) {
     :used(units) => "{quantity(units, account)} {dates} is far more than you usually use."
     :conflict => "The number goes down {dates}."
-    :replaced => panic("a question is about one meter's readings")
+    :replaced => "The meter is marked as replaced again {dates}, though the number didn't fall."
   }
 }
 
@@ -60,6 +62,7 @@ fn suggestion(question: Question, account: Account) -> Text {
     }
     :new_meter =>
       "A new meter would explain that. One meter's numbers are never subtracted from another's."
+    :same_meter => "If it wasn't, the mark on {locale.number(to.dial)} should go, so that its use can be measured."
     :set_aside => "The rest fit best without {locale.number(question.reading.dial)}."
   }
 }

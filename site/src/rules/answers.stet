@@ -9,7 +9,11 @@ pub fn seen(mark: Mark) -> Seen { Seen { day: mark.day, dial: mark.dial } }
 
 pub data Stretch { from: Seen, to: Seen }
 
-pub data Answers { stretches: List<Stretch> = [] }
+pub data Answers {
+  stretches: List<Stretch> = [],
+  // The readings that keep their mark, though they could be from the new meter before.
+  new_meters: List<Seen> = [],
+}
 
 // Whether she has accepted the stretch that ends at a mark. It isn't enough that both its readings
 // are confirmed, since that may have been for the stretches on either side.

@@ -117,6 +117,10 @@ pub fn Household.accept_stretch(edit self, from: Mark, to: Mark) {
   if not @answers.stretches.has(stretch) { @answers.stretches.push(stretch) }
 }
 
+pub fn Household.accept_new_meter(edit self, first: Mark) {
+  if not @answers.new_meters.has(seen(first)) { @answers.new_meters.push(seen(first)) }
+}
+
 fn Household.standing_on(self, day: Day) -> Standing { @standings.get(day) else Standing {} }
 
 fn Household.set_standing(edit self, day: Day, standing: Standing) {

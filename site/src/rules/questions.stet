@@ -2,12 +2,13 @@
 // the readings nearby, and the one that leaves the steadiest use for the least unlikely story wins.
 import ./answers { Answers, seen }
 import ./bills { Bill }
+import ./logbook { Logbook }
 import ./misreads { Guess, guesses }
 import ./pace { Limit, ends_over_the_limit, span_between, strangeness, usual_pace }
 import ./readings { Mark, Reading, step, trusted_marks }
 import ./timeline { Timeline, first_conflict }
 
-pub type Fix = correct(Guess) | rollover | new_meter | set_aside
+pub type Fix = correct(Guess) | rollover | new_meter | same_meter | set_aside
 
 // A suggestion for one of two trusted readings, `from` and `to`, that don't fit together.
 pub data Question { reading: Reading, fix: Fix, from: Mark, to: Mark }
@@ -22,9 +23,15 @@ pub fn fixed(reading: Reading, fix: Fix) -> Reading {
   claim (result.id, result.day) == (reading.id, reading.day)
   claim result.dial == if fix is :correct(guess) { guess.dial } else { reading.dial }
   claim result.is_trusted == (reading.is_trusted and fix != :set_aside)
-  claim result.event == reading.event or fix == :rollover or fix == :new_meter
+  claim result.event == reading.event
+    or fix == :rollover
+    or fix == :new_meter
+    or (fix == :same_meter and reading.event == :new_meter)
   claim if fix == :rollover { result.event == :rollover }
   claim if fix == :new_meter { result.event == :new_meter }
+  claim if fix == :same_meter and reading.event == :new_meter {
+    result == Reading { ..reading, event: :nothing }
+  }
 
   match fix {
     :correct(guess) => Reading {
@@ -35,7 +42,19 @@ pub fn fixed(reading: Reading, fix: Fix) -> Reading {
     }
     :rollover => Reading { ..reading, event: :rollover }
     :new_meter => Reading { ..reading, event: :new_meter }
+    :same_meter if reading.event == :new_meter => Reading { ..reading, event: :nothing }
+    :same_meter => reading
     :set_aside => Reading { ..reading, is_trusted: false }
+  }
+}
+
+// Readings that agree share a new meter's mark, so it's only cleared once it's off them all.
+pub fn apply_fix(edit logbook: Logbook, id: Int, fix: Fix) {
+  asked = logbook.get(id) else return
+  for reading in logbook.all.filter(
+    it => it.id == id or (fix == :same_meter and it.agrees_with(asked))
+  ) {
+    logbook.update(fixed(reading, fix))
   }
 }
 
@@ -54,13 +73,15 @@ pub fn review(readings: [Reading], bills: [Bill], answers: Answers) -> Review {
   marks = trusted_marks(readings)
   pace = usual_pace(marks, bills)
   if Timeline.of(marks) is some(timeline) {
-    questions = doubts(readings, marks, bills, answers, pace)
+    questions =
+      second_marks(readings, marks, answers) + doubts(readings, marks, bills, answers, pace)
     return Review { questions, timeline, is_preview: false }
   }
 
   (questions, mended) = conflicts(readings, pace, ends_over_the_limit(marks, bills))
   timeline = Timeline.of(trusted_marks(mended)) else panic("a conflict was left")
-  later = doubts(mended, timeline.marks, bills, answers, pace)
+  later = second_marks(mended, timeline.marks, answers)
+    + doubts(mended, timeline.marks, bills, answers, pace)
   Review { questions: questions + later, timeline, is_preview: true }
 }
 
@@ -82,6 +103,24 @@ fn conflicts(
     mended = with_fix(mended, question.reading.id, question.fix)
     questions.push(question)
   }
+}
+
+// Questions about new meters that may have been marked already, on an earlier reading.
+fn second_marks(readings: [Reading], marks: [Mark], answers: Answers) -> List<Question> {
+  replacements = readings.filter(it => it.event == :new_meter)
+  var questions = List<Question>()
+  for at in 1..marks.size {
+    (from, to) = (marks[at - 1], marks[at])
+    if from.day == to.day or to.dial < from.dial or answers.new_meters.has(seen(to)) { continue }
+    reading = replacements.first_where(
+      it => it.is_trusted and (it.day, it.dial) == (to.day, to.dial)
+    ) else continue
+    if from.meter < to.meter and replacements.any(it => it.day < to.day) {
+      questions.push(Question { reading, fix: :same_meter, from, to })
+    }
+  }
+
+  questions
 }
 
 // Use has to be this many times the usual before it's doubted. Low use alone never is, since people
@@ -239,7 +278,7 @@ fn Scene.suspicion(self, question: Question) -> F64 {
 // How much a fix asks us to believe, on the same scale as `strangeness`.
 fn Scene.unlikeliness(self, question: Question) -> F64 {
   match question.fix {
-    :rollover => 0.0
+    :rollover | :same_meter => 0.0
     :correct(guess) => match guess.slip {
       :swapped => 0.8
       :off_by_one | :look_alike | :extra_digit => 0.9

@@ -12,6 +12,7 @@ fn suggested(readings: [Reading], bills: [Bill] = []) -> List<Text> {
       :correct(guess) => "{guess.slip.name} {guess.dial}"
       :rollover => "rollover"
       :new_meter => "new meter"
+      :same_meter => "same meter"
       :set_aside => "set aside"
     }
 

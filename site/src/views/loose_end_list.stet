@@ -25,7 +25,9 @@ pub view LooseEndList(except: LooseEnd? = none) {
           }
           if end is :entered_estimate(reading) {
             // With a key, the second half of a double click can't set the next one aside.
-            <button key={reading.id} on.click={state.set_trust(reading.id, false)}>"Set it aside"</button>
+            <button key={reading.id} on.click={state.set_trust(reading.id, false)}>
+              "Set it aside"
+            </button>
           }
         </li>
       }
