@@ -1,6 +1,6 @@
 // Puts the questions about readings, and the loose ends, into words.
 import locale
-import ./bills { Bill }
+import ./bills { Bill, Bills }
 import ./days { Day }
 import ./household { Account }
 import ./loose_ends { LooseEnd, Part, StandIn }
@@ -9,7 +9,7 @@ import ./missing_reads { MissingRead, Reason }
 import ./questions { Question }
 import ./readings { Dial, rolls_over_at, step }
 import ./statement { Line }
-import ./wording { date, money, month_of, period, quantity }
+import ./wording { date, money, name_of, period, quantity }
 
 pub fn title(question: Question) -> Str {
   match question.fix {
@@ -78,7 +78,8 @@ table cause(slip: Slip) -> Str {
 const what_is_left = "what's left of the use billed up to the actual read"
 const no_gaps = "Each bill should start on the date that the last one ends."
 
-pub fn describe(end: LooseEnd, account: Account) -> Text {
+// `bills` are all of the household's, including any that are settled.
+pub fn describe(end: LooseEnd, account: Account, bills: Bills) -> Text {
   match end {
     :before_readings(from, to, parts) => "{period(from, to)} is before your first trusted reading"
       + "{stand_ins(from, to, parts)} Is there an actual read on an earlier bill?"
@@ -91,24 +92,24 @@ pub fn describe(end: LooseEnd, account: Account) -> Text {
       + "rollover, but is no lower than the reading before it, so no turn was counted. "
       + "If the dial went all the way round, add a reading in between."
     :no_rate(first, last) =>
-      "No rate is in force on {date(first.from)}. {left_as_sent(first, last)}"
+      "No rate is in force on {date(first.from)}. {left_as_sent(first, last, bills)}"
     :no_bill(from, to, none) =>
       "No bill covers {period(from, to)}, so that use isn't counted. {no_gaps}"
     :no_bill(from, to, some(run)) =>
-      "No bill covers {period(from, to)}. " + "{left_as_sent(run.first, run.last)} {no_gaps}"
+      "No bill covers {period(from, to)}. " + "{left_as_sent(run.first, run.last, bills)} {no_gaps}"
     :no_earlier_bill(first, run) =>
-      "{month_of(first)} opens on an estimate, so earlier bills are missing."
-        + (run.map(it => " {left_as_sent(it.first, it.last)}") else "")
-    :partly_settled(run) => "{month_of(run.first)} follows an estimate that's settled. "
-      + "{left_as_sent(run.first, run.last)} Check the date that your bills are settled up to."
-    :other_prices(lines) => describe_prices(lines[0], lines.size - 1, account)
+      "{name_of(first, bills)} opens on an estimate, so earlier bills are missing."
+        + (run.map(it => " {left_as_sent(it.first, it.last, bills)}") else "")
+    :partly_settled(run) => "{name_of(run.first, bills)} follows an estimate that's settled. "
+      + "{left_as_sent(run.first, run.last, bills)} Check the date that your bills are settled up to."
+    :other_prices(lines) => describe_prices(lines[0], lines.size - 1, account, bills)
     :missing_read(read) => describe_read(read, account)
     :not_level(day, billed, used) => "By the actual read on {date(day)}, the bills come to "
       + "{quantity(billed, account)}, but the use comes to {quantity(used, account)}. "
       + "An earlier bill or a reading may be missing, or the utility misread the meter."
     :shared_read(earlier, later, numbers, differ_in_kind) =>
-      describe_disagreement(earlier, later, numbers, differ_in_kind)
-    :other_use(bill, difference) => "The reads for {month_of(bill)} differ by "
+      describe_disagreement(earlier, later, numbers, differ_in_kind, bills)
+    :other_use(bill, difference) => "The reads for {name_of(bill, bills)} differ by "
       + "{quantity(difference, account)}, but {quantity(bill.units, account)} were billed."
     :entered_estimate(reading) => "{locale.number(reading.dial)} on {date(reading.day)} is a "
       + "bill's estimate, and estimates aren't readings. It counts until you set it aside."
@@ -120,6 +121,7 @@ fn describe_disagreement(
   later: Bill,
   numbers: (Dial, Dial)?,
   differ_in_kind: Bool,
+  bills: Bills,
 ) -> Text {
   what = if numbers is none {
     "kind"
@@ -129,15 +131,15 @@ fn describe_disagreement(
     "number"
   }
 
-  name = earlier.map(bill => month_of(bill)) else "The last settled bill"
-  var text = "{name} and {month_of(later)} disagree on the {what} of their shared read "
+  name = earlier.map(bill => name_of(bill, bills)) else "The last settled bill"
+  var text = "{name} and {name_of(later, bills)} disagree on the {what} of their shared read "
   text += "on {date(later.from)}."
   if numbers is some((closing, opening)) {
     text += " One closes on {locale.number(closing)}, and the next opens on {locale.number(opening)}."
   }
 
   if differ_in_kind {
-    estimating = if later.opens_on_estimate() { month_of(later) } else { name }
+    estimating = if later.opens_on_estimate() { name_of(later, bills) } else { name }
     text += " {estimating} calls it estimated, so it doesn't count as a reading."
   }
 
@@ -206,21 +208,21 @@ fn joined(parts: [Part]) -> List<(Day, Day)> {
   periods
 }
 
-fn left_as_sent(first: Bill, last: Bill) -> Text {
-  bills = if first == last {
-    "{month_of(first)} is"
+fn left_as_sent(first: Bill, last: Bill, bills: Bills) -> Text {
+  subject = if first == last {
+    "{name_of(first, bills)} is"
   } else {
-    "{month_of(first)} to {month_of(last)} are"
+    "{name_of(first, bills)} to {name_of(last, bills)} are"
   }
 
-  if last.is_estimated { return "{bills} left as sent." }
-  "{bills} left as sent, since an actual bill and any estimates before it are only corrected together."
+  if last.is_estimated { return "{subject} left as sent." }
+  "{subject} left as sent, since an actual bill and any estimates before it are only corrected together."
 }
 
-fn describe_prices(line: Line, others: Int, account: Account) -> Text {
+fn describe_prices(line: Line, others: Int, account: Account, bills: Bills) -> Text {
   bill = line.bill
   by_rates = bill.charged - (line.unexplained() else panic("a mispriced bill has a rate"))
-  var text = "At your rates, the {quantity(bill.units, account)} billed for {month_of(bill)} "
+  var text = "At your rates, the {quantity(bill.units, account)} billed for {name_of(bill, bills)} "
   text += "would cost {money(by_rates, account)}, not {money(bill.charged, account)}. "
   if others > 0 {
     text += "The same goes for {others.with_noun("more bill", "more bills")}. "

@@ -79,7 +79,7 @@ test "someone who does as the loose ends say gets the figures in the Used column
   timeline = Timeline.of(trusted_marks(readings)) else panic("the readings only rise")
   lines = statement_of(bills, readings, [Rate { from: each(0, rate_from), top_price: 0.10 }]).lines
   ends = find_loose_ends(lines, timeline.marks, find_missing_reads(lines, timeline, readings, []))
-  said = read_back(ends.map(end => describe(end, Account {})))
+  said = read_back(ends.map(end => describe(end, Account {}, Bills())))
 
   // `sharing` has the position of a bill for each of its days that's waiting for an actual read.
   var used = List.filled(bills.size, 0), left = 0, sharing = List<Int>(), shared_days = 0

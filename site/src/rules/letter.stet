@@ -1,6 +1,6 @@
 // The correction to send in. The page, the printout and the copied text all come from one Letter.
 import locale
-import ./bills { Bill }
+import ./bills { Bill, Bills }
 import ./days { Day }
 import ./household { Account, Household }
 import ./logbook { Logbook }
@@ -9,7 +9,7 @@ import ./readings { Event, Reading, counted_events, trusted_marks }
 import ./settling { settled_bills }
 import ./statement { Line, Statement }
 import ./wording {
-  change, date, money, month_of, period, printed_on_the_bill, quantity, what_is_missing,
+  change, date, money, name_of, period, printed_on_the_bill, quantity, what_is_missing,
 }
 
 pub data Grid { headings: List<Text>, rows: List<List<Text>>, totals: List<Text>? = none }
@@ -52,8 +52,8 @@ pub fn write_letter(
     ],
     months: months(statement, account),
     notes: [method]
-      + left_as_sent(statement, coverage)
-      + caveats(lines)
+      + left_as_sent(statement, coverage, household.bills)
+      + caveats(lines, household.bills)
       + gone_without(missing_reads, account)
       + left_out(logbook.all),
     readings: readings(logbook),
@@ -162,10 +162,10 @@ fn figures(label: Str, statement: Statement, account: Account) -> List<Text> {
   ]
 }
 
-fn left_as_sent(statement: Statement, coverage: Coverage) -> List<Text> {
+fn left_as_sent(statement: Statement, coverage: Coverage, bills: Bills) -> List<Text> {
   var notes = List<Text>()
-  for reason, bills in coverage.unchecked {
-    names = bills.map(bill => month_of(bill))
+  for reason, unchecked in coverage.unchecked {
+    names = unchecked.map(bill => name_of(bill, bills))
     notes.push(
       "I could not check {locale.list(names)}, and have left your charges as they are.{reason}"
     )
@@ -188,11 +188,11 @@ fn reason_for_leaving(line: Line) -> Text {
     + "{what_is_missing(run, "I have no rate for some of the days")}."
 }
 
-fn caveats(lines: [Line]) -> List<Text> {
+fn caveats(lines: [Line], bills: Bills) -> List<Text> {
   var notes = List<Text>()
   for line in lines {
     if not line.is_repriced() or line.measured_days == line.bill.days() { continue }
-    covered = "{line.measured_days} of the {line.bill.days()} days in {month_of(line.bill)}"
+    covered = "{line.measured_days} of the {line.bill.days()} days in {name_of(line.bill, bills)}"
     rest = if line.period.is_from_actual_read {
       "The rest share the use that your actual read leaves unaccounted for."
     } else if line.bill.units < 0 {

@@ -4,6 +4,7 @@ import ./missing_reads { asked_for, find_missing_reads }
 import ./rates { Rate }
 import ./readings { Event }
 import ./timeline { Timeline }
+import ./wording { month_of }
 
 with Intl = messages.English {}
 

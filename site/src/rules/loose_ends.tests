@@ -1,5 +1,5 @@
 import messages
-import ./bills { Read }
+import ./bills { Bills, Read }
 import ./advice { describe }
 import ./helpers { Drawn, Gap, Short, even_part, statement_of }
 import ./household { Account }
@@ -54,7 +54,8 @@ fn with_readings_on(
   found = statement_of(bills, readings, rates)
   timeline = Timeline.of(trusted_marks(readings)) else panic("true readings agree")
   missing = find_missing_reads(found.lines, timeline, readings, [])
-  said = find_loose_ends(found.lines, timeline.marks, missing).map(it => describe(it, Account {}))
+  said = find_loose_ends(found.lines, timeline.marks, missing)
+    .map(it => describe(it, Account {}, Bills()))
   asked = bills.flat_map(bill => [bill.from, bill.to]).filter(day => {
     said.any(text => text.starts_with("You have no trusted reading for {date(day)}, "))
   })
@@ -132,7 +133,8 @@ test "each trusted rollover after a reading of its meter is counted as a turn, o
   // With no bill, there's no total.
   bills = [Bill { from: 0, to: 9, units: 1, charged: 1, is_estimated: true }][..each(0, 1)]
   lines = statement_of(bills, readings, [Rate { from: 0, top_price: 0.10 }]).lines
-  said = find_loose_ends(lines, trusted_marks(readings), []).map(it => describe(it, Account {}))
+  said =
+    find_loose_ends(lines, trusted_marks(readings), []).map(it => describe(it, Account {}, Bills()))
   named =
     said.filter(it => it.contains("no turn was counted")).map(it => copy it.cut_text(" is ").0)
   expect named == ignored

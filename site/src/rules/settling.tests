@@ -39,7 +39,7 @@ fn outcome(household: Household) -> (Statement, List<Text>) {
   found = remaining_statement(household, timeline)
   missing = find_missing_reads(found.lines, timeline, readings, [])
   ends = remaining_loose_ends(household, found.lines, readings, timeline.marks, missing)
-  (found, ends.map(end => describe(end, Account {})))
+  (found, ends.map(end => describe(end, Account {}, household.bills)))
 }
 
 test "what a settled bill charged, and for how much, changes no figure and no loose end" (
@@ -153,6 +153,8 @@ test "each trusted entry that a remaining bill gives as an estimate has one loos
   }
 
   ends = remaining_loose_ends(household, [], household.all_readings().all, [], [])
-  named = ends.map(end => describe(end, Account {})).filter(it => it.contains("a bill's estimate"))
+  named = ends
+    .map(end => describe(end, Account {}, household.bills))
+    .filter(it => it.contains("a bill's estimate"))
   expect named.map(it => "{it.cut_text(" is ").0}").sorted() == expected.sorted()
 }

@@ -1,6 +1,6 @@
 // How dates, use and money are written, on the page and in the letter.
 import locale
-import ./bills { Bill }
+import ./bills { Bill, Bills }
 import ./days { Day, date_of }
 import ./household { Account }
 import ./money { Money, Price }
@@ -11,14 +11,25 @@ pub const printed_on_the_bill = "Printed on the bill"
 
 pub fn date(day: Day) -> Text { locale.date(date_of(day)) }
 
+fn month_and_day(day: Day) -> Text { locale.date(date_of(day), :month_and_day) }
+
 pub fn period(from: Day, to: Day) -> Text {
   is_one_year = date_of(from).year == date_of(to).year
-  start = if is_one_year { locale.date(date_of(from), :month_and_day) } else { date(from) }
+  start = if is_one_year { month_and_day(from) } else { date(from) }
   "{start} – {date(to)}"
 }
 
-// A bill is named for the month that its middle day is in.
+// The month that a bill's middle day is in. Two bills can share one, so this only goes beside the
+// bill's dates. Anywhere else, use `name_of`.
 pub fn month_of(bill: Bill) -> Text { locale.date(date_of(bill.middle()), :month_and_year) }
+
+// Its month, and its dates too if that's also the month of another of the household's bills.
+pub fn name_of(bill: Bill, bills: Bills) -> Text {
+  month = date_of(bill.middle()).year_month()
+  is_shared = bills.all.any(it => it != bill and date_of(it.middle()).year_month() == month)
+  if not is_shared { return month_of(bill) }
+  "{month_of(bill)} ({month_and_day(bill.from)} – {month_and_day(bill.to)})"
+}
 
 pub fn quantity(units: Int, account: Account) -> Text {
   "{locale.number(units)} {account.unit.symbol}"

@@ -4,7 +4,7 @@ import ../rules/bill_entry { BillEntry, Kind, kind_of }
 import ../rules/bills { Bill, Read }
 import ../rules/days { Day, date_of }
 import ../rules/entries { mistake }
-import ../rules/wording { month_of }
+import ../rules/wording { name_of }
 import ../screens
 import ../state
 import ./form_dialog { FormDialog }
@@ -34,7 +34,11 @@ pub view BillForm(saved: Bill?, from: Day?, to: Day?, opening: Read?) {
     bill = @entry.to_bill(screens.today())
     state.save_bill(bill, replacing: saved)
     if not adds_another { return screens.close_form() }
-    toasts.show("The bill for {month_of(bill)} is saved.", kind: :success, duration: 2s)
+    toasts.show(
+      "The bill for {name_of(bill, state.household.bills)} is saved.",
+      kind: :success,
+      duration: 2s,
+    )
     screens.open(:new_bill(bill.to, none, bill.closing_dial.map(_ => bill.closing())))
   }
 

@@ -67,7 +67,7 @@ view ReadRequest(read: MissingRead) {
   <section class="panel held">
     <Icon name={icons.mail}/>
     <h2>"Your letter is waiting for the read on {date(read.day)}"</h2>
-    <p class="muted">{describe(:missing_read(read), state.account)}</p>
+    <p class="muted">{describe(:missing_read(read), state.account, state.household.bills)}</p>
     <p class="muted">
       "So the letter could ask for the wrong sum. Look for the read on your bills. "
       "If you go on without it, the letter will say so, and give both totals."

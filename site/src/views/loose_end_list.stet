@@ -3,7 +3,7 @@ import icons { Icon }
 import ../rules/advice { describe }
 import ../rules/bills { Bill }
 import ../rules/loose_ends { LooseEnd }
-import ../rules/wording { date, month_of }
+import ../rules/wording { date, name_of }
 import ../screens { Form }
 import ../state
 
@@ -19,7 +19,7 @@ pub view LooseEndList(except: LooseEnd? = none) {
       for i, end in ends key i {
         <li>
           <Icon name={icons.triangle_alert}/>
-          <p>{describe(end, state.account)}</p>
+          <p>{describe(end, state.account, state.household.bills)}</p>
           for j, (label, form) in remedies(end) key j {
             <button on.click={screens.open(form)}>{label}</button>
           }
@@ -54,4 +54,6 @@ fn remedies(end: LooseEnd) -> List<(Text, Form)> {
   }
 }
 
-fn editing(bill: Bill) -> (Text, Form) { ("Edit {month_of(bill)}", :bill(bill)) }
+fn editing(bill: Bill) -> (Text, Form) {
+  ("Edit {name_of(bill, state.household.bills)}", :bill(bill))
+}

@@ -4,7 +4,7 @@ import ../charts/axis { Axis }
 import ../charts/stacks { Layer, billed_stack, tiers_in, used_stack }
 import ../rules/days { Day, date_of }
 import ../rules/statement { Line }
-import ../rules/wording { month_of, quantity }
+import ../rules/wording { name_of, quantity }
 import ../state
 import ./grid_lines { GridLines }
 
@@ -46,7 +46,7 @@ view Legend() {
 view Pair(line: Line, axis: Axis, is_first: Bool, on.open) {
   middle = date_of(line.bill.middle())
   (billed, used) = (quantity(line.bill.units, state.account), quantity(line.units, state.account))
-  summary = "{month_of(line.bill)}: billed {billed}, used {used}"
+  summary = "{name_of(line.bill, state.household.bills)}: billed {billed}, used {used}"
 
   <button class="plain pair" aria-label={summary} data-tip={summary} on.click={on.open()}>
     <span class="bar-stack billed"><Layers layers={billed_stack(line)} axis={axis}/></span>

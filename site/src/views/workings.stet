@@ -2,14 +2,18 @@
 import widgets/dialog
 import ../rules/pricing { Charge }
 import ../rules/statement { Line }
-import ../rules/wording { basis_of, change, money, month_of, period, price, quantity }
+import ../rules/wording { basis_of, change, money, month_of, name_of, period, price, quantity }
 import ../state
 
 pub view Workings(line: Line, on.close) {
   (bill, account) = (line.bill, state.account)
   kind = if bill.is_estimated { "estimated" } else { "actual read" }
 
-  <dialog.Dialog class="workings" aria-label={month_of(bill)} on.close={on.close()}>
+  <dialog.Dialog
+    class="workings"
+    aria-label={name_of(bill, state.household.bills)}
+    on.close={on.close()}
+  >
     <hgroup>
       <h2>{month_of(bill)}</h2>
       <p>"{period(bill.from, bill.to)} · {bill.days().with_noun("day", "days")} · {kind}"</p>
