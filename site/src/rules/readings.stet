@@ -52,7 +52,7 @@ pub fn starts_new_meter(reading: Reading, replacements: [Reading]) -> Bool {
 // or there'd be no telling which a third reading of it was from.
 fn is_changeover(last: Reading, first: Reading) -> Bool {
   last.agrees_with(first)
-    and last.id == first.id - 1
+    and last.id.checked_add(1) == first.id
     and (last.reader, first.reader) == (:utility, :utility)
     and first.is_trusted
 }
