@@ -66,9 +66,31 @@ fn with_fix(readings: [Reading], id: Int, fix: Fix) -> List<Reading> {
 // owner took the suggestion for each conflict.
 pub data Review { questions: List<Question>, timeline: Timeline, is_preview: Bool }
 
+// Whether the stretch that ends at a mark is over the limit, and the owner hasn't accepted it.
+spec fn is_unanswered(
+  marks: [Mark],
+  at: Int,
+  readings: [Reading],
+  bills: [Bill],
+  answers: Answers,
+) -> Bool {
+  require 1 <= at < marks.size
+
+  span_between(marks[at - 1], marks[at]) is some(span)
+    and Limit.of(marks, bills).is_passed_by(span)
+    and not answers.accepts_stretch(marks, at, readings)
+}
+
 pub fn review(readings: [Reading], bills: [Bill], answers: Answers) -> Review {
   claim result.is_preview == (first_conflict(trusted_marks(readings)) is not none)
   claim result.is_preview or result.timeline.marks == trusted_marks(readings)
+
+  // There's a question for as long as readings conflict, or a stretch over the limit is unanswered.
+  spec trusted = trusted_marks(readings)
+  claim if result.questions.is_empty() {
+    not result.is_preview
+      and every at in 1..trusted.size { not is_unanswered(trusted, at, readings, bills, answers) }
+  }
 
   marks = trusted_marks(readings)
   pace = usual_pace(marks, bills)
@@ -92,8 +114,12 @@ fn conflicts(
   pace: F64,
   suspects: Set<Int>,
 ) -> (List<Question>, List<Reading>) {
+  claim if first_conflict(trusted_marks(readings)) is not none { not result.0.is_empty() }
+
   var questions = List<Question>(), mended: List<Reading> = readings
   loop {
+    invariant not questions.is_empty() or mended == readings
+
     marks = trusted_marks(mended)
     at = first_conflict(marks) else return (questions, mended)
     var scene = Scene.around(mended, marks, at, pace)
@@ -139,9 +165,17 @@ fn doubts(
   answers: Answers,
   pace: F64,
 ) -> List<Question> {
+  claim if result.is_empty() {
+    every at in 1..marks.size { not is_unanswered(marks, at, readings, bills, answers) }
+  }
+
   limit = Limit.of(marks, bills)
   var questions = List<Question>()
   for at in 1..marks.size {
+    invariant if questions.is_empty() {
+      every done in 1..at { not is_unanswered(marks, done, readings, bills, answers) }
+    }
+
     span = span_between(marks[at - 1], marks[at]) else continue
     is_over = limit.is_passed_by(span)
     is_high = span.ratio_to(pace) >= doubtful_ratio

@@ -42,6 +42,13 @@ pub fn Reading.agrees_with(self, other: Reading) -> Bool {
 // On the day of a replacement, the new meter's readings are the one that's marked as such, and any
 // that agree with it.
 pub fn starts_new_meter(reading: Reading, replacements: [Reading]) -> Bool {
+  spec has_marked_number = any first in replacements {
+    (first.day, first.dial) == (reading.day, reading.dial)
+  }
+
+  claim if reading.event == :new_meter { result } else if result { has_marked_number }
+  claim if has_marked_number and reading.reader == :household { result }
+
   reading.event == :new_meter
     or (replacements.any(first => first.agrees_with(reading))
       and not replacements.any(first => is_changeover(reading, first)))
@@ -93,6 +100,27 @@ pub proof fn replacements_part_meters(earlier: Reading, later: Reading, replacem
   claim if earlier.day < later.day {
     (meters_apart != 0) == is_replaced_between(earlier, later, replacements)
   }
+}
+
+// An unmarked reading of the owner's own is from a meter that a trusted one with its date and
+// number is already from, so it can't give another meter that number.
+pub proof fn agreeing_readings_share_a_meter(own: Reading, trusted: Reading, readings: [Reading]) {
+  require own.reader == :household and own.event == :nothing
+  require readings.has(trusted) and trusted.is_trusted
+  require (own.day, own.dial) == (trusted.day, trusted.dial)
+
+  spec firsts = readings.filter(it => it.event == :new_meter)
+  claim any it in readings {
+    it.is_trusted
+      and (it.day, it.dial) == (own.day, own.dial)
+      and meter_of(it, firsts) == meter_of(own, firsts)
+  }
+
+  // That's the trusted one itself, unless it's the old meter's last in a changeover.
+  partner = firsts.first_where(first => is_changeover(trusted, first)) else trusted
+  prove readings.has(partner) and partner.is_trusted
+  prove starts_new_meter(partner, firsts) == starts_new_meter(own, firsts)
+  prove meter_of(partner, firsts) == meter_of(own, firsts)
 }
 
 // Whether a mark says just what a reading does. It's a rollover only if the owner said so.
