@@ -88,6 +88,7 @@ fn open_marked_late() -> BrowserTab {
 fn say_it_is_the_same(tab: BrowserTab) {
   expect question(tab) == "Is it the same new meter?"
   expect tab.texts(css(".register")).last() == "8 0 0"
+  expect tab.has_text(css("#questions"), "Those days aren't measured while 800 has that mark.")
   tab.click("Yes, it's the same meter")
 }
 

@@ -1,7 +1,7 @@
 // Readings that make the use far higher than it is on the other days.
 import test_tabs
 import ./browsing {
-  add_reading, catch_up, cells, gate_bills, headline, open_pasted, question, used,
+  add_reading, catch_up, cells, gate_bills, headline, open_pasted, paste_readings, question, used,
 }
 
 with test_tabs
@@ -41,4 +41,24 @@ test "a reading with its tenths loses its last digit, even if the bills are all 
   tab.click("Change it to 42,550")
   expect question(tab) == "Your readings agree" and used(tab) == "300 300 300"
   expect headline(tab) == "You were undercharged $60.00"
+}
+
+test "an answer that was saved before stretches were still stands" {
+  tab = open_pasted(gate_bills)
+  add_reading(tab, "2026-05-31", "67777")
+  tab.click("It's right as it is")
+  (older, rest) = (tab.stored(:local, "household") else panic("it's saved")).cut_text(`,"answers":`)
+  expect rest is not none
+  tab.store(:local, "household", "{older}\}")
+  tab.reload()
+  expect question(tab) == "Your readings agree"
+  expect headline(tab) == "You were undercharged $12,698.50"
+}
+
+test "a double click answers for only one stretch, even if the next is about the same reading" {
+  tab = open_pasted(["2025-01-01, 2026-01-01, 1000 A, 1365 A, 365, 62.50"])
+  paste_readings(tab, ["2026-01-02 1366", "2026-01-09 1394", "2026-01-16 1422", "2026-01-17 1423"])
+  expect tab.is_visible("2 readings to check")
+  tab.double_click("It's right as it is")
+  expect tab.is_visible("1 reading to check")
 }

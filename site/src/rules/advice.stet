@@ -44,7 +44,7 @@ fn problem(question: Question, account: Account) -> Text {
   match step(from, to) {
     :used(units) => "{quantity(units, account)} {dates} is far more than you usually use."
     :conflict => "The number goes down {dates}."
-    :replaced => "The meter is marked as replaced again {dates}, though the number didn't fall."
+    :replaced => "Another new meter is marked, but the number doesn't fall {dates}."
   }
 }
 
@@ -62,7 +62,7 @@ fn suggestion(question: Question, account: Account) -> Text {
     }
     :new_meter =>
       "A new meter would explain that. One meter's numbers are never subtracted from another's."
-    :same_meter => "If it wasn't, the mark on {locale.number(to.dial)} should go, so that its use can be measured."
+    :same_meter => "Those days aren't measured while {locale.number(to.dial)} has that mark."
     :set_aside => "The rest fit best without {locale.number(question.reading.dial)}."
   }
 }
