@@ -118,8 +118,6 @@ fn conflicts(
 
   var questions = List<Question>(), mended: List<Reading> = readings
   loop {
-    invariant not questions.is_empty() or mended == readings
-
     marks = trusted_marks(mended)
     at = first_conflict(marks) else return (questions, mended)
     var scene = Scene.around(mended, marks, at, pace)

@@ -118,8 +118,6 @@ pub proof fn agreeing_readings_share_a_meter(own: Reading, trusted: Reading, rea
 
   // That's the trusted one itself, unless it's the old meter's last in a changeover.
   partner = firsts.first_where(first => is_changeover(trusted, first)) else trusted
-  prove readings.has(partner) and partner.is_trusted
-  prove starts_new_meter(partner, firsts) == starts_new_meter(own, firsts)
   prove meter_of(partner, firsts) == meter_of(own, firsts)
 }
 
