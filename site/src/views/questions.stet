@@ -20,7 +20,10 @@ pub view Questions() {
         "{state.review.questions.size.with_noun("reading", "readings")} to check"
       </p>
       // With a key, the second half of a double click can't answer the next question.
-      <Asking key={"{question.reading.id} {question.to.id} {advice.answer(question)}"} question={question}/>
+      <Asking
+        key={"{question.reading.id} {question.to.id} {advice.answer(question)}"}
+        question={question}
+      />
       <Waiting/>
     } else {
       <AllClear/>
