@@ -19,11 +19,20 @@ pub fn cells(tab: BrowserTab, table: Str, column: Int) -> List<Text> {
 
 pub fn question(tab: BrowserTab) -> Text { tab.texts(css("#questions h2")).join("") }
 
+// Those on the screen that's open, which may be the letter's.
+pub fn loose_ends_here(tab: BrowserTab) -> List<Text> { tab.texts(css("#loose-ends p")) }
+
 // Goes to the first screen, and reads its loose ends.
 pub fn loose_ends(tab: BrowserTab) -> List<Text> {
   tab.click("Fair total")
-  tab.texts(css("#loose-ends p"))
+  loose_ends_here(tab)
 }
+
+pub fn loose_end_buttons(tab: BrowserTab) -> List<Text> { tab.texts(css("#loose-ends button")) }
+
+// How a loose end about an incomplete run goes on, after naming its bills.
+pub const left_together =
+  "left as sent, since an actual bill and any estimates before it are only corrected together."
 
 // The example, with its three suggestions taken.
 pub fn open_checked_example() -> BrowserTab {
@@ -68,6 +77,19 @@ pub fn fill_bill(tab: BrowserTab, end: Str, units: Str, charged: Str, kind: Str 
   tab.type("Kind of bill", kind)
   tab.type("Use billed (kWh)", units)
   tab.type("Amount charged", charged)
+}
+
+// Opens a bill's form with `button`, and saves it with one field changed.
+pub fn change_bill(tab: BrowserTab, button: Str, field: Str, text: Str) {
+  tab.click(button)
+  tab.type(field, text)
+  tab.click("Save")
+}
+
+pub fn settle(tab: BrowserTab, date: Str) {
+  tab.click("Readings & bills")
+  tab.type("Settled up to", date)
+  tab.click("Set date")
 }
 
 pub fn open_empty() -> BrowserTab {
@@ -139,11 +161,24 @@ pub fn used(tab: BrowserTab) -> Text {
   cells(tab, "months", 4).join(" ")
 }
 
+// Goes to the letter, and reads its first two paragraphs. There are none without a letter.
+pub fn opening(tab: BrowserTab) -> List<Text> {
+  tab.click("Letter")
+  tab.texts(css(".letter .opening"))
+}
+
 // Goes to the letter, and reads the credit that it asks for.
 pub fn credit_asked(tab: BrowserTab) -> Text? {
-  tab.click("Letter")
-  request = try tab.texts(css(".letter .opening")).last()
+  request = try opening(tab).get(1)
   (try request.cut_text("credit my account with the difference of ").1).cut_text(", ").0
+}
+
+// The first screen and the letter's both give the reasons, as their only loose ends.
+pub fn expect_no_total_or_letter(tab: BrowserTab, reasons: [Text]) {
+  expect loose_ends(tab) == reasons
+  expect headline(tab) == "What should your bills have been?" and totals(tab) == []
+  tab.click("Letter")
+  expect tab.count(css(".letter")) == 0 and loose_ends_here(tab) == reasons
 }
 
 // Two actual bills and three low estimates, for a meter that turns 10 kWh a day.

@@ -1,7 +1,7 @@
 // The forms feed the proved rules, so these check that what's typed is what reaches them. Each
 // meter shows 300 kWh a month, which costs $30, unless a test says otherwise.
 import test_tabs { BrowserTab, css }
-import ./browsing { cells, headline, open_with, problem }
+import ./browsing { cells, headline, open_with, problem, used }
 import ./rules/helpers { four_bills, reading }
 import ./rules/readings { Reading }
 
@@ -15,11 +15,6 @@ fn open_records_of(readings: [Reading]) -> BrowserTab {
   tab
 }
 
-fn used(tab: BrowserTab) -> List<Text> {
-  tab.click("Fair total")
-  cells(tab, "months", 4)
-}
-
 test "a reading that's entered as a rollover counts one turn of the dial" {
   tab = open_records_of([reading("2026-01-01", 9500)])
   tab.click("Add a reading")
@@ -28,7 +23,7 @@ test "a reading that's entered as a rollover counts one turn of the dial" {
   tab.type("Since the reading before", "The dial rolled over to zero")
   tab.click("Save")
   expect headline(tab) == "You were overcharged $160.00"
-  expect used(tab) == ["300", "300", "300", "300"]
+  expect used(tab) == "300 300 300 300"
 }
 
 test "editing a reading's note doesn't forget that it's from a new meter" {
@@ -43,7 +38,7 @@ test "editing a reading's note doesn't forget that it's from a new meter" {
   tab.type("Note", "Second-hand")
   tab.click("Save")
   expect cells(tab, "readings", 2)[1] == "1,700 new meter"
-  expect used(tab) == ["300", "300", "300", "300"]
+  expect used(tab) == "300 300 300 300"
 }
 
 test "a changeover has to be between the two readings, and its new meter needn't start at zero" {
@@ -56,7 +51,7 @@ test "a changeover has to be between the two readings, and its new meter needn't
   expect problem(tab) == "By your readings, the meter was replaced in Jan 1 – May 1, 2026."
   tab.type("Replaced on", "2026-03-02")
   tab.click("Save")
-  expect used(tab) == ["400", "400", "200", "200"]
+  expect used(tab) == "400 400 200 200"
 }
 
 test "a changeover on the day of another replacement is refused, and measures nothing across meters" {
@@ -84,7 +79,7 @@ test "a bill whose start date is changed is moved, and is still an actual read" 
   tab.type("Start date", "2026-01-11")
   tab.click("Save")
   expect cells(tab, "bills", 2)[3..] == ["300 kWh actual read"]
-  expect used(tab) == ["200", "300", "300", "300"]
+  expect used(tab) == "200 300 300 300"
 }
 
 test "a rate whose first day is changed is no longer in force from its old one" {

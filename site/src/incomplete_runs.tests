@@ -1,7 +1,10 @@
 // A catch-up bill and its estimates, when a rate or a bill for some of their days is missing.
 import csv
 import test_tabs { BrowserTab, css }
-import ./browsing { cells, delete, headline, open_records, open_with, totals }
+import ./browsing {
+  cells, delete, expect_no_total_or_letter, headline, left_together, loose_end_buttons, loose_ends,
+  open_records, open_with, opening, totals,
+}
 import ./rules/bills { Bill }
 import ./rules/helpers { bill, reading }
 
@@ -31,20 +34,7 @@ fn example_without_bill(period: Str) -> BrowserTab {
   tab
 }
 
-fn loose_ends(tab: BrowserTab) -> List<Text> { tab.texts(css("#loose-ends p")) }
-
-const left_together =
-  "left as sent, since an actual bill and any estimates before it are only corrected together."
-
 const no_gaps = "Each bill should start on the date that the last one ends."
-
-// The first screen and the letter's both give the reason.
-fn expect_no_total_or_letter(tab: BrowserTab, reason: Str) {
-  expect loose_ends(tab) == [reason]
-  expect headline(tab) == "What should your bills have been?" and totals(tab) == []
-  tab.click("Letter")
-  expect tab.count(css(".letter")) == 0 and loose_ends(tab) == [reason]
-}
 
 fn expect_whole_quarter_corrected(tab: BrowserTab) {
   expect headline(tab) == "You were overcharged $160.00"
@@ -59,10 +49,9 @@ test "a complete run is corrected" {
 
 test "a catch-up isn't corrected while its estimates have no rate" {
   tab = open_quarter([january, february, catch_up], "2026-03-02")
-  expect_no_total_or_letter(
-    tab,
+  expect_no_total_or_letter(tab, [
     "No rate is in force on Jan 1, 2026. January 2026 to March 2026 are {left_together}",
-  )
+  ])
   tab.click("Add an earlier rate")
   expect tab.value("In force from") == "2026-01-01"
   tab.click("Save")
@@ -71,10 +60,9 @@ test "a catch-up isn't corrected while its estimates have no rate" {
 
 test "a catch-up isn't corrected while one of its estimates is missing" {
   tab = open_quarter([january, catch_up], "2026-01-01")
-  expect_no_total_or_letter(
-    tab,
+  expect_no_total_or_letter(tab, [
     "No bill covers Jan 31 – Mar 2, 2026. January 2026 to March 2026 are {left_together} {no_gaps}",
-  )
+  ])
   tab.click("Add the missing bill")
   expect (tab.value("Start date"), tab.value("End date")) == ("2026-01-31", "2026-03-02")
   tab.type("Kind of bill", "Estimated")
@@ -89,7 +77,7 @@ test "what a run lacks is offered even before there are readings to go on" {
   tab.click("Readings & bills")
   tab.click("Trust 1,900 on Apr 1, 2026")
   tab.click("Fair total")
-  expect tab.texts(css("#loose-ends button")) == ["Add an earlier rate", "Add the missing bill"]
+  expect loose_end_buttons(tab) == ["Add an earlier rate", "Add the missing bill"]
 }
 
 test "an actual bill that follows a gap is a run by itself, and the bill before it is corrected" {
@@ -133,8 +121,7 @@ test "a bill that's missing after the last actual one holds nothing back" {
 
 test "the letter states the use that its total pays for, and its table the use that was measured" {
   tab = example_without_bill("Dec 5, 2025 – Jan 6, 2026")
-  tab.click("Letter")
-  expect tab.texts(css(".letter .opening"))[1].contains(
+  expect opening(tab)[1].contains(
     "the total is $1,420.96 for 6,999 kWh. Please credit my account with the difference of $43.34,"
   )
   expect tab.texts(css("#letter-months tfoot td"))

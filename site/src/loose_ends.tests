@@ -1,6 +1,8 @@
 // What the page says when the records have holes in them, and mending those.
 import test_tabs { css }
-import ./browsing { cells, delete, headline, loose_ends, open_records, open_with, problem, totals }
+import ./browsing {
+  cells, delete, headline, loose_ends, loose_ends_here, open_records, open_with, problem, totals,
+}
 import ./rules/bills { Bill }
 import ./rules/helpers { bill, four_bills, reading }
 
@@ -13,7 +15,7 @@ test "days after the last trusted reading keep their estimate, and the page says
   tab.click("Trust 1,446 on Oct 11, 2026")
   expect headline(tab) == "You were overcharged $322.49"
   tab.click("1 loose end could change this")
-  expect tab.texts(css("#loose-ends p")) == [
+  expect loose_ends_here(tab) == [
     "Sep 6 – Oct 5, 2026 is after your last trusted reading, so the bills' own figures stand in.",
   ]
   expect cells(tab, "months", 2)[11] == "Readings for 2 of 31 days"

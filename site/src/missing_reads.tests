@@ -1,7 +1,10 @@
 // The page asks for one of the utility's reads when the fair total isn't for the use billed.
 import json
 import test_tabs { BrowserTab, css, open_tab }
-import ./browsing { cells, choose, headline, loose_ends, open_backup, open_with, totals }
+import ./browsing {
+  cells, choose, credit_asked, headline, loose_ends, loose_ends_here, open_backup, open_with,
+  totals,
+}
 import ./rules/bills { Bill }
 import ./rules/helpers { four_bills, reading }
 import ./rules/household { Household }
@@ -44,7 +47,7 @@ fn expect_held_for(tab: BrowserTab, day: Str) {
 
 fn expect_letter_for(tab: BrowserTab, credit: Str) {
   expect can_send(tab) and tab.count(css(".held")) == 0
-  expect tab.texts(css(".letter .opening"))[1].contains("the difference of {credit}, ")
+  expect credit_asked(tab) == credit
 }
 
 fn missing_note(tab: BrowserTab) -> Text {
@@ -145,7 +148,7 @@ test "going on without a read is for that day alone, is one step for Undo, and o
   expect (tab.copied() else "").lines().has(without_either)
 
   // Each has a loose end, after the one about the unmeasured days.
-  ends = tab.texts(css("#loose-ends p"))[1..]
+  ends = loose_ends_here(tab)[1..]
   expect ends.map(end => end.cut_text(", 2026").0)
     == ["You have no trusted reading for Jan 31", "You have no trusted reading for May 1"]
   expect ends.all(end => end.ends_with("The letter goes without that read, and says so."))

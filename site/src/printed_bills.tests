@@ -2,8 +2,9 @@
 import csv
 import test_tabs { BrowserTab, css, open_tab }
 import ./browsing {
-  add_reading, cells, choose, delete, fill_bill, headline, loose_ends, open_backup, open_pasted,
-  open_with, paste_bills, problem, question,
+  add_reading, cells, change_bill, choose, credit_asked, delete, expect_no_total_or_letter,
+  fill_bill, headline, left_together, loose_ends, open_backup, open_pasted, open_with, paste_bills,
+  problem, question, used,
 }
 import ./rules/helpers { four_bills, reading }
 import ./rules/readings { Reading }
@@ -59,24 +60,14 @@ const three_reads: List<Text> = [
 ]
 
 // It ends on the screen of readings and bills.
-fn expect_result(tab: BrowserTab, used: Str, credit: Str) {
-  tab.click("Fair total")
-  expect cells(tab, "months", 4).join(" ") == used
-  tab.click("Letter")
-  expect tab.texts(css(".letter .opening"))[1]
-    .contains("credit my account with the difference of {credit}, ")
+fn expect_result(tab: BrowserTab, use: Str, credit: Str) {
+  expect used(tab) == use and credit_asked(tab) == credit
   tab.click("Readings & bills")
 }
 
 fn expect_as_printed(tab: BrowserTab) {
   expect readings(tab) == three_reads
   expect_result(tab, "350 283 283 284", "$140.00")
-}
-
-fn change_bill(tab: BrowserTab, button: Str, field: Str, text: Str) {
-  tab.click(button)
-  tab.type(field, text)
-  tab.click("Save")
 }
 
 test "bills alone give an answer, and a reading of one's own refines it" {
@@ -255,28 +246,20 @@ test "records and backups from before bills had reads open with the same figures
   expect_result(tab, "300 300 300 300", "$160.00")
 }
 
-const left_together =
-  "left as sent, since an actual bill and any estimates before it are only corrected together."
-
-fn expect_no_total_or_letter(tab: BrowserTab, reason: Str) {
-  expect loose_ends(tab).has(reason) and headline(tab) == "What should your bills have been?"
-  tab.click("Letter")
-  expect tab.count(css(".letter")) == 0 and tab.is_visible(reason)
-}
-
 test "a first bill that opens on an estimate isn't corrected until the bills before it are there" {
   tab = open_with([], [reading("2026-04-01", 1900)])
   paste_bills(tab, four[3..])
   missing = "opens on an estimate, so earlier bills are missing."
-  expect_no_total_or_letter(tab, "April 2026 {missing} April 2026 is {left_together}")
+  expect_no_total_or_letter(tab, ["April 2026 {missing} April 2026 is {left_together}"])
   tab.click("Add the bill that ends on Apr 1, 2026")
   expect (tab.value("Start date"), tab.value("End date")) == ("", "2026-04-01")
   tab.click("Cancel")
   paste_bills(tab, four[2..3])
-  expect_no_total_or_letter(
-    tab,
+  expect_no_total_or_letter(tab, [
+    "Mar 2 – Apr 1, 2026 is before your first trusted reading, so that period shares what's left "
+      + "of the use billed up to the actual read. Is there an actual read on an earlier bill?",
     "March 2026 {missing} March 2026 to April 2026 are {left_together}",
-  )
+  ])
   expect tab.is_visible("Add the bill that ends on Mar 2, 2026")
   paste_bills(tab, four[1..2])
   expect_result(tab, "275 275 300", "$140.00")

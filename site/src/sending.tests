@@ -2,7 +2,7 @@
 import csv
 import test_tabs { css, open_tab }
 import ./browsing {
-  cells, open_checked_example, open_empty, open_own_bills, open_records, open_with,
+  cells, open_checked_example, open_empty, open_own_bills, open_records, open_with, opening,
 }
 import ./rules/helpers { bill, four_bills, reading }
 
@@ -25,7 +25,7 @@ test "there's no letter while trusted readings contradict each other, or with no
 test "the letter asks for the difference, and lists every month and trusted reading" {
   tab = open_checked_example()
   tab.click("See the letter to send")
-  expect tab.texts(css(".letter .opening")) == [
+  expect opening(tab) == [
     "I have checked 12 bills against the meter readings below. Of those bills, 10 were estimated.",
     "You charged $1,530.72 for 7,697 kWh. With the use put in the months when it happened, the total is "
       + "$1,198.81 for 7,429 kWh. Please credit my account with the difference of $331.91, and send me corrected bills.",
@@ -86,8 +86,7 @@ test "a household that was undercharged doesn't ask for a credit" {
   tab.click("Edit the bill for Jun 4 – Jul 7, 2026")
   tab.type("Amount charged", "382.65")
   tab.click("Save")
-  tab.click("Letter")
-  expect tab.texts(css(".letter .opening"))[1]
+  expect opening(tab)[1]
     .ends_with("That is $10.00 more than I was charged. Please send me corrected bills.")
 }
 

@@ -3,8 +3,9 @@ import csv
 import test_tabs { BrowserTab, css, open_tab }
 import time
 import ./browsing {
-  add_reading, cells, choose, delete, headline, loose_ends, open_backup, open_pasted, open_with,
-  paste_bills, totals, used,
+  add_reading, cells, change_bill, choose, credit_asked, delete, headline, left_together,
+  loose_end_buttons, loose_ends, open_backup, open_pasted, open_with, opening, paste_bills, settle,
+  totals, used,
 }
 
 with test_tabs
@@ -18,12 +19,6 @@ const seven: List<Text> = [
   "2026-05-31, 2026-06-30, 2300 E, 2400 E, 100, 10.00",
   "2026-06-30, 2026-07-30, 2400 E, 3100 A, 700, 230.00",
 ]
-
-fn settle(tab: BrowserTab, date: Str) {
-  tab.click("Readings & bills")
-  tab.type("Settled up to", date)
-  tab.click("Set date")
-}
 
 fn settled_up_to(tab: BrowserTab) -> Text {
   tab.click("Readings & bills")
@@ -110,16 +105,7 @@ test "a date that's set on the example is enough to be asked about" {
   expect tab.is_visible("Replace what you've entered?")
 }
 
-fn under_headline(tab: BrowserTab) -> List<Text> { tab.texts(css(".verdict h2 ~ .settled")) }
-
-fn opening(tab: BrowserTab) -> List<Text> {
-  tab.click("Letter")
-  tab.texts(css(".letter .opening"))
-}
-
-fn asks_for(tab: BrowserTab, credit: Str) -> Bool {
-  opening(tab)[1].contains("credit my account with the difference of {credit}, ")
-}
+fn settled_count(tab: BrowserTab) -> List<Text> { tab.texts(css(".verdict h2 ~ .settled")) }
 
 fn spreadsheet(tab: BrowserTab) -> List<Text> {
   tab.click("Letter")
@@ -127,15 +113,8 @@ fn spreadsheet(tab: BrowserTab) -> List<Text> {
   csv.rows(tab.downloads()[0].text(), ',')[1..].map(row => row.join(" "))
 }
 
-fn change_bill(tab: BrowserTab, period: Str, field: Str, text: Str) {
-  tab.click("Readings & bills")
-  tab.click("Edit the bill for {period}, 2026")
-  tab.type(field, text)
-  tab.click("Save")
-}
-
 fn expect_nothing_settled(tab: BrowserTab) {
-  expect asks_for(tab, "$300.00") and not tab.screen().contains("settled")
+  expect credit_asked(tab) == "$300.00" and not tab.screen().contains("settled")
 }
 
 test "settled bills are left out of the headline, the months, the letter and the spreadsheet" {
@@ -143,7 +122,7 @@ test "settled bills are left out of the headline, the months, the letter and the
   expect_nothing_settled(tab)
   settle(tab, each("2026-05-01", "2026-05-30"))
   expect headline(tab) == "You were overcharged $160.00"
-  expect under_headline(tab) == ["4 earlier bills are settled"]
+  expect settled_count(tab) == ["4 earlier bills are settled"]
   expect tab.texts(css(".verdict .eyebrow")) == ["3 bills, May 1 – Jul 30, 2026"]
   expect totals(tab) == ["$250.00", "for 900 kWh", "$90.00", "for 900 kWh"]
   expect used(tab) == "300 300 300" and loose_ends(tab) == []
@@ -158,7 +137,7 @@ test "settled bills are left out of the headline, the months, the letter and the
   expect opening(tab)[0]
     == "I have checked 3 bills against the meter readings below. Of those bills, 2 were estimated. "
       + "This letter leaves out the bills up to May 1, 2026, which are settled."
-  expect asks_for(tab, "$160.00") and cells(tab, "letter-months", 3) == ["300", "300", "300"]
+  expect credit_asked(tab) == "$160.00" and cells(tab, "letter-months", 3) == ["300", "300", "300"]
   tab.click("Undo")
   expect_nothing_settled(tab)
 }
@@ -168,17 +147,17 @@ test "nothing speaks of settled bills until one ends on or before the date" {
   settle(tab, "2026-01-30")
   expect_nothing_settled(tab)
   settle(tab, "2026-01-31")
-  expect under_headline(tab) == ["1 earlier bill is settled"]
+  expect settled_count(tab) == ["1 earlier bill is settled"]
   expect totals(tab) == ["$475.00", "for 1,750 kWh", "$175.00", "for 1,750 kWh"]
 }
 
 test "a settled bill's reads still count, and the letter lists every reading" {
   tab = open_pasted(seven)
   settle(tab, "2026-05-01")
-  change_bill(tab, "May 1 – May 31", "Opening read", "")
+  change_bill(tab, "Edit the bill for May 1 – May 31, 2026", "Opening read", "")
   add_reading(tab, "2026-05-31", "2600")
   expect cells(tab, "readings", 1).has("May 1, 2026 Printed on the bill")
-  expect used(tab) == "400 250 250" and asks_for(tab, "$120.00")
+  expect used(tab) == "400 250 250" and credit_asked(tab) == "$120.00"
   expect tab.texts(css("#letter-readings tbody tr")) == [
     "Jan 1, 2026 1,000 Utility Printed on the bill",
     "Jan 31, 2026 1,350 Utility Printed on the bill",
@@ -191,18 +170,18 @@ test "a settled bill's reads still count, and the letter lists every reading" {
 test "a settled bill can be edited, and its charge counts only once the date is cleared" {
   tab = open_pasted(seven)
   settle(tab, "2026-05-01")
-  change_bill(tab, "Jan 1 – Jan 31", "Amount charged", "75.00")
-  expect loose_ends(tab) == [] and asks_for(tab, "$160.00")
+  change_bill(tab, "Edit the bill for Jan 1 – Jan 31, 2026", "Amount charged", "75.00")
+  expect loose_ends(tab) == [] and credit_asked(tab) == "$160.00"
   tab.click("Readings & bills")
   tab.click("Clear date")
-  expect asks_for(tab, "$320.00")
+  expect credit_asked(tab) == "$320.00"
   expect loose_ends(tab).map(it => copy it.cut_text(". ").0)
     == ["At your rates, the 350 kWh billed for January 2026 would cost $55.00, not $75.00"]
 }
 
 test "a settled bill's use isn't compared with its reads" {
   tab = open_pasted(seven)
-  change_bill(tab, "Jan 1 – Jan 31", "Use billed (kWh)", "351")
+  change_bill(tab, "Edit the bill for Jan 1 – Jan 31, 2026", "Use billed (kWh)", "351")
   expect loose_ends(tab)
     .has("The reads for January 2026 differ by 350 kWh, but 351 kWh were billed.")
   settle(tab, "2026-05-01")
@@ -213,14 +192,14 @@ test "with every bill settled there's no total, letter or spreadsheet, until the
   tab = open_pasted(seven)
   settle(tab, "2026-07-30")
   expect headline(tab) == "All your bills are settled" and totals(tab) == []
-  expect under_headline(tab) == ["7 earlier bills are settled"]
+  expect settled_count(tab) == ["7 earlier bills are settled"]
   expect loose_ends(tab) == [] and tab.count(css("#months, #tiers")) == 0
   expect tab.texts(css(".first-steps footer span")) == ["4 so far", "1 so far"]
   expect opening(tab) == [] and not tab.is_visible("Download a spreadsheet")
   expect tab.is_visible("There's no letter to send until you add a bill that isn't settled.")
   paste_bills(tab, ["2026-07-30, 2026-08-29, 3100 A, 3400 A, 300, 30.00"])
   expect headline(tab) == "Your bills add up"
-  expect under_headline(tab) == ["7 earlier bills are settled"]
+  expect settled_count(tab) == ["7 earlier bills are settled"]
 }
 
 test "settled bills aren't among those that couldn't be checked" {
@@ -232,7 +211,7 @@ test "settled bills aren't among those that couldn't be checked" {
   expect tab.is_visible("4 of your 7 bills couldn't be checked")
   settle(tab, "2026-05-01")
   expect loose_ends(tab) == [] and not tab.screen().contains("couldn't be checked")
-  expect asks_for(tab, "$160.00") and not tab.screen().contains("could not check")
+  expect credit_asked(tab) == "$160.00" and not tab.screen().contains("could not check")
 }
 
 test "the date outlasts a refused one and a reload, and goes into a backup" {
@@ -244,7 +223,7 @@ test "the date outlasts a refused one and a reload, and goes into a backup" {
   other = open_tab("/", browser: "laptop")
   open_backup(other, tab.downloads()[0].text())
   for each in [tab, other] {
-    expect settled_up_to(each) == "2026-05-01" and asks_for(each, "$160.00")
+    expect settled_up_to(each) == "2026-05-01" and credit_asked(each) == "$160.00"
   }
 }
 
@@ -265,13 +244,13 @@ test "records and backups from before there was such a date open with it blank" 
   expect_nothing_settled(tab)
 }
 
-const left_together =
-  "left as sent, since an actual bill and any estimates before it are only corrected together."
-
 // Correcting March and April alone would ask for $158.30, and never pay for February's use.
 test "a catch-up isn't corrected without its estimates, if one of them is settled" {
   tab = open_pasted(seven)
-  if each(true, false) { change_bill(tab, "Mar 2 – Apr 1", "Opening read", "") }
+  if each(true, false) {
+    change_bill(tab, "Edit the bill for Mar 2 – Apr 1, 2026", "Opening read", "")
+  }
+
   settle(tab, "2026-03-02")
   expect tab.texts(css(".verdict h2 ~ p"))[..2]
     == ["2 of your 5 bills couldn't be checked", "2 earlier bills are settled"]
@@ -282,7 +261,7 @@ test "a catch-up isn't corrected without its estimates, if one of them is settle
   ]
   expect spreadsheet(tab)[1]
     == "2026-04-01 2026-05-01 no 650 284 205.00 205.00 0.00 Left as billed: an earlier estimate is settled"
-  expect asks_for(tab, "$160.00")
+  expect credit_asked(tab) == "$160.00"
     and tab.is_visible(
       "I could not check March 2026 and April 2026, and have left your charges as they are. "
         + "An actual bill and the estimates before it can only be corrected together, "
@@ -297,7 +276,7 @@ test "estimates after a settled one are corrected by themselves, until their cat
   expect headline(tab) == "You were undercharged $20.00" and loose_ends(tab) == []
   paste_bills(tab, seven[6..])
   expect headline(tab) == "What should your bills have been?"
-  expect under_headline(tab) == ["5 earlier bills are settled"]
+  expect settled_count(tab) == ["5 earlier bills are settled"]
   expect loose_ends(tab).map(it => copy it.cut('.').0)
     == ["June 2026 follows an estimate that's settled"]
   expect opening(tab) == []
@@ -307,18 +286,19 @@ test "any settled bill can be deleted, if the rest open on an actual read" {
   tab = open_pasted(seven)
   settle(tab, "2026-05-01")
   delete(tab, "Edit the bill for {each("Jan 1 – Jan 31", "Mar 2 – Apr 1", "Apr 1 – May 1")}, 2026")
-  expect under_headline(tab) == ["3 earlier bills are settled"]
-  expect loose_ends(tab) == [] and asks_for(tab, "$160.00")
+  expect settled_count(tab) == ["3 earlier bills are settled"]
+  expect loose_ends(tab) == [] and credit_asked(tab) == "$160.00"
 }
 
 test "days on no bill after the settled ones are a missing bill, unless the rest start afresh" {
   tab = open_pasted(seven[..1] + seven[4..])
   settle(tab, "2026-05-01")
-  expect loose_ends(tab) == [] and asks_for(tab, "$160.00")
+  expect loose_ends(tab) == [] and credit_asked(tab) == "$160.00"
   if each(true, false) {
     settle(tab, "2026-04-30")
   } else {
-    change_bill(tab, "May 1 – May 31", "Opening read", "")
+    tab.click("Readings & bills")
+    change_bill(tab, "Edit the bill for May 1 – May 31, 2026", "Opening read", "")
   }
 
   expect opening(tab) == []
@@ -333,7 +313,7 @@ test "the letter waits for the read where the settled bills end, if use was spre
   tab = open_pasted(
     seven[..3] + [seven[3].replace("2200 ", ""), seven[4].replace("2200 A", "")] + seven[5..]
   )
-  expect asks_for(tab, "$300.00")
+  expect credit_asked(tab) == "$300.00"
   settle(tab, "2026-05-01")
   expect opening(tab) == [] and tab.is_visible("Your letter is waiting for the read on May 1, 2026")
   expect tab.screen().contains("the fair total is for 875 kWh, and the bills come to 900 kWh.")
@@ -341,14 +321,14 @@ test "the letter waits for the read where the settled bills end, if use was spre
 
 test "a disagreement over the read where the settled bills end names only the remaining bill" {
   tab = open_pasted(seven)
-  change_bill(tab, "Jan 31 – Mar 2", "Kind of opening read", "Estimated")
-  change_bill(tab, "Apr 1 – May 1", "Closing read", "2170")
+  change_bill(tab, "Edit the bill for Jan 31 – Mar 2, 2026", "Kind of opening read", "Estimated")
+  change_bill(tab, "Edit the bill for Apr 1 – May 1, 2026", "Closing read", "2170")
   settle(tab, "2026-05-01")
   expect loose_ends(tab) == [
     "The last settled bill and May 2026 disagree on the number of their shared read on May 1, 2026. "
       + "One closes on 2,170, and the next opens on 2,200.",
   ]
-  expect tab.texts(css("#loose-ends button")) == ["Edit May 2026"]
+  expect loose_end_buttons(tab) == ["Edit May 2026"]
   expect used(tab) == "310 310 310"
 }
 
@@ -358,7 +338,7 @@ test "a read where the settled bills end doesn't count if either bill calls it e
     ("Apr 1 – May 1", "Kind of bill", "The last settled bill", "What should your bills have been?"),
     ("May 1 – May 31", "Kind of opening read", "May 2026", "You were overcharged $162.50"),
   )
-  change_bill(tab, period, field, "Estimated")
+  change_bill(tab, "Edit the bill for {period}, 2026", field, "Estimated")
   settle(tab, "2026-05-01")
   expect loose_ends(tab)[0]
     == "The last settled bill and May 2026 disagree on the kind of their shared read on May 1, 2026. "

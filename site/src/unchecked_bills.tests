@@ -1,6 +1,6 @@
 // What the headline and the letter say when some bills are left as sent.
 import test_tabs { BrowserTab, css, role }
-import ./browsing { delete, headline, open_records, open_with, totals }
+import ./browsing { delete, headline, open_records, open_with, opening, totals }
 import ./rules/bills { Bill }
 import ./rules/helpers { four_bills, reading }
 
@@ -13,11 +13,6 @@ const without_march = four_bills[..2] + four_bills[3..]
 const with_misread = steady[..] + [reading("2026-01-31", 1300), reading("2026-03-02", 1060)]
 
 fn under_headline(tab: BrowserTab) -> List<Text> { tab.texts(css(".verdict h2 + p")) }
-
-fn opening(tab: BrowserTab) -> List<Text> {
-  tab.click("Letter")
-  tab.texts(css(".letter .opening"))
-}
 
 fn expect_no_word_of_unchecked_bills(tab: BrowserTab) {
   expect not tab.screen().contains("couldn't be checked")
