@@ -1,6 +1,8 @@
 import messages
 import ./answers { Answers }
-import ./helpers { Drawn, Rise, Short, drawn_bills, even_part, statement_of }
+import ./helpers {
+  Drawn, DrawnReading, Rise, Short, drawn_bills, drawn_readings, even_part, statement_of,
+}
 import ./loose_ends { find_loose_ends }
 import ./missing_reads { find_missing_reads }
 import ./questions { review }
@@ -12,21 +14,9 @@ with Intl = messages.English {}
 
 // These sizes keep every date in 1970.
 type FewBills = List<Drawn> where it.size <= 12
-type FewReadings = List<(Short, Rise, Bool)> where 2 <= it.size <= 8
+type FewReadings = List<DrawnReading> where 2 <= it.size <= 8
 
 type Said = own_figure(stops_at_zero: Bool) | a_share
-
-fn drawn_readings(drawn: FewReadings) -> List<Reading> {
-  var readings = List<Reading>(), day = -1, dial = 0
-  for (gap, rise, is_new_meter) in drawn {
-    day += gap
-    dial += rise
-    event = if is_new_meter { Event.new_meter } else { :nothing }
-    readings.push(Reading { id: day, day, dial, event })
-  }
-
-  readings
-}
 
 // Every day of the periods, such as "Jan 1 – Jan 31, 1970", that a sentence names.
 fn days_in(sentence: Str) -> List<Int> {
@@ -75,7 +65,7 @@ test "someone who does as the loose ends say gets the figures in the Used column
 ) {
   // Some bills give use back.
   bills = drawn_bills(drawn).map(it => Bill { ..it, units: it.units - 100 })
-  readings = drawn_readings(steps)
+  readings = drawn_readings(steps).map(it => Reading { ..it, is_trusted: true })
   timeline = Timeline.of(trusted_marks(readings)) else panic("the readings only rise")
   lines = statement_of(bills, readings, [Rate { from: each(0, rate_from), top_price: 0.10 }]).lines
   ends = find_loose_ends(lines, timeline.marks, find_missing_reads(lines, timeline, readings, []))

@@ -1,9 +1,13 @@
-// Short ways to write the data for a test.
-import ./bills { Bill, BilledUnits, Bills }
+// Short ways to write or draw the data for a test.
+import ./advice { describe }
+import ./bills { Bill, BilledUnits, Bills, Read }
 import ./days { on }
+import ./household { Account, Household }
+import ./missing_reads { find_missing_reads }
 import ./money { Amount, Price }
 import ./rates { Block, Rate, Rates }
 import ./readings { Dial, Event, Reading, trusted_marks }
+import ./settling { remaining_loose_ends, remaining_statement }
 import ./statement { Statement }
 import ./timeline { Timeline }
 
@@ -80,4 +84,52 @@ pub fn drawn_bills(drawn: [Drawn]) -> List<Bill> {
   }
 
   bills
+}
+
+// A reading, by how many days and units it comes after the one before.
+pub data DrawnReading { gap: Short, rise: Rise, is_new_meter: Bool, is_set_aside: Bool }
+
+// No two share a day, and the number never falls.
+pub fn drawn_readings(drawn: [DrawnReading]) -> List<Reading> {
+  var readings = List<Reading>(), day = -1, dial = 0
+  for each in drawn {
+    day += each.gap
+    dial += each.rise
+    event = if each.is_new_meter { Event.new_meter } else { :nothing }
+    readings.push(Reading { id: day, day, dial, event, is_trusted: not each.is_set_aside })
+  }
+
+  readings
+}
+
+pub type SomeBills = List<Drawn> where it.size <= 7
+pub type SomeReadings = List<(Short, Rise)> where it.size <= 6
+
+// It has one meter, and trusts every reading.
+pub fn drawn_household(
+  drawn: SomeBills,
+  steps: SomeReadings,
+  opens_on_estimate: Bool?,
+) -> Household {
+  opening = opens_on_estimate.map(is_estimated => Read { dial: none, is_estimated })
+  var household = Household {
+    ..Household.empty(),
+    bills: bills_of(drawn_bills(drawn).map(bill => Bill { ..bill, opening })),
+    rates: rates_of([Rate { from: each(0, 6), top_price: 0.10 }]),
+  }
+
+  plain =
+    steps.map(((gap, rise)) => DrawnReading { gap, rise, is_new_meter: false, is_set_aside: false })
+  for each in drawn_readings(plain) { household.readings.add(each) }
+  household
+}
+
+// The statement, and the words of its loose ends.
+pub fn outcome(household: Household) -> (Statement, List<Text>) {
+  readings = household.all_readings().all
+  timeline = Timeline.of(trusted_marks(readings)) else panic("the readings only rise")
+  found = remaining_statement(household, timeline)
+  missing = find_missing_reads(found.lines, timeline, readings, [])
+  ends = remaining_loose_ends(household, found.lines, readings, timeline.marks, missing)
+  (found, ends.map(end => describe(end, Account {}, household.bills)))
 }

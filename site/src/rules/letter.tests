@@ -44,7 +44,7 @@ type FewReadings = List<(Short, Rise, Event, Bool)> where 2 <= it.size <= 8
 
 // The meter has four digits. Each fall is explained, but a reading may have a mark that it doesn't
 // need, and a marked one may be set aside.
-fn drawn_household(drawn: FewReadings) -> Household {
+fn with_drawn_marks(drawn: FewReadings) -> Household {
   var household = Household.empty(), day = -1, dial = 9000, last_trusted = 0
   for (gap, rise, mark, is_trusted) in drawn {
     day += gap
@@ -89,7 +89,7 @@ test "a clerk who follows the letter's readings and notes gets its Used column" 
   steps: FewReadings,
 ) {
   bills = drawn_bills(drawn).map(it => Bill { ..it, units: it.units - 100, is_estimated: true })
-  household = drawn_household(steps)
+  household = with_drawn_marks(steps)
   found = statement_of(bills, household.readings.all, [Rate { from: 0, top_price: 0.10 }])
   if not found.has_result() { return }
 
@@ -117,7 +117,7 @@ test "a letter that goes without reads names each day that was asked for, and gi
   drawn: FewBills,
   steps: FewReadings,
 ) {
-  var household = drawn_household(steps)
+  var household = with_drawn_marks(steps)
   readings = copy household.readings.all
   timeline = Timeline.of(trusted_marks(readings)) else panic("each fall is explained")
   found = statement_of(drawn_bills(drawn), readings, [Rate { from: 0, top_price: 0.10 }])

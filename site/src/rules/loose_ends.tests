@@ -2,10 +2,11 @@ import messages
 import ./bills { Bills, Read }
 import ./advice { describe }
 import ./helpers { Drawn, Gap, Short, even_part, statement_of }
-import ./household { Account }
+import ./household { Account, Household }
 import ./missing_reads { find_missing_reads }
 import ./rates { Rate }
-import ./readings { Event, Reading, trusted_marks }
+import ./readings { Event, Reader, Reading, trusted_marks }
+import ./settling { remaining_loose_ends }
 import ./statement { Statement }
 import ./timeline { Timeline }
 import ./wording { date }
@@ -167,4 +168,45 @@ test "there's nothing to compare if a number fell or is missing, or the bills do
     printed(0, 2, 100, 99), printed(2, 4, none, none), printed(4, 6, 5, 15), printed(7, 9, 20, 30),
   ]
   expect find_mismatches(bills, []) == []
+}
+
+type Few = Int where 0 <= it <= 2
+type FewReads = List<(Few?, Bool)> where it.size <= 6
+type FewEntries = List<(Few, Few, Bool, Reader)> where it.size <= 4
+
+// Each bill lasts a day. With so few days and numbers, an entry often matches one of their reads.
+test "each trusted entry that a remaining bill gives as an estimate has one loose end, and no other" (
+  reads: FewReads,
+  entries: FewEntries,
+  settled_up_to: Few?,
+) {
+  var household = Household { ..Household.empty(), settled_up_to }, estimates = List<(Int, Int?)>()
+  for from in 0..reads.size / 2 {
+    (opening, closing) = (reads[2 * from], reads[2 * from + 1])
+    household.bills.add(Bill {
+      from,
+      to: from + 1,
+      units: 0,
+      charged: 0,
+      is_estimated: closing.1,
+      opening: Read { dial: opening.0, is_estimated: opening.1 },
+      closing_dial: closing.0,
+    })
+
+    if from < (settled_up_to else 0) { continue }
+    if opening.1 { estimates.push((from, opening.0)) }
+    if closing.1 { estimates.push((from + 1, closing.0)) }
+  }
+
+  var expected = List<Text>()
+  for (day, dial, is_trusted, reader) in entries {
+    household.readings.add(Reading { id: 0, day, dial, is_trusted, reader })
+    if is_trusted and estimates.has((day, dial)) { expected.push("{dial} on Jan {day + 1}, 1970") }
+  }
+
+  ends = remaining_loose_ends(household, [], household.all_readings().all, [], [])
+  named = ends
+    .map(end => describe(end, Account {}, household.bills))
+    .filter(it => it.contains("a bill's estimate"))
+  expect named.map(it => "{it.cut_text(" is ").0}").sorted() == expected.sorted()
 }

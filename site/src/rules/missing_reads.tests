@@ -1,22 +1,13 @@
 import ./bills { Bill }
-import ./helpers { Drawn, Rise, Short, drawn_bills, four_bills, reading, statement_of, tiered }
+import ./helpers {
+  Drawn, DrawnReading, Short, drawn_bills, drawn_readings, four_bills, reading, statement_of,
+  tiered,
+}
 import ./rates { Rate }
-import ./readings { Event, trusted_marks }
+import ./readings { trusted_marks }
 
 type FewBills = List<Drawn> where it.size <= 7
-type FewReadings = List<(Short, Rise, Bool, Bool)> where it.size <= 6
-
-fn drawn_readings(drawn: FewReadings) -> List<Reading> {
-  var readings = List<Reading>(), day = -1, dial = 0
-  for (gap, rise, is_new_meter, is_set_aside) in drawn {
-    day += gap
-    dial += rise
-    event = if is_new_meter { Event.new_meter } else { :nothing }
-    readings.push(Reading { id: day, day, dial, event, is_trusted: not is_set_aside })
-  }
-
-  readings
-}
+type FewReadings = List<DrawnReading> where it.size <= 6
 
 // No two drawn readings share a day.
 fn is_measured(day: Int, readings: [Reading]) -> Bool {
