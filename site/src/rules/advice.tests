@@ -96,7 +96,7 @@ test "someone who does as the loose ends say gets the figures in the Used column
 
   expect used == lines.map(line => line.units)
 
-  // No day is said to get a share unless it's on a bill that an actual read settles.
+  // No day is said to get a share unless it's on a bill of a run.
   expect said.count((_, it) => it == :a_share) == shared_days
 }
 

@@ -130,11 +130,11 @@ test "a letter that goes without reads names each day that was asked for, and gi
     missing = find_missing_reads(found.lines, timeline, readings, household.skipped_reads)
   }
 
-  settled = found.lines.filter(line => line.run is not none)
-  paid = settled.sum(line => if line.is_repriced() { line.units } else { line.bill.units })
+  in_runs = found.lines.filter(line => line.run is not none)
+  paid = in_runs.sum(line => if line.is_repriced() { line.units } else { line.bill.units })
   note = "I have no reading that I trust for {locale.list(asked)}. Up to your last actual read, "
     + "this total is for {paid.with_commas()} kWh, "
-    + "and your bills come to {settled.sum(line => line.bill.units).with_commas()} kWh."
+    + "and your bills come to {in_runs.sum(line => line.bill.units).with_commas()} kWh."
   said = write_letter(household, found, missing, 0).notes.filter(it => it.contains("I trust"))
   expect said == if asked.is_empty() { [] } else { [note] }
 }

@@ -77,9 +77,9 @@ fn totals_of(lines: [Line]) -> (Int, Int) {
   }
 
   last_read = lines.find_last_where(line => not line.bill.is_estimated) else return (0, 0)
-  settled = lines[..last_read + 1]
-  paid = settled.sum(line => Statement.of_one(line).paid_units())
-  (paid, settled.sum(line => line.bill.units))
+  up_to_last_read = lines[..last_read + 1]
+  paid = up_to_last_read.sum(line => Statement.of_one(line).paid_units())
+  (paid, up_to_last_read.sum(line => line.bill.units))
 }
 
 spec fn is_read_on(day: Day, readings: [Reading]) -> Bool {

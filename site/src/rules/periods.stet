@@ -109,7 +109,7 @@ spec fn shares_evenly(period: Period, timeline: Timeline, left: Int, days: Int) 
 
 // Whether these are the right guesses for a run. If only some of its days are measured, its use
 // comes to what was billed, or to what was measured if that's more.
-pub spec fn is_settled(periods: [Period], run: [Bill], timeline: Timeline) -> Bool {
+pub spec fn is_shared_out(periods: [Period], run: [Bill], timeline: Timeline) -> Bool {
   opaque
 
   require periods.size == run.size
@@ -127,13 +127,13 @@ pub spec fn is_settled(periods: [Period], run: [Bill], timeline: Timeline) -> Bo
   }
 }
 
-pub spec fn all_are_settled(periods: [Period], bills: [Bill], timeline: Timeline) -> Bool {
+pub spec fn all_are_shared_out(periods: [Period], bills: [Bill], timeline: Timeline) -> Bool {
   require periods.size <= bills.size
 
   every last in 0..periods.size {
     every first in 0..=last {
       if is_run(bills, first, last) {
-        is_settled(periods[first..last + 1], bills[first..last + 1], timeline)
+        is_shared_out(periods[first..last + 1], bills[first..last + 1], timeline)
       }
     }
   }
@@ -141,7 +141,7 @@ pub spec fn all_are_settled(periods: [Period], bills: [Bill], timeline: Timeline
 
 pub fn periods_of(bills: [Bill], timeline: Timeline) -> List<Period> {
   claim have_same_days(result, bills) and all_share_evidence(result, bills, timeline)
-  claim all_are_settled(result, bills, timeline)
+  claim all_are_shared_out(result, bills, timeline)
   claim every at, period in result {
     if every i in at..bills.size { bills[i].is_estimated } { keeps_own_figure(period, bills[at]) }
   }
@@ -159,11 +159,11 @@ pub fn periods_of(bills: [Bill], timeline: Timeline) -> List<Period> {
     invariant every j in periods.size..i { bills[j].is_estimated }
     invariant all_share_evidence(periods, bills, timeline)
 
-    // A run that's settled stays so, since periods are only added after it.
-    invariant all_are_settled(periods, bills, timeline)
+    // A run that's shared out stays so, since periods are only added after it.
+    invariant all_are_shared_out(periods, bills, timeline)
 
     if not bill.is_estimated {
-      periods.append(settled(bills[periods.size..i + 1], timeline))
+      periods.append(share_out(bills[periods.size..i + 1], timeline))
     }
   }
 
@@ -173,10 +173,10 @@ pub fn periods_of(bills: [Bill], timeline: Timeline) -> List<Period> {
 // A run is some estimated bills and the actual one that ends them. Only its total is a fact, so the
 // days that aren't measured share what's left of that. If they kept their own bills' figures, the
 // catch-up's use would be counted twice, or not at all.
-fn settled(run: [Bill], timeline: Timeline) -> List<Period> {
+fn share_out(run: [Bill], timeline: Timeline) -> List<Period> {
   require run.size > 0
   claim have_same_days(result, run) and shares_evidence(result, run, 0, run.size - 1, timeline)
-  claim is_settled(result, run, timeline)
+  claim is_shared_out(result, run, timeline)
 
   missing = run.sum(bill => bill.days() - measured_days(bill, timeline))
   prove every bill in run {

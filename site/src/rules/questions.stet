@@ -107,7 +107,7 @@ pub fn review(readings: [Reading], bills: [Bill], answers: Answers) -> Review {
   Review { questions: questions + later, timeline, is_preview: true }
 }
 
-// Settles the conflicts one at a time, so that one mistake raises only one question. This ends
+// Resolves the conflicts one at a time, so that one mistake raises only one question. This ends
 // because a reading that's asked about for a second time is set aside.
 fn conflicts(
   readings: [Reading],
@@ -212,7 +212,7 @@ fn Scene.question(self, mark: Mark, fix: Fix) -> Question {
 fn Scene.best_question(self, may_ask: fn(Reading) -> Bool) -> Question? {
   var best: Question? = none, lowest = 0.0
   for question in @possible_questions() {
-    if not may_ask(question.reading) or not @settles(question) { continue }
+    if not may_ask(question.reading) or not @resolves(question) { continue }
     cost = @cost(question)
     if best is none or cost < lowest { (best, lowest) = (question, cost) }
   }
@@ -278,7 +278,7 @@ fn Scene.after(self, question: Question) -> List<Reading> {
 }
 
 // A fix has to end a conflict if there is one, and mustn't start another.
-fn Scene.settles(self, question: Question) -> Bool {
+fn Scene.resolves(self, question: Question) -> Bool {
   count_conflicts(@after(question)) < max(count_conflicts(@readings), 1)
 }
 

@@ -2,8 +2,8 @@
 import ./bills { Bill, Bills }
 import ./money { Money }
 import ./periods {
-  Period, all_are_settled, as_billed, assigned_between, assigned_on, has_readings, have_same_days,
-  is_settled, keeps_own_figure, measured_days, periods_of, unmeasured_days,
+  Period, all_are_shared_out, as_billed, assigned_between, assigned_on, has_readings,
+  have_same_days, is_shared_out, keeps_own_figure, measured_days, periods_of, unmeasured_days,
 }
 import ./pricing { Charge, charge_for }
 import ./rates { Rates, are_cut_only_at_changes, covers }
@@ -197,7 +197,7 @@ spec fn has_the_runs_use(lines: [Line], run: [Bill], timeline: Timeline) -> Bool
   used == max(run.sum(bill => bill.units), measured)
 }
 
-proof fn settled_lines_have_the_runs_use(
+proof fn shared_out_lines_have_the_runs_use(
   lines: [Line],
   periods: [Period],
   run: [Bill],
@@ -205,7 +205,7 @@ proof fn settled_lines_have_the_runs_use(
 ) {
   require lines.size == run.size
     and have_same_days(periods, run)
-    and is_settled(periods, run, timeline)
+    and is_shared_out(periods, run, timeline)
   require every i, period in periods {
     lines[i].units == assigned_between(period, timeline, period.from, period.to)
   }
@@ -253,7 +253,7 @@ pub fn Statement.of(
     }
   }
 
-  claim all_are_settled(result.lines.map(line => line.period), bills.all, timeline)
+  claim all_are_shared_out(result.lines.map(line => line.period), bills.all, timeline)
   claim every last in 0..bills.all.size {
     every first in 0..=last {
       if is_run(bills.all, first, last) {
@@ -304,7 +304,7 @@ pub fn Statement.of(
       }
     }
   } by {
-    settled_lines_have_the_runs_use(
+    shared_out_lines_have_the_runs_use(
       lines[first..last + 1],
       periods[first..last + 1],
       bills.all[first..last + 1],
