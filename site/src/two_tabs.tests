@@ -93,7 +93,7 @@ test "a changeover isn't saved over the one that another tab has just entered" {
 
 type Change = add_another | delete | renumber | annotate | switch_trust | move_away | move_between
 
-test "a changeover is refused just when another tab has touched a reading in its stretch of days" {
+test "a changeover is refused just when another tab has touched a reading on its days" {
   set_time_limit(120s)
   aside = ["2026-03-01", "2026-03-15", "2026-04-11"].map(date => {
     Reading { ..reading(date, 7), is_trusted: false }

@@ -3,7 +3,7 @@ import locale
 import ./bills { Bill, Bills }
 import ./days { Day }
 import ./household { Account }
-import ./loose_ends { LooseEnd, Part, StandIn }
+import ./loose_ends { LooseEnd, StandIn, UnmeasuredPart }
 import ./misreads { Slip }
 import ./missing_reads { MissingRead, Reason }
 import ./questions { Question }
@@ -161,7 +161,7 @@ table risk(reason: Reason) -> Str {
 
 // Finishes a sentence about days that aren't measured, by saying what the Used column does with
 // them.
-fn stand_ins(from: Day, to: Day, parts: [Part]) -> Text {
+fn stand_ins(from: Day, to: Day, parts: [UnmeasuredPart]) -> Text {
   if parts.is_empty() { return ", and are on no bill." }
   has_credit = parts.any(part => part.stand_in == :own_figure and part.bill.units < 0)
   caveat = if has_credit { " A figure below zero counts as no use." } else { "" }
@@ -169,7 +169,7 @@ fn stand_ins(from: Day, to: Day, parts: [Part]) -> Text {
     return ", so the bills' own figures stand in.{caveat}"
   }
 
-  var groups = Map<StandIn, List<Part>>()
+  var groups = Map<StandIn, List<UnmeasuredPart>>()
   for part in parts { groups.get_or_insert(part.stand_in, []).push(part) }
   if groups.size == 1 and joined(parts) == [(from, to)] {
     return ", so that period shares {what_is_left}."
@@ -195,7 +195,7 @@ fn stand_ins(from: Day, to: Day, parts: [Part]) -> Text {
 }
 
 // Parts that follow one another make one period.
-fn joined(parts: [Part]) -> List<(Day, Day)> {
+fn joined(parts: [UnmeasuredPart]) -> List<(Day, Day)> {
   var periods = List<(Day, Day)>()
   for part in parts {
     if periods.last()?.1 == part.from {

@@ -7,10 +7,11 @@ pub data Seen { day: Day, dial: Dial }
 
 pub fn seen(mark: Mark) -> Seen { Seen { day: mark.day, dial: mark.dial } }
 
-pub data Stretch { from: Seen, to: Seen }
+// An answer knows its stretch by the readings at its two ends.
+pub data StretchEnds { from: Seen, to: Seen }
 
 pub data Answers {
-  stretches: List<Stretch> = [],
+  stretches: List<StretchEnds> = [],
   // The readings that keep their mark, though they could be from the new meter before.
   new_meters: List<Seen> = [],
 }
@@ -19,7 +20,7 @@ pub data Answers {
 // are confirmed, since that may have been for the stretches on either side.
 pub fn Answers.accepts_stretch(self, marks: [Mark], at: Int, readings: [Reading]) -> Bool {
   (from, to) = (seen(marks[at - 1]), seen(marks[at]))
-  if @stretches.has(Stretch { from, to }) {
+  if @stretches.has(StretchEnds { from, to }) {
     // A reading that has been edited since is no longer confirmed.
     return confirmed(from, readings) is not none and confirmed(to, readings) is not none
   }

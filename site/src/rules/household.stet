@@ -1,6 +1,6 @@
 // Everything that the owner enters. It's saved as one value, so Undo and backups cover all of it.
 import json { Json }
-import ./answers { Answers, Stretch, seen }
+import ./answers { Answers, StretchEnds, seen }
 import ./bill_pasting { PastedBill, with_pasted }
 import ./bills { Bill, Bills }
 import ./days { Day }
@@ -113,8 +113,8 @@ pub fn Household.accept_stretch(edit self, from: Mark, to: Mark) {
     it.confirm(to.id)
   })
 
-  stretch = Stretch { from: seen(from), to: seen(to) }
-  if not @answers.stretches.has(stretch) { @answers.stretches.push(stretch) }
+  ends = StretchEnds { from: seen(from), to: seen(to) }
+  if not @answers.stretches.has(ends) { @answers.stretches.push(ends) }
 }
 
 pub fn Household.accept_new_meter(edit self, first: Mark) {

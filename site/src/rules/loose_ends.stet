@@ -12,13 +12,13 @@ import ./statement { Line }
 // what's left of the use billed up to an actual read.
 pub type StandIn = own_figure | share(actual_read: Day)
 
-// The days that one bill has in a stretch that isn't measured.
-pub data Part { bill: Bill, from: Day, to: Day, stand_in: StandIn }
+// One bill's part of some days that aren't measured.
+pub data UnmeasuredPart { bill: Bill, from: Day, to: Day, stand_in: StandIn }
 
 pub type LooseEnd =
-  | before_readings(from: Day, to: Day, parts: List<Part>)
-  | after_readings(from: Day, to: Day, parts: List<Part>)
-  | changeover(last_seen: Mark, first_seen: Mark, parts: List<Part>)
+  | before_readings(from: Day, to: Day, parts: List<UnmeasuredPart>)
+  | after_readings(from: Day, to: Day, parts: List<UnmeasuredPart>)
+  | changeover(last_seen: Mark, first_seen: Mark, parts: List<UnmeasuredPart>)
   // It's marked as a rollover, but its number didn't fall.
   | uncounted_turn(Mark)
   // These two bills and those between them are left as sent.
@@ -162,11 +162,11 @@ fn unmeasured(lines: [Line], marks: [Mark]) -> List<LooseEnd> {
   ends
 }
 
-fn parts_of(lines: [Line], from: Day, to: Day) -> List<Part> {
+fn parts_of(lines: [Line], from: Day, to: Day) -> List<UnmeasuredPart> {
   lines.filter_map(line => {
     (start, end) = (max(line.bill.from, from), min(line.bill.to, to))
     if start >= end { return none }
-    Part { bill: line.bill, from: start, to: end, stand_in: stand_in_for(line) }
+    UnmeasuredPart { bill: line.bill, from: start, to: end, stand_in: stand_in_for(line) }
   })
 }
 
@@ -207,8 +207,8 @@ fn is_mispriced(line: Line) -> Bool {
   difference > 0.10 and difference * 100 > line.bill.charged.abs()
 }
 
-// Use between readings isn't really even, so 5% is let pass. Part of a run can't be expected to be
-// level.
+// Use between readings isn't really even, so 5% is let pass. UnmeasuredPart of a run can't be
+// expected to be level.
 fn imbalance(lines: [Line]) -> LooseEnd? {
   last_read = try lines.find_last_where(line => not line.bill.is_estimated)
   compared = lines[..last_read + 1].filter(line => line.run?.is_partly_settled != true)

@@ -1,10 +1,10 @@
 // What some days' use costs at one rate, set out as a bill would.
 import ./money { Money, Price, cost_of, is_nearest, scaled, tax_on }
-import ./rates { Rate, Stretch }
+import ./rates { Rate, RatePart }
 
 pub data TierCharge { units: Int, price: Price, cost: Money }
 
-pub data Charge { stretch: Stretch, units: Int, tiers: List<TierCharge>, fixed: Money, tax: Money }
+pub data Charge { part: RatePart, units: Int, tiers: List<TierCharge>, fixed: Money, tax: Money }
 
 pub fn Charge.total(self) -> Money { @tiers.sum(tier => tier.cost) + @fixed + @tax }
 
@@ -39,13 +39,13 @@ fn basis_days(rate: Rate, bill_days: Int) -> Int {
   }
 }
 
-// A stretch's share of a block or a fixed charge that's for a whole bill, or for 30 days. It's kept
+// A part's share of a block or a fixed charge that's for a whole bill, or for 30 days. It's kept
 // apart from `basis_days` and `scaled`, so that a slip in those is caught.
-spec fn days_share(whole: Int, stretch: Stretch, bill_days: Int) -> Int {
+spec fn days_share(whole: Int, part: RatePart, bill_days: Int) -> Int {
   require whole >= 0 and bill_days > 0
 
-  out_of = if stretch.rate.basis == :thirty_days { 30 } else { bill_days }
-  (2 * whole * (stretch.to - stretch.from) + out_of) / (2 * out_of)
+  out_of = if part.rate.basis == :thirty_days { 30 } else { bill_days }
+  (2 * whole * (part.to - part.from) + out_of) / (2 * out_of)
 }
 
 // Whether a charge is just what its rate makes of its units, on a bill of so many days. This leaves
@@ -53,10 +53,10 @@ spec fn days_share(whole: Int, stretch: Stretch, bill_days: Int) -> Int {
 pub spec fn Charge.is_at_its_rate(self, bill_days: Int) -> Bool {
   require bill_days > 0
 
-  rate = @stretch.rate
+  rate = @part.rate
   @has_its_rates_prices()
     and @fills_tiers_in_order(bill_days)
-    and @fixed.units == days_share(rate.fixed.units, @stretch, bill_days)
+    and @fixed.units == days_share(rate.fixed.units, @part, bill_days)
     and is_nearest(
       @tax.units,
       (@tiers.sum(tier => tier.cost.units) + @fixed.units) * rate.tax.units,
@@ -67,10 +67,10 @@ pub spec fn Charge.is_at_its_rate(self, bill_days: Int) -> Bool {
 // No tier holds more than its share of its block, and none has a unit while an earlier one has
 // room.
 spec fn Charge.fills_tiers_in_order(self, bill_days: Int) -> Bool {
-  require bill_days > 0 and @tiers.size == @stretch.rate.blocks.size + 1
+  require bill_days > 0 and @tiers.size == @part.rate.blocks.size + 1
 
-  (every tier in @tiers { tier.units >= 0 }) and every i, block in @stretch.rate.blocks {
-    room = days_share(block.size, @stretch, bill_days)
+  (every tier in @tiers { tier.units >= 0 }) and every i, block in @part.rate.blocks {
+    room = days_share(block.size, @part, bill_days)
     @tiers[i].units <= room
       and every later in i + 1..@tiers.size { @tiers[later].units == 0 or @tiers[i].units == room }
   }
@@ -78,7 +78,7 @@ spec fn Charge.fills_tiers_in_order(self, bill_days: Int) -> Bool {
 
 // All of the units are in the rate's tiers, and each tier costs its own price, to the nearest cent.
 spec fn Charge.has_its_rates_prices(self) -> Bool {
-  rate = @stretch.rate
+  rate = @part.rate
   @tiers.size == rate.blocks.size + 1
     and @tiers.sum(tier => tier.units) == @units
     and @tiers[rate.blocks.size].price == rate.top_price
@@ -88,14 +88,14 @@ spec fn Charge.has_its_rates_prices(self) -> Bool {
     })
 }
 
-// A stretch that's part of a bill gets its days' share of each block and of the fixed charge.
-pub fn charge_for(stretch: Stretch, units: Int, bill_days: Int) -> Charge {
+// A part of a bill gets its days' share of each block and of the fixed charge.
+pub fn charge_for(part: RatePart, units: Int, bill_days: Int) -> Charge {
   require units >= 0 and bill_days > 0
-  claim result.stretch == stretch and result.units == units and result.is_at_its_rate(bill_days)
+  claim result.part == part and result.units == units and result.is_at_its_rate(bill_days)
 
   // A bill that's all at one rate gets that rate's own blocks and fixed charge, with no rounding.
-  claim if stretch.rate.basis == :bill and stretch.to - stretch.from == bill_days {
-    result.fixed == stretch.rate.fixed and every i, block in stretch.rate.blocks {
+  claim if part.rate.basis == :bill and part.to - part.from == bill_days {
+    result.fixed == part.rate.fixed and every i, block in part.rate.blocks {
       result.tiers[i].units <= block.size
         and (result.tiers[i + 1].units == 0 or result.tiers[i].units == block.size)
     }
@@ -108,7 +108,7 @@ pub fn charge_for(stretch: Stretch, units: Int, bill_days: Int) -> Charge {
 
   claim result.fixed >= 0 and result.tax >= 0 and every tier in result.tiers { tier.cost >= 0 }
 
-  (rate, days) = (stretch.rate, stretch.to - stretch.from)
+  (rate, days) = (part.rate, part.to - part.from)
   basis = basis_days(rate, bill_days)
   filled = fill_tiers(units, rate.blocks.map(block => scaled(block.size, days, basis)))
   tiers = List.filled_by(filled.size, i => {
@@ -118,13 +118,13 @@ pub fn charge_for(stretch: Stretch, units: Int, bill_days: Int) -> Charge {
 
   fixed = Money.units(scaled(rate.fixed.units, days, basis))
   tax = tax_on(tiers.sum(tier => tier.cost) + fixed, rate.tax)
-  Charge { stretch, units, tiers, fixed, tax }
+  Charge { part, units, tiers, fixed, tax }
 }
 
 // Whatever the tiers and their prices, using less never makes a charge larger.
 pub proof fn less_use_never_costs_more(less: Charge, more: Charge, bill_days: Int) {
   require bill_days > 0 and less.is_at_its_rate(bill_days) and more.is_at_its_rate(bill_days)
-  require less.stretch == more.stretch and less.units <= more.units
+  require less.part == more.part and less.units <= more.units
   claim every i, tier in less.tiers { tier.cost <= more.tiers[i].cost }
   claim less.fixed == more.fixed and less.tax <= more.tax
 }

@@ -1,7 +1,7 @@
 import ./helpers { tiered }
 
 fn priced(rate: Rate, units: Int, days: Int, bill_days: Int) -> Charge {
-  charge_for(Stretch { from: rate.from, to: rate.from + days, rate }, units, bill_days)
+  charge_for(RatePart { from: rate.from, to: rate.from + days, rate }, units, bill_days)
 }
 
 test "use fills the tiers in order" {

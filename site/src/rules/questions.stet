@@ -4,7 +4,7 @@ import ./answers { Answers, seen }
 import ./bills { Bill }
 import ./logbook { Logbook }
 import ./misreads { Guess, guesses }
-import ./pace { Limit, ends_over_the_limit, span_between, strangeness, usual_pace }
+import ./pace { Limit, ends_over_the_limit, strangeness, stretch_between, usual_pace }
 import ./readings { Mark, Reading, step, trusted_marks }
 import ./timeline { Timeline, first_conflict }
 
@@ -76,8 +76,8 @@ spec fn is_unanswered(
 ) -> Bool {
   require 1 <= at < marks.size
 
-  span_between(marks[at - 1], marks[at]) is some(span)
-    and Limit.of(marks, bills).is_passed_by(span)
+  stretch_between(marks[at - 1], marks[at]) is some(stretch)
+    and Limit.of(marks, bills).is_passed_by(stretch)
     and not answers.accepts_stretch(marks, at, readings)
 }
 
@@ -174,9 +174,9 @@ fn doubts(
       every done in 1..at { not is_unanswered(marks, done, readings, bills, answers) }
     }
 
-    span = span_between(marks[at - 1], marks[at]) else continue
-    is_over = limit.is_passed_by(span)
-    is_high = span.ratio_to(pace) >= doubtful_ratio
+    stretch = stretch_between(marks[at - 1], marks[at]) else continue
+    is_over = limit.is_passed_by(stretch)
+    is_high = stretch.ratio_to(pace) >= doubtful_ratio
       and questions.last().map(it => seen(it.to)) != seen(marks[at - 1])
     if not (is_over or is_high) or answers.accepts_stretch(marks, at, readings) { continue }
     scene = Scene.around(readings, marks, at, pace)

@@ -67,24 +67,24 @@ pub fn Rates.in_force_on(self, day: Day) -> Rate? {
   @all.last_where(rate => rate.from <= day)
 }
 
-// Some days in a row that have the same rate.
-pub data Stretch { from: Day, to: Day, rate: Rate } where from < to
+// The days of a bill that are at one rate.
+pub data RatePart { from: Day, to: Day, rate: Rate } where from < to
 
-// Whether the stretches cover the days from `from` to `to`, each of them exactly once.
-pub spec fn covers(stretches: [Stretch], from: Int, to: Int) -> Bool {
-  if stretches.is_empty() { return from == to }
-  stretches[0].from == from
-    and stretches[stretches.size - 1].to == to
-    and every i in 1..stretches.size { stretches[i - 1].to == stretches[i].from }
+// Whether the parts cover the days from `from` to `to`, each of them exactly once.
+pub spec fn covers(parts: [RatePart], from: Int, to: Int) -> Bool {
+  if parts.is_empty() { return from == to }
+  parts[0].from == from
+    and parts[parts.size - 1].to == to
+    and every i in 1..parts.size { parts[i - 1].to == parts[i].from }
 }
 
-// Each stretch has its own tiers, so a cut with no change of rate would alter the charge.
-pub spec fn are_cut_only_at_changes(stretches: [Stretch]) -> Bool {
-  every i in 1..stretches.size { stretches[i].from == stretches[i].rate.from }
+// Each part has its own tiers, so a cut with no change of rate would alter the charge.
+pub spec fn are_cut_only_at_changes(parts: [RatePart]) -> Bool {
+  every i in 1..parts.size { parts[i].from == parts[i].rate.from }
 }
 
 // Cuts a period at each change of rate. It's none if the period starts before the first rate does.
-pub fn Rates.stretches(self, from: Day, to: Day) -> List<Stretch>? {
+pub fn Rates.parts(self, from: Day, to: Day) -> List<RatePart>? {
   require from < to
   claim (result is none) == every rate in @all { from < rate.from }
   claim if result is some(parts) { covers(parts, from, to) and are_cut_only_at_changes(parts) }
@@ -94,16 +94,16 @@ pub fn Rates.stretches(self, from: Day, to: Day) -> List<Stretch>? {
     }
   }
 
-  var parts = List<Stretch>(), start = from
+  var parts = List<RatePart>(), start = from
   while start < to {
     invariant from <= start <= to and covers(parts, from, start)
 
-    // A stretch only ends early where another rate starts.
+    // A part only ends early where another rate starts.
     invariant parts.is_empty() or start == to or any it in @all { it.from == start }
 
     rate = try @in_force_on(start)
     end = min(@all.first_where(next => next.from > start)?.from else to, to)
-    parts.push(Stretch { from: start, to: end, rate })
+    parts.push(RatePart { from: start, to: end, rate })
     start = end
   }
 

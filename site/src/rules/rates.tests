@@ -10,7 +10,7 @@ test "a new rate applies from its first day, whatever order they were entered in
 
 test "a period is cut at each change inside it, and not at one on its closing day" {
   rates = rates_of([flat("2026-01-01", 0.1), flat("2026-01-20", 0.2), flat("2026-02-10", 0.3)])
-  parts = rates.stretches(on("2026-01-10"), on("2026-02-10")) else panic("there's a rate")
+  parts = rates.parts(on("2026-01-10"), on("2026-02-10")) else panic("there's a rate")
   expect parts.map(part => part.to - part.from) == [10, 21]
   expect parts.map(part => part.rate.top_price) == [0.1, 0.2]
 }

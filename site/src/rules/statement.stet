@@ -30,8 +30,8 @@ fn charges_for(period: Period, timeline: Timeline, rates: Rates) -> List<Charge>
     units_in_tiers(charges) == assigned_between(period, timeline, period.from, period.to)
   }
 
-  stretches = try rates.stretches(period.from, period.to)
-  charges = stretches.map(part => {
+  parts = try rates.parts(period.from, period.to)
+  charges = parts.map(part => {
     charge_for(part, units_between(period, timeline, part.from, part.to), period.days())
   })
 
@@ -47,10 +47,10 @@ spec fn is_fairly_priced(
   timeline: Timeline,
   rates: Rates,
 ) -> Bool {
-  covers(charges.map(charge => charge.stretch), period.from, period.to)
-    and are_cut_only_at_changes(charges.map(charge => charge.stretch))
+  covers(charges.map(charge => charge.part), period.from, period.to)
+    and are_cut_only_at_changes(charges.map(charge => charge.part))
     and every charge in charges {
-      part = charge.stretch
+      part = charge.part
       charge.is_at_its_rate(period.to - period.from)
         and charge.units == assigned_between(period, timeline, part.from, part.to)
         and every day in part.from..part.to { rates.is_in_force(part.rate, day) }
@@ -64,14 +64,14 @@ spec fn units_in_tiers(charges: [Charge]) -> Int {
 // Charges that follow one another have all the use of their days in their tiers.
 proof fn tiers_hold_all_use(charges: [Charge], period: Period, timeline: Timeline) {
   require charges.size > 0
-  require every i in 1..charges.size { charges[i - 1].stretch.to == charges[i].stretch.from }
+  require every i in 1..charges.size { charges[i - 1].part.to == charges[i].part.from }
   require every charge in charges {
     charge.tiers.sum(tier => tier.units)
-      == assigned_between(period, timeline, charge.stretch.from, charge.stretch.to)
+      == assigned_between(period, timeline, charge.part.from, charge.part.to)
   }
 
-  spec from = charges[0].stretch.from
-  spec to = charges[charges.size - 1].stretch.to
+  spec from = charges[0].part.from
+  spec to = charges[charges.size - 1].part.to
   claim from <= to and units_in_tiers(charges) == assigned_between(period, timeline, from, to)
 
   if charges.size > 1 {
@@ -371,13 +371,13 @@ pub proof fn measured_bills_ignore_their_figures(line: Line, timeline: Timeline,
   claim line.units == timeline.use_between(line.bill.from, line.bill.to)
   claim if line.charges is some(charges) {
     every charge in charges {
-      charge.units == timeline.use_between(charge.stretch.from, charge.stretch.to)
+      charge.units == timeline.use_between(charge.part.from, charge.part.to)
     }
   }
 
   charges = line.charges else return
   prove every charge in charges {
-    line.bill.from <= charge.stretch.from and charge.stretch.to <= line.bill.to
+    line.bill.from <= charge.part.from and charge.part.to <= line.bill.to
   }
 }
 

@@ -51,8 +51,8 @@ pub view Workings(line: Line, on.close) {
 view Charges(charges: [Charge]) {
   account = state.account
 
-  for charge in charges key charge.stretch.from {
-    if charges.size > 1 { <h4>{period(charge.stretch.from, charge.stretch.to)}</h4> }
+  for charge in charges key charge.part.from {
+    if charges.size > 1 { <h4>{period(charge.part.from, charge.part.to)}</h4> }
     for i, tier in charge.tiers key i {
       if tier.units == 0 { continue }
       <Item
