@@ -1,11 +1,6 @@
 // What the owner has answered with "It's right as it is". An answer goes by dates and numbers, so
 // it also does for a second reading that agrees.
-import ./days { Day }
-import ./readings { Dial, Mark, Reading }
-
-pub data Seen { day: Day, dial: Dial }
-
-pub fn seen(mark: Mark) -> Seen { Seen { day: mark.day, dial: mark.dial } }
+import ./readings { Mark, Reading, Seen }
 
 // An answer knows its stretch by the readings at its two ends.
 pub data StretchEnds { from: Seen, to: Seen }
@@ -19,7 +14,7 @@ pub data Answers {
 // Whether she has accepted the stretch that ends at a mark. It isn't enough that both its readings
 // are confirmed, since that may have been for the stretches on either side.
 pub fn Answers.accepts_stretch(self, marks: [Mark], at: Int, readings: [Reading]) -> Bool {
-  (from, to) = (seen(marks[at - 1]), seen(marks[at]))
+  (from, to) = (marks[at - 1].seen(), marks[at].seen())
   if @stretches.has(StretchEnds { from, to }) {
     // A reading that has been edited since is no longer confirmed.
     return confirmed(from, readings) is not none and confirmed(to, readings) is not none
@@ -32,13 +27,13 @@ pub fn Answers.accepts_stretch(self, marks: [Mark], at: Int, readings: [Reading]
       and @is_from_older_answer(marks.get(at + 1), readings))
 }
 
-fn confirmed(seen_as: Seen, readings: [Reading]) -> Reading? {
-  readings.first_where(it => it.is_confirmed and Seen { day: it.day, dial: it.dial } == seen_as)
+fn confirmed(seen: Seen, readings: [Reading]) -> Reading? {
+  readings.first_where(it => it.is_confirmed and it.seen() == seen)
 }
 
 // Whether a reading is confirmed, but not by a correction or by any of these answers.
 fn Answers.is_from_older_answer(self, mark: Mark?, readings: [Reading]) -> Bool {
-  end = mark.map(it => seen(it)) else return false
+  end = mark.map(it => it.seen()) else return false
   confirmed(end, readings) is some(reading)
     and reading.first_written is none
     and not @stretches.any(it => it.from == end or it.to == end)

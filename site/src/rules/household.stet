@@ -1,6 +1,6 @@
 // Everything that the owner enters. It's saved as one value, so Undo and backups cover all of it.
 import json { Json }
-import ./answers { Answers, StretchEnds, seen }
+import ./answers { Answers, StretchEnds }
 import ./bill_pasting { PastedBill, with_pasted }
 import ./bills { Bill, Bills }
 import ./days { Day }
@@ -113,12 +113,12 @@ pub fn Household.accept_stretch(edit self, from: Mark, to: Mark) {
     it.confirm(to.id)
   })
 
-  ends = StretchEnds { from: seen(from), to: seen(to) }
+  ends = StretchEnds { from: from.seen(), to: to.seen() }
   if not @answers.stretches.has(ends) { @answers.stretches.push(ends) }
 }
 
 pub fn Household.accept_new_meter(edit self, first: Mark) {
-  if not @answers.new_meters.has(seen(first)) { @answers.new_meters.push(seen(first)) }
+  if not @answers.new_meters.has(first.seen()) { @answers.new_meters.push(first.seen()) }
 }
 
 fn Household.standing_on(self, day: Day) -> Standing { @standings.get(day) else Standing {} }

@@ -3,7 +3,9 @@
 import json { Json }
 import ./days { Day }
 import ./entries { mistake }
-import ./readings { Dial, Event, Mark, Reading, starts_new_meter }
+import ./readings {
+  Dial, Event, Mark, Reading, Seen, is_changeover, mark_of, replacements_in, starts_new_meter,
+}
 
 // Any printed reads come first, and the rest are in the order that they were entered. No two share
 // an id.
@@ -85,16 +87,14 @@ pub fn Logbook.by_date(self) -> List<Reading> {
   claim is_permutation(result, @all)
   claim every i in 1..result.size { result[i - 1].day <= result[i].day }
 
-  replacements = @replacements()
-  @all.sorted_by(
-    it => (it.day, starts_new_meter(it, replacements), -it.dial, it.event != :rollover)
-  )
+  replacements = replacements_in(@all)
+  @all.sorted_by(it => mark_of(it, replacements).place())
 }
 
-fn Logbook.replacements(self) -> List<Reading> { @all.filter(it => it.event == :new_meter) }
-
 // A day has at most one, however many of its readings are marked.
-pub fn Logbook.count_new_meters(self) -> Int { Set.of(@replacements().map(it => it.day)).size }
+pub fn Logbook.count_new_meters(self) -> Int {
+  Set.of(replacements_in(@all).map(it => it.day)).size
+}
 
 // Trusted or not, and with both days included.
 pub fn Logbook.between(self, first: Day, last: Day) -> List<Reading> {
@@ -104,7 +104,7 @@ pub fn Logbook.between(self, first: Day, last: Day) -> List<Reading> {
 pub data Changeover { day: Day, old_last: Dial, new_first: Dial }
 
 fn Logbook.starts_a_meter(self, mark: Mark) -> Bool {
-  @get(mark.id) is some(reading) and starts_new_meter(reading, @replacements())
+  @get(mark.id) is some(reading) and starts_new_meter(reading, replacements_in(@all))
 }
 
 // Pins down a replacement that was only known to be between two readings. It fails if its day has
@@ -136,6 +136,11 @@ pub fn Logbook.add_changeover(
     if was.event == :new_meter and is_outside { @all[i].event == :new_meter }
   }
 
+  // If its two numbers are the same, the pair that it adds is still taken for two meters'.
+  claim if succeeds and changeover.old_last == changeover.new_first {
+    @all.size >= 2 and is_changeover(@all[@all.size - 2], @all[@all.size - 1])
+  }
+
   day = changeover.day
 
   // A replacement comes after its day's other readings, and before the new meter's.
@@ -154,12 +159,13 @@ pub fn Logbook.add_changeover(
   // If that's a bill's read, the entry will stand for it, and so has to take over its rollover.
   dial = changeover.old_last
   has_turned =
-    @all.any(it => it.is_printed() and (it.day, it.dial, it.event) == (day, dial, :rollover))
+    @all.any(it => it.is_printed() and it.seen() == Seen { day, dial } and it.event == :rollover)
   event = if has_turned { Event.rollover } else { :nothing }
   last = Reading { id: 0, day, dial, reader: :utility, event }
   @add(last)
 
   // If the two numbers are the same, it takes the pair of entries to tell the meters apart.
+  // `is_changeover` knows them by their consecutive ids, so nothing may be added between them.
   if day < first_seen.day or dial == changeover.new_first {
     @add(Reading { ..last, dial: changeover.new_first, event: :new_meter })
   } else if @get(first_seen.id) is some(first) {

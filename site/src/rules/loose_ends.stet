@@ -4,7 +4,7 @@ import ./days { Day }
 import ./missing_reads { MissingRead, asked_for }
 import ./money { Money }
 import ./printed_reads { read_on }
-import ./readings { Dial, Mark, Reading }
+import ./readings { Dial, Mark, Reading, replacements_in }
 import ./runs { Run }
 import ./statement { Line }
 
@@ -73,7 +73,7 @@ pub fn find_mismatches(
   readings: [Reading],
   previous: Bill? = none,
 ) -> List<LooseEnd> {
-  replacements = readings.filter(it => it.event == :new_meter).map(it => it.day)
+  replacements = replacements_in(readings).map(it => it.day)
   var ends = List<LooseEnd>()
   for i, bill in bills {
     before = if i == 0 { previous } else { bills[i - 1] }

@@ -2,7 +2,7 @@
 // only what the owner says about them is saved, so none can outlive or differ from its bill.
 import ./bills { Bill, Bills, Read }
 import ./days { Day }
-import ./readings { Dial, Event, Reading, printed_id }
+import ./readings { Dial, Event, Reading, Seen, printed_id }
 
 // What the owner has said about the read on some day.
 pub data Standing {
@@ -95,9 +95,7 @@ pub fn printed_readings(
 
   read_days(bills).filter_map(day => {
     dial = try read_on(day, try bill_giving(day, bills))?.dial
-    if entered.any(it => it.day == day and it.dial == dial and it.reader == :utility) {
-      return none
-    }
+    if entered.any(it => it.seen() == Seen { day, dial } and it.reader == :utility) { return none }
 
     standing = standings.get(day) else Standing {}
     Reading {

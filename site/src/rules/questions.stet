@@ -1,11 +1,11 @@
 // Finds readings that look wrong, and the likeliest reason for each. Every possible fix is tried on
 // the readings nearby, and the one that leaves the steadiest use for the least unlikely story wins.
-import ./answers { Answers, seen }
+import ./answers { Answers }
 import ./bills { Bill }
 import ./logbook { Logbook }
 import ./misreads { Guess, guesses }
 import ./pace { Limit, ends_over_the_limit, strangeness, stretch_between, usual_pace }
-import ./readings { Mark, Reading, step, trusted_marks }
+import ./readings { Mark, Reading, replacements_in, step, trusted_marks }
 import ./timeline { Timeline, first_conflict }
 
 pub type Fix = correct(Guess) | rollover | new_meter | same_meter | set_aside
@@ -52,7 +52,7 @@ pub fn fixed(reading: Reading, fix: Fix) -> Reading {
 pub fn apply_fix(edit logbook: Logbook, id: Int, fix: Fix) {
   asked = logbook.get(id) else return
   for reading in logbook.all.filter(
-    it => it.id == id or (fix == :same_meter and it.agrees_with(asked))
+    it => it.id == id or (fix == :same_meter and it.seen() == asked.seen())
   ) {
     logbook.update(fixed(reading, fix))
   }
@@ -131,14 +131,12 @@ fn conflicts(
 
 // Questions about new meters that may have been marked already, on an earlier reading.
 fn second_marks(readings: [Reading], marks: [Mark], answers: Answers) -> List<Question> {
-  replacements = readings.filter(it => it.event == :new_meter)
+  replacements = replacements_in(readings)
   var questions = List<Question>()
   for at in 1..marks.size {
     (from, to) = (marks[at - 1], marks[at])
-    if from.day == to.day or to.dial < from.dial or answers.new_meters.has(seen(to)) { continue }
-    reading = replacements.first_where(
-      it => it.is_trusted and (it.day, it.dial) == (to.day, to.dial)
-    ) else continue
+    if from.day == to.day or to.dial < from.dial or answers.new_meters.has(to.seen()) { continue }
+    reading = replacements.first_where(it => it.is_trusted and it.seen() == to.seen()) else continue
     if from.meter < to.meter and replacements.any(it => it.day < to.day) {
       questions.push(Question { reading, fix: :same_meter, from, to })
     }
@@ -177,7 +175,7 @@ fn doubts(
     stretch = stretch_between(marks[at - 1], marks[at]) else continue
     is_over = limit.is_passed_by(stretch)
     is_high = stretch.ratio_to(pace) >= doubtful_ratio
-      and questions.last().map(it => seen(it.to)) != seen(marks[at - 1])
+      and questions.last().map(it => it.to.seen()) != marks[at - 1].seen()
     if not (is_over or is_high) or answers.accepts_stretch(marks, at, readings) { continue }
     scene = Scene.around(readings, marks, at, pace)
     if is_over {
@@ -198,8 +196,8 @@ fn Scene.around(readings: [Reading], marks: [Mark], at: Int, pace: F64) -> Scene
   (from, to) = (marks[at - 1], marks[at])
 
   // A second reading that agrees says nothing new, so it doesn't count as a neighbor.
-  first = marks[..at].last_where(it => seen(it) != seen(from)) else from
-  last = marks[at..].first_where(it => seen(it) != seen(to)) else to
+  first = marks[..at].last_where(it => it.seen() != from.seen()) else from
+  last = marks[at..].first_where(it => it.seen() != to.seen()) else to
   nearby = readings.filter(reading => first.day <= reading.day <= last.day)
   Scene { from, to, readings: nearby, pace }
 }

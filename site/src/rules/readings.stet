@@ -35,8 +35,18 @@ pub fn Reading.is_printed(self) -> Bool { @id < 0 }
 // A trusted reading, with the meter that it's from. Later meters have higher numbers.
 pub data Mark { id: Int, day: Day, meter: Size, dial: Dial, is_rollover: Bool }
 
-pub fn Reading.agrees_with(self, other: Reading) -> Bool {
-  @day == other.day and @dial == other.dial
+// A day can have several readings. The rules for those run from here to `Mark.place`: which of them
+// agree, which meter each is from, and which comes first.
+
+// A date and a number. Readings that have the same *agree*, and say no more than one of them does.
+pub data Seen { day: Day, dial: Dial }
+
+pub fn Reading.seen(self) -> Seen { Seen { day: @day, dial: @dial } }
+pub fn Mark.seen(self) -> Seen { Seen { day: @day, dial: @dial } }
+
+// The readings that are marked as a new meter's first, whether or not they're trusted.
+pub fn replacements_in(readings: [Reading]) -> List<Reading> {
+  readings.filter(it => it.event == :new_meter)
 }
 
 // On the day of a replacement, the new meter's readings are the one that's marked as such, and any
@@ -50,15 +60,16 @@ pub fn starts_new_meter(reading: Reading, replacements: [Reading]) -> Bool {
   claim if has_marked_number and reading.reader == :household { result }
 
   reading.event == :new_meter
-    or (replacements.any(first => first.agrees_with(reading))
+    or (replacements.any(first => first.seen() == reading.seen())
       and not replacements.any(first => is_changeover(reading, first)))
 }
 
-// A changeover enters the old meter's last reading and then the new one's first, which are from two
-// meters even if they agree. Once the first is set aside, the number has to go with just one meter,
-// or there'd be no telling which a third reading of it was from.
-fn is_changeover(last: Reading, first: Reading) -> Bool {
-  last.agrees_with(first)
+// A changeover's last reading of the old meter and first of the new one are from two meters, even
+// if they agree. They're known by their consecutive ids, which `Logbook.add_changeover` claims to
+// give them. Once the first is set aside, the number has to go with just one meter, or there'd be
+// no telling which a third reading of it was from.
+pub fn is_changeover(last: Reading, first: Reading) -> Bool {
+  last.seen() == first.seen()
     and last.id.checked_add(1) == first.id
     and (last.reader, first.reader) == (:utility, :utility)
     and first.is_trusted
@@ -71,6 +82,11 @@ pub fn meter_of(reading: Reading, replacements: [Reading]) -> Size {
       or (first.day == reading.day and starts_new_meter(reading, replacements))
   })
 }
+
+// The key that sorts readings into the order that they were taken. Within a day, the old meter goes
+// first, and then the higher number, as it would if the meter had been replaced. Of two that agree,
+// a rollover goes first, and so does for both.
+pub fn Mark.place(self) -> (Day, Size, Int, Bool) { (@day, @meter, -@dial, not @is_rollover) }
 
 // Whether a replacement comes between two readings from different days.
 pub spec fn is_replaced_between(earlier: Reading, later: Reading, replacements: [Reading]) -> Bool {
@@ -128,7 +144,8 @@ pub spec fn is_mark_of(mark: Mark, reading: Reading, replacements: [Reading]) ->
     and mark.is_rollover == (reading.event == :rollover)
 }
 
-fn mark_of(reading: Reading, replacements: [Reading]) -> Mark {
+// The mark that a reading has, or would have if it were trusted.
+pub fn mark_of(reading: Reading, replacements: [Reading]) -> Mark {
   claim is_mark_of(result, reading, replacements)
 
   Mark {
@@ -155,12 +172,9 @@ pub fn trusted_marks(readings: [Reading]) -> List<Mark> {
     }
   }
 
-  replacements = readings.filter(it => it.event == :new_meter)
+  replacements = replacements_in(readings)
   var marks = readings.filter(it => it.is_trusted).map(it => mark_of(it, replacements))
-
-  // Within a day the higher number goes first, as it would if the meter had been replaced. Of two
-  // that agree, a rollover goes first, and so does for both.
-  marks.sort_by(mark => (mark.day, mark.meter, -mark.dial, not mark.is_rollover))
+  marks.sort_by(mark => mark.place())
   marks
 }
 
