@@ -7,10 +7,11 @@ import ./rules/bills { Bill }
 import ./rules/days { Day }
 import ./rules/entries { mistake }
 import ./rules/example { example }
+import ./rules/fixes { Fix, apply_fix }
 import ./rules/household { Household, Opened }
 import ./rules/logbook { Changeover, Logbook }
 import ./rules/missing_reads { find_missing_reads }
-import ./rules/questions { Fix, Question, apply_fix }
+import ./rules/questions { Question }
 import ./rules/rates { Rate }
 import ./rules/readings { Mark, Reading }
 import ./rules/settling { remaining_loose_ends, remaining_statement, settled_bills }

@@ -1,7 +1,8 @@
 // Two readings with the same date and number say no more than one does.
 import ./answers { Answers }
+import ./fixes { fixed }
 import ./logbook { Changeover, Logbook }
-import ./questions { fixed, review }
+import ./questions { review }
 import ./readings { Event, Reader, Reading, counted_events, trusted_marks }
 import ./timeline { Timeline }
 

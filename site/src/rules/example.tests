@@ -1,4 +1,4 @@
-import ./questions { Fix, fixed }
+import ./fixes { Fix, fixed }
 
 test "any change to one of the example's readings is someone's own, unless it's an answer" (
   fix: Fix,

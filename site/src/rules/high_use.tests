@@ -1,9 +1,10 @@
 // What's asked about stretches of high use, for drawn records.
 import ./answers { Answers }
 import ./bills { Bill }
+import ./fixes { fixed }
 import ./helpers { Drawn, Gap, Rise, bills_of, drawn_bills }
 import ./household { Household }
-import ./questions { Question, fixed, review }
+import ./questions { Question, review }
 import ./readings { Reading }
 
 // A stretch's first day and number, and its last.

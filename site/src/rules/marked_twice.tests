@@ -1,8 +1,9 @@
 // One replacement, whose mark can end up on more than one of the new meter's readings.
 import ./answers { Answers }
+import ./fixes { apply_fix }
 import ./helpers { Gap }
 import ./logbook { Logbook }
-import ./questions { apply_fix, review }
+import ./questions { review }
 import ./readings { Event, Reading, Seen }
 
 type Days = List<Gap> where it.size <= 8
