@@ -2,16 +2,16 @@
 import storage
 import extra/undo
 import widgets/toasts
+import ./rules/answering
 import ./rules/bill_entry { overlap_mistake }
 import ./rules/bills { Bill }
 import ./rules/days { Day }
 import ./rules/entries { mistake }
 import ./rules/example { example }
-import ./rules/fixes { Fix, apply_fix }
 import ./rules/household { Household, Opened }
 import ./rules/logbook { Changeover, Logbook }
 import ./rules/missing_reads { find_missing_reads }
-import ./rules/questions { Question }
+import ./rules/questions { Question, Suggestion }
 import ./rules/rates { Rate }
 import ./rules/readings { Mark, Reading }
 import ./rules/settling { remaining_loose_ends, remaining_statement, settled_bills }
@@ -85,16 +85,15 @@ fn change_readings<E>(make_change: pure fn(edit Logbook) fails E) fails E {
   change(it => it.change_readings(make_change))
 }
 
-pub fn apply(id: Int, fix: Fix) { change_readings(it => apply_fix(edit it, id, fix)) }
+pub fn take_suggestion(id: Int, suggestion: Suggestion) {
+  change_readings(it => answering.take_suggestion(edit it, id, suggestion))
+}
+
+pub fn dismiss(question: Question) { change(it => answering.dismiss(edit it, question)) }
 
 pub fn set_trust(id: Int, is_trusted: Bool) { change_readings(it => it.set_trust(id, is_trusted)) }
 
 pub fn skip_read(day: Day) { change(it => it.skip_read(day)) }
-
-pub fn dismiss(question: Question) {
-  if question.fix == :same_meter { return change(it => it.accept_new_meter(question.to)) }
-  change(it => it.accept_stretch(question.from, question.to))
-}
 
 const changed_elsewhere = "That was changed in another tab. Cancel, and open it again."
 

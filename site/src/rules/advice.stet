@@ -12,24 +12,24 @@ import ./statement { Line }
 import ./wording { date, money, name_of, period, quantity }
 
 pub fn title(question: Question) -> Str {
-  match question.fix {
-    :correct(_) => "A misread digit?"
-    :rollover => "Did the dial roll over?"
-    :new_meter => "Was the meter replaced?"
+  match question.suggestion {
+    :fix(:correct(_)) => "A misread digit?"
+    :fix(:rollover) => "Did the dial roll over?"
+    :fix(:new_meter) => "Was the meter replaced?"
+    :fix(:set_aside) => "A reading that doesn't fit"
     :same_meter => "Is it the same new meter?"
-    :set_aside => "A reading that doesn't fit"
   }
 }
 
 // The label of the button that takes the suggestion.
 pub fn answer(question: Question) -> Text {
   if question.is_for_the_bill() { return "Edit the bill" }
-  match question.fix {
-    :correct(guess) => "Change it to {locale.number(guess.dial)}"
-    :rollover => "Yes, it rolled over"
-    :new_meter => "Yes, it's a new meter"
+  match question.suggestion {
+    :fix(:correct(guess)) => "Change it to {locale.number(guess.dial)}"
+    :fix(:rollover) => "Yes, it rolled over"
+    :fix(:new_meter) => "Yes, it's a new meter"
+    :fix(:set_aside) => "Set it aside"
     :same_meter => "Yes, it's the same meter"
-    :set_aside => "Set it aside"
   }
 }
 
@@ -50,20 +50,20 @@ fn problem(question: Question, account: Account) -> Text {
 
 fn suggestion(question: Question, account: Account) -> Text {
   (from, to) = (question.from, question.to)
-  match question.fix {
-    :correct(guess) => {
+  match question.suggestion {
+    :fix(:correct(guess)) => {
       source = if question.reading.is_printed() { "the bill" } else { "your note or photo" }
       "It fits if {cause(guess.slip)}. Check {source}."
     }
-    :rollover => {
+    :fix(:rollover) => {
       top = rolls_over_at(from.dial)
       used = quantity(top - from.dial + to.dial, account)
       "If it passed {locale.number(top - 1)} and began again, you used {used}."
     }
-    :new_meter =>
+    :fix(:new_meter) =>
       "A new meter would explain that. One meter's numbers are never subtracted from another's."
+    :fix(:set_aside) => "The rest fit best without {locale.number(question.reading.dial)}."
     :same_meter => "Those days aren't measured while {locale.number(to.dial)} has that mark."
-    :set_aside => "The rest fit best without {locale.number(question.reading.dial)}."
   }
 }
 

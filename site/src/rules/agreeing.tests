@@ -55,19 +55,19 @@ test "a second reading that agrees changes no question about a new meter or a ro
 ) {
   alone = readings_of(start)
   question = review(alone, [], Answers {}).questions.first() else return
-  if question.fix is not :new_meter | :rollover { return }
+  :fix(fix) = question.suggestion else return
+  if fix is not :new_meter | :rollover { return }
   original = alone[each(2, 3, 4)]
   id = each(-1, original.id - 1, original.id + 1)
   both = (alone + [Reading { ..original, id, reader }]).sorted_by(it => it.id)
   asked = review(both, [], Answers {}).questions
-  expect asked.map(it => (it.fix, it.reading.day)) == [(question.fix, question.reading.day)]
+  expect asked.map(it => (it.suggestion, it.reading.day))
+    == [(question.suggestion, question.reading.day)]
 
   // The answer does for both, whichever of them was there when it was given.
-  expected =
-    figures(alone.map(it => if it == question.reading { fixed(it, question.fix) } else { it }))
+  expected = figures(alone.map(it => if it == question.reading { fixed(it, fix) } else { it }))
   for answered in [question.reading, asked[0].reading] {
-    expect figures(both.map(it => if it == answered { fixed(it, question.fix) } else { it }))
-      == expected
+    expect figures(both.map(it => if it == answered { fixed(it, fix) } else { it })) == expected
   }
 }
 

@@ -1,14 +1,15 @@
-import ./fixes { Fix, fixed }
+import ./answering { take_suggestion }
+import ./questions { Suggestion }
 
 test "any change to one of the example's readings is someone's own, unless it's an answer" (
-  fix: Fix,
+  suggestion: Suggestion,
   note: Text,
   reader: Reader,
 ) {
   var household = example()
   was = household.readings.all[each(0, 3, 14)]
-  answered = fixed(was, fix)
-  household.readings.update(answered)
+  take_suggestion(edit household.readings, was.id, suggestion)
+  answered = household.readings.get(was.id) else panic("an answer deletes no reading")
   expect not has_own_entries(household)
 
   edited = match each(0..4) {

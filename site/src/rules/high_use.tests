@@ -1,7 +1,7 @@
 // What's asked about stretches of high use, for drawn records.
+import ./answering { take_suggestion }
 import ./answers { Answers }
 import ./bills { Bill }
-import ./fixes { fixed }
 import ./helpers { Drawn, Gap, Rise, bills_of, drawn_bills }
 import ./household { Household }
 import ./questions { Question, review }
@@ -65,8 +65,8 @@ test "whatever has been answered, each stretch over the limit is asked about unt
       (:switch_trust(at), _) => if logbook.all.get(at) is some(it) {
         logbook.set_trust(it.id, not it.is_trusted)
       }
-      (:take_a_correction, some(it)) if it.fix is :correct(_) =>
-        logbook.update(fixed(it.reading, it.fix))
+      (:take_a_correction, some(it)) if it.suggestion is :fix(:correct(_)) =>
+        take_suggestion(edit logbook, it.reading.id, it.suggestion)
       else => {}
     })
 

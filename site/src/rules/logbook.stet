@@ -82,6 +82,18 @@ pub fn Logbook.set_trust(edit self, id: Int, is_trusted: Bool) {
   if @get(id) is some(reading) { @update(Reading { ..reading, is_trusted }) }
 }
 
+// Readings that agree share a new meter's mark, so it's only cleared once it's off them all.
+pub fn Logbook.clear_new_meter(edit self, seen: Seen) {
+  claim @all == (old @all).map(it => {
+    has_that_mark = (it.day, it.dial) == (seen.day, seen.dial) and it.event == :new_meter
+    if has_that_mark { Reading { ..it, event: :nothing } } else { it }
+  })
+
+  for edit reading in @all {
+    if reading.event == :new_meter and reading.seen() == seen { reading.event = :nothing }
+  }
+}
+
 // Every reading, in the order that they were taken.
 pub fn Logbook.by_date(self) -> List<Reading> {
   claim is_permutation(result, @all)

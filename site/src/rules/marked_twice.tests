@@ -1,6 +1,6 @@
 // One replacement, whose mark can end up on more than one of the new meter's readings.
+import ./answering { take_suggestion }
 import ./answers { Answers }
-import ./fixes { apply_fix }
 import ./helpers { Gap }
 import ./logbook { Logbook }
 import ./questions { review }
@@ -20,7 +20,7 @@ test "in whatever order readings are entered and answered for, one new meter is 
     logbook.add(Reading { id: 0, day, dial })
     for _ in 0..2 {
       question = review(logbook.all, [], Answers {}).questions.first() else continue
-      apply_fix(edit logbook, question.reading.id, question.fix)
+      take_suggestion(edit logbook, question.reading.id, question.suggestion)
     }
   }
 
@@ -34,7 +34,7 @@ test "in whatever order readings are entered and answered for, one new meter is 
 
 fn asked_about(logbook: Logbook, answers: Answers = Answers {}) -> List<Int> {
   questions = review(logbook.all, [], answers).questions
-  questions.filter(it => it.fix == :same_meter).map(it => it.reading.id)
+  questions.filter(it => it.suggestion == :same_meter).map(it => it.reading.id)
 }
 
 type Few = Int where 0 <= it <= 3
@@ -86,6 +86,6 @@ test "a second reading that agrees doesn't hide it, and a yes clears that day's 
     if it.day == 90 and it.event == :new_meter { Reading { ..it, event: :nothing } } else { it }
   })
 
-  apply_fix(edit logbook, 3, :same_meter)
+  take_suggestion(edit logbook, 3, :same_meter)
   expect logbook.all == expected
 }

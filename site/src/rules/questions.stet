@@ -5,16 +5,31 @@ import ./bills { Bill }
 import ./fixes { Fix, with_fix }
 import ./pace { Limit, ends_over_the_limit, stretch_between, usual_pace }
 import ./readings { Mark, Reading, replacements_in, step, trusted_marks }
-import ./scenes { Scene }
+import ./scenes { Proposal, Scene }
 import ./timeline { Timeline, first_conflict }
 
+pub type Suggestion =
+  | fix(Fix)    // For a contradiction or for high use.
+  | same_meter  // For a second mark of one new meter.
+
 // A suggestion for one of two trusted readings, `from` and `to`, that don't fit together.
-pub data Question { reading: Reading, fix: Fix, from: Mark, to: Mark }
+pub data Question { reading: Reading, suggestion: Suggestion, from: Mark, to: Mark }
+
+fn question_for(proposal: Proposal) -> Question {
+  Question {
+    reading: proposal.reading,
+    suggestion: :fix(proposal.fix),
+    from: proposal.from,
+    to: proposal.to,
+  }
+}
 
 pub fn Question.is_conflict(self) -> Bool { step(@from, @to) == :conflict }
 
 // A printed read's number can only be changed on its bill.
-pub fn Question.is_for_the_bill(self) -> Bool { @reading.is_printed() and @fix is :correct(_) }
+pub fn Question.is_for_the_bill(self) -> Bool {
+  @reading.is_printed() and @suggestion is :fix(:correct(_))
+}
 
 // While `is_preview`, the trusted readings conflict, and the timeline is what it would be if the
 // owner took the suggestion for each conflict.
@@ -74,10 +89,10 @@ fn conflicts(
   loop {
     marks = trusted_marks(mended)
     at = first_conflict(marks) else return (questions, mended)
-    var question = Scene.around(mended, marks, at, pace).resolution(suspects)
-    if questions.any(it => it.reading.id == question.reading.id) { question.fix = :set_aside }
-    mended = with_fix(mended, question.reading.id, question.fix)
-    questions.push(question)
+    var proposal = Scene.around(mended, marks, at, pace).resolution(suspects)
+    if questions.any(it => it.reading.id == proposal.reading.id) { proposal.fix = :set_aside }
+    mended = with_fix(mended, proposal.reading.id, proposal.fix)
+    questions.push(question_for(proposal))
   }
 }
 
@@ -90,7 +105,7 @@ fn second_marks(readings: [Reading], marks: [Mark], answers: Answers) -> List<Qu
     if from.day == to.day or to.dial < from.dial or answers.new_meters.has(to.seen()) { continue }
     reading = replacements.first_where(it => it.is_trusted and it.seen() == to.seen()) else continue
     if from.meter < to.meter and replacements.any(it => it.day < to.day) {
-      questions.push(Question { reading, fix: :same_meter, from, to })
+      questions.push(Question { reading, suggestion: :same_meter, from, to })
     }
   }
 
@@ -135,9 +150,9 @@ fn doubts(
     if not (is_over or is_high) or answers.accepts_stretch(marks, at, readings) { continue }
     scene = Scene.around(readings, marks, at, pace)
     if is_over {
-      questions.push(scene.explanation(margin: 0.0) else scene.worse_reading())
-    } else if scene.explanation(margin: benefit_of_the_doubt) is some(question) {
-      questions.push(question)
+      questions.push(question_for(scene.explanation(margin: 0.0) else scene.worse_reading()))
+    } else if scene.explanation(margin: benefit_of_the_doubt) is some(proposal) {
+      questions.push(question_for(proposal))
     }
   }
 

@@ -8,12 +8,12 @@ fn monthly(dials: [Dial]) -> List<Reading> {
 
 fn suggested(readings: [Reading], bills: [Bill] = []) -> List<Text> {
   review(readings, bills, Answers {}).questions.map(question => {
-    fix = match question.fix {
-      :correct(guess) => "{guess.slip.name} {guess.dial}"
-      :rollover => "rollover"
-      :new_meter => "new meter"
+    fix = match question.suggestion {
+      :fix(:correct(guess)) => "{guess.slip.name} {guess.dial}"
+      :fix(:rollover) => "rollover"
+      :fix(:new_meter) => "new meter"
+      :fix(:set_aside) => "set aside"
       :same_meter => "same meter"
-      :set_aside => "set aside"
     }
 
     "{question.reading.dial}: {fix}"
@@ -105,7 +105,7 @@ test "however uneven the use, a shorter number for a reading with its tenths is 
     var readings = monthly(dials)
     readings[at].dial = 10 * dial + tenths
     for question in review(readings, [], Answers {}).questions {
-      :correct(guess) = question.fix else continue
+      :fix(:correct(guess)) = question.suggestion else continue
       if question.reading.id == at and "{guess.dial}".size == "{dial}".size {
         expect guess.dial == dial
       }
@@ -148,7 +148,8 @@ test "taking the first suggestion, again and again, ends every conflict" (
     found = review(readings, [], Answers {})
     if not found.is_preview { return }
     expect found.questions[0].is_conflict()
-    readings = with_fix(readings, found.questions[0].reading.id, found.questions[0].fix)
+    :fix(fix) = found.questions[0].suggestion else panic("a conflict has a fix")
+    readings = with_fix(readings, found.questions[0].reading.id, fix)
   }
 
   panic("the questions went round in a circle")

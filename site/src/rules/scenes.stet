@@ -3,8 +3,10 @@
 import ./fixes { Fix, with_fix }
 import ./misreads { Guess, Slip, guesses }
 import ./pace { strangeness }
-import ./questions { Question }
 import ./readings { Mark, Reader, Reading, step, trusted_marks }
+
+// A fix for one of a scene's two readings. `from` is the one that it takes to be the earlier.
+pub data Proposal { reading: Reading, fix: Fix, from: Mark, to: Mark }
 
 // Two readings that don't fit together, with their neighbors. In a conflict, `suspects` has the id
 // of either one that's also at the end of a stretch over the limit.
@@ -26,56 +28,56 @@ pub fn Scene.around(readings: [Reading], marks: [Mark], at: Int, pace: F64) -> S
   Scene { from, to, readings: nearby, pace }
 }
 
-fn Scene.question(self, mark: Mark, fix: Fix) -> Question {
+fn Scene.proposal(self, mark: Mark, fix: Fix) -> Proposal {
   reading = @readings.first_where(it => it.id == mark.id) else panic("a mark has a reading")
-  Question { reading, fix, from: @from, to: @to }
+  Proposal { reading, fix, from: @from, to: @to }
 }
 
-fn Scene.best_question(self, may_ask: fn(Reading) -> Bool) -> Question? {
-  var best: Question? = none, lowest = 0.0
-  for question in @possible_questions() {
-    if not may_ask(question.reading) or not @resolves(question) { continue }
-    cost = @cost(question)
-    if best is none or cost < lowest { (best, lowest) = (question, cost) }
+fn Scene.best_proposal(self, may_ask: fn(Reading) -> Bool) -> Proposal? {
+  var best: Proposal? = none, lowest = 0.0
+  for proposal in @possible_proposals() {
+    if not may_ask(proposal.reading) or not @resolves(proposal) { continue }
+    cost = @cost(proposal)
+    if best is none or cost < lowest { (best, lowest) = (proposal, cost) }
   }
 
   best
 }
 
 // The best fix for a conflict. `suspects` has the ids at the ends of all stretches over the limit.
-pub fn Scene.resolution(take self, suspects: Set<Int>) -> Question {
+pub fn Scene.resolution(take self, suspects: Set<Int>) -> Proposal {
   @suspects = [@from.id, @to.id].filter(id => suspects.has(id))
-  @best_question(_ => true) else @question(@to, :set_aside)
+  @best_proposal(_ => true) else @proposal(@to, :set_aside)
 }
 
 // The best fix for a reading that isn't confirmed, if it explains `margin` more than it assumes.
-pub fn Scene.explanation(self, margin: F64) -> Question? {
-  question = try @best_question(reading => not reading.is_confirmed)
-  if @cost(question) + margin < @misfit(@readings) { question } else { none }
+pub fn Scene.explanation(self, margin: F64) -> Proposal? {
+  proposal = try @best_proposal(reading => not reading.is_confirmed)
+  if @cost(proposal) + margin < @misfit(@readings) { proposal } else { none }
 }
 
 // Suggests setting aside whichever of the two the rest fit better without.
-pub fn Scene.worse_reading(self) -> Question {
-  (earlier, later) = (@question(@from, :set_aside), @question(@to, :set_aside))
+pub fn Scene.worse_reading(self) -> Proposal {
+  (earlier, later) = (@proposal(@from, :set_aside), @proposal(@to, :set_aside))
   if @cost(earlier) < @cost(later) { earlier } else { later }
 }
 
-fn Scene.possible_questions(self) -> List<Question> {
-  var all: List<Question> = [@question(@to, :set_aside), @question(@from, :set_aside)]
-  all.push(@question(@to, :new_meter))
+fn Scene.possible_proposals(self) -> List<Proposal> {
+  var all: List<Proposal> = [@proposal(@to, :set_aside), @proposal(@from, :set_aside)]
+  all.push(@proposal(@to, :new_meter))
 
   // No meter has fewer than four digits.
-  if @to.dial < @from.dial and @from.dial >= 1000 { all.push(@question(@to, :rollover)) }
+  if @to.dial < @from.dial and @from.dial >= 1000 { all.push(@proposal(@to, :rollover)) }
 
   // Of two readings from one day, the owner should choose one rather than rewrite the other.
   if @from.day == @to.day {
     // Nothing says which was taken first, so either could be a new meter's.
-    all.push(Question { ..@question(@from, :new_meter), from: @to, to: @from })
+    all.push(Proposal { ..@proposal(@from, :new_meter), from: @to, to: @from })
     return all
   }
 
   for mark in [@to, @from] {
-    for guess in @guesses_for(mark) { all.push(@question(mark, :correct(guess))) }
+    for guess in @guesses_for(mark) { all.push(@proposal(mark, :correct(guess))) }
   }
 
   all
@@ -101,13 +103,13 @@ fn is_contradicted(id: Int, readings: [Reading]) -> Bool {
   false
 }
 
-fn Scene.after(self, question: Question) -> List<Reading> {
-  with_fix(@readings, question.reading.id, question.fix)
+fn Scene.after(self, proposal: Proposal) -> List<Reading> {
+  with_fix(@readings, proposal.reading.id, proposal.fix)
 }
 
 // A fix has to end a conflict if there is one, and mustn't start another.
-fn Scene.resolves(self, question: Question) -> Bool {
-  count_conflicts(@after(question)) < max(count_conflicts(@readings), 1)
+fn Scene.resolves(self, proposal: Proposal) -> Bool {
+  count_conflicts(@after(proposal)) < max(count_conflicts(@readings), 1)
 }
 
 fn count_conflicts(readings: [Reading]) -> Int {
@@ -159,25 +161,25 @@ fn Scene.misfit(self, readings: [Reading]) -> F64 {
   strangeness(trusted_marks(readings), @pace) + conflict_weight * F64(count_conflicts(readings))
 }
 
-fn Scene.cost(self, question: Question) -> F64 {
-  @misfit(@after(question)) + @unlikeliness(question) - @suspicion(question)
+fn Scene.cost(self, proposal: Proposal) -> F64 {
+  @misfit(@after(proposal)) + @unlikeliness(proposal) - @suspicion(proposal)
 }
 
 // A reading that's too far from one neighbor, and contradicts the other, is likely the wrong one.
-fn Scene.suspicion(self, question: Question) -> F64 {
-  is_suspect = @suspects.has(question.reading.id) and not question.reading.is_confirmed
-  if is_suspect and question.fix is :correct(_) | :set_aside { suspect_discount } else { 0.0 }
+fn Scene.suspicion(self, proposal: Proposal) -> F64 {
+  is_suspect = @suspects.has(proposal.reading.id) and not proposal.reading.is_confirmed
+  if is_suspect and proposal.fix is :correct(_) | :set_aside { suspect_discount } else { 0.0 }
 }
 
 // How much a fix asks us to believe.
-fn Scene.unlikeliness(self, question: Question) -> F64 {
-  match question.fix {
+fn Scene.unlikeliness(self, proposal: Proposal) -> F64 {
+  match proposal.fix {
     // Every dial rolls over in time, so that's judged only by the use that it would mean.
-    :rollover | :same_meter => 0.0
+    :rollover => 0.0
     :correct(guess) => slip_weight(guess.slip)
-    :new_meter if could_have_started_at_zero(question.from, question.to, @pace) => new_meter_weight
+    :new_meter if could_have_started_at_zero(proposal.from, proposal.to, @pace) => new_meter_weight
     :new_meter => second_hand_meter_weight
-    :set_aside => set_aside_weight(question.reading.reader)
+    :set_aside => set_aside_weight(proposal.reading.reader)
   }
 }
 

@@ -33,7 +33,7 @@ pub view Questions() {
 
 fn take_suggestion(question: Question) {
   if question.is_for_the_bill() { return screens.edit_bill_giving(question.reading.day) }
-  state.apply(question.reading.id, question.fix)
+  state.take_suggestion(question.reading.id, question.suggestion)
 }
 
 view Asking(question: Question) {
@@ -45,8 +45,8 @@ view Asking(question: Question) {
     if not question.is_conflict() {
       <button on.click={state.dismiss(question)}>"It's right as it is"</button>
     }
-    if question.fix != :set_aside {
-      <button on.click={state.apply(question.reading.id, :set_aside)}>"Set it aside"</button>
+    if question.suggestion != :fix(:set_aside) {
+      <button on.click={state.set_trust(question.reading.id, false)}>"Set it aside"</button>
     }
     <button on.click={screens.edit_reading(question.reading.id)}>"Edit"</button>
   </div>
@@ -57,7 +57,7 @@ view Evidence(question: Question) {
   width = "{max(from.dial, to.dial)}".size
 
   <div class="evidence">
-    if question.fix is :correct(guess) {
+    if question.suggestion is :fix(:correct(guess)) {
       <Register dial={reading.dial} width={width} unlike={guess.dial} caption={date(reading.day)}/>
       <Icon name={icons.arrow_right}/>
       <Register dial={guess.dial} width={width} unlike={reading.dial} caption="Probably"/>
