@@ -10,11 +10,12 @@ import ./rules/entries { mistake }
 import ./rules/example { example }
 import ./rules/household { Household, Opened }
 import ./rules/logbook { Changeover, Logbook }
+import ./rules/loose_ends { find_loose_ends }
 import ./rules/missing_reads { find_missing_reads }
 import ./rules/questions { Question, Suggestion }
 import ./rules/rates { Rate }
 import ./rules/readings { Mark, Reading }
-import ./rules/settling { remaining_loose_ends, remaining_statement, settled_bills }
+import ./rules/settling { remaining_statement, settled_bills }
 import ./rules/wording { date }
 
 var history = undo.History<Household>.new(max_steps: 200)
@@ -30,15 +31,15 @@ pub live account = @household.account
 pub live logbook = @household.all_readings()
 pub live review = questions.review(@logbook.all, @household.bills.all, @household.answers)
 pub live statement = remaining_statement(@household, @review.timeline)
-pub live settled_count = settled_bills(@household).size
+live settled = settled_bills(@household)
+pub live settled_count = @settled.size
 pub live is_all_settled = @settled_count > 0 and @statement.lines.is_empty()
 
 pub live missing_reads =
   find_missing_reads(@statement.lines, @review.timeline, @logbook.all, @household.skipped_reads)
 
-pub live loose_ends = remaining_loose_ends(
-  @household, @statement.lines, @logbook.all, @review.timeline.marks, @missing_reads,
-)
+pub live loose_ends =
+  find_loose_ends(@statement.lines, @settled, @logbook.all, @review.timeline.marks, @missing_reads)
 
 pub live is_unreadable = @saved.is_unreadable
 pub live can_undo = @history.can_undo()

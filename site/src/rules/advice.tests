@@ -68,7 +68,8 @@ test "someone who does as the loose ends say gets the figures in the Used column
   readings = drawn_readings(steps).map(it => Reading { ..it, is_trusted: true })
   timeline = Timeline.of(trusted_marks(readings)) else panic("the readings only rise")
   lines = statement_of(bills, readings, [Rate { from: each(0, rate_from), top_price: 0.10 }]).lines
-  ends = find_loose_ends(lines, timeline.marks, find_missing_reads(lines, timeline, readings, []))
+  missing = find_missing_reads(lines, timeline, readings, [])
+  ends = find_loose_ends(lines, [], readings, timeline.marks, missing)
   said = read_back(ends.map(end => describe(end, Account {}, Bills())))
 
   // `sharing` has the position of a bill for each of its days that's waiting for an actual read.

@@ -3,11 +3,13 @@ import ./advice { describe }
 import ./bills { Bill, BilledUnits, Bills, Read }
 import ./days { on }
 import ./household { Account, Household }
+import ./ledger { Ledger }
+import ./loose_ends { find_loose_ends }
 import ./missing_reads { find_missing_reads }
 import ./money { Amount, Price }
 import ./rates { Block, Rate, Rates }
 import ./readings { Dial, Event, Reading, trusted_marks }
-import ./settling { remaining_loose_ends, remaining_statement }
+import ./settling { remaining_statement, settled_bills }
 import ./statement { Statement }
 import ./timeline { Timeline }
 
@@ -56,7 +58,7 @@ pub fn bills_of(all: [Bill]) -> Bills {
 
 pub fn statement_of(bills: [Bill], readings: [Reading], rates: [Rate]) -> Statement {
   timeline = Timeline.of(trusted_marks(readings)) else panic("the readings conflict")
-  Statement.of(bills_of(bills), timeline, rates_of(rates))
+  Statement.of(Ledger { bills: bills_of(bills) }, timeline, rates_of(rates))
 }
 
 // How the tests' models share out use. The rules have their own way, which this checks.
@@ -130,6 +132,6 @@ pub fn outcome(household: Household) -> (Statement, List<Text>) {
   timeline = Timeline.of(trusted_marks(readings)) else panic("the readings only rise")
   found = remaining_statement(household, timeline)
   missing = find_missing_reads(found.lines, timeline, readings, [])
-  ends = remaining_loose_ends(household, found.lines, readings, timeline.marks, missing)
+  ends = find_loose_ends(found.lines, settled_bills(household), readings, timeline.marks, missing)
   (found, ends.map(end => describe(end, Account {}, household.bills)))
 }

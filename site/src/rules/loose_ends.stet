@@ -1,6 +1,7 @@
 // What's missing from the records, or doesn't add up, and so could change the fair total.
 import ./bills { Bill, Read }
 import ./days { Day }
+import ./ledger { Before }
 import ./missing_reads { MissingRead, asked_for }
 import ./money { Money }
 import ./printed_reads { read_on }
@@ -43,19 +44,32 @@ pub type LooseEnd =
   // The owner entered it, and trusts it, but a bill gives its date and number as an estimate.
   | entered_estimate(Reading)
 
-// `previous` is the settled bill that these follow on from, if there is one.
+// All of them, in the order that the page lists them. `lines` are those of the remaining bills.
 pub fn find_loose_ends(
+  lines: [Line],
+  settled: [Bill],
+  readings: [Reading],
+  marks: [Mark],
+  missing_reads: [MissingRead],
+) -> List<LooseEnd> {
+  about_the_total = if lines.any(line => line.is_repriced()) {
+    doubts_about_result(lines, marks, missing_reads)
+  } else {
+    reasons_for_no_result(lines, marks)
+  }
+
+  entered_estimates(lines, readings)
+    + mismatches(lines, readings)
+    + uncounted_turns(marks, settled)
+    + about_the_total
+}
+
+fn doubts_about_result(
   lines: [Line],
   marks: [Mark],
   missing_reads: [MissingRead],
-  previous: Bill? = none,
 ) -> List<LooseEnd> {
-  turns = uncounted_turns(marks)
-  if not lines.any(line => line.is_repriced()) {
-    return turns + reasons_for_no_result(lines, marks, previous)
-  }
-
-  var ends = turns + unmeasured(lines, marks) + unpriced(lines) + unbilled(lines, previous)
+  var ends = unmeasured(lines, marks) + unpriced(lines) + unbilled(lines)
   mispriced = lines.filter(line => line.is_repriced() and is_mispriced(line))
   if not mispriced.is_empty() { ends.push(:other_prices(mispriced)) }
   asked = asked_for(missing_reads)
@@ -68,42 +82,34 @@ pub fn find_loose_ends(
 }
 
 // Where the bills' reads don't agree with each other, or with the use billed.
-pub fn find_mismatches(
-  bills: [Bill],
-  readings: [Reading],
-  previous: Bill? = none,
-) -> List<LooseEnd> {
+fn mismatches(lines: [Line], readings: [Reading]) -> List<LooseEnd> {
   replacements = replacements_in(readings).map(it => it.day)
   var ends = List<LooseEnd>()
-  for i, bill in bills {
-    before = if i == 0 { previous } else { bills[i - 1] }
-    if before is some(earlier)
-        and disagreement(earlier, bill, replacements, is_settled: i == 0) is some(end) {
-      ends.push(end)
-    }
-
-    if other_use(bill, replacements) is some(end) { ends.push(end) }
+  for line in lines {
+    if disagreement(line.before, line.bill, replacements) is some(end) { ends.push(end) }
+    if other_use(line.bill, replacements) is some(end) { ends.push(end) }
   }
 
   ends
 }
 
 // A printed read is never one of these, since it doesn't count if any bill calls it estimated.
-pub fn find_entered_estimates(bills: [Bill], readings: [Reading]) -> List<LooseEnd> {
+fn entered_estimates(lines: [Line], readings: [Reading]) -> List<LooseEnd> {
   readings.filter_map(reading => {
     estimate = Read { dial: reading.dial, is_estimated: true }
-    is_estimate = bills.any(bill => read_on(reading.day, bill) == estimate)
+    is_estimate = lines.any(line => read_on(reading.day, line.bill) == estimate)
     if reading.is_trusted and is_estimate { :entered_estimate(reading) } else { none }
   })
 }
 
-fn disagreement(earlier: Bill, later: Bill, replacements: [Day], is_settled: Bool) -> LooseEnd? {
-  if earlier.to != later.from { return none }
-  named = if is_settled { none } else { some(earlier) }
+fn disagreement(before: Before, later: Bill, replacements: [Day]) -> LooseEnd? {
+  earlier = try before.ending()
+  if earlier.day != later.from { return none }
+  named = if before is :remaining(bill) { some(bill) } else { none }
   opening = try later.opening
-  differ_in_kind = opening.is_estimated != earlier.is_estimated
-  if not replacements.has(earlier.to)
-      and earlier.closing_dial is some(closing)
+  differ_in_kind = opening.is_estimated != earlier.read.is_estimated
+  if not replacements.has(earlier.day)
+      and earlier.read.dial is some(closing)
       and opening.dial is some(dial)
       and closing != dial {
     return :shared_read(named, later, (closing, dial), differ_in_kind)
@@ -120,16 +126,17 @@ fn other_use(bill: Bill, replacements: [Day]) -> LooseEnd? {
 
 // The first steps already ask for whatever hasn't been entered at all, but not for what a run
 // lacks.
-fn reasons_for_no_result(lines: [Line], marks: [Mark], previous: Bill?) -> List<LooseEnd> {
-  missing = unpriced(lines) + unbilled(lines, previous)
+fn reasons_for_no_result(lines: [Line], marks: [Mark]) -> List<LooseEnd> {
+  missing = unpriced(lines) + unbilled(lines)
   if marks.size >= 2 { return unmeasured(lines, marks) + missing }
   if lines.any(line => line.is_in_incomplete_run()) { missing } else { [] }
 }
 
 // Each is compared with an earlier day's reading, so a duplicate on its own day can't hide it.
-fn uncounted_turns(marks: [Mark]) -> List<LooseEnd> {
+fn uncounted_turns(marks: [Mark], settled: [Bill]) -> List<LooseEnd> {
   marks.filter_map(mark => {
-    if not mark.is_rollover { return none }
+    // A turn would only add to the use before its reading, so it's no matter if that's all settled.
+    if not mark.is_rollover or settled.any(bill => mark.day <= bill.to) { return none }
     before = try marks.last_where(it => it.day < mark.day)
     if before.meter != mark.meter or mark.dial < before.dial { return none }
     :uncounted_turn(mark)
@@ -183,19 +190,14 @@ fn unpriced(lines: [Line]) -> List<LooseEnd> {
   [:no_rate(lines[0].bill, last.bill)]
 }
 
-fn unbilled(lines: [Line], previous: Bill?) -> List<LooseEnd> {
-  first = lines.first() else return []
+// What's missing just before each bill, or is left out there as settled.
+fn unbilled(lines: [Line]) -> List<LooseEnd> {
   var ends = List<LooseEnd>()
-  if previous is some(settled) {
-    if first.run is some(run) and run.is_partly_settled { ends.push(:partly_settled(run)) }
-    if settled.to < first.bill.from { ends.push(:no_bill(settled.to, first.bill.from, first.run)) }
-  } else if first.bill.opens_on_estimate() {
-    ends.push(:no_earlier_bill(first.bill, first.run))
-  }
-
-  for i in 1..lines.size {
-    (from, to) = (lines[i - 1].bill.to, lines[i].bill.from)
-    if from < to { ends.push(:no_bill(from, to, lines[i].run)) }
+  for line in lines {
+    (before, bill) = (line.before, line.bill)
+    if before is :missing_bills { ends.push(:no_earlier_bill(bill, line.run)) }
+    if before.is_settled_estimate() and line.run is some(run) { ends.push(:partly_settled(run)) }
+    if before.gap_until(bill) is some((from, to)) { ends.push(:no_bill(from, to, line.run)) }
   }
 
   ends

@@ -6,7 +6,7 @@ import ./household { Account, Household }
 import ./missing_reads { find_missing_reads }
 import ./rates { Rate }
 import ./readings { Event, Reader, Reading, trusted_marks }
-import ./settling { remaining_loose_ends }
+import ./settling { remaining_statement, settled_bills }
 import ./statement { Statement }
 import ./timeline { Timeline }
 import ./wording { date }
@@ -55,7 +55,7 @@ fn with_readings_on(
   found = statement_of(bills, readings, rates)
   timeline = Timeline.of(trusted_marks(readings)) else panic("true readings agree")
   missing = find_missing_reads(found.lines, timeline, readings, [])
-  said = find_loose_ends(found.lines, timeline.marks, missing)
+  said = find_loose_ends(found.lines, [], readings, timeline.marks, missing)
     .map(it => describe(it, Account {}, Bills()))
   asked = bills.flat_map(bill => [bill.from, bill.to]).filter(day => {
     said.any(text => text.starts_with("You have no trusted reading for {date(day)}, "))
@@ -134,8 +134,8 @@ test "each trusted rollover after a reading of its meter is counted as a turn, o
   // With no bill, there's no total.
   bills = [Bill { from: 0, to: 9, units: 1, charged: 1, is_estimated: true }][..each(0, 1)]
   lines = statement_of(bills, readings, [Rate { from: 0, top_price: 0.10 }]).lines
-  said =
-    find_loose_ends(lines, trusted_marks(readings), []).map(it => describe(it, Account {}, Bills()))
+  said = find_loose_ends(lines, [], readings, trusted_marks(readings), [])
+    .map(it => describe(it, Account {}, Bills()))
   named =
     said.filter(it => it.contains("no turn was counted")).map(it => copy it.cut_text(" is ").0)
   expect named == ignored
@@ -159,7 +159,7 @@ test "numbers aren't compared across a replacement, even one that's set aside, b
   day = each(1..=5)
   replacement = Reading { id: 1, day, dial: 0, event: :new_meter, is_trusted: each(true, false) }
   shared = LooseEnd.shared_read(earlier, later, if day == 4 { none } else { (111, 112) }, true)
-  expect find_mismatches([earlier, later], [replacement])
+  expect mismatches(statement_of([earlier, later], [], []).lines, [replacement])
     == if 2 <= day <= 4 { [shared] } else { [:other_use(earlier, 11), shared] }
 }
 
@@ -167,7 +167,7 @@ test "there's nothing to compare if a number fell or is missing, or the bills do
   bills = [
     printed(0, 2, 100, 99), printed(2, 4, none, none), printed(4, 6, 5, 15), printed(7, 9, 20, 30),
   ]
-  expect find_mismatches(bills, []) == []
+  expect mismatches(statement_of(bills, [], []).lines, []) == []
 }
 
 type Few = Int where 0 <= it <= 2
@@ -204,7 +204,8 @@ test "each trusted entry that a remaining bill gives as an estimate has one loos
     if is_trusted and estimates.has((day, dial)) { expected.push("{dial} on Jan {day + 1}, 1970") }
   }
 
-  ends = remaining_loose_ends(household, [], household.all_readings().all, [], [])
+  lines = remaining_statement(household, Timeline.empty()).lines
+  ends = find_loose_ends(lines, settled_bills(household), household.all_readings().all, [], [])
   named = ends
     .map(end => describe(end, Account {}, household.bills))
     .filter(it => it.contains("a bill's estimate"))

@@ -1,8 +1,8 @@
 // A run is an actual bill together with the estimated bills since the previous actual one.
 // Correcting it moves use between its days, which is only fair if every one of them can be charged
-// for. Where some bills are settled, `bills` are the rest, and `previous` is the settled one that
-// they follow on from.
-import ./bills { Bill, Bills }
+// for.
+import ./bills { Bill }
+import ./ledger { Ledger }
 import ./rates { Rates }
 
 // Whether the bills at these two positions, and those between them, are a run.
@@ -41,22 +41,25 @@ pub spec fn all_are_billed(bills: [Bill], from: Int, to: Int) -> Bool {
   }
 }
 
-// If the very first bill opens on an estimate, its run began with bills that haven't been entered.
-pub spec fn began_earlier(bills: [Bill], first: Int, previous: Bill?) -> Bool {
-  require 0 <= first < bills.size
+// The claims about a ledger's first run go by the next three functions, which share no code with
+// `Ledger.before`.
 
-  first == 0 and previous is none and bills[0].opening?.is_estimated == true
+// If the very first bill opens on an estimate, its run began with bills that haven't been entered.
+pub spec fn began_earlier(ledger: Ledger, first: Int) -> Bool {
+  require 0 <= first < ledger.bills.all.size
+
+  first == 0 and ledger.follows is none and ledger.bills.all[0].opening?.is_estimated == true
 }
 
 // Whether there are days on no bill between the settled bills and this run.
-pub spec fn follows_gap(bills: [Bill], first: Int, previous: Bill?) -> Bool {
-  require 0 <= first < bills.size
+pub spec fn follows_gap(ledger: Ledger, first: Int) -> Bool {
+  require 0 <= first < ledger.bills.all.size
 
-  first == 0 and previous is some(settled) and settled.to < bills[0].from
+  first == 0 and ledger.follows is some(settled) and settled.to < ledger.bills.all[0].from
 }
 
-pub spec fn follows_settled_estimate(first: Int, previous: Bill?) -> Bool {
-  first == 0 and previous is some(settled) and settled.is_estimated
+pub spec fn follows_settled_estimate(ledger: Ledger, first: Int) -> Bool {
+  first == 0 and ledger.follows is some(settled) and settled.is_estimated
 }
 
 // A run's first and last bills, whether any of its days has no rate or is on no bill, whether it
@@ -75,44 +78,55 @@ pub fn Run.is_incomplete(self) -> Bool {
 }
 
 // The run that the bill at a position is in. An estimate after the last actual bill is in none.
-pub fn run_around(at: Int, bills: Bills, rates: Rates, previous: Bill?) -> Run? {
-  require 0 <= at < bills.all.size
-  claim (result is none) == every i in at..bills.all.size { bills.all[i].is_estimated }
-  claim every last in at..bills.all.size {
+pub fn run_around(at: Int, ledger: Ledger, rates: Rates) -> Run? {
+  require 0 <= at < ledger.bills.all.size
+
+  spec bills = ledger.bills.all
+  claim (result is none) == every i in at..bills.size { bills[i].is_estimated }
+  claim every last in at..bills.size {
     every first in 0..=at {
-      if is_run(bills.all, first, last) {
-        (from, to) = (first_day(bills.all, first), bills.all[last].to)
+      if is_run(bills, first, last) {
+        (from, to) = (first_day(bills, first), bills[last].to)
         result is some(run)
           and run.lacks_rate == not all_have_a_rate(rates, from, to)
-          and run.lacks_bill
-            == (not all_are_billed(bills.all, from, to) or follows_gap(bills.all, first, previous))
-          and run.lacks_start == began_earlier(bills.all, first, previous)
-          and run.is_partly_settled == follows_settled_estimate(first, previous)
+          and run.lacks_bill == (not all_are_billed(bills, from, to) or follows_gap(ledger, first))
+          and run.lacks_start == began_earlier(ledger, first)
+          and run.is_partly_settled == follows_settled_estimate(ledger, first)
       }
     }
   }
 
-  all = bills.all
+  all = ledger.bills.all
   last = at + try all[at..].find_where(bill => not bill.is_estimated)
-  last_read = all[..at].find_last_where(bill => not bill.is_estimated)
-  first = if last_read is some(i) { i + 1 } else { 0 }
-  from = if last_read is some(i) { all[i].to } else { all[0].from }
+  first = if all[..at].find_last_where(bill => not bill.is_estimated) is some(i) {
+    i + 1
+  } else {
+    0
+  }
+
+  before = ledger.before(first)
+  from = if before is :remaining(actual) { actual.to } else { all[first].from }
   Run {
     first: all[first],
     last: all[last],
     lacks_rate: rates.in_force_on(from) is none,
-    lacks_bill: has_gap(bills, first, last) or (first == 0 and (previous?.to else from) < from),
-    lacks_start: first == 0 and previous is none and all[0].opens_on_estimate(),
-    is_partly_settled: first == 0 and previous?.is_estimated == true,
+    lacks_bill: has_gap(ledger, first, last),
+    lacks_start: before is :missing_bills,
+    is_partly_settled: before.is_settled_estimate(),
   }
 }
 
-fn has_gap(bills: Bills, first: Int, last: Int) -> Bool {
-  require 0 <= first <= last < bills.all.size
-  claim result == not all_are_billed(bills.all, first_day(bills.all, first), bills.all[last].to)
+// Whether there are days on no bill just before any of these bills.
+fn has_gap(ledger: Ledger, first: Int, last: Int) -> Bool {
+  require 0 <= first <= last < ledger.bills.all.size
+
+  spec bills = ledger.bills.all
+  claim result
+    == (not all_are_billed(bills, first_day(bills, first), bills[last].to)
+      or follows_gap(ledger, first))
 
   for i in first..=last {
-    if i > 0 and bills.all[i - 1].to < bills.all[i].from { return true }
+    if ledger.before(i).gap_until(ledger.bills.all[i]) is not none { return true }
   }
 
   false

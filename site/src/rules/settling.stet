@@ -1,11 +1,9 @@
 // The bills that the owner has already settled with the utility, and those that remain.
 import ./bills { Bill, Bills }
 import ./household { Household }
-import ./loose_ends { LooseEnd, find_entered_estimates, find_loose_ends, find_mismatches }
-import ./missing_reads { MissingRead }
-import ./readings { Mark, Reading }
+import ./ledger { Ledger }
 import ./runs { is_run }
-import ./statement { Line, Statement }
+import ./statement { Statement }
 import ./timeline { Timeline }
 
 // The claims go by this, which shares no code with the rest.
@@ -51,7 +49,7 @@ pub fn remaining_statement(household: Household, timeline: Timeline) -> Statemen
 
   // With a blank date, it's the statement of all the bills.
   claim if household.settled_up_to is none {
-    result == Statement.of(household.bills, timeline, household.rates)
+    result == Statement.of(Ledger { bills: household.bills }, timeline, household.rates)
   }
 
   // No credit is asked for on a catch-up while one of its estimates is left out as settled.
@@ -61,7 +59,8 @@ pub fn remaining_statement(household: Household, timeline: Timeline) -> Statemen
     }
   }
 
-  Statement.of(remaining_bills(household), timeline, household.rates, previous_bill(household))
+  ledger = Ledger { bills: remaining_bills(household), follows: previous_bill(household) }
+  Statement.of(ledger, timeline, household.rates)
 }
 
 // The last settled bill is an estimate, and no actual read is known between it and this one.
@@ -69,23 +68,4 @@ spec fn follows_on_from_settled_estimate(first: Bill, household: Household) -> B
   household.bills.all.filter(bill => not remains(bill, household)).last() is some(settled)
     and settled.is_estimated
     and (settled.to == first.from or first.opening?.is_estimated != false)
-}
-
-pub fn remaining_loose_ends(
-  household: Household,
-  lines: [Line],
-  readings: [Reading],
-  marks: [Mark],
-  missing_reads: [MissingRead],
-) -> List<LooseEnd> {
-  (settled, previous) = (settled_bills(household), previous_bill(household))
-  remaining = remaining_bills(household).all
-  ends = find_entered_estimates(remaining, readings)
-    + find_mismatches(remaining, readings, previous)
-    + find_loose_ends(lines, marks, missing_reads, previous)
-
-  // A turn would only add to the use before its reading.
-  ends.filter(
-    end => not (end is :uncounted_turn(mark) and settled.any(bill => mark.day <= bill.to))
-  )
 }

@@ -1,5 +1,6 @@
 // Sets each bill beside what it should have been.
-import ./bills { Bill, Bills }
+import ./bills { Bill }
+import ./ledger { Before, Ledger }
 import ./money { Money }
 import ./periods {
   Period, all_are_shared_out, as_billed, assigned_between, assigned_on, has_readings,
@@ -81,6 +82,7 @@ proof fn tiers_hold_all_use(charges: [Charge], period: Period, timeline: Timelin
 
 pub type Line {
   pub readonly bill: Bill,
+  pub readonly before: Before,
   pub readonly period: Period,
   // It's none for an estimate after the last actual bill.
   pub readonly run: Run?,
@@ -147,13 +149,21 @@ spec fn is_line_for(line: Line, bill: Bill, timeline: Timeline, rates: Rates) ->
     }
 }
 
-fn line_for(bill: Bill, period: Period, run: Run?, timeline: Timeline, rates: Rates) -> Line {
+fn line_for(
+  bill: Bill,
+  before: Before,
+  period: Period,
+  run: Run?,
+  timeline: Timeline,
+  rates: Rates,
+) -> Line {
   require period.from == bill.from and period.to == bill.to
   claim is_line_for(result, bill, timeline, rates)
   claim result.period == period and result.run == run
 
   Line {
     bill,
+    before,
     period,
     run,
     units: units_between(period, timeline, bill.from, bill.to),
@@ -166,22 +176,22 @@ fn line_for(bill: Bill, period: Period, run: Run?, timeline: Timeline, rates: Ra
 // The run has readings, each of its days has a rate and is on a bill, its start is known, and
 // none of its estimates is settled.
 spec fn can_be_corrected(
-  bills: [Bill],
+  ledger: Ledger,
   first: Int,
   last: Int,
   timeline: Timeline,
   rates: Rates,
-  previous: Bill?,
 ) -> Bool {
-  require is_run(bills, first, last)
+  require is_run(ledger.bills.all, first, last)
 
+  bills = ledger.bills.all
   (from, to) = (first_day(bills, first), bills[last].to)
   has_readings(bills, first, last, timeline)
     and all_have_a_rate(rates, from, to)
     and all_are_billed(bills, from, to)
-    and not began_earlier(bills, first, previous)
-    and not follows_gap(bills, first, previous)
-    and not follows_settled_estimate(first, previous)
+    and not began_earlier(ledger, first)
+    and not follows_gap(ledger, first)
+    and not follows_settled_estimate(ledger, first)
 }
 
 // A catch-up is neither lost nor counted twice. If only some of a run's days are measured, its use
@@ -231,33 +241,27 @@ pub type Statement { pub readonly lines: List<Line> }
     }
   }
 
-// `previous` is the settled bill that these follow on from, if there is one.
-pub fn Statement.of(
-  bills: Bills,
-  timeline: Timeline,
-  rates: Rates,
-  previous: Bill? = none,
-) -> Statement {
-  claim result.lines.size == bills.all.size
-  claim every i, bill in bills.all { is_line_for(result.lines[i], bill, timeline, rates) }
+pub fn Statement.of(ledger: Ledger, timeline: Timeline, rates: Rates) -> Statement {
+  spec bills = ledger.bills.all
+  claim result.lines.size == bills.size
+  claim every i, bill in bills { is_line_for(result.lines[i], bill, timeline, rates) }
 
   // Every bill of a run is corrected if the run can be, and otherwise none is.
-  claim every last in 0..bills.all.size {
+  claim every last in 0..bills.size {
     every first in 0..=last {
-      if is_run(bills.all, first, last) {
+      if is_run(bills, first, last) {
         every at in first..=last {
-          result.lines[at].is_repriced()
-            == can_be_corrected(bills.all, first, last, timeline, rates, previous)
+          result.lines[at].is_repriced() == can_be_corrected(ledger, first, last, timeline, rates)
         }
       }
     }
   }
 
-  claim all_are_shared_out(result.lines.map(line => line.period), bills.all, timeline)
-  claim every last in 0..bills.all.size {
+  claim all_are_shared_out(result.lines.map(line => line.period), bills, timeline)
+  claim every last in 0..bills.size {
     every first in 0..=last {
-      if is_run(bills.all, first, last) {
-        has_the_runs_use(result.lines[first..last + 1], bills.all[first..last + 1], timeline)
+      if is_run(bills, first, last) {
+        has_the_runs_use(result.lines[first..last + 1], bills[first..last + 1], timeline)
       }
     }
   }
@@ -265,23 +269,23 @@ pub fn Statement.of(
   // An estimate after the last actual bill needs only its own readings and rate, and its own figure
   // stands in for the days that aren't measured.
   claim every at, line in result.lines {
-    if every i in at..bills.all.size { bills.all[i].is_estimated } {
+    if every i in at..bills.size { bills[i].is_estimated } {
       line.is_repriced() == (line.measured_days > 0 and line.charges is not none)
         and keeps_own_figure(line.period, line.bill)
     }
   }
 
-  periods = periods_of(bills.all, timeline)
+  periods = periods_of(ledger.bills.all, timeline)
   lines = List.filled_by(periods.size, i => {
-    line_for(bills.all[i], periods[i], run_around(i, bills, rates, previous), timeline, rates)
+    run = run_around(i, ledger, rates)
+    line_for(ledger.bills.all[i], ledger.before(i), periods[i], run, timeline, rates)
   })
 
   prove every last in 0..lines.size {
     every first in 0..=last {
-      if is_run(bills.all, first, last) {
+      if is_run(bills, first, last) {
         every at in first..=last {
-          lines[at].is_repriced()
-            == can_be_corrected(bills.all, first, last, timeline, rates, previous)
+          lines[at].is_repriced() == can_be_corrected(ledger, first, last, timeline, rates)
         }
       }
     }
@@ -289,25 +293,25 @@ pub fn Statement.of(
 
   prove every last in 0..lines.size {
     every at in 0..last {
-      if not bills.all[last].is_estimated and every i in at..last { bills.all[i].is_estimated } {
+      if not lines[last].bill.is_estimated and every i in at..last { lines[i].bill.is_estimated } {
         lines[at].is_repriced() == lines[last].is_repriced()
       }
     }
   } by {
-    run_reaches_back(bills.all, at, last)
+    run_reaches_back(bills, at, last)
   }
 
   prove every last in 0..lines.size {
     every first in 0..=last {
-      if is_run(bills.all, first, last) {
-        has_the_runs_use(lines[first..last + 1], bills.all[first..last + 1], timeline)
+      if is_run(bills, first, last) {
+        has_the_runs_use(lines[first..last + 1], bills[first..last + 1], timeline)
       }
     }
   } by {
     shared_out_lines_have_the_runs_use(
       lines[first..last + 1],
       periods[first..last + 1],
-      bills.all[first..last + 1],
+      bills[first..last + 1],
       timeline,
     )
   }

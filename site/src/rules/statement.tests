@@ -117,7 +117,8 @@ test "a run shares its own bills' use, whatever the readings gave to the bills b
   expect found.lines.map(line => line.units) == [300, 300, 500]
 
   marks = trusted_marks(readings)
-  expect find_loose_ends(found.lines, marks, []).last() == :not_level(last.to, 900, 1100)
+  expect find_loose_ends(found.lines, [], readings, marks, []).last()
+    == :not_level(last.to, 900, 1100)
 }
 
 test "a run that was billed for more than one dial can show loses none of it" {
