@@ -9,7 +9,7 @@ import ./missing_reads { MissingRead, Reason }
 import ./questions { Question }
 import ./readings { Dial, rolls_over_at, step }
 import ./statement { Line }
-import ./wording { date, money, name_of, period, quantity }
+import ./wording { date, money, name_of, period, quantity, reading_name }
 
 pub fn title(question: Question) -> Str {
   match question.suggestion {
@@ -88,7 +88,7 @@ pub fn describe(end: LooseEnd, account: Account, bills: Bills) -> Text {
     :changeover(before, after, parts) =>
       "The meter was replaced in {period(before.day, after.day)}. "
         + "Those days aren't measured{stand_ins(before.day, after.day, parts)}"
-    :uncounted_turn(mark) => "{locale.number(mark.dial)} on {date(mark.day)} is marked as a "
+    :uncounted_turn(mark) => "{reading_name(mark.seen())} is marked as a "
       + "rollover, but is no lower than the reading before it, so no turn was counted. "
       + "If the dial went all the way round, add a reading in between."
     :no_rate(first, last) =>
@@ -111,7 +111,7 @@ pub fn describe(end: LooseEnd, account: Account, bills: Bills) -> Text {
       describe_disagreement(earlier, later, numbers, differ_in_kind, bills)
     :other_use(bill, difference) => "The reads for {name_of(bill, bills)} differ by "
       + "{quantity(difference, account)}, but {quantity(bill.units, account)} were billed."
-    :entered_estimate(reading) => "{locale.number(reading.dial)} on {date(reading.day)} is a "
+    :entered_estimate(reading) => "{reading_name(reading.seen())} is a "
       + "bill's estimate, and estimates aren't readings. It counts until you set it aside."
   }
 }

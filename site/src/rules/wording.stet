@@ -4,6 +4,7 @@ import ./bills { Bill, Bills }
 import ./days { Day, date_of }
 import ./household { Account }
 import ./money { Money, Price }
+import ./readings { Seen }
 import ./runs { Run }
 import ./statement { Line }
 
@@ -30,6 +31,9 @@ pub fn name_of(bill: Bill, bills: Bills) -> Text {
   if not is_shared { return month_of(bill) }
   "{month_of(bill)} ({month_and_day(bill.from)} – {month_and_day(bill.to)})"
 }
+
+// As in "1,350 on Jan 31, 2026".
+pub fn reading_name(seen: Seen) -> Text { "{locale.number(seen.dial)} on {date(seen.day)}" }
 
 pub fn quantity(units: Int, account: Account) -> Text {
   "{locale.number(units)} {account.unit.symbol}"

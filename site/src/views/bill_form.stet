@@ -7,7 +7,7 @@ import ../rules/entries { mistake }
 import ../rules/wording { name_of }
 import ../screens
 import ../state
-import ./form_dialog { FormDialog }
+import ./form_dialog { DeleteButton, FormDialog }
 
 // With no `saved` bill it adds one, which starts with as much as is known of its dates and its
 // opening read.
@@ -42,11 +42,6 @@ pub view BillForm(saved: Bill?, from: Day?, to: Day?, opening: Read?) {
     screens.open(:new_bill(bill.to, none, bill.closing_dial.map(_ => bill.closing())))
   }
 
-  fn delete(bill: Bill) {
-    state.delete(:bill(bill), "The bill is deleted.")
-    screens.close_form()
-  }
-
   <FormDialog
     title={if saved is none { "Add a bill" } else { "Edit a bill" }}
     problem={edit @problem}
@@ -54,13 +49,7 @@ pub view BillForm(saved: Bill?, from: Day?, to: Day?, opening: Read?) {
   >
     view buttons() {
       if saved is some(bill) {
-        <button
-          type="button"
-          class="ghost danger apart"
-          on.click={delete(bill) catch e { @problem = e.message }}
-        >
-          "Delete"
-        </button>
+        <DeleteButton record={:bill(bill)} problem={edit @problem}/>
       } else {
         <button type="button" class="apart" on.click={save(true) catch e { @problem = e.message }}>
           "Save and add the next"

@@ -1,5 +1,7 @@
 import widgets/dialog
+import ../rules/household { Opened }
 import ../screens
+import ../state
 
 // The frame of every form. A click outside doesn't close it, since that would lose what's typed.
 pub view FormDialog(title: Str, edit problem: Text, on.submit, children: view(), buttons: view()) {
@@ -15,4 +17,26 @@ pub view FormDialog(title: Str, edit problem: Text, on.submit, children: view(),
       </footer>
     </form>
   </dialog.AlertDialog>
+}
+
+table noun(record: Opened) -> Str {
+  :reading(_) => "reading"
+  :bill(_)    => "bill"
+  :rate(_)    => "rate"
+}
+
+// Deletes the record that a form was opened on, and closes the form unless that's refused.
+pub view DeleteButton(record: Opened, edit problem: Text) {
+  fn delete() {
+    state.delete(record, "The {noun(record)} is deleted.")
+    screens.close_form()
+  }
+
+  <button
+    type="button"
+    class="ghost danger apart"
+    on.click={delete() catch e { @problem = e.message }}
+  >
+    "Delete"
+  </button>
 }

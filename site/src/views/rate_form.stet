@@ -6,7 +6,7 @@ import ../rules/money { Fee, Percent, Price }
 import ../rules/rates { Allowance, Basis, Block, Rate, max_blocks }
 import ../screens
 import ../state
-import ./form_dialog { FormDialog }
+import ./form_dialog { DeleteButton, FormDialog }
 
 data BlockDraft { key id: Int, size: Allowance? = none, price: Price? = none }
 
@@ -65,11 +65,6 @@ pub view RateForm(saved: Rate?, like: Rate?, from: Day?) {
     @top_price = none
   }
 
-  fn delete(rate: Rate) {
-    state.delete(:rate(rate), "The rate is deleted.")
-    screens.close_form()
-  }
-
   <FormDialog
     title={if saved is none { "Add a rate" } else { "Edit a rate" }}
     problem={edit @problem}
@@ -77,13 +72,7 @@ pub view RateForm(saved: Rate?, like: Rate?, from: Day?) {
   >
     view buttons() {
       if saved is some(rate) {
-        <button
-          type="button"
-          class="ghost danger apart"
-          on.click={delete(rate) catch e { @problem = e.message }}
-        >
-          "Delete"
-        </button>
+        <DeleteButton record={:rate(copy rate)} problem={edit @problem}/>
       }
     }
     <label>"In force from" <input type="date" value={edit @start}/></label>

@@ -1,12 +1,11 @@
-import locale
 import time
 import ../rules/days { Day, date_of }
 import ../rules/entries { mistake, past_day }
 import ../rules/readings { Dial, Event, Reader, Reading }
-import ../rules/wording
+import ../rules/wording { reading_name }
 import ../screens
 import ../state
-import ./form_dialog { FormDialog }
+import ./form_dialog { DeleteButton, FormDialog }
 
 // With no `saved` reading it adds one, starting from the given reader, and the given day or today.
 pub view ReadingForm(saved: Reading?, day: Day?, reader: Reader) {
@@ -33,11 +32,6 @@ pub view ReadingForm(saved: Reading?, day: Day?, reader: Reader) {
     screens.close_form()
   }
 
-  fn delete(reading: Reading) {
-    state.delete(:reading(reading), "The reading is deleted.")
-    screens.close_form()
-  }
-
   <FormDialog
     title={if saved is none { "Add a reading" } else { "Edit a reading" }}
     problem={edit @problem}
@@ -45,13 +39,7 @@ pub view ReadingForm(saved: Reading?, day: Day?, reader: Reader) {
   >
     view buttons() {
       if saved is some(reading) {
-        <button
-          type="button"
-          class="ghost danger apart"
-          on.click={delete(reading) catch e { @problem = e.message }}
-        >
-          "Delete"
-        </button>
+        <DeleteButton record={:reading(reading)} problem={edit @problem}/>
       }
     }
     <div class="fields">
@@ -92,7 +80,7 @@ pub view PrintedReadForm(saved: Reading) {
       </button>
     }
     <p>
-      <b>"{locale.number(saved.dial)} on {wording.date(saved.day)}"</b>
+      <b>{reading_name(saved.seen())}</b>
       " is printed on the bill, so its date and number can only be changed there."
     </p>
     <EventField what_happened={edit @what_happened}/>

@@ -6,7 +6,7 @@ import time
 import extra/data_table { column }
 import ../rules/days { date_of }
 import ../rules/readings { Reading, Step, step, trusted_marks }
-import ../rules/wording { date, printed_on_the_bill, quantity }
+import ../rules/wording { date, printed_on_the_bill, quantity, reading_name }
 import ../screens
 import ../state
 
@@ -66,7 +66,7 @@ pub view ReadingTable() {
 }
 
 view Cell(reading: Reading, field: Str) {
-  name = "{locale.number(reading.dial)} on {date(reading.day)}"
+  name = reading_name(reading.seen())
   reader = if reading.is_printed() {
     printed_on_the_bill
   } else if reading.reader == :utility {

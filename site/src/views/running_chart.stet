@@ -4,7 +4,7 @@ import ../charts/axis { Axis }
 import ../charts/running { Point, Running }
 import ../rules/days { date_of }
 import ../rules/readings { Mark }
-import ../rules/wording { date }
+import ../rules/wording { reading_name }
 import ../screens
 import ../state
 import ./grid_lines { GridLines }
@@ -81,7 +81,7 @@ view Plot(running: Running, axis: Axis) {
 
 view Dot(mark: Mark, left: F64, bottom: F64) {
   reading = state.logbook.get(mark.id) else return
-  name = "{locale.number(reading.dial)} on {date(reading.day)}"
+  name = reading_name(reading.seen())
   is_doubted = state.review.questions.any(question => question.reading.id == mark.id)
 
   <button
