@@ -2,7 +2,8 @@
 import test_tabs { BrowserTab, css }
 import ./browsing {
   add_reading, catch_up, cells, choose, credit_asked, gate_bills, headline, loose_ends, open_backup,
-  open_pasted, open_with, paste_bills, paste_readings, problem, question, settle, totals, used,
+  open_empty, open_pasted, open_with, paste_bills, paste_readings, problem, question, settle,
+  totals, used,
 }
 
 with test_tabs
@@ -10,6 +11,27 @@ with test_tabs
 fn fair_charges(tab: BrowserTab) -> Text {
   tab.click("Fair total")
   cells(tab, "months", 6).join(" ")
+}
+
+test "README's example runs as shown" {
+  tab = open_empty()
+  tab.click("Rates")
+  tab.click("Add a rate")
+  tab.type("In force from", "2026-01-01")
+  tab.type("Price of tier 1", "0.10")
+  tab.click("Add a tier")
+  tab.type("Use in tier 1", "300")
+  tab.type("Price of tier 2", "0.50")
+  tab.click("Save")
+  paste_bills(tab, [
+    "2026-01-31, 2026-03-02, 1350 A, 1450 E, 100, 10.00",
+    "2026-03-02, 2026-04-01, 1450 E, 1550 E, 100, 10.00",
+    "2026-04-01, 2026-05-01, 1550 E, 2250 A, 700, 230.00",
+  ])
+  add_reading(tab, "2026-03-02", "1750")
+  expect credit_asked(tab) == "$120.00"
+  expect used(tab) == "400 250 250" and fair_charges(tab) == "$80.00 $25.00 $25.00"
+  expect question(tab) == "Your readings agree" and loose_ends(tab) == []
 }
 
 test "a fixed charge, tax and a change of rate are priced with and without a reading of one's own" {

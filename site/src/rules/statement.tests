@@ -108,7 +108,7 @@ test "readings that pass the actual read's total still count, and leave nothing 
   expect units_with_actual_read([]) == [50, 50, 800]
 }
 
-// The README's open questions have this case.
+// README has this case, under missing reads.
 test "a run shares its own bills' use, whatever the readings gave to the bills before it" {
   first = Bill { ..bill("2026-01-01", "2026-01-31", 100, 10), is_estimated: false }
   last = Bill { ..bill("2026-03-02", "2026-04-01", 750, 75), is_estimated: false }
